@@ -1,0 +1,139 @@
+// Measures how alike groups of units are, whether they came as term counts or as vectors.
+
+data Term { dimension: Size, count: F64 }
+
+// Each unit is a row of weights. Term counts are sparse, so only the terms that occur are kept.
+type Rows = sparse(List<List<Term>>) | dense(List<[F64]>)
+
+pub type Features {
+  rows: Rows,
+  dimensions: Size,
+  // The largest magnitude in each row. It's 0 for a blank unit, which has no features.
+  peaks: List<F64>,
+}
+
+// The counts must not be negative.
+pub fn Features.of_terms(units: [read Map<Text, Int>]) -> Features {
+  var dimensions = Map<Str, Size>(), rows = List<List<Term>>()
+  for counts in units {
+    var row = List<Term>()
+    for term, count in counts {
+      row.push(Term {
+        dimension: dimensions.get_or_insert(term, dimensions.size),
+        count: F64(count),
+      })
+    }
+
+    rows.push(row)
+  }
+
+  Features.of_rows(:sparse(rows), units.size, dimensions.size)
+}
+
+// The vectors must have the same length, and hold only finite numbers.
+pub fn Features.of_vectors(take vectors: List<[F64]>) -> Features {
+  unit_count = vectors.size
+  dimensions = if unit_count == 0 { 0 } else { vectors[0].size }
+  Features.of_rows(:dense(vectors), unit_count, dimensions)
+}
+
+fn Features.of_rows(take rows: Rows, unit_count: Size, dimensions: Size) -> Features {
+  var peaks = List.filled(unit_count, 0.0)
+  for unit, edit peak in peaks {
+    rows.each(unit, (_, weight) => peak = max(peak, weight.abs()))
+  }
+
+  Features { rows, dimensions, peaks }
+}
+
+// Calls visit with each of a unit's dimensions and its weight there.
+inline fn Rows.each(self, unit: Size, visit: fn(Size, F64)) {
+  match self {
+    :sparse(rows) => for term in rows[unit] { visit(term.dimension, term.count) }
+    :dense(rows) => for dimension, weight in rows[unit] { visit(dimension, weight) }
+  }
+}
+
+// Returns the similarity across each gap, from -1 to 1. Item i is for the gap after unit i.
+//
+// It's the cosine between the sums of `window` units on each side. Blank units are passed over, so
+// that a run of fillers such as "mm-hm" doesn't look like a change of subject.
+pub fn Features.similarities(self, window: Size) -> List<F64> {
+  units = @nonblank_units(0, @peaks.size)
+  var left = List.filled(@dimensions, 0.0), right = List.filled(@dimensions, 0.0)
+  var similarities = List<F64>(), passed = 0, similarity = 0.0
+  for unit in 0..@peaks.size - 1 {
+    if @peaks[unit] > 0.0 {
+      passed += 1
+      before = units[..passed].last_items(window)
+      after = units[passed..].first_items(window)
+      similarity = @compare(before, after, edit left, edit right)
+    }
+
+    similarities.push(similarity)
+  }
+
+  similarities
+}
+
+fn Features.nonblank_units(self, start: Size, end: Size) -> List<Size> {
+  var units = List<Size>()
+  for unit in start..end {
+    if @peaks[unit] > 0.0 { units.push(unit) }
+  }
+
+  units
+}
+
+// Returns the cosine between two groups' sums. `left` and `right` are scratch space, and are all
+// zeros before and after. Only the groups' own dimensions are visited, so a large vocabulary costs
+// no time.
+fn Features.compare(
+  self,
+  before: [Size],
+  after: [Size],
+  edit left: [F64],
+  edit right: [F64],
+) -> F64 {
+  @add_up(before, edit left)
+  @add_up(after, edit right)
+  var product = 0.0, left_square = 0.0, right_square = 0.0
+  for unit in @units_to_visit(before + after) {
+    // Clearing a dimension also keeps it from being counted again for another unit.
+    @rows.each(unit, (dimension, _) => {
+      x = replace(edit left[dimension], 0.0)
+      y = replace(edit right[dimension], 0.0)
+      product += x * y
+      left_square += x * x
+      right_square += y * y
+    })
+  }
+
+  cosine(product, left_square, right_square)
+}
+
+// Returns enough of the units to reach every dimension that any of them uses.
+fn Features.units_to_visit(self, units: [Size]) -> [Size] {
+  match @rows {
+    :sparse(_) => units
+    :dense(_) => units.first_items(1)
+  }
+}
+
+// Adds nonblank units to a sum. They're all divided by their largest weight, which doesn't change a
+// cosine, and keeps very large or small weights from overflowing or vanishing when they're squared.
+fn Features.add_up(self, units: [Size], edit sum: [F64]) {
+  var peak = 0.0
+  for unit in units { peak = max(peak, @peaks[unit]) }
+  for unit in units {
+    @rows.each(unit, (dimension, weight) => sum[dimension] += weight / peak)
+  }
+}
+
+// Takes two vectors' dot product and squared lengths. A zero vector is like nothing else.
+fn cosine(product: F64, first_square: F64, second_square: F64) -> F64 {
+  if first_square == 0.0 or second_square == 0.0 { return 0.0 }
+
+  // Rounding can take the quotient just past 1.
+  (product / first_square.sqrt() / second_square.sqrt()).clamp(-1.0, 1.0)
+}

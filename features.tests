@@ -1,0 +1,59 @@
+fn of_vectors(vectors: [List<F64>], window: Size) -> List<F64> {
+  Features.of_vectors(vectors.map(vector => vector[..])).similarities(window)
+}
+
+fn are_near(found: [F64], expected: [F64]) -> Bool {
+  found.size == expected.size and every i in 0..found.size { found[i].is_near(expected[i], 1e-12) }
+}
+
+test "neighbors are compared by their cosine" {
+  vectors: List<List<F64>> = [[1.0, 0.0], [2.0, 0.0], [3.0, 4.0], [-3.0, -4.0], [4.0, -3.0]]
+  expect are_near(of_vectors(vectors, 1), [1.0, 0.6, -1.0, 0.0])
+}
+
+test "a window adds up the units on each side, and is cut short at the ends" {
+  vectors: List<List<F64>> = [[3.0, 0.0], [0.0, 4.0], [0.0, 1.0], [0.0, 1.0]]
+  expect are_near(of_vectors(vectors, 2), [0.0, 0.8, 1.0])
+}
+
+test "blank units don't look like a change of subject" {
+  expect are_near(of_vectors([[1.0], [0.0], [0.0], [1.0]], 1), [1.0, 1.0, 1.0])
+}
+
+test "a side with nothing on it, or whose units cancel out, is like nothing" {
+  expect of_vectors([[0.0], [1.0], [0.0]], 1) == [0.0, 0.0]
+  expect of_vectors([[1.0], [-1.0], [1.0]], 2) == [0.0, 0.0]
+}
+
+test "fewer than two units have no gaps" {
+  expect of_vectors([], 1).is_empty()
+  expect of_vectors([[1.0]], 1).is_empty()
+}
+
+test "huge and tiny weights are compared like any others" {
+  a = each(5e-324, 1e-200, 1.0, F64.max_value() / 4.0)
+  b = each(5e-324, 1e-200, 1.0, F64.max_value())
+  expect are_near(of_vectors([[3.0 * a, 4.0 * a], [b, 0.0]], 1), [0.6])
+  expect are_near(of_vectors([[b, 0.0], [b, 0.0], [b, 0.0]], 2), [1.0, 1.0])
+}
+
+type Count = Int where 0 <= it <= 3
+type Window = Int where 1 <= it <= 4
+
+test "term counts give the same similarities as vectors of them" (
+  rows: List<[Count; 3]>,
+  window: Window,
+) {
+  var units = List<Map<Text, Int>>()
+  for row in rows {
+    var counts = Map<Text, Int>()
+    for term, count in row {
+      if count > 0 { counts["term {term}"] = count }
+    }
+
+    units.push(counts)
+  }
+
+  found = Features.of_terms(units.map(counts => counts)).similarities(window)
+  expect are_near(found, of_vectors(rows.map(row => row.map(count => F64(count))), window))
+}
