@@ -1,0 +1,71 @@
+// Smooths a curve of similarities, and measures how deep its dips are.
+
+// A similarity or a depth, in billionths. Whole numbers add up exactly, and scores that differ only
+// by rounding error come out equal, so a flat curve has no dips.
+pub type Score = Int where -2 * one <= it <= 2 * one
+
+const one = 1_000_000_000
+
+// Requires a number from -2 to 2.
+pub fn to_score(number: F64) -> Score {
+  (number * F64(one)).round().to_int(-2 * one, 2 * one) else panic("a score is from -2 to 2")
+}
+
+pub fn to_float(score: Score) -> F64 { F64(score) / F64(one) }
+
+// Averages each point with those up to `radius` away. Nearer points weigh more, so that the bottom
+// of a narrow dip stays where it was.
+pub fn smooth(curve: [F64], radius: Size) -> List<Score> {
+  List.filled_by(curve.size, center => {
+    var total = 0.0, total_weight = 0.0
+    for at in max(center - radius, 0)..min(center + radius + 1, curve.size) {
+      weight = F64(radius + 1 - (at - center).abs())
+      total += weight * curve[at]
+      total_weight += weight
+    }
+
+    to_score(total / total_weight)
+  })
+}
+
+// Returns each point's depth: how far the curve climbs from it, on the side where it climbs less,
+// before reaching a lower allowed point or the end. So only the bottom of a dip has any depth, and
+// a ripple doesn't hide the valley that it's in.
+//
+// A point that isn't allowed has no depth, and leaves its dip to the lowest point that is. Of equal
+// points, the first counts as lower.
+pub fn depths(curve: [Score], is_allowed: [Bool]) -> List<Score> {
+  require is_allowed.size == curve.size
+
+  left = climbs(curve, is_allowed, passes_equal: false)
+  right = climbs(curve.reversed(), is_allowed.reversed(), passes_equal: true).reversed()
+  List.filled_by(curve.size, at => min(left[at], right[at]))
+}
+
+// An allowed point that no later one has passed, and the highest point that it reached itself.
+data Floor { height: Score, summit: Score }
+
+// Returns how far the curve climbs to the left of each allowed point, in linear time.
+fn climbs(curve: [Score], is_allowed: [Bool], passes_equal: Bool = false) -> List<Score> {
+  var climbs = List<Score>(), floors = List<Floor>()
+  var summit: Score = -2 * one  // The highest point since the last floor.
+  for at, height in curve {
+    summit = max(summit, height)
+    if not is_allowed[at] {
+      climbs.push(0)
+      continue
+    }
+
+    while floors.last() is some(floor)
+        and (floor.height > height or (passes_equal and floor.height == height)) {
+      summit = max(summit, floor.summit)
+      floors.pop()
+    }
+
+    climbs.push(summit - height)
+    floors.push(Floor { height, summit })
+    summit = height
+  }
+
+  climbs
+}
