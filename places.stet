@@ -1,0 +1,53 @@
+// The places where a section may start or end, and the limits on the size between two of them.
+// A forbidden break isn't a place, so the searches never see one.
+
+import ./valleys { Score }
+
+// One level of nesting, such as chapters or paragraphs.
+pub data Level {
+  // A section's size is the total of its units' sizes. Both limits are inclusive.
+  min_size: Size = 0,
+  max_size: Size? = none,
+  // What a break costs, from 0 to 2. One that's no stronger is only made for the sake of the
+  // limits.
+  threshold: F64 = 0.1,
+}
+
+pub fn Level.is_too_small(self, size: Int) -> Bool { size < @min_size }
+
+pub fn Level.is_too_large(self, size: Int) -> Bool { @max_size is some(limit) and size > limit }
+
+// The start of the input, an allowed break or the end of the input.
+pub data Place {
+  unit: Size,   // How many units come before it.
+  offset: Int,  // Their total size.
+  similarity: Score = 0,
+  strength: Score = 0,
+}
+
+// Lists the places in order. The last three lists have an item for the gap after each unit but the
+// last.
+pub fn list_places(
+  sizes: [Size],
+  is_allowed: [Bool],
+  curve: [Score],
+  depths: [Score],
+) -> List<Place> {
+  require is_allowed.size == sizes.size - 1
+
+  var places: List<Place> = [Place { unit: 0, offset: 0 }], offset = 0
+  for gap in 0..is_allowed.size {
+    offset += sizes[gap]
+    if is_allowed[gap] {
+      places.push(Place { unit: gap + 1, offset, similarity: curve[gap], strength: depths[gap] })
+    }
+  }
+
+  places.push(Place { unit: sizes.size, offset: offset + sizes[sizes.size - 1] })
+  places
+}
+
+// Takes two indexes into `places`.
+pub fn size_between(places: [Place], start: Size, end: Size) -> Int {
+  places[end].offset - places[start].offset
+}
