@@ -16,11 +16,18 @@ fn is_better(a: Candidate, b: Candidate) -> Bool {
 }
 
 // Divides the units between two places into sections. Returns the places that bound them, from
-// `first` to `last`, or none if no division meets the limits.
+// `first` to `last`, or none if no division meets the limits. `is_divisible` says whether the finer
+// levels can divide the stretch between two places, and a section is only used if they can.
 //
 // The best division up to a place is the best one up to an earlier place, and one more section. A
 // heap holds the earlier places that are far enough back, with the best on top.
-pub fn choose(places: [Place], level: Level, first: Size, last: Size) -> List<Size>? {
+pub fn choose(
+  places: [Place],
+  level: Level,
+  first: Size,
+  last: Size,
+  is_divisible: fn(Size, Size) -> Bool,
+) -> List<Size>? {
   require first < last < places.size
 
   threshold = to_score(level.threshold)
@@ -36,7 +43,13 @@ pub fn choose(places: [Place], level: Level, first: Size, last: Size) -> List<Si
       waiting.pop_front()
     }
 
-    start = best_start(edit starts, places, level, end)
+    // If the finer levels can't get here at all, there's no need to try each start.
+    start = if is_divisible(first, end) {
+      best_start(edit starts, places, level, end, is_divisible)
+    } else {
+      none
+    }
+
     links.push(start?.place)
     if start is some(chosen) {
       waiting.push_back(Candidate {
@@ -58,19 +71,30 @@ fn Merit.with_break(self, place: Place, threshold: Int) -> Merit {
 }
 
 // Returns the best start for a section that ends at `end`. A start that's too far back is dropped,
-// since it's too far for every later end too.
+// since it's too far for every later end too. One that the finer levels rule out is put back.
 fn best_start(
   edit starts: Heap<Candidate>,
   places: [Place],
   level: Level,
   end: Size,
+  is_divisible: fn(Size, Size) -> Bool,
 ) -> Candidate? {
+  var best: Candidate? = none, set_aside = List<Candidate>()
   while starts.peek() is some(start) {
-    if not level.is_too_large(size_between(places, start.place, end)) { return start }
+    if not level.is_too_large(size_between(places, start.place, end)) {
+      if is_divisible(start.place, end) {
+        best = start
+        break
+      }
+
+      set_aside.push(start)
+    }
+
     starts.pop(is_better)
   }
 
-  none
+  for start in set_aside { starts.push(start, is_better) }
+  best
 }
 
 // Follows the links back from the last place, and returns the places that it passes, in order.

@@ -1,0 +1,51 @@
+import random
+
+fn places_of(sizes: [Size]) -> List<Place> {
+  List.filled_by(sizes.size + 1, unit => Place { unit, offset: sizes[..unit].sum() })
+}
+
+test "each level may be possible alone, and not inside the other" {
+  places = places_of(List.filled(12, 1))
+  fours = Level { min_size: 4, max_size: 4 }
+  threes = Level { min_size: 3, max_size: 3 }
+  var nesting = Nesting.new(places, [fours, threes])
+  expect nesting.can_divide(1, 0, 12)
+  expect not nesting.can_divide(0, 0, 12)
+
+  nesting = Nesting.new(places, [Level { min_size: 4, max_size: 6 }, threes])
+  expect nesting.can_divide(0, 0, 12) and nesting.can_divide(0, 1, 7)
+  expect not nesting.can_divide(0, 0, 9)
+}
+
+// Tries every first section.
+fn can_divide_slowly(sizes: [Size], levels: [Level]) -> Bool {
+  if sizes.is_empty() or levels.is_empty() { return true }
+  for end in 1..=sizes.size {
+    size = sizes[..end].sum()
+    if levels[0].min_size <= size <= (levels[0].max_size else size)
+        and can_divide_slowly(sizes[..end], levels[1..])
+        and can_divide_slowly(sizes[end..], levels) {
+      return true
+    }
+  }
+
+  false
+}
+
+test "the answers agree with trying everything, in whatever order they're asked for" (seed: u32) {
+  var rng = random.new(seed)
+  sizes: List<Size> = List.filled_by(rng.between(1, 10), _ => rng.below(4))
+  levels = List.filled_by(rng.between(1, 3), level => {
+    min_size = rng.below(7 - 2 * level)
+    Level { min_size, max_size: if rng.chance(0.2) { none } else { min_size + rng.below(4) } }
+  })
+
+  var nesting = Nesting.new(places_of(sizes), levels)
+  for _ in 0..30 {
+    level = rng.below(levels.size)
+    origin = rng.below(sizes.size)
+    end = rng.between(origin + 1, sizes.size)
+    expect nesting.can_divide(level, origin, end)
+      == can_divide_slowly(sizes[origin..end], levels[level..])
+  }
+}
