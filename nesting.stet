@@ -90,3 +90,12 @@ fn Reach.add(edit self, place: Size) {
 fn Reach.has(self, place: Size) -> Bool {
   @runs.get(@runs.partition_point(run => run.end <= place)) is some(run) and run.start <= place
 }
+
+// Returns the furthest place that sections of this level can reach from the start of the input.
+pub fn Nesting.furthest(edit self, level: Size) -> Size {
+  for end in reverse 1..@layers[level].starts.size {
+    if @can_divide(level, 0, end) { return end }
+  }
+
+  0
+}

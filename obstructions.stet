@@ -1,0 +1,91 @@
+// Explains why no division meets the size limits.
+
+import ./nesting { Nesting }
+import ./places { Level, Place, size_between }
+
+// For the last three, the level's sections can cover the units before `start`, and no division of
+// them gets any further.
+pub type Cause =
+  | unbreakable      // One unit, or a run whose breaks are all forbidden, is over the maximum.
+  | input_too_small  // The whole input is under the minimum.
+  | leftover         // The rest of the input is under the minimum.
+  | no_break_fits    // One break comes before the minimum, and the next is past the maximum.
+  | levels_conflict  // The level's own limits can be met, but not along with the finer levels'.
+
+// The units from `start` up to but not including `end` are in the way, and `size` is their total.
+// `level` is the index of the level whose limits they defeat.
+pub data Obstruction { cause: Cause, level: Size, start: Size, end: Size, size: Int }
+
+pub Obstruction is Shown {
+  fn text(self) -> Text {
+    reason = match @cause {
+      :unbreakable => "are over the maximum, and have no allowed break"
+      :input_too_small => "are the whole input, and are under the minimum"
+      :leftover => "are left over, and are under the minimum"
+      :no_break_fits => "have no allowed break between the minimum and the maximum"
+      :levels_conflict => "don't start with a section that also suits the finer levels"
+    }
+
+    "no division meets the limits of level {@level}: units {@start}..{@end} (size {@size}) {reason}"
+  }
+}
+
+// Returns what's in the way, or none if there is a division. If several things are, it prefers the
+// cause that involves the fewest limits, since that's the clearest to act on.
+pub fn find_obstruction(places: [Place], levels: [Level]) -> Obstruction? {
+  require places.size >= 2
+
+  last = places.size - 1
+  for index, level in levels {
+    for start in 0..last {
+      if level.is_too_large(size_between(places, start, start + 1)) {
+        return between(places, :unbreakable, index, start, start + 1)
+      }
+    }
+  }
+
+  if levels.find_where(level => level.is_too_small(size_between(places, 0, last))) is some(index) {
+    return between(places, :input_too_small, index, 0, last)
+  }
+
+  for index, level in levels {
+    var alone = Nesting.new(places, [level])
+    start = alone.furthest(0)
+    if start < last {
+      cause: Cause = if level.is_too_small(size_between(places, start, last)) {
+        :leftover
+      } else {
+        :no_break_fits
+      }
+
+      return between(places, cause, index, start, first_too_far(places, level, start))
+    }
+  }
+
+  // A level that fails takes all the coarser ones with it, so the finest is the one to blame.
+  var together = Nesting.new(places, levels)
+  for index, level in reverse levels {
+    start = together.furthest(index)
+    if start < last {
+      return between(places, :levels_conflict, index, start, first_too_far(places, level, start))
+    }
+  }
+
+  none
+}
+
+// Returns the first place that's past the maximum from `start`, or else the end of the input.
+fn first_too_far(places: [Place], level: Level, start: Size) -> Size {
+  places.find_where(place => level.is_too_large(place.offset - places[start].offset))
+    else (places.size - 1)
+}
+
+fn between(places: [Place], cause: Cause, level: Size, start: Size, end: Size) -> Obstruction {
+  Obstruction {
+    cause,
+    level,
+    start: places[start].unit,
+    end: places[end].unit,
+    size: size_between(places, start, end),
+  }
+}
