@@ -1,5 +1,7 @@
 // Measures how alike groups of units are, whether they came as term counts or as vectors.
 
+import ./valleys { to_score }
+
 data Term { dimension: Size, count: F64 }
 
 // Each unit is a row of weights. Term counts are sparse, so only the terms that occur are kept.
@@ -136,4 +138,45 @@ fn cosine(product: F64, first_square: F64, second_square: F64) -> F64 {
 
   // Rounding can take the quotient just past 1.
   (product / first_square.sqrt() / second_square.sqrt()).clamp(-1.0, 1.0)
+}
+
+// Finds the unit that's most like the sum of a range of units. It keeps its scratch space from one
+// range to the next.
+pub type Representer { features: read Features, sum: List<F64> }
+
+pub fn Representer.new(features: Features) -> Representer {
+  Representer { features, sum: List.filled(features.dimensions, 0.0) }
+}
+
+// Ties go to the earliest unit. A blank unit is only chosen if they're all blank.
+pub fn Representer.choose(edit self, start: Size, end: Size) -> Size {
+  require start < end
+
+  units = @features.nonblank_units(start, end)
+  @features.add_up(units, edit @sum)
+  products = units.map(unit => @features.product_and_square(unit, @sum))
+
+  var sum_square = 0.0
+  for unit in @features.units_to_visit(units) {
+    @features.rows.each(unit, (dimension, _) => {
+      weight = replace(edit @sum[dimension], 0.0)
+      sum_square += weight * weight
+    })
+  }
+
+  best = products.find_min_by(((product, square)) => -to_score(cosine(product, square, sum_square)))
+  if best is some(index) { units[index] } else { start }
+}
+
+// Returns a nonblank unit's dot product with a sum, and its own squared length. The unit is scaled
+// as in `add_up`.
+fn Features.product_and_square(self, unit: Size, sum: [F64]) -> (F64, F64) {
+  var product = 0.0, square = 0.0
+  @rows.each(unit, (dimension, weight) => {
+    scaled = weight / @peaks[unit]
+    product += scaled * sum[dimension]
+    square += scaled * scaled
+  })
+
+  (product, square)
 }

@@ -57,3 +57,21 @@ test "term counts give the same similarities as vectors of them" (
   found = Features.of_terms(units.map(counts => counts)).similarities(window)
   expect are_near(found, of_vectors(rows.map(row => row.map(count => F64(count))), window))
 }
+
+fn representative(vectors: List<List<F64>>) -> Size {
+  features = Features.of_vectors(vectors.map(vector => vector[..]))
+  var representer = Representer.new(features)
+  _ = representer.choose(0, 1)  // An earlier range mustn't affect the answer.
+  representer.choose(0, vectors.size)
+}
+
+test representative {
+  [[1.0, 0.0], [1.0, 1.0], [0.0, 1.0]]       => 1
+  // Direction counts, and not length.
+  [[9.0, 0.0], [0.0, 9.0], [1e-300, 1e-300]] => 2
+  // Ties go to the earliest, even where rounding error would favor another.
+  [[0.1, 0.7], [0.3, 2.1], [1.0, 7.0]]       => 0
+  // Blank units come last, even if the others cancel out.
+  [[0.0], [1.0], [-1.0]]                     => 1
+  [[0.0], [0.0]]                             => 0
+}
