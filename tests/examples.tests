@@ -1,0 +1,120 @@
+// Examples that use the package as a caller does.
+
+import sections {
+  Gap, InvalidInput, Level, Obstruction, Options, Section, TermUnit, VectorUnit, split_terms,
+  split_vectors,
+}
+
+// Each word is a unit, its letters are its terms, and its length is its size.
+fn words(text: Str) -> List<TermUnit> {
+  text.words().map(word => {
+    var counts = Map<Text, Int>()
+    for letter in word.chars { counts.increment("{letter}") }
+    TermUnit { counts, size: word.size }
+  })
+}
+
+fn starts(found: [Section]) -> List<Int> { found.map(section => section.start) }
+
+const sharp = Options { window: 1, smoothing: 0 }
+
+test "the defaults find where the subject changes" {
+  units = words("ab abc bc ac ab xy yz xyz xz xy yz pq qr pr pqr pq")
+  expect starts(split_terms(units).sections) == [0, 5, 11]
+}
+
+test "a section has its range, size, representative and strength" {
+  expect split_terms(words("a ab b xx x"), sharp).sections == [
+    Section { start: 0, end: 3, size: 4, representative: 1, strength: none, children: [] },
+    Section { start: 3, end: 5, size: 3, representative: 3, strength: 0.707106781, children: [] },
+  ]
+}
+
+test "vectors that point opposite ways make the strongest break" {
+  units = [1.0, 2.0, -1.0, -3.0].map(x => VectorUnit { vector: [x], size: 1 })
+  found = split_vectors(units, sharp)
+  expect starts(found.sections) == [0, 2]
+  expect found.gaps == [
+    Gap { unit: 1, similarity: 1.0, strength: 0.0 },
+    Gap { unit: 2, similarity: -1.0, strength: 2.0 },
+    Gap { unit: 3, similarity: 1.0, strength: 0.0 },
+  ]
+}
+
+test "finer sections nest inside coarser ones" {
+  levels: List<Level> = [Level { threshold: 0.7 }, Level { threshold: 0.2 }]
+  found = split_terms(words("ab ab ac ac xy xy"), Options { ..sharp, levels })
+  expect found.sections.map(section => starts(section.children)) == [[0, 2], [4]]
+  expect starts(found.at_level(0)) == [0, 4]
+  expect starts(found.at_level(1)) == [0, 2, 4]
+  expect found.at_level(each(2, 1 << 56)).is_empty()
+}
+
+test "a forbidden break moves to the next best gap of its dip" {
+  units = words("a a a a ab b b b b")
+  expect starts(split_terms(units).sections) == [0, 4]
+  expect starts(split_terms(units, Options { forbidden_breaks: [9, 4, 0, 4] }).sections) == [0, 5]
+}
+
+test "one subject stays in one section, even with fillers and no threshold" {
+  var units = words("abc abc abc abc abc abc abc abc abc abc abc abc")
+  for filler in 4..8 { units[filler].counts = Map() }
+  expect starts(split_terms(units, Options { levels: [Level { threshold: 0.0 }] }).sections) == [0]
+}
+
+test "no units have no sections, and one unit has one" {
+  expect split_terms([], Options { levels: [Level { min_size: 5 }] }).sections.is_empty()
+  expect split_vectors([]).sections.is_empty()
+  expect starts(split_vectors([VectorUnit { vector: [], size: 0 }]).sections) == [0]
+}
+
+test "limits that can't be met fail with the obstruction" {
+  options = Options { levels: [Level { max_size: 4 }], forbidden_breaks: [2] }
+  expect split_terms(words("a bbb cc d"), options) fails Obstruction {
+    cause: :unbreakable,
+    level: 0,
+    start: 1,
+    end: 3,
+    size: 5,
+  }
+}
+
+test "invalid options are refused" {
+  units = words("a b")
+  expect split_terms(units, Options { levels: [] }) fails InvalidInput.no_levels
+  expect split_terms(units, Options { window: 0 }) fails InvalidInput.zero_window
+  expect split_terms(units, Options {
+    levels: [Level {}, Level { min_size: 2, max_size: 1 }],
+  }) fails InvalidInput.min_above_max(1)
+
+  expect split_terms(units, Options {
+    levels: [Level { threshold: each(-0.1, 2.1, F64.nan()) }],
+  }) fails InvalidInput.threshold_out_of_range(0)
+
+  expect split_terms(units, Options {
+    forbidden_breaks: [-1],
+  }) fails InvalidInput.break_out_of_range(-1)
+
+  expect split_terms(units, Options {
+    forbidden_breaks: [3],
+  }) fails InvalidInput.break_out_of_range(3)
+}
+
+test "invalid units are refused" {
+  var units = words("a b")
+  units[1].counts["b"] = -1
+  expect split_terms(units) fails InvalidInput.negative_count(1)
+
+  good = VectorUnit { vector: [1.0], size: 1 << 56 }
+  expect split_vectors([
+    good,
+    VectorUnit { ..good, vector: [] },
+  ]) fails InvalidInput.different_length(1)
+  expect split_vectors([
+    good,
+    VectorUnit { ..good, vector: [each(F64.nan(), F64.infinity())] },
+  ]) fails InvalidInput.not_finite(1)
+
+  expect split_vectors(List.filled(127, good)) succeeds
+  expect split_vectors(List.filled(128, good)) fails InvalidInput.total_size_overflows
+}
