@@ -1,6 +1,6 @@
 // Chooses the strongest breaks that meet one level's size limits.
 
-import ./places { Level, Place, size_between }
+import ./places { Level, Place, is_ordered, size_between }
 import ./valleys { to_score }
 
 // The totals over some breaks. Gain is their strength beyond the level's threshold.
@@ -29,6 +29,14 @@ pub fn choose(
   is_divisible: fn(Size, Size) -> Bool,
 ) -> List<Size>? {
   require first < last < places.size
+  proved require is_ordered(places)
+  claim if result is some(bounds) {
+    bounds.size >= 2
+      and bounds[0] == first
+      and bounds[bounds.size - 1] == last
+      and (every bound in bounds { first <= bound <= last })
+      and every at in 1..bounds.size { fits(places, level, bounds[at - 1], bounds[at]) }
+  }
 
   threshold = to_score(level.threshold)
   var waiting = Deque.of([Candidate { place: first, merit: Merit {} }])
@@ -37,8 +45,23 @@ pub fn choose(
   // For each place from `first` on, where the best section that ends there starts.
   var links: List<Size?> = [none]
   for end in first + 1..last + 1 {
+    invariant links.size == end - first
+    invariant every at, link in links {
+      if link is some(start) { first <= start and fits(places, level, start, first + at) }
+    }
+
+    invariant every next in waiting.items() { first <= next.place < end }
+    invariant every start in starts.items() {
+      first <= start.place and is_far_enough(places, level, start.place, end - 1)
+    }
+
     while waiting.first() is some(next)
         and not level.is_too_small(size_between(places, next.place, end)) {
+      invariant every next in waiting.items() { first <= next.place < end }
+      invariant every start in starts.items() {
+        first <= start.place and is_far_enough(places, level, start.place, end)
+      }
+
       starts.push(next, is_better)
       waiting.pop_front()
     }
@@ -79,8 +102,20 @@ fn best_start(
   end: Size,
   is_divisible: fn(Size, Size) -> Bool,
 ) -> Candidate? {
+  claim every start in starts.items() { (old starts).items().has(start) }
+  claim if result is some(start) {
+    (old starts).items().has(start)
+      and start.place < places.size
+      and end < places.size
+      and not level.is_too_large(size_between(places, start.place, end))
+  }
+
   var best: Candidate? = none, set_aside = List<Candidate>()
   while starts.peek() is some(start) {
+    invariant every kept in starts.items() { (old starts).items().has(kept) }
+    invariant every kept in set_aside { (old starts).items().has(kept) }
+    invariant best is none
+
     if not level.is_too_large(size_between(places, start.place, end)) {
       if is_divisible(start.place, end) {
         best = start
@@ -99,12 +134,43 @@ fn best_start(
 
 // Follows the links back from the last place, and returns the places that it passes, in order.
 fn follow(links: [Size?], first: Size) -> List<Size>? {
+  proved require links.size > 1
+  proved require every i, link in links {
+    if link is some(start) { first <= start < first + i }
+  }
+
+  claim if result is some(bounds) {
+    bounds.size >= 2
+      and bounds[0] == first
+      and bounds[bounds.size - 1] == first + links.size - 1
+      and (every bound in bounds { first <= bound < first + links.size })
+      and every i in 1..bounds.size { links[bounds[i] - first] == some(bounds[i - 1]) }
+  }
+
   var at = first + links.size - 1
   var bounds: List<Size> = [at]
   while at > first {
+    invariant bounds.size >= 1
+      and bounds[0] == first + links.size - 1
+      and bounds[bounds.size - 1] == at
+    invariant every bound in bounds { first <= bound < first + links.size }
+    invariant every i in 1..bounds.size { links[bounds[i - 1] - first] == some(bounds[i]) }
+    decreases at
+
     at = try links[at - first]
     bounds.push(at)
   }
 
   bounds.reversed()
+}
+
+spec fn is_far_enough(places: [Place], level: Level, start: Int, end: Int) -> Bool {
+  0 <= start <= end < places.size and places[end].offset - places[start].offset >= level.min_size
+}
+
+// Whether the units between two places can be one section, going by its size.
+pub spec fn fits(places: [Place], level: Level, start: Int, end: Int) -> Bool {
+  start < end
+    and is_far_enough(places, level, start, end)
+    and if level.max_size is some(limit) { places[end].offset - places[start].offset <= limit }
 }

@@ -79,6 +79,8 @@ pub fn Features.similarities(self, window: Size) -> List<F64> {
 }
 
 fn Features.nonblank_units(self, start: Size, end: Size) -> List<Size> {
+  claim every unit in result { start <= unit < end }
+
   var units = List<Size>()
   for unit in start..end {
     if @peaks[unit] > 0.0 { units.push(unit) }
@@ -151,6 +153,7 @@ pub fn Representer.new(features: Features) -> Representer {
 // Ties go to the earliest unit. A blank unit is only chosen if they're all blank.
 pub fn Representer.choose(edit self, start: Size, end: Size) -> Size {
   require start < end
+  claim start <= result < end
 
   units = @features.nonblank_units(start, end)
   @features.add_up(units, edit @sum)

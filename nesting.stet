@@ -44,8 +44,11 @@ fn starts_for(places: [Place], level: Level, end: Size) -> Run {
 // which can be divided at the next, and so on. Past the finest level, nothing is left to do.
 pub fn Nesting.can_divide(edit self, level: Size, origin: Size, end: Size) -> Bool {
   require origin < end
+  claim terminates
 
   if level == @layers.size { return true }
+
+  // allow(deep-input): it goes one step down for each level, however long the input is.
   if origin + @layers[level].reaches[origin].explored < end { @explore(level, origin, end) }
   @layers[level].reaches[origin].has(end)
 }

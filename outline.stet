@@ -3,7 +3,8 @@
 import ./breaks
 import ./features { Features, Representer }
 import ./nesting { Nesting }
-import ./places { Level, Place, size_between }
+import ./places { Level, Place, is_ordered, size_between }
+import ./rules { Input, covers, divides, is_sound }
 import ./valleys { to_float }
 
 // The units from `start` up to but not including `end`.
@@ -20,9 +21,19 @@ pub data Section {
 }
 
 // Returns the coarsest level's sections, or none if no division meets the limits.
-pub fn build(places: [Place], levels: [Level], features: Features) -> List<Section>? {
+pub fn build(
+  places: [Place],
+  levels: [Level],
+  features: Features,
+  input: ProofOnly<Input>,
+) -> List<Section>? {
+  proved require places.size >= 2 and describes(places, input)
+  claim if result is some(found) {
+    divides(found, places[0].unit, places[places.size - 1].unit, input, levels, 0)
+  }
+
   var nesting = Nesting.new(places, levels), representer = Representer.new(features)
-  divide(places, levels, 0, 0, places.size - 1, edit nesting, edit representer)
+  divide(places, levels, 0, 0, places.size - 1, edit nesting, edit representer, input)
 }
 
 fn divide(
@@ -33,7 +44,15 @@ fn divide(
   last: Size,
   edit nesting: Nesting,
   edit representer: Representer,
+  input: ProofOnly<Input>,
 ) -> List<Section>? {
+  proved require first < last < places.size and level <= levels.size and describes(places, input)
+  claim if result is some(found) {
+    divides(found, places[first].unit, places[last].unit, input, levels, level)
+  }
+
+  decreases levels.size - level
+
   var sections = List<Section>()
   if level == levels.size { return sections }
 
@@ -45,8 +64,16 @@ fn divide(
     (start, end) => nesting.can_divide(level + 1, start, end),
   )
   for at in 1..bounds.size {
+    invariant covers(sections, places[first].unit, places[bounds[at - 1]].unit)
+    invariant every section in sections {
+      is_sound(section, input, levels[level])
+        and divides(section.children, section.start, section.end, input, levels, level + 1)
+    }
+
     (start, end) = (bounds[at - 1], bounds[at])
-    children = divide(places, levels, level + 1, start, end, edit nesting, edit representer)
+
+    // allow(deep-input): it goes one step down for each level, however long the input is.
+    children = divide(places, levels, level + 1, start, end, edit nesting, edit representer, input)
       else panic("a section is only chosen if the finer levels can divide it")
 
     sections.push(Section {
@@ -60,4 +87,13 @@ fn divide(
   }
 
   sections
+}
+
+// Whether the places are in order, have the right offsets, and leave out the forbidden breaks.
+pub spec fn describes(places: [Place], input: Input) -> Bool {
+  is_ordered(places) and every place in places {
+    place.unit <= input.sizes.size
+      and place.offset == input.sizes[..place.unit].sum()
+      and (place.unit == 0 or place.unit == input.sizes.size or not input.forbidden.has(place.unit))
+  }
 }

@@ -34,9 +34,18 @@ pub fn list_places(
   depths: [Score],
 ) -> List<Place> {
   require is_allowed.size == sizes.size - 1
+  claim result.size >= 2 and result[0].unit == 0 and result[result.size - 1].unit == sizes.size
+  claim is_ordered(result)
+  claim every place in result { is_place(place, sizes, is_allowed) }
 
   var places: List<Place> = [Place { unit: 0, offset: 0 }], offset = 0
   for gap in 0..is_allowed.size {
+    invariant offset == sizes[..gap].sum()
+    invariant places.size >= 1 and places[0].unit == 0 and is_ordered(places)
+    invariant every place in places {
+      place.unit <= gap and place.offset <= offset and is_place(place, sizes, is_allowed)
+    }
+
     offset += sizes[gap]
     if is_allowed[gap] {
       places.push(Place { unit: gap + 1, offset, similarity: curve[gap], strength: depths[gap] })
@@ -50,4 +59,18 @@ pub fn list_places(
 // Takes two indexes into `places`.
 pub fn size_between(places: [Place], start: Size, end: Size) -> Int {
   places[end].offset - places[start].offset
+}
+
+pub spec fn is_ordered(places: [Place]) -> Bool {
+  every j in 0..places.size {
+    every i in 0..j {
+      places[i].unit < places[j].unit and places[i].offset <= places[j].offset
+    }
+  }
+}
+
+pub spec fn is_place(place: Place, sizes: [Size], is_allowed: [Bool]) -> Bool {
+  place.unit <= sizes.size
+    and place.offset == sizes[..place.unit].sum()
+    and (is_allowed.get(place.unit - 1) else true)
 }

@@ -8,6 +8,7 @@ import ./features { Features }
 import ./obstructions
 import ./outline
 import ./places
+import ./rules { Input }
 import ./valleys
 
 pub type Level = places.Level
@@ -68,6 +69,9 @@ pub InvalidInput is Shown {
 // size limits.
 pub fn split_terms(units: [TermUnit], options: Options = Options {}) -> Outline
     fails InvalidInput | Obstruction {
+  claim if succeeds { is_outline(result, units.map(unit => unit.size), options) }
+  claim terminates
+
   for index, unit in units {
     if unit.counts.any((_, count) => count < 0) { fail InvalidInput.negative_count(index) }
   }
@@ -79,6 +83,9 @@ pub fn split_terms(units: [TermUnit], options: Options = Options {}) -> Outline
 // division meets the size limits.
 pub fn split_vectors(units: [VectorUnit], options: Options = Options {}) -> Outline
     fails InvalidInput | Obstruction {
+  claim if succeeds { is_outline(result, units.map(unit => unit.size), options) }
+  claim terminates
+
   for index, unit in units {
     if unit.vector.size != units[0].vector.size { fail InvalidInput.different_length(index) }
     if not unit.vector.all(number => number.is_finite()) { fail InvalidInput.not_finite(index) }
@@ -92,6 +99,8 @@ pub fn split_vectors(units: [VectorUnit], options: Options = Options {}) -> Outl
 }
 
 fn split(features: Features, sizes: [Size], options: Options) -> Outline {
+  claim if succeeds { is_outline(result, sizes, options) }
+
   check(sizes, options)
   if sizes.is_empty() { return Outline { sections: [], gaps: [] } }
 
@@ -99,7 +108,8 @@ fn split(features: Features, sizes: [Size], options: Options) -> Outline {
   curve = valleys.smooth(features.similarities(options.window), options.smoothing)
   depths = valleys.depths(curve, is_allowed)
   candidates = places.list_places(sizes, is_allowed, curve, depths)
-  sections = outline.build(candidates, options.levels, features) else {
+  spec input = Input { sizes, forbidden: options.forbidden_breaks }
+  sections = outline.build(candidates, options.levels, features, proof_only(input)) else {
     fail obstructions.find_obstruction(candidates, options.levels)
       else panic("both searches agree on whether there's a division")
   }
@@ -134,6 +144,9 @@ fn check(sizes: [Size], options: Options) {
 
 // Item i is for the gap after unit i.
 fn allowed_gaps(unit_count: Size, forbidden_breaks: [Int]) -> List<Bool> {
+  claim result.size == unit_count - 1
+  claim every gap, is_allowed in result { is_allowed == not forbidden_breaks.has(gap + 1) }
+
   forbidden = Set.of(forbidden_breaks)
   List.filled_by(unit_count - 1, gap => not forbidden.has(gap + 1))
 }
@@ -148,4 +161,11 @@ pub fn Outline.at_level(self, level: Size) -> List<Section> {
   }
 
   sections
+}
+
+// Whether the sections cover units of these sizes, nest, meet each level's limits and avoid the
+// forbidden breaks.
+pub spec fn is_outline(found: Outline, sizes: [Size], options: Options) -> Bool {
+  input = Input { sizes, forbidden: options.forbidden_breaks }
+  options.levels.size > 0 and rules.divides(found.sections, 0, sizes.size, input, options.levels, 0)
 }
