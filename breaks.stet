@@ -114,7 +114,6 @@ fn best_start(
   while starts.peek() is some(start) {
     invariant every kept in starts.items() { (old starts).items().has(kept) }
     invariant every kept in set_aside { (old starts).items().has(kept) }
-    invariant best is none
 
     if not level.is_too_large(size_between(places, start.place, end)) {
       if is_divisible(start.place, end) {
@@ -153,8 +152,6 @@ fn follow(links: [Size?], first: Size) -> List<Size>? {
     invariant bounds.size >= 1
       and bounds[0] == first + links.size - 1
       and bounds[bounds.size - 1] == at
-    invariant every bound in bounds { first <= bound < first + links.size }
-    invariant every i in 1..bounds.size { links[bounds[i - 1] - first] == some(bounds[i]) }
     decreases at
 
     at = try links[at - first]

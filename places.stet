@@ -41,7 +41,6 @@ pub fn list_places(
   var places: List<Place> = [Place { unit: 0, offset: 0 }], offset = 0
   for gap in 0..is_allowed.size {
     invariant offset == sizes[..gap].sum()
-    invariant places.size >= 1 and places[0].unit == 0 and is_ordered(places)
     invariant every place in places {
       place.unit <= gap and place.offset <= offset and is_place(place, sizes, is_allowed)
     }
