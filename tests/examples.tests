@@ -118,3 +118,15 @@ test "invalid units are refused" {
   expect split_vectors(List.filled(127, good)) succeeds
   expect split_vectors(List.filled(128, good)) fails InvalidInput.total_size_overflows
 }
+
+test "any finite numbers and any window give scores in range" (
+  vectors: List<[F64; 2]>,
+  window: Size,
+  smoothing: Size,
+) {
+  finite = vectors.filter(vector => vector.all(number => number.is_finite()))
+  units = finite.map(vector => VectorUnit { vector: copy vector[..], size: 1 })
+  found = split_vectors(units, Options { window: max(window, 1), smoothing })
+  expect found.gaps.all(gap => -1.0 <= gap.similarity <= 1.0 and 0.0 <= gap.strength <= 2.0)
+  expect found.sections.sum(section => section.size) == units.size
+}
