@@ -13,3 +13,16 @@
 5. I'm told that there's no division only if there really is none, and I'm shown the units that are in the way.
 6. No other breaks that fit my limits are stronger than the ones that I get.
 7. A section's representative is one of its own units, and none of the others is more like the section.
+
+## Other rules
+- Units are added up as they're given, so a long sentence or a long vector weighs more than a short one. A unit's size only counts toward the limits.
+- A unit with no terms, or a vector of zeros, is passed over when windows are filled. It's a representative only if its whole section is like that.
+- If one side of a gap has no features, or they cancel out, the similarity is 0.
+- A dip needs a higher gap on both sides, so the first and last gaps have no strength.
+- Of the equal gaps at the bottom of a dip, the first allowed one gets the strength.
+- Smoothing weighs nearer gaps more, as 1, 2, 1 by default.
+- Similarities and thresholds are rounded to nine decimal places before they're compared.
+- Between divisions of equal strength, the one with fewer breaks wins, then the one with less similarity across its breaks, and then the one with later breaks. Between equal representatives, the earliest wins.
+- A unit may have a size of 0, but a section always has at least one unit.
+- Forbidden breaks may repeat and come in any order. Forbidding 0 or the number of units does nothing, and a number outside those is refused.
+- If several things are in the way, one is reported, by the order of README.md's table of causes, except that `:leftover` and `:no_break_fits` rank together.

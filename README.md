@@ -1,2 +1,82 @@
 # sections
-A Stet package that splits a sequence of passages or feature vectors into nested sections, where the subject changes. SPEC.md describes it, and NOTES.md lists its rules.
+A Stet package that finds where the subject changes in a transcript, in notes or in any sequence of feature vectors. You give it units, such as sentences, as term counts or vectors with their sizes. It returns nested sections that meet your size limits and avoid the breaks that you forbid, or tells you which units make that impossible.
+
+Add it with `stet add PATH_TO_THIS_FOLDER local/sections`.
+
+```stet
+import local/sections { Level, Options, TermUnit }
+
+fn main() {
+  lines = [
+    "soil compost beds", "compost beds tomatoes", "tomatoes soil beds", "soil compost tomatoes",
+    "budget fees money", "fees members money", "budget members fees", "money budget fees",
+  ]
+
+  units = lines.map(line => {
+    var counts = Map<Text, Int>()
+    for word in line.words() { counts.increment(word) }
+    TermUnit { counts, size: line.words().count() }
+  })
+
+  options = Options { levels: [Level { min_size: 6, max_size: 18 }], forbidden_breaks: [2] }
+  for section in sections.split_terms(units, options).sections {
+    Console.print("{section.start}..{section.end}: {lines[section.representative]}")
+  }
+}
+```
+```text
+0..4: soil compost beds
+4..8: budget fees money
+```
+
+Leave out words such as "the" when you count terms, since they make every unit look alike. For embeddings, call `split_vectors` with a list of `VectorUnit { vector, size }`. demo/main.stet outlines a meeting on two levels.
+
+## Options
+Units are numbered from 0, a range leaves out its end, and a break has the number of the unit that follows it. Sizes are in whatever you like, such as words, tokens or seconds.
+
+| Option | Default | Meaning |
+|-|-|-|
+| `levels` | `[Level {}]` | A `Level` for each depth of nesting, coarsest first |
+| `forbidden_breaks` | `[]` | Units that mustn't be parted from the one before |
+| `window` | 3 | How many units are compared on each side of a gap |
+| `smoothing` | 1 | How many gaps on each side are averaged into a gap's similarity |
+| A level's `min_size`, `max_size` | 0, none | Inclusive limits on a section's total size |
+| A level's `threshold` | 0.1 | What a break costs, from 0 to 2. Raise it for fewer sections |
+
+## The result
+An `Outline` has the coarsest level's `sections`, and `at_level(n)` lists all those of any level. Its `gaps` give every gap's similarity and strength, which helps in choosing thresholds.
+
+| A section's field | Meaning |
+|-|-|
+| `start`, `end`, `size` | Its range of units, and their total size |
+| `representative` | The unit with the highest cosine to the sum of the section's units |
+| `strength` | The strength of the break at `start`, or none at the start of the input |
+| `children` | The next level's sections. If that level makes no break here, there's just one |
+
+A call fails with `InvalidInput` for such things as a NaN, vectors of different lengths or a minimum above its maximum. If no division meets the limits, it fails with an `Obstruction`. That has the `level`, the `start`, `end` and `size` of the units in the way, and a `cause`. Both print as a sentence.
+
+| Cause | Those units |
+|-|-|
+| `:unbreakable` | are over the maximum, and are one unit or have only forbidden breaks |
+| `:input_too_small` | are the whole input, and are under the minimum |
+| `:leftover` | are what's left after the furthest that sections can reach, and are under the minimum |
+| `:no_break_fits` | follow the furthest that sections can reach, and have no allowed break within the limits |
+| `:levels_conflict` | follow the furthest that sections can reach while also meeting the finer levels' limits |
+
+## How breaks are chosen
+1. A gap's similarity is the cosine between the sums of the units on each side, averaged with its neighbors'.
+2. Its strength is how far the similarity climbs from it, on the side where it climbs less, before reaching a lower allowed gap or the end. So only the bottom of a dip has any strength, and if that's forbidden, the dip goes to its lowest allowed gap.
+3. Each level, coarsest first, takes the breaks with the largest total of strength less threshold, among those that meet its limits and leave the finer levels able to meet theirs. It makes a weak break only for the sake of the limits.
+
+On one core, 100,000 units take about 0.3 s, as term counts on three levels or as vectors of 384 numbers, and a million take about 3 s. Time grows with the window, and at worst with the number of units times the square of the units in a coarse section. A fine level of exactly 100 or 101 units, inside one of at least 1,000, takes 4 s for 100,000.
+
+## What's proved and what's tested
+Proved, whenever `split_terms` or `split_vectors` returns an outline (rules.stet):
+- The sections cover every unit once and in order, and each section's children do the same for it, down to the finest level.
+- No section starts at a forbidden break.
+- Each section's size is the total of its units', and is within its level's limits.
+- Each representative is one of its section's own units.
+
+Both calls are also proved to end.
+
+Only tested, on short inputs against a model that tries every division: that a call fails only when there's no division, that what an obstruction says is true, that the breaks are the strongest, and that similarities and representatives are right. Strengths are tested against a plain walk along the curve. `at_level` and the refusal of invalid input are tested by examples, and test/scale.stet checks that planted topics are found in 100,000 units. Indexes and arithmetic that the compiler can't prove safe are checked at run time.
