@@ -17,7 +17,7 @@
 ## Other rules
 - Units are added up as they're given, so a long sentence or a long vector weighs more than a short one. A unit's size only counts toward the limits.
 - A unit with no terms, or a vector of zeros, is passed over when windows are filled. It's a representative only if its whole section is like that.
-- If one side of a gap has no features, or they cancel out, the similarity is 0.
+- If one side of a gap has no features, or they cancel out, the similarity is 0. They have to cancel exactly, as the floats that they are: 3, -2 and -1 do, but 0.3, -0.2 and -0.1 leave a trace, which counts like any other sum.
 - A dip needs a higher gap on both sides, so the first and last gaps have no strength.
 - Of the equal gaps at the bottom of a dip, the first allowed one gets the strength.
 - Smoothing weighs nearer gaps more, as 1, 2, 1 by default.

@@ -1,5 +1,6 @@
 // Measures how alike groups of units are, whether they came as term counts or as vectors.
 
+import math
 import ./valleys { to_score }
 
 data Term { dimension: Size, count: F64 }
@@ -124,13 +125,36 @@ fn Features.units_to_visit(self, units: [Size]) -> [Size] {
   }
 }
 
-// Adds nonblank units to a sum. They're all divided by their largest weight, which doesn't change a
-// cosine, and keeps very large or small weights from overflowing or vanishing when they're squared.
+// Adds nonblank units to a sum that starts as zeros. They're all divided by their largest weight,
+// which doesn't change a cosine, and keeps very large or small weights from overflowing or
+// vanishing when they're squared.
 fn Features.add_up(self, units: [Size], edit sum: [F64]) {
   var peak = 0.0
   for unit in units { peak = max(peak, @peaks[unit]) }
   for unit in units {
     @rows.each(unit, (dimension, weight) => sum[dimension] += weight / peak)
+  }
+
+  // If the units nearly cancel out, rounding error could be most of what's left. Counts are never
+  // negative, so only vectors can do that.
+  if @rows is :dense(vectors) and not units.is_empty() and sum.all(total => total.abs() < 1e-3) {
+    add_up_exactly(vectors, units, edit sum)
+  }
+}
+
+// Sets `sum` to the units' exact sum, divided by its own largest weight unless it's all zeros. It's
+// far slower than a running total.
+fn add_up_exactly(vectors: [[F64]], units: [Size], edit sum: [F64]) {
+  var peak = 0.0
+  for dimension, edit total in sum {
+    var exact = math.ExactSum.new()
+    for unit in units { exact.add(vectors[unit][dimension]) }
+    total = exact.value()
+    peak = max(peak, total.abs())
+  }
+
+  if peak > 0.0 {
+    for edit total in sum { total /= peak }
   }
 }
 

@@ -1,3 +1,5 @@
+import random
+
 fn of_vectors(vectors: [List<F64>], window: Size) -> List<F64> {
   Features.of_vectors(vectors.map(vector => vector[..])).similarities(window)
 }
@@ -23,6 +25,19 @@ test "blank units don't look like a change of subject" {
 test "a side with nothing on it, or whose units cancel out, is like nothing" {
   expect of_vectors([[0.0], [1.0], [0.0]], 1) == [0.0, 0.0]
   expect of_vectors([[1.0], [-1.0], [1.0]], 2) == [0.0, 0.0]
+}
+
+test "a side cancels out even if adding it up would leave a rounding error" {
+  expect of_vectors([[3.0], [-2.0], [-1.0], [1.0]], 3)[2] == 0.0
+  expect of_vectors([[1.0], [3.0], [-2.0], [-1.0]], 3)[0] == 0.0
+  expect of_vectors([[0.1], [0.7], [-0.1], [-0.7], [1.0]], 4)[3] == 0.0
+}
+
+test "whatever is left when large units cancel out still counts" {
+  large = each(3.0, 1e20, F64.max_value())
+  small = each(5e-324, 1e-200, 1e-15, 1e-9)
+  vectors: List<List<F64>> = [[large, 0.0], [3.0 * small, 4.0 * small], [-large, 0.0], [1.0, 0.0]]
+  expect are_near(of_vectors(vectors, 3)[2..], [0.6])
 }
 
 test "fewer than two units have no gaps" {
@@ -71,7 +86,24 @@ test representative {
   [[9.0, 0.0], [0.0, 9.0], [1e-300, 1e-300]] => 2
   // Ties go to the earliest, even where rounding error would favor another.
   [[0.1, 0.7], [0.3, 2.1], [1.0, 7.0]]       => 0
+  [[5.0], [-4.0], [-1.0]]                    => 0
+  // The sum is -1, though a running total would lose it.
+  [[1e20], [-1.0], [-1e20]]                  => 1
   // Blank units come last, even if the others cancel out.
   [[0.0], [1.0], [-1.0]]                     => 1
   [[0.0], [0.0]]                             => 0
+}
+
+test "any vectors cancel out with their opposites, in any order" (
+  drawn: List<[F64; 2]>,
+  seed: u32,
+) {
+  var vectors: List<List<F64>> = [[0.1, 0.7], [-0.1, -0.7]], rng = random.new(seed)
+  for [x, y] in drawn {
+    if x.is_finite() and y.is_finite() { vectors.append([[x, y], [-x, -y]]) }
+  }
+
+  rng.shuffle(edit vectors)
+  expect of_vectors(vectors + [[1.0, 2.0]], vectors.size).last() == 0.0
+  expect representative(vectors) == vectors.find_where(vector => vector != [0.0, 0.0])
 }
