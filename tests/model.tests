@@ -1,14 +1,38 @@
 // Compares the package with a slow model, which lists every possible division of a short input.
 
+import math
 import random
-import sections { Gap, Level, Obstruction, Options, Section, VectorUnit, split_vectors }
-
-data Case { units: List<VectorUnit>, options: Options }
+import sections {
+  Cause, Gap, Level, Obstruction, Options, Outline, Section, TermUnit, VectorUnit, split_terms,
+  split_vectors,
+}
 
 // The numbers are few and small, so that ties, blank units and tight limits are common.
-fn draw_case(edit rng: random.Rng) -> Case {
+type Kind =
+  | plane   // Vectors that point in many directions.
+  | line    // Multiples of one vector, which often cancel out, and don't divide evenly.
+  | counts  // These are given to the package as term counts.
+
+data Case { kind: Kind, units: List<VectorUnit>, options: Options }
+
+const dimensions = 4
+
+fn draw_vector(kind: Kind, edit rng: random.Rng) -> List<F64> {
+  numbers: List<Int> = match kind {
+    :plane => [rng.between(-1, 2), rng.between(-1, 2), 0, 0]
+    :line => {
+      times = rng.between(-5, 5)
+      [0, times, 0, 7 * times]
+    }
+    :counts => List.filled_by(dimensions, _ => if rng.chance(0.6) { 0 } else { rng.between(1, 5) })
+  }
+
+  numbers.map(number => F64(number))
+}
+
+fn draw_case(kind: Kind, edit rng: random.Rng) -> Case {
   units = List.filled_by(rng.between(1, 9), _ => VectorUnit {
-    vector: List.filled_by(2, _ => F64(rng.between(-1, 2))),
+    vector: draw_vector(kind, edit rng),
     size: rng.below(4),
   })
 
@@ -24,6 +48,7 @@ fn draw_case(edit rng: random.Rng) -> Case {
 
   forbidden_breaks = List.filled_by(rng.below(3), _ => rng.between(0, units.size))
   Case {
+    kind,
     units,
     options: Options {
       levels,
@@ -31,6 +56,27 @@ fn draw_case(edit rng: random.Rng) -> Case {
       window: rng.between(1, 3),
       smoothing: rng.below(3),
     },
+  }
+}
+
+// Each unit lists its terms in another order, and every other one lists those that it lacks too.
+fn Case.term_units(self) -> List<TermUnit> {
+  List.filled_by(@units.size, unit => {
+    var counts = Map<Text, Int>()
+    for turn in unit..unit + dimensions {
+      axis = turn % dimensions
+      count = @units[unit].vector[axis].to_int() else panic("a count is small")
+      if count > 0 or unit % 2 == 1 { counts["term {axis}"] = count }
+    }
+
+    TermUnit { counts, size: @units[unit].size }
+  })
+}
+
+fn Case.split(self) -> Outline {
+  match @kind {
+    :plane | :line => split_vectors(@units, @options)
+    :counts => split_terms(@term_units(), @options)
   }
 }
 
@@ -53,9 +99,65 @@ fn Case.divisions(self, levels: [Level], start: Int, end: Int) -> List<List<Int>
   found
 }
 
-fn Case.can_reach(self, levels: [Level], end: Int) -> Bool {
-  is_allowed = end == 0 or end == @units.size or not @options.forbidden_breaks.has(end)
-  is_allowed and not @divisions(levels, 0, end).is_empty()
+// Lists where a section may start or end.
+fn Case.edges(self) -> List<Int> {
+  List
+    .filled_by(@units.size + 1, unit => unit)
+    .filter(unit => unit == 0 or unit == @units.size or not @options.forbidden_breaks.has(unit))
+}
+
+// Returns the furthest that sections can reach from the start of the input.
+fn Case.reach(self, levels: [Level]) -> Int {
+  @edges().last_where(end => not @divisions(levels, 0, end).is_empty())
+    else panic("the start is always reached")
+}
+
+fn Case.is_over(self, level: Int, start: Int, end: Int) -> Bool {
+  @options.levels[level].max_size is some(limit) and @size(start, end) > limit
+}
+
+fn Case.blame(self, cause: Cause, level: Int, start: Int, end: Int) -> Obstruction {
+  Obstruction { cause, level, start, end, size: @size(start, end) }
+}
+
+// Blames the units from `start` up to the first edge that's past the maximum, or else all the rest.
+fn Case.blame_next(self, cause: Cause, level: Int, start: Int) -> Obstruction {
+  end = @edges().first_where(edge => edge > start and @is_over(level, start, edge)) else @units.size
+  @blame(cause, level, start, end)
+}
+
+// Lists everything that's in the way, by level and then by position.
+fn Case.obstructions(self) -> List<Obstruction> {
+  (levels, count, edges) = (@options.levels, @units.size, @edges())
+  var found = List<Obstruction>()
+  for level, limits in levels {
+    for at in 1..edges.size {
+      if @is_over(level, edges[at - 1], edges[at]) {
+        found.push(@blame(:unbreakable, level, edges[at - 1], edges[at]))
+      }
+    }
+
+    if @size(0, count) < limits.min_size { found.push(@blame(:input_too_small, level, 0, count)) }
+
+    alone = @reach([limits])
+    together = @reach(levels[level..])
+    if alone < count and @size(alone, count) < limits.min_size {
+      found.push(@blame(:leftover, level, alone, count))
+    } else if alone < count {
+      found.push(@blame_next(:no_break_fits, level, alone))
+    } else if together < count and @reach(levels[level + 1..]) == count {
+      found.push(@blame_next(:levels_conflict, level, together))
+    }
+  }
+
+  found
+}
+
+table priority(cause: Cause) -> Int {
+  :unbreakable                => 0
+  :input_too_small            => 1
+  :leftover or :no_break_fits => 2
+  :levels_conflict            => 3
 }
 
 fn billionths(number: F64) -> Int {
@@ -63,19 +165,20 @@ fn billionths(number: F64) -> Int {
 }
 
 // Orders divisions from the worst to the best.
-fn rank(starts: [Int], gaps: [Gap], level: Level) -> (Int, Int, Int) {
+fn rank(starts: [Int], gaps: [Gap], level: Level) -> (Int, Int, Int, List<Int>) {
   used = gaps.filter(gap => starts[1..].has(gap.unit))
   gain = used.sum(gap => billionths(gap.strength) - billionths(level.threshold))
-  (gain, -used.size, -used.sum(gap => billionths(gap.similarity)))
+  (gain, -used.size, -used.sum(gap => billionths(gap.similarity)), starts.reversed())
 }
 
+// The numbers are whole, so the sum is exact.
 fn total(units: [VectorUnit]) -> List<F64> {
-  List.filled_by(2, axis => units.sum(unit => unit.vector[axis]))
+  List.filled_by(dimensions, axis => units.sum(unit => unit.vector[axis]))
 }
 
 fn cosine(a: [F64], b: [F64]) -> F64 {
-  lengths = a[0].hypot(a[1]) * b[0].hypot(b[1])
-  if lengths == 0.0 { 0.0 } else { (a[0] * b[0] + a[1] * b[1]) / lengths }
+  lengths = (math.dot(a, a) * math.dot(b, b)).sqrt()
+  if lengths == 0.0 { 0.0 } else { math.dot(a, b) / lengths }
 }
 
 fn has_features(unit: VectorUnit) -> Bool { unit.vector.any(number => number != 0.0) }
@@ -101,14 +204,30 @@ fn Case.check_similarities(self, gaps: [Gap]) {
   }
 }
 
-fn Case.check_representative(self, section: Section) {
-  members = @units[section.start..section.end]
-  chosen = @units[section.representative]
-  expect section.start <= section.representative < section.end
-  for other in members.filter(has_features) {
-    expect has_features(chosen)
-    expect cosine(chosen.vector, total(members)) >= cosine(other.vector, total(members)) - 1e-8
+// Walks outward from each gap, as far as a lower allowed one. Of equal gaps, the first is lower.
+fn Case.check_strengths(self, gaps: [Gap]) {
+  allowed = gaps.filter(gap => not @options.forbidden_breaks.has(gap.unit))
+  for gap in gaps {
+    lower = allowed.filter(other => (other.similarity, other.unit) < (gap.similarity, gap.unit))
+    from = lower.last_where(other => other.unit < gap.unit)?.unit else 0
+    to = lower.first_where(other => other.unit > gap.unit)?.unit else @units.size
+    climb = min(highest(gaps[from..gap.unit]), highest(gaps[gap.unit - 1..to - 1])) - gap.similarity
+    expect billionths(gap.strength) == if allowed.has(gap) { billionths(climb) } else { 0 }
   }
+}
+
+fn highest(gaps: [Gap]) -> F64 {
+  gaps.map(gap => gap.similarity).max() else panic("each side includes the gap itself")
+}
+
+// Returns the earliest of the units that are most like the range.
+fn Case.representative(self, start: Int, end: Int) -> Int {
+  sum = total(@units[start..end])
+  List
+      .filled_by(end - start, at => start + at)
+      .filter(unit => has_features(@units[unit]))
+      .max_by(unit => (billionths(cosine(@units[unit].vector, sum)), -unit))
+    else start
 }
 
 fn Case.check_sections(self, found: [Section], gaps: [Gap], levels: [Level], start: Int, end: Int) {
@@ -125,62 +244,55 @@ fn Case.check_sections(self, found: [Section], gaps: [Gap], levels: [Level], sta
     expect section.end == (starts.get(at + 1) else end)
     expect section.size == @size(section.start, section.end)
     expect section.strength == gaps.first_where(gap => gap.unit == section.start)?.strength
-    @check_representative(section)
+    expect section.representative == @representative(section.start, section.end)
     @check_sections(section.children, gaps, levels[1..], section.start, section.end)
   }
 }
 
 // Checks that there's no division, and that what the obstruction says is true.
 fn Case.check_obstruction(self, found: Obstruction) {
-  Obstruction { cause, level, start, end, size } = found
-  levels = @options.levels
-  count = @units.size
-  expect not @can_reach(levels, count)
-  expect start < end and size == @size(start, end)
-
-  is_over = size > (levels[level].max_size else size)
-  is_under = size < levels[level].min_size
-  alone = levels[level..level + 1]
-  match cause {
-    :unbreakable => {
-      expect is_over
-      for unit in start + 1..end { expect @options.forbidden_breaks.has(unit) }
-    }
-    :input_too_small => expect is_under and start == 0 and end == count
-    :leftover => expect is_under and end == count and @stops_at(alone, start)
-    :no_break_fits => expect is_over and @stops_at(alone, start)
-    :levels_conflict => {
-      expect @can_reach(alone, count) and @can_reach(levels[level + 1..], count)
-      expect @stops_at(levels[level..], start)
-    }
-  }
+  expect @reach(@options.levels) < @units.size
+  expect found == @obstructions().min_by(other => priority(other.cause))
+  expect found.start < found.end
+  if found.cause is :no_break_fits { expect @is_over(found.level, found.start, found.end) }
 }
 
-fn Case.stops_at(self, levels: [Level], unit: Int) -> Bool {
-  @can_reach(levels, unit)
-    and every later in unit + 1..@units.size + 1 { not @can_reach(levels, later) }
+// Each level lists every unit once and in order, and there's nothing past the finest.
+fn Case.check_levels(self, found: Outline) {
+  for level in 0..@options.levels.size {
+    listed = found.at_level(level)
+      .flat_map(section => List.filled_by(section.end - section.start, at => section.start + at))
+    expect listed == List.filled_by(@units.size, unit => unit)
+  }
+
+  expect found.at_level(@options.levels.size).is_empty()
 }
 
 // Returns the name of the way that it ended.
 fn Case.check(self) -> Text {
-  found = split_vectors(@units, @options) catch Obstruction(obstruction) {
+  found = @split() catch Obstruction(obstruction) {
     @check_obstruction(obstruction)
     return obstruction.cause.name
   }
 
   @check_similarities(found.gaps)
+  @check_strengths(found.gaps)
   @check_sections(found.sections, found.gaps, @options.levels, 0, @units.size)
+  @check_levels(found)
   "divided"
 }
 
-test "it gives the best division, or a true obstruction" (seed: u32) {
+test "it gives the best division, or the first obstruction" (seed: u32) {
   var rng = random.new(seed)
-  for _ in 0..10 { _ = draw_case(edit rng).check() }
+  for kind in Kind.all {
+    for _ in 0..10 { _ = draw_case(kind, edit rng).check() }
+  }
 }
 
 test "the drawn cases end in every way" {
+  kind = each(Kind.all)
   var rng = random.new(1), endings = Map<Text, Int>()
-  for _ in 0..3000 { endings.increment(draw_case(edit rng).check()) }
+  for _ in 0..3000 { endings.increment(draw_case(kind, edit rng).check()) }
   expect endings.size == 6 and endings.all((_, count) => count >= 10)
   expect endings["divided"] >= 500
 }
