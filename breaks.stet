@@ -1,6 +1,7 @@
 // Chooses the strongest breaks that meet one level's size limits.
 
-import ./places { Level, Place, is_ordered, size_between }
+import ./nesting { Nesting }
+import ./places { Level, Place, fits, is_far_enough, is_ordered, size_between }
 import ./valleys { to_score }
 
 // The totals over some breaks. Gain is their strength beyond the level's threshold.
@@ -16,50 +17,54 @@ fn is_better(a: Candidate, b: Candidate) -> Bool {
 }
 
 // Divides the units between two places into sections. Returns the places that bound them, from
-// `first` to `last`, or none if no division meets the limits. `is_divisible` says whether the finer
-// levels can divide the stretch between two places, and a section is only used if they can.
+// `first` to `last`, or none if no division meets the limits. A section is only used if the finer
+// levels can divide it.
 //
 // The best division up to a place is the best one up to an earlier place, and one more section. A
 // heap holds the earlier places that are far enough back, with the best on top.
 pub fn choose(
   places: [Place],
-  level: Level,
+  levels: [Level],
+  level: Size,
   first: Size,
   last: Size,
-  is_divisible: fn(Size, Size) -> Bool,
+  edit nesting: Nesting,
 ) -> List<Size>? {
   require first < last < places.size
-  proved require is_ordered(places)
+  proved require is_ordered(places) and level < levels.size and nesting.is_for(places, levels)
+  claim nesting.is_for(places, levels)
   claim if result is some(bounds) {
     bounds.size >= 2
       and bounds[0] == first
       and bounds[bounds.size - 1] == last
       and (every bound in bounds { first <= bound <= last })
-      and every at in 1..bounds.size { fits(places, level, bounds[at - 1], bounds[at]) }
+      and every at in 1..bounds.size { fits(places, levels[level], bounds[at - 1], bounds[at]) }
   }
 
-  threshold = to_score(level.threshold)
+  threshold = to_score(levels[level].threshold)
   var waiting = Deque.of([Candidate { place: first, merit: Merit {} }])
   var starts = Heap<Candidate>()
 
   // For each place from `first` on, where the best section that ends there starts.
   var links: List<Size?> = [none]
   for end in first + 1..last + 1 {
-    invariant links.size == end - first
+    invariant links.size == end - first and nesting.is_for(places, levels)
     invariant every at, link in links {
-      if link is some(start) { first <= start and fits(places, level, start, first + at) }
+      if link is some(start) {
+        first <= start and fits(places, levels[level], start, first + at)
+      }
     }
 
     invariant every next in waiting.items() { first <= next.place < end }
     invariant every start in starts.items() {
-      first <= start.place and is_far_enough(places, level, start.place, end - 1)
+      first <= start.place and is_far_enough(places, levels[level], start.place, end - 1)
     }
 
     while waiting.first() is some(next)
-        and not level.is_too_small(size_between(places, next.place, end)) {
+        and not levels[level].is_too_small(size_between(places, next.place, end)) {
       invariant every next in waiting.items() { first <= next.place < end }
       invariant every start in starts.items() {
-        first <= start.place and is_far_enough(places, level, start.place, end)
+        first <= start.place and is_far_enough(places, levels[level], start.place, end)
       }
 
       starts.push(next, is_better)
@@ -67,8 +72,8 @@ pub fn choose(
     }
 
     // If the finer levels can't get here at all, there's no need to try each start.
-    start = if is_divisible(first, end) {
-      best_start(edit starts, places, level, end, is_divisible)
+    start = if nesting.can_divide(level + 1, first, end) {
+      best_start(edit starts, places, levels, level, end, edit nesting)
     } else {
       none
     }
@@ -98,25 +103,30 @@ fn Merit.with_break(self, place: Place, threshold: Int) -> Merit {
 fn best_start(
   edit starts: Heap<Candidate>,
   places: [Place],
-  level: Level,
+  levels: [Level],
+  level: Size,
   end: Size,
-  is_divisible: fn(Size, Size) -> Bool,
+  edit nesting: Nesting,
 ) -> Candidate? {
+  proved require level < levels.size and end < places.size and nesting.is_for(places, levels)
+  proved require every start in starts.items() { start.place < end }
+  claim nesting.is_for(places, levels)
   claim every start in starts.items() { (old starts).items().has(start) }
   claim if result is some(start) {
     (old starts).items().has(start)
       and start.place < places.size
       and end < places.size
-      and not level.is_too_large(size_between(places, start.place, end))
+      and not levels[level].is_too_large(size_between(places, start.place, end))
   }
 
   var best: Candidate? = none, set_aside = List<Candidate>()
   while starts.peek() is some(start) {
+    invariant nesting.is_for(places, levels)
     invariant every kept in starts.items() { (old starts).items().has(kept) }
     invariant every kept in set_aside { (old starts).items().has(kept) }
 
-    if not level.is_too_large(size_between(places, start.place, end)) {
-      if is_divisible(start.place, end) {
+    if not levels[level].is_too_large(size_between(places, start.place, end)) {
+      if nesting.can_divide(level + 1, start.place, end) {
         best = start
         break
       }
@@ -159,15 +169,4 @@ fn follow(links: [Size?], first: Size) -> List<Size>? {
   }
 
   bounds.reversed()
-}
-
-spec fn is_far_enough(places: [Place], level: Level, start: Int, end: Int) -> Bool {
-  0 <= start <= end < places.size and places[end].offset - places[start].offset >= level.min_size
-}
-
-// Whether the units between two places can be one section, going by its size.
-pub spec fn fits(places: [Place], level: Level, start: Int, end: Int) -> Bool {
-  start < end
-    and is_far_enough(places, level, start, end)
-    and if level.max_size is some(limit) { places[end].offset - places[start].offset <= limit }
 }

@@ -7,8 +7,12 @@ fn divide(strengths: List<F64>, level: Level, finer: List<Level> = []) -> List<S
     places.push(Place { unit: places.size, offset: places.size, strength: to_score(strength) })
   }
 
-  var nesting = Nesting.new(places, finer)
-  choose(places, level, 0, places.size - 1, (start, end) => nesting.can_divide(0, start, end))
+  choose_coarsest(places, [level] + finer)
+}
+
+fn choose_coarsest(places: [Place], levels: [Level]) -> List<Size>? {
+  var nesting = Nesting.new(places, levels)
+  choose(places, levels, 0, 0, places.size - 1, edit nesting)
 }
 
 test "with no limits, it breaks wherever the strength is over the threshold" {
@@ -36,7 +40,7 @@ test "a weak break is made if a section would be too large" {
 test "with no dip to go by, it breaks where the sides are least alike, and then as late as it can" {
   curve = [0, 9, 8, 9, 0]
   places = List.filled_by(5, at => Place { unit: at, offset: at, similarity: curve[at] })
-  expect choose(places, Level { max_size: 3 }, 0, 4, (_, _) => true) == [0, 2, 4]
+  expect choose_coarsest(places, [Level { max_size: 3 }]) == [0, 2, 4]
   expect divide([0.0, 0.0, 0.0], Level { max_size: 3 }) == [0, 3, 4]
 }
 

@@ -4,7 +4,7 @@
 // There's a stretch for every pair of places, and few of them are ever asked about. So the answers
 // are found on demand, by sweeping forward from a stretch's start, and are kept.
 
-import ./places { Level, Place }
+import ./places { Level, Place, finer_divides, fits, is_divisible, is_ordered, is_section }
 
 // The places from `start` up to but not including `end`.
 data Run { start: Size, end: Size }
@@ -20,11 +20,23 @@ data Layer {
   reaches: List<Reach>,
 }
 
-pub type Nesting { layers: List<Layer> }
+pub type Nesting {
+  layers: List<Layer>,
+  pub readonly places: ProofOnly<List<Place>>,
+  pub readonly levels: ProofOnly<List<Level>>,
+}
+  claim @layers.size == @levels.size
+  // Nothing that's been kept is wrong.
+  claim every level, layer in @layers { is_layer(layer, @places, @levels, level) }
 
 // The levels go from coarsest to finest.
 pub fn Nesting.new(places: [Place], levels: [Level]) -> Nesting {
+  proved require is_ordered(places)
+  claim result.is_for(places, levels)
+
   Nesting {
+    places: proof_only(places),
+    levels: proof_only(levels),
     layers: levels.map(level => Layer {
       starts: List.filled_by(places.size, end => starts_for(places, level, end)),
       reaches: List.filled(places.size, Reach {}),
@@ -33,7 +45,11 @@ pub fn Nesting.new(places: [Place], levels: [Level]) -> Nesting {
 }
 
 fn starts_for(places: [Place], level: Level, end: Size) -> Run {
+  proved require is_ordered(places) and end < places.size
+  claim are_starts(result, places, level, end)
+
   offset = places[end].offset
+  prove every place in places[..end] { 0 <= place.offset <= offset }
   Run {
     start: places[..end].partition_point(place => level.is_too_large(offset - place.offset)),
     end: places[..end].partition_point(place => not level.is_too_small(offset - place.offset)),
@@ -44,6 +60,9 @@ fn starts_for(places: [Place], level: Level, end: Size) -> Run {
 // which can be divided at the next, and so on. Past the finest level, nothing is left to do.
 pub fn Nesting.can_divide(edit self, level: Size, origin: Size, end: Size) -> Bool {
   require origin < end
+  proved require level <= @levels.size and end < @places.size
+  claim result == is_divisible(@places, @levels, level, origin, end)
+  claim @is_for(old @places, old @levels)
   claim terminates
 
   if level == @layers.size { return true }
@@ -55,10 +74,20 @@ pub fn Nesting.can_divide(edit self, level: Size, origin: Size, end: Size) -> Bo
 
 // Extends an origin's reach as far as the place `last`.
 fn Nesting.explore(edit self, level: Size, origin: Size, last: Size) {
+  proved require level < @levels.size and origin < last < @places.size
+  proved require origin + @layers[level].reaches[origin].explored < last
+  claim @is_for(old @places, old @levels)
+  claim origin + @layers[level].reaches[origin].explored == last
+
   // It's taken out while it grows. Only finer levels are consulted meanwhile.
   var reach = replace(edit @layers[level].reaches[origin], Reach {})
   if reach.explored == 0 { reach.add(origin) }
   for end in origin + reach.explored + 1..last + 1 {
+    invariant @is_for(old @places, old @levels)
+    invariant lists_reach(reach.runs, @places, @levels, level, origin, end)
+
+    proof finer_divides(@places, @levels, level, origin, end)
+
     // The first test only saves time, where the finer levels can't end at this place at all.
     if @can_divide(level + 1, origin, end) and @has_section_to(level, reach, end) { reach.add(end) }
   }
@@ -70,10 +99,28 @@ fn Nesting.explore(edit self, level: Size, origin: Size, last: Size) {
 // Says whether one more section leads to `end` from a place that's been reached. The shortest is
 // tried first, since it takes the finer levels the least work.
 fn Nesting.has_section_to(edit self, level: Size, reach: Reach, end: Size) -> Bool {
+  proved require level < @levels.size and end < @places.size and is_ascending(reach.runs)
+  claim @is_for(old @places, old @levels)
+  claim result == any start in 0..end {
+    has_place(reach.runs, start) and is_section(@places, @levels, level, start, end)
+  }
+
   starts = @layers[level].starts[end]
-  for run in reverse reach.runs {
+  for at, run in reverse reach.runs {
+    invariant @is_for(old @places, old @levels)
+    invariant every tried in at..reach.runs.size {
+      every start in reach.runs[tried].start..reach.runs[tried].end {
+        not is_section(@places, @levels, level, start, end)
+      }
+    }
+
     if run.end <= starts.start { break }
     for start in reverse max(run.start, starts.start)..min(run.end, starts.end) {
+      invariant @is_for(old @places, old @levels)
+      invariant every later in start..run.end {
+        not is_section(@places, @levels, level, later, end)
+      }
+
       if @can_divide(level + 1, start, end) { return true }
     }
   }
@@ -83,6 +130,11 @@ fn Nesting.has_section_to(edit self, level: Size, reach: Reach, end: Size) -> Bo
 
 // The place must come after all those that were added before.
 fn Reach.add(edit self, place: Size) {
+  proved require is_ascending(@runs) and every run in @runs { run.end <= place }
+  claim is_ascending(@runs) and every run in @runs { run.end <= place + 1 }
+  claim has_place(@runs, place)
+  claim every other in 0..place { has_place(@runs, other) == has_place(old @runs, other) }
+
   if edit @runs.last() is some(run) and run.end == place {
     run.end += 1
   } else {
@@ -91,14 +143,79 @@ fn Reach.add(edit self, place: Size) {
 }
 
 fn Reach.has(self, place: Size) -> Bool {
+  proved require is_ascending(@runs)
+  claim result == has_place(@runs, place)
+
   @runs.get(@runs.partition_point(run => run.end <= place)) is some(run) and run.start <= place
 }
 
 // Returns the furthest place that sections of this level can reach from the start of the input.
 pub fn Nesting.furthest(edit self, level: Size) -> Size {
+  proved require level < @levels.size and @places.size > 0
+  claim @is_for(old @places, old @levels)
+  claim is_furthest(@places, @levels, level, result)
+
   for end in reverse 1..@layers[level].starts.size {
+    invariant @is_for(old @places, old @levels)
+    invariant every later in end..@places.size {
+      not is_divisible(@places, @levels, level, 0, later)
+    }
+
     if @can_divide(level, 0, end) { return end }
   }
 
   0
+}
+
+pub spec fn Nesting.is_for(self, places: [Place], levels: [Level]) -> Bool {
+  identical(@places, places) and identical(@levels, levels)
+}
+
+pub spec fn is_furthest(places: [Place], levels: [Level], level: Int, end: Int) -> Bool {
+  0 <= end < places.size
+    and is_divisible(places, levels, level, 0, end)
+    and every later in end + 1..places.size { not is_divisible(places, levels, level, 0, later) }
+}
+
+spec fn is_layer(layer: Layer, places: [Place], levels: [Level], level: Int) -> Bool {
+  0 <= level < levels.size
+    and layer.starts.size == places.size
+    and layer.reaches.size == places.size
+    and (every end, starts in layer.starts { are_starts(starts, places, levels[level], end) })
+    and every origin, reach in layer.reaches { is_reach(reach, places, levels, level, origin) }
+}
+
+spec fn are_starts(starts: Run, places: [Place], level: Level, end: Int) -> Bool {
+  starts.end <= end and every start in 0..end {
+    fits(places, level, start, end) == (starts.start <= start < starts.end)
+  }
+}
+
+spec fn is_reach(reach: Reach, places: [Place], levels: [Level], level: Int, origin: Int) -> Bool {
+  if reach.explored == 0 { return reach.runs.size == 0 }
+  lists_reach(reach.runs, places, levels, level, origin, origin + reach.explored + 1)
+}
+
+// Whether the runs hold just the places before `end` that can be reached from the origin.
+spec fn lists_reach(
+  runs: [Run],
+  places: [Place],
+  levels: [Level],
+  level: Int,
+  origin: Int,
+  end: Int,
+) -> Bool {
+  is_ascending(runs) and (every run in runs { run.end <= end }) and every place in 0..end {
+    has_place(runs, place) == is_divisible(places, levels, level, origin, place)
+  }
+}
+
+spec fn has_place(runs: [Run], place: Int) -> Bool {
+  any run in runs { run.start <= place < run.end }
+}
+
+spec fn is_ascending(runs: [Run]) -> Bool {
+  every j in 0..runs.size {
+    runs[j].start < runs[j].end and every i in 0..j { runs[i].end <= runs[j].start }
+  }
 }

@@ -1,7 +1,7 @@
 // Explains why no division meets the size limits.
 
 import ./nesting { Nesting }
-import ./places { Level, Place, size_between }
+import ./places { Level, Place, is_ordered, size_between }
 
 // For the last three, the level's sections can cover the units before `start`, and no division of
 // them gets any further.
@@ -34,6 +34,7 @@ pub Obstruction is Shown {
 // cause that involves the fewest limits, since that's the clearest to act on.
 pub fn find_obstruction(places: [Place], levels: [Level]) -> Obstruction? {
   require places.size >= 2
+  proved require is_ordered(places)
 
   last = places.size - 1
   for index, level in levels {
@@ -65,6 +66,8 @@ pub fn find_obstruction(places: [Place], levels: [Level]) -> Obstruction? {
   // A level that fails takes all the coarser ones with it, so the finest is the one to blame.
   var together = Nesting.new(places, levels)
   for index, level in reverse levels {
+    invariant together.is_for(places, levels)
+
     start = together.furthest(index)
     if start < last {
       return between(places, :levels_conflict, index, start, first_too_far(places, level, start))

@@ -47,6 +47,8 @@ fn divide(
   input: ProofOnly<Input>,
 ) -> List<Section>? {
   proved require first < last < places.size and level <= levels.size and describes(places, input)
+  proved require nesting.is_for(places, levels)
+  claim nesting.is_for(places, levels)
   claim if result is some(found) {
     divides(found, places[first].unit, places[last].unit, input, levels, level)
   }
@@ -54,16 +56,11 @@ fn divide(
   decreases levels.size - level
 
   var sections = List<Section>()
-  if level == levels.size { return sections }
+  if level >= levels.size { return sections }
 
-  bounds = try breaks.choose(
-    places,
-    levels[level],
-    first,
-    last,
-    (start, end) => nesting.can_divide(level + 1, start, end),
-  )
+  bounds = try breaks.choose(places, levels, level, first, last, edit nesting)
   for at in 1..bounds.size {
+    invariant nesting.is_for(places, levels)
     invariant covers(sections, places[first].unit, places[bounds[at - 1]].unit)
     invariant every section in sections {
       is_sound(section, input, levels[level])

@@ -62,7 +62,7 @@ pub fn size_between(places: [Place], start: Size, end: Size) -> Int {
 
 pub spec fn is_ordered(places: [Place]) -> Bool {
   every j in 0..places.size {
-    every i in 0..j {
+    places[j].offset >= 0 and every i in 0..j {
       places[i].unit < places[j].unit and places[i].offset <= places[j].offset
     }
   }
@@ -72,4 +72,85 @@ pub spec fn is_place(place: Place, sizes: [Size], is_allowed: [Bool]) -> Bool {
   place.unit <= sizes.size
     and place.offset == sizes[..place.unit].sum()
     and (is_allowed.get(place.unit - 1) else true)
+}
+
+pub spec fn is_far_enough(places: [Place], level: Level, start: Int, end: Int) -> Bool {
+  0 <= start <= end < places.size and places[end].offset - places[start].offset >= level.min_size
+}
+
+// Whether the units between two places can be one section, going by its size.
+pub spec fn fits(places: [Place], level: Level, start: Int, end: Int) -> Bool {
+  start < end
+    and is_far_enough(places, level, start, end)
+    and if level.max_size is some(limit) { places[end].offset - places[start].offset <= limit }
+}
+
+// Whether the units between two places can be divided into sections of this level, each of which
+// can be divided at the next, and so on.
+pub spec fn is_divisible(
+  places: [Place],
+  levels: [Level],
+  level: Int,
+  first: Int,
+  last: Int,
+) -> Bool {
+  decreases (max(levels.size - level, 0), max(last - first, 0))
+
+  if level < 0 or level >= levels.size or first == last { return true }
+  any start in first..last {
+    is_divisible(places, levels, level, first, start)
+      and fits(places, levels[level], start, last)
+      and is_divisible(places, levels, level + 1, start, last)
+  }
+}
+
+// Whether the units between two places can be one section, which the finer levels can divide.
+pub spec fn is_section(places: [Place], levels: [Level], level: Int, start: Int, end: Int) -> Bool {
+  0 <= level < levels.size
+    and fits(places, levels[level], start, end)
+    and is_divisible(places, levels, level + 1, start, end)
+}
+
+// Two divisions that meet make one.
+proof fn divisions_join(
+  places: [Place],
+  levels: [Level],
+  level: Int,
+  first: Int,
+  middle: Int,
+  last: Int,
+) {
+  require first <= middle <= last
+  require is_divisible(places, levels, level, first, middle)
+  require is_divisible(places, levels, level, middle, last)
+  claim is_divisible(places, levels, level, first, last)
+  decreases last - middle
+
+  prove every start in middle..last {
+    if is_divisible(places, levels, level, middle, start) {
+      is_divisible(places, levels, level, first, start)
+    }
+  } by {
+    divisions_join(places, levels, level, first, middle, start)
+  }
+}
+
+// Whatever a level can divide, the next finer one can divide too.
+pub proof fn finer_divides(places: [Place], levels: [Level], level: Int, first: Int, last: Int) {
+  require 0 <= level < levels.size
+  claim if is_divisible(places, levels, level, first, last) {
+    is_divisible(places, levels, level + 1, first, last)
+  }
+
+  decreases max(last - first, 0)
+
+  prove every start in first..last {
+    if is_divisible(places, levels, level, first, start)
+        and is_divisible(places, levels, level + 1, start, last) {
+      is_divisible(places, levels, level + 1, first, last)
+    }
+  } by {
+    finer_divides(places, levels, level, first, start)
+    divisions_join(places, levels, level + 1, first, start, last)
+  }
 }
