@@ -78,11 +78,16 @@ pub spec fn is_far_enough(places: [Place], level: Level, start: Int, end: Int) -
   0 <= start <= end < places.size and places[end].offset - places[start].offset >= level.min_size
 }
 
+pub spec fn is_near_enough(places: [Place], level: Level, start: Int, end: Int) -> Bool {
+  0 <= start <= end < places.size
+    and if level.max_size is some(limit) { places[end].offset - places[start].offset <= limit }
+}
+
 // Whether the units between two places can be one section, going by its size.
 pub spec fn fits(places: [Place], level: Level, start: Int, end: Int) -> Bool {
   start < end
     and is_far_enough(places, level, start, end)
-    and if level.max_size is some(limit) { places[end].offset - places[start].offset <= limit }
+    and is_near_enough(places, level, start, end)
 }
 
 // Whether the units between two places can be divided into sections of this level, each of which

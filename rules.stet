@@ -7,6 +7,16 @@ import ./places { Level }
 // The units' sizes, and the forbidden breaks.
 pub spec data Input { sizes: List<Size>, forbidden: List<Int> }
 
+// The totals over some breaks. Gain is their strength less the level's threshold.
+pub spec data Rank { gain: Int = 0, break_count: Int = 0, similarity: Int = 0 }
+
+// More gain wins, then fewer breaks, and then less similarity across them.
+pub spec fn Rank.beats(self, other: Rank) -> Bool {
+  if @gain != other.gain { return @gain > other.gain }
+  if @break_count != other.break_count { return @break_count < other.break_count }
+  @similarity < other.similarity
+}
+
 // Whether `found` divides the units from `start` to `end` at this level, and so on down.
 pub spec fn divides(
   found: [Section],

@@ -8,7 +8,14 @@ const one = 1_000_000_000
 
 // Requires a number from -2 to 2.
 pub fn to_score(number: F64) -> Score {
+  claim result == billionths(number)
+
   (number * F64(one)).round().to_int(-2 * one, 2 * one) else panic("a score is from -2 to 2")
+}
+
+pub spec fn billionths(number: F64) -> Int {
+  opaque
+  (number * 1e9).round().to_int() else 0
 }
 
 pub fn to_float(score: Score) -> F64 { F64(score) / F64(one) }
