@@ -1,7 +1,11 @@
 // Explains why no division meets the size limits.
 
-import ./nesting { Nesting }
-import ./places { Level, Place, is_ordered, size_between }
+part proofs/obstructions
+
+import ./nesting { Nesting, is_furthest }
+import ./outline { describes, divisions_agree, sizes_agree }
+import ./places { Level, Place, is_divisible, is_ordered, size_between }
+import ./rules { Input, allows, can_divide, is_in_the_way, stops_at }
 
 // For the last three, the level's sections can cover the units before `start`, and no division of
 // them gets any further.
@@ -32,9 +36,19 @@ pub Obstruction is Shown {
 
 // Returns what's in the way, or none if there is a division. If several things are, it prefers the
 // cause that involves the fewest limits, since that's the clearest to act on.
-pub fn find_obstruction(places: [Place], levels: [Level]) -> Obstruction? {
+pub fn find_obstruction(places: [Place], levels: [Level], input: ProofOnly<Input>) -> Obstruction? {
   require places.size >= 2
-  proved require is_ordered(places)
+  proved require describes(places, input)
+  claim if result is none { can_divide(0, input.sizes.size, input, levels, 0) }
+  claim if result is some(found) { is_in_the_way(found, input, levels) }
+
+  prove every end in 0..places.size {
+    every start in 0..end {
+      places[end].offset - places[start].offset == input.size(places[start].unit, places[end].unit)
+    }
+  } by {
+    sizes_agree(places, input, start, end)
+  }
 
   last = places.size - 1
   for index, level in levels {
@@ -50,8 +64,12 @@ pub fn find_obstruction(places: [Place], levels: [Level]) -> Obstruction? {
   }
 
   for index, level in levels {
+    invariant every done in 0..index { can_divide(0, input.sizes.size, input, [levels[done]], 0) }
+
     var alone = Nesting.new(places, [level])
     start = alone.furthest(0)
+    proof furthest_place_is_furthest_unit(places, input, [level], 0, start)
+    proof no_break_fits_after(input, level, places[start].unit)
     if start < last {
       cause: Cause = if level.is_too_small(size_between(places, start, last)) {
         :leftover
@@ -67,8 +85,10 @@ pub fn find_obstruction(places: [Place], levels: [Level]) -> Obstruction? {
   var together = Nesting.new(places, levels)
   for index, level in reverse levels {
     invariant together.is_for(places, levels)
+    invariant can_divide(0, input.sizes.size, input, levels, index)
 
     start = together.furthest(index)
+    proof furthest_place_is_furthest_unit(places, input, levels, index, start)
     if start < last {
       return between(places, :levels_conflict, index, start, first_too_far(places, level, start))
     }

@@ -1,10 +1,12 @@
 // Builds the tree of sections, from the coarsest level down.
 
+part proofs/outline
+
 import ./breaks
 import ./features { Features, Representer }
 import ./nesting { Nesting }
-import ./places { Level, Place, is_ordered, size_between }
-import ./rules { Input, covers, divides, is_sound }
+import ./places { Level, Place, is_divisible, is_ordered, is_section, size_between }
+import ./rules { Input, allows, can_divide, covers, divides, is_sound }
 import ./valleys { to_float }
 
 // The units from `start` up to but not including `end`.
@@ -27,11 +29,13 @@ pub fn build(
   features: Features,
   input: ProofOnly<Input>,
 ) -> List<Section>? {
-  proved require places.size >= 2 and describes(places, input)
+  proved require describes(places, input)
+  claim (result is not none) == can_divide(0, input.sizes.size, input, levels, 0)
   claim if result is some(found) {
     divides(found, places[0].unit, places[places.size - 1].unit, input, levels, 0)
   }
 
+  proof divisions_agree(places, input, levels, 0, 0, places.size - 1)
   var nesting = Nesting.new(places, levels), representer = Representer.new(features)
   divide(places, levels, 0, 0, places.size - 1, edit nesting, edit representer, input)
 }
@@ -49,6 +53,7 @@ fn divide(
   proved require first < last < places.size and level <= levels.size and describes(places, input)
   proved require nesting.is_for(places, levels)
   claim nesting.is_for(places, levels)
+  claim (result is not none) == is_divisible(places, levels, level, first, last)
   claim if result is some(found) {
     divides(found, places[first].unit, places[last].unit, input, levels, level)
   }
@@ -70,9 +75,8 @@ fn divide(
     (start, end) = (bounds[at - 1], bounds[at])
 
     // allow(deep-input): it goes one step down for each level, however long the input is.
-    children = divide(places, levels, level + 1, start, end, edit nesting, edit representer, input)
-      else panic("a section is only chosen if the finer levels can divide it")
-
+    children =
+      try divide(places, levels, level + 1, start, end, edit nesting, edit representer, input)
     sections.push(Section {
       start: places[start].unit,
       end: places[end].unit,
@@ -86,11 +90,18 @@ fn divide(
   sections
 }
 
-// Whether the places are in order, have the right offsets, and leave out the forbidden breaks.
+// Whether the places are just the input's edges, in order and with the right offsets.
 pub spec fn describes(places: [Place], input: Input) -> Bool {
-  is_ordered(places) and every place in places {
-    place.unit <= input.sizes.size
-      and place.offset == input.sizes[..place.unit].sum()
-      and (place.unit == 0 or place.unit == input.sizes.size or not input.forbidden.has(place.unit))
-  }
+  places.size >= 2
+    and places[0].unit == 0
+    and places[places.size - 1].unit == input.sizes.size
+    and is_ordered(places)
+    and (every place in places {
+      input.is_edge(place.unit) and place.offset == input.sizes[..place.unit].sum()
+    })
+    and every unit in 0..input.sizes.size + 1 {
+      if input.is_edge(unit) {
+        any place in places { place.unit == unit }
+      }
+    }
 }

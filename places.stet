@@ -37,12 +37,23 @@ pub fn list_places(
   claim result.size >= 2 and result[0].unit == 0 and result[result.size - 1].unit == sizes.size
   claim is_ordered(result)
   claim every place in result { is_place(place, sizes, is_allowed) }
+  claim every gap in 0..is_allowed.size {
+    if is_allowed[gap] {
+      any place in result { place.unit == gap + 1 }
+    }
+  }
 
   var places: List<Place> = [Place { unit: 0, offset: 0 }], offset = 0
   for gap in 0..is_allowed.size {
     invariant offset == sizes[..gap].sum()
     invariant every place in places {
       place.unit <= gap and place.offset <= offset and is_place(place, sizes, is_allowed)
+    }
+
+    invariant every done in 0..gap {
+      if is_allowed[done] {
+        any place in places { place.unit == done + 1 }
+      }
     }
 
     offset += sizes[gap]

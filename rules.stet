@@ -1,11 +1,25 @@
 // What the package promises of its sections, in terms of the caller's own input. Only claims use
 // these definitions.
 
+import ./obstructions { Obstruction }
 import ./outline { Section }
 import ./places { Level }
 
 // The units' sizes, and the forbidden breaks.
 pub spec data Input { sizes: List<Size>, forbidden: List<Int> }
+
+// Whether a section may start or end at this unit.
+pub spec fn Input.is_edge(self, unit: Int) -> Bool {
+  unit == 0 or unit == @sizes.size or (0 < unit < @sizes.size and not @forbidden.has(unit))
+}
+
+pub spec fn Input.size(self, start: Int, end: Int) -> Int {
+  if 0 <= start <= end <= @sizes.size { @sizes[start..end].sum() } else { 0 }
+}
+
+pub spec fn allows(level: Level, size: Int) -> Bool {
+  level.min_size <= size <= (level.max_size else size)
+}
 
 // The totals over some breaks. Gain is their strength less the level's threshold.
 pub spec data Rank { gain: Int = 0, break_count: Int = 0, similarity: Int = 0 }
@@ -47,7 +61,7 @@ pub spec fn is_sound(section: Section, input: Input, level: Level) -> Bool {
   section.start <= section.representative < section.end <= input.sizes.size
     and (section.start == 0 or not input.forbidden.has(section.start))
     and section.size == input.sizes[section.start..section.end].sum()
-    and level.min_size <= section.size <= (level.max_size else section.size)
+    and allows(level, section.size)
 }
 
 // Sections that pass `divides` never lose a unit, repeat one, or take one from outside their
@@ -60,5 +74,89 @@ pub proof fn each_unit_once(found: [Section], start: Int, end: Int, unit: Int) {
 
   if found.last() is some(last) {
     each_unit_once(found[..found.size - 1], start, last.start, unit)
+  }
+}
+
+// Whether the units between two edges have any division, at this level and so on down.
+pub spec fn can_divide(start: Int, end: Int, input: Input, levels: [Level], level: Int) -> Bool {
+  decreases (max(levels.size - level, 0), max(end - start, 0))
+
+  if level < 0 or level >= levels.size or start == end { return true }
+  any cut in start..end {
+    input.is_edge(cut)
+      and can_divide(start, cut, input, levels, level)
+      and allows(levels[level], input.size(cut, end))
+      and can_divide(cut, end, input, levels, level + 1)
+  }
+}
+
+// `can_divide` overlooks no sections that would keep the rules.
+pub proof fn no_division_is_overlooked(
+  found: [Section],
+  start: Int,
+  end: Int,
+  input: Input,
+  levels: [Level],
+  level: Int,
+) {
+  require divides(found, start, end, input, levels, level)
+  claim can_divide(start, end, input, levels, level)
+  decreases (max(levels.size - level, 0), found.size)
+
+  if found.last() is some(last) {
+    all_but_last_divide(found, start, end, input, levels, level)
+    no_division_is_overlooked(found[..found.size - 1], start, last.start, input, levels, level)
+    no_division_is_overlooked(last.children, last.start, end, input, levels, level + 1)
+  }
+}
+
+pub proof fn all_but_last_divide(
+  found: [Section],
+  start: Int,
+  end: Int,
+  input: Input,
+  levels: [Level],
+  level: Int,
+) {
+  require found.size > 0 and divides(found, start, end, input, levels, level)
+
+  spec cut = found[found.size - 1].start
+  claim divides(found[..found.size - 1], start, cut, input, levels, level)
+  claim start <= cut < end and (start == cut) == (found.size == 1)
+
+  prove every at in 1..found.size { start < found[at].start }
+}
+
+// Whether an obstruction says something true, as README.md's table of causes has it.
+pub spec fn is_in_the_way(found: Obstruction, input: Input, levels: [Level]) -> Bool {
+  Obstruction { cause, level, start, end, size } = found
+  limits = levels.get(level) else return false
+  count = input.sizes.size
+  is_over = size > (limits.max_size else size)
+  is_under = size < limits.min_size
+  start < end
+    and input.is_edge(start)
+    and input.is_edge(end)
+    and size == input.size(start, end)
+    and match cause {
+      :unbreakable => is_over and every unit in start + 1..end { input.forbidden.has(unit) }
+      :input_too_small => is_under and start == 0 and end == count
+      :leftover => is_under and end == count and stops_at(start, input, [limits], 0)
+      :no_break_fits => is_over
+        and stops_at(start, input, [limits], 0)
+        and every unit in start + 1..end {
+          if input.is_edge(unit) { input.size(start, unit) < limits.min_size }
+        }
+      :levels_conflict => stops_at(start, input, levels, level)
+        and can_divide(0, count, input, [limits], 0)
+        and can_divide(0, count, input, levels, level + 1)
+        and (is_over or end == count)
+    }
+}
+
+// Whether this is the furthest edge that a level's sections can reach from the start of the input.
+pub spec fn stops_at(unit: Int, input: Input, levels: [Level], level: Int) -> Bool {
+  can_divide(0, unit, input, levels, level) and every later in unit + 1..input.sizes.size + 1 {
+    if input.is_edge(later) { not can_divide(0, later, input, levels, level) }
   }
 }

@@ -70,6 +70,7 @@ pub InvalidInput is Shown {
 pub fn split_terms(units: [TermUnit], options: Options = Options {}) -> Outline
     fails InvalidInput | Obstruction {
   claim if succeeds { is_outline(result, units.map(unit => unit.size), options) }
+  claim if fails Obstruction(found) { is_obstruction(found, units.map(unit => unit.size), options) }
   claim terminates
 
   for index, unit in units {
@@ -84,6 +85,7 @@ pub fn split_terms(units: [TermUnit], options: Options = Options {}) -> Outline
 pub fn split_vectors(units: [VectorUnit], options: Options = Options {}) -> Outline
     fails InvalidInput | Obstruction {
   claim if succeeds { is_outline(result, units.map(unit => unit.size), options) }
+  claim if fails Obstruction(found) { is_obstruction(found, units.map(unit => unit.size), options) }
   claim terminates
 
   for index, unit in units {
@@ -100,6 +102,7 @@ pub fn split_vectors(units: [VectorUnit], options: Options = Options {}) -> Outl
 
 fn split(features: Features, sizes: [Size], options: Options) -> Outline {
   claim if succeeds { is_outline(result, sizes, options) }
+  claim if fails Obstruction(found) { is_obstruction(found, sizes, options) }
 
   check(sizes, options)
   if sizes.is_empty() { return Outline { sections: [], gaps: [] } }
@@ -110,7 +113,11 @@ fn split(features: Features, sizes: [Size], options: Options) -> Outline {
   candidates = places.list_places(sizes, is_allowed, curve, depths)
   spec input = Input { sizes, forbidden: options.forbidden_breaks }
   sections = outline.build(candidates, options.levels, features, proof_only(input)) else {
-    fail obstructions.find_obstruction(candidates, options.levels)
+    prove every other: Outline { not is_outline(other, sizes, options) } by {
+      rules.no_division_is_overlooked(other.sections, 0, sizes.size, input, options.levels, 0)
+    }
+
+    fail obstructions.find_obstruction(candidates, options.levels, proof_only(input))
       else panic("both searches agree on whether there's a division")
   }
 
@@ -168,4 +175,11 @@ pub fn Outline.at_level(self, level: Size) -> List<Section> {
 pub spec fn is_outline(found: Outline, sizes: [Size], options: Options) -> Bool {
   input = Input { sizes, forbidden: options.forbidden_breaks }
   options.levels.size > 0 and rules.divides(found.sections, 0, sizes.size, input, options.levels, 0)
+}
+
+// Whether no outline at all would pass `is_outline`, and what the obstruction says is true.
+pub spec fn is_obstruction(found: Obstruction, sizes: [Size], options: Options) -> Bool {
+  input = Input { sizes, forbidden: options.forbidden_breaks }
+  rules.is_in_the_way(found, input, options.levels)
+    and every other: Outline { not is_outline(other, sizes, options) }
 }
