@@ -2,12 +2,18 @@
 
 part proofs/outline
 
-import ./breaks
+import ./breaks { Search, rank_follows_best_start, rank_is_highest, rank_starts_at_zero }
 import ./features { Features, Representer }
 import ./nesting { Nesting }
 import ./places { Level, Place, is_divisible, is_ordered, is_section, size_between }
-import ./rules { Input, allows, can_divide, covers, divides, is_sound }
-import ./valleys { to_float }
+import ./rules {
+  Input, all_but_last_divide, allows, can_divide, covers, divides, has_strengths, is_as_good,
+  is_sound, is_strongest, no_division_is_overlooked, rank,
+}
+import ./valleys { billionths }
+
+// The scores of the gap before one unit. A forbidden break has no strength.
+pub data Gap { unit: Size, similarity: F64, strength: F64 }
 
 // The units from `start` up to but not including `end`.
 pub data Section {
@@ -25,23 +31,27 @@ pub data Section {
 // Returns the coarsest level's sections, or none if no division meets the limits.
 pub fn build(
   places: [Place],
+  gaps: [Gap],
   levels: [Level],
   features: Features,
   input: ProofOnly<Input>,
 ) -> List<Section>? {
-  proved require describes(places, input)
+  proved require describes(places, input) and is_scored_by(places, gaps)
   claim (result is not none) == can_divide(0, input.sizes.size, input, levels, 0)
   claim if result is some(found) {
-    divides(found, places[0].unit, places[places.size - 1].unit, input, levels, 0)
+    divides(found, 0, input.sizes.size, input, levels, 0)
+      and is_strongest(found, 0, input.sizes.size, input, gaps, levels, 0)
+      and has_strengths(found, gaps)
   }
 
   proof divisions_agree(places, input, levels, 0, 0, places.size - 1)
   var nesting = Nesting.new(places, levels), representer = Representer.new(features)
-  divide(places, levels, 0, 0, places.size - 1, edit nesting, edit representer, input)
+  divide(places, gaps, levels, 0, 0, places.size - 1, edit nesting, edit representer, input)
 }
 
 fn divide(
   places: [Place],
+  gaps: [Gap],
   levels: [Level],
   level: Size,
   first: Size,
@@ -51,11 +61,13 @@ fn divide(
   input: ProofOnly<Input>,
 ) -> List<Section>? {
   proved require first < last < places.size and level <= levels.size and describes(places, input)
-  proved require nesting.is_for(places, levels)
+  proved require is_scored_by(places, gaps) and nesting.is_for(places, levels)
   claim nesting.is_for(places, levels)
   claim (result is not none) == is_divisible(places, levels, level, first, last)
   claim if result is some(found) {
     divides(found, places[first].unit, places[last].unit, input, levels, level)
+      and is_strongest(found, places[first].unit, places[last].unit, input, gaps, levels, level)
+      and has_strengths(found, gaps)
   }
 
   decreases levels.size - level
@@ -70,21 +82,40 @@ fn divide(
     invariant every section in sections {
       is_sound(section, input, levels[level])
         and divides(section.children, section.start, section.end, input, levels, level + 1)
+        and is_strongest(
+          section.children,
+          section.start,
+          section.end,
+          input,
+          gaps,
+          levels,
+          level + 1,
+        )
     }
+
+    invariant has_strengths(sections, gaps) and starts_at(sections, places, bounds[..at - 1])
 
     (start, end) = (bounds[at - 1], bounds[at])
 
     // allow(deep-input): it goes one step down for each level, however long the input is.
     children =
-      try divide(places, levels, level + 1, start, end, edit nesting, edit representer, input)
+      try divide(places, gaps, levels, level + 1, start, end, edit nesting, edit representer, input)
     sections.push(Section {
       start: places[start].unit,
       end: places[end].unit,
       size: size_between(places, start, end),
       representative: representer.choose(places[start].unit, places[end].unit),
-      strength: if start == 0 { none } else { to_float(places[start].strength) },
+      strength: if start == 0 { none } else { gaps[places[start].unit - 1].strength },
       children,
     })
+  }
+
+  prove every other: List<Section> {
+    if divides(other, places[first].unit, places[last].unit, input, levels, level) {
+      is_as_good(sections, other, gaps, levels[level])
+    }
+  } by {
+    best_starts_win(Search { places, levels, level, first }, input, gaps, bounds, sections, other)
   }
 
   sections
@@ -104,4 +135,13 @@ pub spec fn describes(places: [Place], input: Input) -> Bool {
         any place in places { place.unit == unit }
       }
     }
+}
+
+// Whether each place that's a break has its gap's scores.
+pub spec fn is_scored_by(places: [Place], gaps: [Gap]) -> Bool {
+  every at in 1..places.size - 1 {
+    gaps.get(places[at].unit - 1) is some(gap)
+      and billionths(gap.strength) == places[at].strength
+      and billionths(gap.similarity) == places[at].similarity
+  }
 }

@@ -34,9 +34,11 @@ pub fn list_places(
   depths: [Score],
 ) -> List<Place> {
   require is_allowed.size == sizes.size - 1
+  require curve.size == is_allowed.size and depths.size == is_allowed.size
   claim result.size >= 2 and result[0].unit == 0 and result[result.size - 1].unit == sizes.size
   claim is_ordered(result)
   claim every place in result { is_place(place, sizes, is_allowed) }
+  claim every at in 1..result.size - 1 { has_scores(result[at], curve, depths) }
   claim every gap in 0..is_allowed.size {
     if is_allowed[gap] {
       any place in result { place.unit == gap + 1 }
@@ -50,6 +52,7 @@ pub fn list_places(
       place.unit <= gap and place.offset <= offset and is_place(place, sizes, is_allowed)
     }
 
+    invariant every at in 1..places.size { has_scores(places[at], curve, depths) }
     invariant every done in 0..gap {
       if is_allowed[done] {
         any place in places { place.unit == done + 1 }
@@ -83,6 +86,10 @@ pub spec fn is_place(place: Place, sizes: [Size], is_allowed: [Bool]) -> Bool {
   place.unit <= sizes.size
     and place.offset == sizes[..place.unit].sum()
     and (is_allowed.get(place.unit - 1) else true)
+}
+
+pub spec fn has_scores(place: Place, curve: [Score], depths: [Score]) -> Bool {
+  curve.get(place.unit - 1) == place.similarity and depths.get(place.unit - 1) == place.strength
 }
 
 pub spec fn is_far_enough(places: [Place], level: Level, start: Int, end: Int) -> Bool {

@@ -2,8 +2,9 @@
 // these definitions.
 
 import ./obstructions { Obstruction }
-import ./outline { Section }
+import ./outline { Gap, Section }
 import ./places { Level }
+import ./valleys { billionths }
 
 // The units' sizes, and the forbidden breaks.
 pub spec data Input { sizes: List<Size>, forbidden: List<Int> }
@@ -19,16 +20,6 @@ pub spec fn Input.size(self, start: Int, end: Int) -> Int {
 
 pub spec fn allows(level: Level, size: Int) -> Bool {
   level.min_size <= size <= (level.max_size else size)
-}
-
-// The totals over some breaks. Gain is their strength less the level's threshold.
-pub spec data Rank { gain: Int = 0, break_count: Int = 0, similarity: Int = 0 }
-
-// More gain wins, then fewer breaks, and then less similarity across them.
-pub spec fn Rank.beats(self, other: Rank) -> Bool {
-  if @gain != other.gain { return @gain > other.gain }
-  if @break_count != other.break_count { return @break_count < other.break_count }
-  @similarity < other.similarity
 }
 
 // Whether `found` divides the units from `start` to `end` at this level, and so on down.
@@ -159,4 +150,103 @@ pub spec fn stops_at(unit: Int, input: Input, levels: [Level], level: Int) -> Bo
   can_divide(0, unit, input, levels, level) and every later in unit + 1..input.sizes.size + 1 {
     if input.is_edge(later) { not can_divide(0, later, input, levels, level) }
   }
+}
+
+// Whether each section, and so on down, has the strength of the gap that it starts at.
+pub spec fn has_strengths(found: [Section], gaps: [Gap]) -> Bool {
+  every section in found {
+    identical(section.strength, gaps.get(section.start - 1)?.strength)
+      and has_strengths(section.children, gaps)
+  }
+}
+
+// Whether `found` is as good as any other division of its units, and so on down.
+pub spec fn is_strongest(
+  found: [Section],
+  start: Int,
+  end: Int,
+  input: Input,
+  gaps: [Gap],
+  levels: [Level],
+  level: Int,
+) -> Bool {
+  decreases max(levels.size - level, 0)
+
+  if level < 0 or level >= levels.size { return true }
+  is_best = every other: List<Section> {
+    if divides(other, start, end, input, levels, level) {
+      is_as_good(found, other, gaps, levels[level])
+    }
+  }
+
+  is_best and every section in found {
+    is_strongest(section.children, section.start, section.end, input, gaps, levels, level + 1)
+  }
+}
+
+pub spec fn is_as_good(found: [Section], other: [Section], gaps: [Gap], level: Level) -> Bool {
+  (ours, theirs) = (rank(found, gaps, level), rank(other, gaps, level))
+  ours.beats(theirs) or (ours == theirs and breaks_as_late(found, other))
+}
+
+// The totals over some breaks. Gain is their strength less the level's threshold.
+pub spec data Rank { gain: Int = 0, break_count: Int = 0, similarity: Int = 0 }
+
+// More gain wins, then fewer breaks, and then less similarity across them.
+pub spec fn Rank.beats(self, other: Rank) -> Bool {
+  if @gain != other.gain { return @gain > other.gain }
+  if @break_count != other.break_count { return @break_count < other.break_count }
+  @similarity < other.similarity
+}
+
+// Each section but the first starts at a break.
+pub spec fn rank(found: [Section], gaps: [Gap], level: Level) -> Rank {
+  if found.size <= 1 { return Rank {} }
+  earlier = rank(found[..found.size - 1], gaps, level)
+  gap = gaps.get(found[found.size - 1].start - 1) else return earlier
+  Rank {
+    gain: earlier.gain + billionths(gap.strength) - billionths(level.threshold),
+    break_count: earlier.break_count + 1,
+    similarity: earlier.similarity + billionths(gap.similarity),
+  }
+}
+
+// Whether `found` has the later break at the last point where the two differ, if they do.
+pub spec fn breaks_as_late(found: [Section], other: [Section]) -> Bool {
+  ours = found.last() else return other.size == 0
+  theirs = other.last() else return true
+  ours.start > theirs.start
+    or (ours.start == theirs.start
+      and breaks_as_late(found[..found.size - 1], other[..other.size - 1]))
+}
+
+// If the limits would let some units stay together, they're only split if there's a break that's
+// stronger than the threshold.
+pub proof fn one_subject_stays_whole(found: [Section], whole: Section, gaps: [Gap], level: Level) {
+  require is_as_good(found, [whole], gaps, level)
+  require every at in 1..found.size {
+    gaps.get(found[at].start - 1) is some(gap)
+      and billionths(gap.strength) <= billionths(level.threshold)
+  }
+
+  claim found.size <= 1
+
+  prove every count in 0..found.size + 1 {
+    rank(found[..count], gaps, level).gain <= 0
+      and rank(found[..count], gaps, level).break_count >= count - 1
+  }
+}
+
+// Units are never left together if the limits allow a break that's stronger than the threshold.
+pub proof fn clear_change_is_found(
+  found: [Section],
+  before: Section,
+  after: Section,
+  gaps: [Gap],
+  level: Level,
+) {
+  require is_as_good(found, [before, after], gaps, level)
+  require gaps.get(after.start - 1) is some(gap)
+    and billionths(gap.strength) > billionths(level.threshold)
+  claim found.size > 1
 }

@@ -12,6 +12,7 @@ import ./rules { Input }
 import ./valleys
 
 pub type Level = places.Level
+pub type Gap = outline.Gap
 pub type Section = outline.Section
 pub type Obstruction = obstructions.Obstruction
 pub type Cause = obstructions.Cause
@@ -30,9 +31,6 @@ pub data Options {
   // How many gaps on each side are averaged into a gap's similarity.
   smoothing: Size = 1,
 }
-
-// The scores of the gap before one unit. A forbidden break has no strength.
-pub data Gap { unit: Size, similarity: F64, strength: F64 }
 
 // `sections` is the coarsest level. `gaps` has every gap in order, which helps to set thresholds.
 pub data Outline { sections: List<Section>, gaps: List<Gap> }
@@ -69,8 +67,11 @@ pub InvalidInput is Shown {
 // size limits.
 pub fn split_terms(units: [TermUnit], options: Options = Options {}) -> Outline
     fails InvalidInput | Obstruction {
-  claim if succeeds { is_outline(result, units.map(unit => unit.size), options) }
-  claim if fails Obstruction(found) { is_obstruction(found, units.map(unit => unit.size), options) }
+  spec sizes = units.map(unit => unit.size)
+  claim if succeeds { is_outline(result, sizes, options) }
+  claim if succeeds { has_strongest_breaks(result, sizes, options) }
+  claim if succeeds { has_gap_strengths(result, units.size, options) }
+  claim if fails Obstruction(found) { is_obstruction(found, sizes, options) }
   claim terminates
 
   for index, unit in units {
@@ -84,8 +85,11 @@ pub fn split_terms(units: [TermUnit], options: Options = Options {}) -> Outline
 // division meets the size limits.
 pub fn split_vectors(units: [VectorUnit], options: Options = Options {}) -> Outline
     fails InvalidInput | Obstruction {
-  claim if succeeds { is_outline(result, units.map(unit => unit.size), options) }
-  claim if fails Obstruction(found) { is_obstruction(found, units.map(unit => unit.size), options) }
+  spec sizes = units.map(unit => unit.size)
+  claim if succeeds { is_outline(result, sizes, options) }
+  claim if succeeds { has_strongest_breaks(result, sizes, options) }
+  claim if succeeds { has_gap_strengths(result, units.size, options) }
+  claim if fails Obstruction(found) { is_obstruction(found, sizes, options) }
   claim terminates
 
   for index, unit in units {
@@ -102,6 +106,8 @@ pub fn split_vectors(units: [VectorUnit], options: Options = Options {}) -> Outl
 
 fn split(features: Features, sizes: [Size], options: Options) -> Outline {
   claim if succeeds { is_outline(result, sizes, options) }
+  claim if succeeds { has_strongest_breaks(result, sizes, options) }
+  claim if succeeds { has_gap_strengths(result, sizes.size, options) }
   claim if fails Obstruction(found) { is_obstruction(found, sizes, options) }
 
   check(sizes, options)
@@ -110,9 +116,15 @@ fn split(features: Features, sizes: [Size], options: Options) -> Outline {
   is_allowed = allowed_gaps(sizes.size, options.forbidden_breaks)
   curve = valleys.smooth(features.similarities(options.window), options.smoothing)
   depths = valleys.depths(curve, is_allowed)
+  gaps = List.filled_by(curve.size, gap => Gap {
+    unit: gap + 1,
+    similarity: valleys.to_float(curve[gap]),
+    strength: valleys.to_float(depths[gap]),
+  })
+
   candidates = places.list_places(sizes, is_allowed, curve, depths)
   spec input = Input { sizes, forbidden: options.forbidden_breaks }
-  sections = outline.build(candidates, options.levels, features, proof_only(input)) else {
+  sections = outline.build(candidates, gaps, options.levels, features, proof_only(input)) else {
     prove every other: Outline { not is_outline(other, sizes, options) } by {
       rules.no_division_is_overlooked(other.sections, 0, sizes.size, input, options.levels, 0)
     }
@@ -120,12 +132,6 @@ fn split(features: Features, sizes: [Size], options: Options) -> Outline {
     fail obstructions.find_obstruction(candidates, options.levels, proof_only(input))
       else panic("both searches agree on whether there's a division")
   }
-
-  gaps = List.filled_by(curve.size, gap => Gap {
-    unit: gap + 1,
-    similarity: valleys.to_float(curve[gap]),
-    strength: valleys.to_float(depths[gap]),
-  })
 
   Outline { sections, gaps }
 }
@@ -175,6 +181,23 @@ pub fn Outline.at_level(self, level: Size) -> List<Section> {
 pub spec fn is_outline(found: Outline, sizes: [Size], options: Options) -> Bool {
   input = Input { sizes, forbidden: options.forbidden_breaks }
   options.levels.size > 0 and rules.divides(found.sections, 0, sizes.size, input, options.levels, 0)
+}
+
+// Whether, in the whole input and inside each section, no other division that keeps those rules has
+// better breaks, going by the scores in `found.gaps`.
+pub spec fn has_strongest_breaks(found: Outline, sizes: [Size], options: Options) -> Bool {
+  input = Input { sizes, forbidden: options.forbidden_breaks }
+  rules.is_strongest(found.sections, 0, sizes.size, input, found.gaps, options.levels, 0)
+}
+
+// Whether every gap is listed in order, a forbidden one has no strength, and each section at each
+// level has the strength of the gap that it starts at.
+pub spec fn has_gap_strengths(found: Outline, unit_count: Int, options: Options) -> Bool {
+  found.gaps.size == max(unit_count - 1, 0)
+    and rules.has_strengths(found.sections, found.gaps)
+    and every at, gap in found.gaps {
+      gap.unit == at + 1 and if options.forbidden_breaks.has(gap.unit) { gap.strength == 0.0 }
+    }
 }
 
 // Whether no outline at all would pass `is_outline`, and what the obstruction says is true.

@@ -18,7 +18,12 @@ pub spec fn billionths(number: F64) -> Int {
   (number * 1e9).round().to_int() else 0
 }
 
-pub fn to_float(score: Score) -> F64 { F64(score) / F64(one) }
+pub fn to_float(score: Score) -> F64 {
+  claim billionths(result) == score
+  claim if score == 0 { result == 0.0 }
+
+  F64(score) / F64(one)
+}
 
 // Averages each point with those up to `radius` away. Nearer points weigh more, so that the bottom
 // of a narrow dip stays where it was.
@@ -43,6 +48,8 @@ pub fn smooth(curve: [F64], radius: Size) -> List<Score> {
 // points, the first counts as lower.
 pub fn depths(curve: [Score], is_allowed: [Bool]) -> List<Score> {
   require is_allowed.size == curve.size
+  claim result.size == curve.size
+  claim every at, depth in result { is_allowed[at] or depth == 0 }
 
   left = climbs(curve, is_allowed, passes_equal: false)
   right = climbs(curve.reversed(), is_allowed.reversed(), passes_equal: true).reversed()
@@ -54,6 +61,10 @@ data Floor { height: Score, summit: Score }
 
 // Returns how far the curve climbs to the left of each allowed point, in linear time.
 fn climbs(curve: [Score], is_allowed: [Bool], passes_equal: Bool = false) -> List<Score> {
+  require is_allowed.size == curve.size
+  claim result.size == curve.size
+  claim every at, climb in result { is_allowed[at] or climb == 0 }
+
   var climbs = List<Score>(), floors = List<Floor>()
   var summit: Score = -2 * one  // The highest point since the last floor.
   for at, height in curve {

@@ -89,6 +89,14 @@ pub proof fn rank_follows_best_start(search: Search, start: Int, end: Int) {
   unfold search.rank_at(end)
 }
 
+pub proof fn rank_is_highest(search: Search, start: Int, end: Int) {
+  require search.can_end_with(start, end)
+  claim not search.with_break(search.rank_at(start), end).beats(search.rank_at(end))
+
+  best_rank_is_highest(search, end, end)
+  unfold search.rank_at(end)
+}
+
 // Whether a candidate is reached before `end`, and has the merit of the best division up to it.
 spec fn Search.is_right(self, candidate: Candidate, end: Int) -> Bool {
   Merit { gain, break_count, similarity } = candidate.merit
