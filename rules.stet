@@ -1,6 +1,8 @@
 // What the package promises of its sections, in terms of the caller's own input. Only claims use
 // these definitions.
 
+part proofs/rules
+
 import ./obstructions { Obstruction }
 import ./outline { Gap, Section }
 import ./places { Level }
@@ -68,6 +70,24 @@ pub proof fn each_unit_once(found: [Section], start: Int, end: Int, unit: Int) {
   }
 }
 
+// The sections that are this many levels below `found`, in order.
+pub spec fn descend(found: [Section], depth: Int) -> [Section] {
+  if depth <= 0 {
+    found
+  } else {
+    descend(found, depth - 1).flat_map(section => section.children)
+  }
+}
+
+pub spec fn is_level(found: [Section], input: Input, levels: [Level], level: Int) -> Bool {
+  divides(found, 0, input.sizes.size, input, levels, level)
+    and if level < levels.size {
+      every unit in 0..input.sizes.size {
+        found.count(section => section.start <= unit < section.end) == 1
+      }
+    }
+}
+
 // Whether the units between two edges have any division, at this level and so on down.
 pub spec fn can_divide(start: Int, end: Int, input: Input, levels: [Level], level: Int) -> Bool {
   decreases (max(levels.size - level, 0), max(end - start, 0))
@@ -79,43 +99,6 @@ pub spec fn can_divide(start: Int, end: Int, input: Input, levels: [Level], leve
       and allows(levels[level], input.size(cut, end))
       and can_divide(cut, end, input, levels, level + 1)
   }
-}
-
-// `can_divide` overlooks no sections that would keep the rules.
-pub proof fn no_division_is_overlooked(
-  found: [Section],
-  start: Int,
-  end: Int,
-  input: Input,
-  levels: [Level],
-  level: Int,
-) {
-  require divides(found, start, end, input, levels, level)
-  claim can_divide(start, end, input, levels, level)
-  decreases (max(levels.size - level, 0), found.size)
-
-  if found.last() is some(last) {
-    all_but_last_divide(found, start, end, input, levels, level)
-    no_division_is_overlooked(found[..found.size - 1], start, last.start, input, levels, level)
-    no_division_is_overlooked(last.children, last.start, end, input, levels, level + 1)
-  }
-}
-
-pub proof fn all_but_last_divide(
-  found: [Section],
-  start: Int,
-  end: Int,
-  input: Input,
-  levels: [Level],
-  level: Int,
-) {
-  require found.size > 0 and divides(found, start, end, input, levels, level)
-
-  spec cut = found[found.size - 1].start
-  claim divides(found[..found.size - 1], start, cut, input, levels, level)
-  claim start <= cut < end and (start == cut) == (found.size == 1)
-
-  prove every at in 1..found.size { start < found[at].start }
 }
 
 // Whether an obstruction says something true, as README.md's table of causes has it.

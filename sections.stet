@@ -167,9 +167,29 @@ fn allowed_gaps(unit_count: Size, forbidden_breaks: [Int]) -> List<Bool> {
 // Returns all the sections of one level, in order. Level 0 is the coarsest, and there are none past
 // the finest.
 pub fn Outline.at_level(self, level: Size) -> List<Section> {
+  claim identical(result, rules.descend(@sections, level))
+  claim every sizes: List<Size> {
+    every options: Options {
+      if is_outline(self, sizes, options) { is_level(result, level, sizes, options) }
+    }
+  } by {
+    rules.descendants_divide(
+      @sections,
+      Input { sizes, forbidden: options.forbidden_breaks },
+      options.levels,
+      level,
+    )
+  }
+
   var sections = @sections
-  for _ in 0..level {
-    if sections.is_empty() { break }
+  for depth in 0..level {
+    invariant identical(sections, rules.descend(@sections, depth))
+
+    if sections.is_empty() {
+      prove every deeper in depth..level + 1 { rules.descend(@sections, deeper).size == 0 }
+      break
+    }
+
     sections = sections.flat_map(section => section.children)
   }
 
@@ -181,6 +201,13 @@ pub fn Outline.at_level(self, level: Size) -> List<Section> {
 pub spec fn is_outline(found: Outline, sizes: [Size], options: Options) -> Bool {
   input = Input { sizes, forbidden: options.forbidden_breaks }
   options.levels.size > 0 and rules.divides(found.sections, 0, sizes.size, input, options.levels, 0)
+}
+
+// Whether these sections have every unit once and in order, and keep the same rules for their
+// level. There are none past the finest.
+pub spec fn is_level(found: [Section], level: Int, sizes: [Size], options: Options) -> Bool {
+  input = Input { sizes, forbidden: options.forbidden_breaks }
+  rules.is_level(found, input, options.levels, level)
 }
 
 // Whether, in the whole input and inside each section, no other division that keeps those rules has
