@@ -72,6 +72,7 @@ pub fn split_terms(units: [TermUnit], options: Options = Options {}) -> Outline
   claim if succeeds { has_strongest_breaks(result, sizes, options) }
   claim if succeeds { has_gap_strengths(result, units.size, options) }
   claim if fails Obstruction(found) { is_obstruction(found, sizes, options) }
+  claim (fails InvalidInput) == not (are_counts(units) and is_valid(sizes, options))
   claim terminates
 
   for index, unit in units {
@@ -90,6 +91,7 @@ pub fn split_vectors(units: [VectorUnit], options: Options = Options {}) -> Outl
   claim if succeeds { has_strongest_breaks(result, sizes, options) }
   claim if succeeds { has_gap_strengths(result, units.size, options) }
   claim if fails Obstruction(found) { is_obstruction(found, sizes, options) }
+  claim (fails InvalidInput) == not (are_vectors(units) and is_valid(sizes, options))
   claim terminates
 
   for index, unit in units {
@@ -109,6 +111,7 @@ fn split(features: Features, sizes: [Size], options: Options) -> Outline {
   claim if succeeds { has_strongest_breaks(result, sizes, options) }
   claim if succeeds { has_gap_strengths(result, sizes.size, options) }
   claim if fails Obstruction(found) { is_obstruction(found, sizes, options) }
+  claim (fails InvalidInput) == not is_valid(sizes, options)
 
   check(sizes, options)
   if sizes.is_empty() { return Outline { sections: [], gaps: [] } }
@@ -137,6 +140,8 @@ fn split(features: Features, sizes: [Size], options: Options) -> Outline {
 }
 
 fn check(sizes: [Size], options: Options) {
+  claim succeeds == is_valid(sizes, options)
+
   if options.levels.is_empty() { fail InvalidInput.no_levels }
   if options.window == 0 { fail InvalidInput.zero_window }
   for index, level in options.levels {
@@ -232,4 +237,26 @@ pub spec fn is_obstruction(found: Obstruction, sizes: [Size], options: Options) 
   input = Input { sizes, forbidden: options.forbidden_breaks }
   rules.is_in_the_way(found, input, options.levels)
     and every other: Outline { not is_outline(other, sizes, options) }
+}
+
+pub spec fn are_counts(units: [TermUnit]) -> Bool {
+  every unit in units {
+    every _, count in unit.counts { count >= 0 }
+  }
+}
+
+pub spec fn are_vectors(units: [VectorUnit]) -> Bool {
+  every unit in units {
+    unit.vector.size == units[0].vector.size and every number in unit.vector { number.is_finite() }
+  }
+}
+
+pub spec fn is_valid(sizes: [Size], options: Options) -> Bool {
+  options.levels.size > 0
+    and options.window > 0
+    and sizes.sum() <= Int.max_value()
+    and (every unit in options.forbidden_breaks { 0 <= unit <= sizes.size })
+    and every level in options.levels {
+      level.min_size <= (level.max_size else level.min_size) and 0.0 <= level.threshold <= 2.0
+    }
 }
