@@ -14,9 +14,23 @@ pub type Features {
   // The largest magnitude in each row. It's 0 for a blank unit, which has no features.
   peaks: List<F64>,
 }
+  claim @rows.has_shape(@peaks.size, @dimensions)
+
+pub spec fn Features.unit_count(self) -> Int { @peaks.size }
+
+spec fn Rows.has_shape(self, unit_count: Int, dimensions: Int) -> Bool {
+  match self {
+    :sparse(rows) => rows.size == unit_count and every row in rows {
+      every term in row { term.dimension < dimensions }
+    }
+    :dense(rows) => rows.size == unit_count and every row in rows { row.size == dimensions }
+  }
+}
 
 // The counts must not be negative.
 pub fn Features.of_terms(units: [read Map<Text, Int>]) -> Features {
+  claim result.unit_count() == units.size
+
   var dimensions = Map<Str, Size>(), rows = List<List<Term>>()
   for counts in units {
     var row = List<Term>()
@@ -33,14 +47,19 @@ pub fn Features.of_terms(units: [read Map<Text, Int>]) -> Features {
   Features.of_rows(:sparse(rows), units.size, dimensions.size)
 }
 
-// The vectors must have the same length, and hold only finite numbers.
+// The vectors must hold only finite numbers.
 pub fn Features.of_vectors(take vectors: List<[F64]>) -> Features {
+  proved require every vector in vectors { vector.size == vectors[0].size }
+  claim result.unit_count() == vectors.size
+
   unit_count = vectors.size
   dimensions = if unit_count == 0 { 0 } else { vectors[0].size }
   Features.of_rows(:dense(vectors), unit_count, dimensions)
 }
 
 fn Features.of_rows(take rows: Rows, unit_count: Size, dimensions: Size) -> Features {
+  proved require rows.has_shape(unit_count, dimensions)
+
   var peaks = List.filled(unit_count, 0.0)
   for unit, edit peak in peaks {
     rows.each(unit, (_, weight) => peak = max(peak, weight.abs()))
@@ -62,10 +81,14 @@ inline fn Rows.each(self, unit: Size, visit: fn(Size, F64)) {
 // It's the cosine between the sums of `window` units on each side. Blank units are passed over, so
 // that a run of fillers such as "mm-hm" doesn't look like a change of subject.
 pub fn Features.similarities(self, window: Size) -> List<F64> {
+  claim result.size == max(@unit_count() - 1, 0)
+
   units = @nonblank_units(0, @peaks.size)
   var left = List.filled(@dimensions, 0.0), right = List.filled(@dimensions, 0.0)
   var similarities = List<F64>(), passed = 0, similarity = 0.0
   for unit in 0..@peaks.size - 1 {
+    invariant passed == @peaks[..unit].count(peak => peak > 0.0)
+
     if @peaks[unit] > 0.0 {
       passed += 1
       before = units[..passed].last_items(window)
@@ -80,6 +103,8 @@ pub fn Features.similarities(self, window: Size) -> List<F64> {
 }
 
 fn Features.nonblank_units(self, start: Size, end: Size) -> List<Size> {
+  require start <= end <= @peaks.size
+  claim result.size == @peaks[start..end].count(peak => peak > 0.0)
   claim every unit in result { start <= unit < end }
 
   var units = List<Size>()
@@ -100,6 +125,9 @@ fn Features.compare(
   edit left: [F64],
   edit right: [F64],
 ) -> F64 {
+  proved require left.size == @dimensions and right.size == @dimensions
+  proved require every unit in before + after { unit < @peaks.size }
+
   @add_up(before, edit left)
   @add_up(after, edit right)
   var product = 0.0, left_square = 0.0, right_square = 0.0
@@ -129,6 +157,8 @@ fn Features.units_to_visit(self, units: [Size]) -> [Size] {
 // which doesn't change a cosine, and keeps very large or small weights from overflowing or
 // vanishing when they're squared.
 fn Features.add_up(self, units: [Size], edit sum: [F64]) {
+  proved require sum.size == @dimensions and every unit in units { unit < @peaks.size }
+
   var peak = 0.0
   for unit in units { peak = max(peak, @peaks[unit]) }
   for unit in units {
@@ -168,7 +198,8 @@ fn cosine(product: F64, first_square: F64, second_square: F64) -> F64 {
 
 // Finds the unit that's most like the sum of a range of units. It keeps its scratch space from one
 // range to the next.
-pub type Representer { features: read Features, sum: List<F64> }
+pub type Representer { pub readonly features: read Features, sum: List<F64> }
+  claim @sum.size == @features.dimensions
 
 pub fn Representer.new(features: Features) -> Representer {
   Representer { features, sum: List.filled(features.dimensions, 0.0) }
@@ -177,6 +208,7 @@ pub fn Representer.new(features: Features) -> Representer {
 // Ties go to the earliest unit. A blank unit is only chosen if they're all blank.
 pub fn Representer.choose(edit self, start: Size, end: Size) -> Size {
   require start < end
+  proved require end <= @features.unit_count()
   claim start <= result < end
 
   units = @features.nonblank_units(start, end)
@@ -198,6 +230,8 @@ pub fn Representer.choose(edit self, start: Size, end: Size) -> Size {
 // Returns a nonblank unit's dot product with a sum, and its own squared length. The unit is scaled
 // as in `add_up`.
 fn Features.product_and_square(self, unit: Size, sum: [F64]) -> (F64, F64) {
+  proved require sum.size == @dimensions and unit < @peaks.size
+
   var product = 0.0, square = 0.0
   @rows.each(unit, (dimension, weight) => {
     scaled = weight / @peaks[unit]

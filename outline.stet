@@ -37,6 +37,7 @@ pub fn build(
   input: ProofOnly<Input>,
 ) -> List<Section>? {
   proved require describes(places, input) and is_scored_by(places, gaps)
+  proved require features.unit_count() == input.sizes.size
   claim (result is not none) == can_divide(0, input.sizes.size, input, levels, 0)
   claim if result is some(found) {
     divides(found, 0, input.sizes.size, input, levels, 0)
@@ -62,6 +63,7 @@ fn divide(
 ) -> List<Section>? {
   proved require first < last < places.size and level <= levels.size and describes(places, input)
   proved require is_scored_by(places, gaps) and nesting.is_for(places, levels)
+  proved require representer.features.unit_count() == input.sizes.size
   claim nesting.is_for(places, levels)
   claim (result is not none) == is_divisible(places, levels, level, first, last)
   claim if result is some(found) {

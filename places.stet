@@ -35,6 +35,7 @@ pub fn list_places(
 ) -> List<Place> {
   require is_allowed.size == sizes.size - 1
   require curve.size == is_allowed.size and depths.size == is_allowed.size
+  proved require sizes.sum() <= Int.max_value()
   claim result.size >= 2 and result[0].unit == 0 and result[result.size - 1].unit == sizes.size
   claim is_ordered(result)
   claim every place in result { is_place(place, sizes, is_allowed) }

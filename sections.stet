@@ -4,6 +4,7 @@
 
 pub module
 
+import ./breaks
 import ./features { Features }
 import ./obstructions
 import ./outline
@@ -73,6 +74,14 @@ pub fn split_terms(units: [TermUnit], options: Options = Options {}) -> Outline
   claim if succeeds { has_gap_strengths(result, units.size, options) }
   claim if fails Obstruction(found) { is_obstruction(found, sizes, options) }
   claim (fails InvalidInput) == not (are_counts(units) and is_valid(sizes, options))
+
+  // The exceptions check a score's range, a total over billions of breaks, and the stack.
+  claim never panics except [
+    valleys.to_score,
+    valleys.climbs,
+    breaks.Merit.with_break,
+    "deep recursion",
+  ]
   claim terminates
 
   for index, unit in units {
@@ -92,6 +101,14 @@ pub fn split_vectors(units: [VectorUnit], options: Options = Options {}) -> Outl
   claim if succeeds { has_gap_strengths(result, units.size, options) }
   claim if fails Obstruction(found) { is_obstruction(found, sizes, options) }
   claim (fails InvalidInput) == not (are_vectors(units) and is_valid(sizes, options))
+
+  // The exceptions check a score's range, a total over billions of breaks, and the stack.
+  claim never panics except [
+    valleys.to_score,
+    valleys.climbs,
+    breaks.Merit.with_break,
+    "deep recursion",
+  ]
   claim terminates
 
   for index, unit in units {
@@ -107,6 +124,7 @@ pub fn split_vectors(units: [VectorUnit], options: Options = Options {}) -> Outl
 }
 
 fn split(features: Features, sizes: [Size], options: Options) -> Outline {
+  proved require features.unit_count() == sizes.size
   claim if succeeds { is_outline(result, sizes, options) }
   claim if succeeds { has_strongest_breaks(result, sizes, options) }
   claim if succeeds { has_gap_strengths(result, sizes.size, options) }
@@ -132,8 +150,7 @@ fn split(features: Features, sizes: [Size], options: Options) -> Outline {
       rules.no_division_is_overlooked(other.sections, 0, sizes.size, input, options.levels, 0)
     }
 
-    fail obstructions.find_obstruction(candidates, options.levels, proof_only(input))
-      else panic("both searches agree on whether there's a division")
+    fail obstructions.find_obstruction(candidates, options.levels, proof_only(input)) else never
   }
 
   Outline { sections, gaps }
@@ -162,6 +179,7 @@ fn check(sizes: [Size], options: Options) {
 
 // Item i is for the gap after unit i.
 fn allowed_gaps(unit_count: Size, forbidden_breaks: [Int]) -> List<Bool> {
+  require unit_count > 0
   claim result.size == unit_count - 1
   claim every gap, is_allowed in result { is_allowed == not forbidden_breaks.has(gap + 1) }
 

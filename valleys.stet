@@ -28,6 +28,8 @@ pub fn to_float(score: Score) -> F64 {
 // Averages each point with those up to `radius` away. Nearer points weigh more, so that the bottom
 // of a narrow dip stays where it was.
 pub fn smooth(curve: [F64], radius: Size) -> List<Score> {
+  claim result.size == curve.size
+
   List.filled_by(curve.size, center => {
     var total = 0.0, total_weight = 0.0
     for at in max(center - radius, 0)..min(center + radius + 1, curve.size) {
