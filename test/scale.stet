@@ -66,6 +66,18 @@ fn main() {
   vectors = vector_units(count, edit rng)
   check_topics(timed("vectors", () => sections.split_vectors(vectors)), 0, count)
 
+  // Every full window cancels out, so it has to be added up exactly.
+  opposites = List.filled_by(count / 10, unit => VectorUnit {
+    vector: vectors[0].vector.map(number => if unit % 2 == 0 { number } else { -number }),
+    size: 1,
+  })
+
+  canceled = timed(
+    "a tenth as many vectors that cancel out",
+    () => sections.split_vectors(opposites, Options { window: 2 }),
+  )
+  if canceled.gaps.any(gap => gap.similarity != 0.0) { panic("opposites didn't cancel out") }
+
   tight = Options { levels: [Level { min_size: 1000 }, Level { min_size: 100, max_size: 101 }] }
   _ = timed("tight limits", () => sections.split_vectors(vectors, tight))
 

@@ -130,3 +130,19 @@ test "any finite numbers and any window give scores in range" (
   expect found.gaps.all(gap => -1.0 <= gap.similarity <= 1.0 and 0.0 <= gap.strength <= 2.0)
   expect found.sections.sum(section => section.size) == units.size
 }
+
+type Count = Int where it >= 0
+
+test "any counts give scores in range" (rows: List<[Count; 2]>, window: Size, smoothing: Size) {
+  units = rows.map(([a, b]) => TermUnit { counts: Map.of_pairs([("a", a), ("b", b)]), size: 1 })
+  found = split_terms(units, Options { window: max(window, 1), smoothing })
+  expect found.gaps.all(gap => 0.0 <= gap.similarity <= 1.0 and 0.0 <= gap.strength <= 1.0)
+}
+
+test "vectors that cancel out are like nothing, and the earliest represents them" {
+  before_last = [3.0, -2.0, -1.0, 1.0].map(x => VectorUnit { vector: [x], size: 1 })
+  expect split_vectors(before_last, Options { window: 3, smoothing: 0 }).gaps[2].similarity == 0.0
+
+  whole = [5.0, -4.0, -1.0].map(x => VectorUnit { vector: [x], size: 1 })
+  expect split_vectors(whole).sections.map(section => section.representative) == [0]
+}

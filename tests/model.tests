@@ -9,7 +9,7 @@ import sections {
 
 // The numbers are few and small, so that ties, blank units and tight limits are common.
 type Kind =
-  | plane   // Vectors that point in many directions.
+  | spread  // Vectors that point in many directions.
   | line    // Multiples of one vector, which often cancel out, and don't divide evenly.
   | counts  // These are given to the package as term counts.
 
@@ -19,7 +19,7 @@ const dimensions = 4
 
 fn draw_vector(kind: Kind, edit rng: random.Rng) -> List<F64> {
   numbers: List<Int> = match kind {
-    :plane => [rng.between(-1, 2), rng.between(-1, 2), 0, 0]
+    :spread => [rng.between(-1, 2), rng.between(-1, 2), 0, 0]
     :line => {
       times = rng.between(-5, 5)
       [0, times, 0, 7 * times]
@@ -75,7 +75,7 @@ fn Case.term_units(self) -> List<TermUnit> {
 
 fn Case.split(self) -> Outline {
   match @kind {
-    :plane | :line => split_vectors(@units, @options)
+    :spread | :line => split_vectors(@units, @options)
     :counts => split_terms(@term_units(), @options)
   }
 }
@@ -171,9 +171,8 @@ fn rank(starts: [Int], gaps: [Gap], level: Level) -> (Int, Int, Int, List<Int>) 
   (gain, -used.size, -used.sum(gap => billionths(gap.similarity)), starts.reversed())
 }
 
-// The numbers are whole, so the sum is exact.
 fn total(units: [VectorUnit]) -> List<F64> {
-  List.filled_by(dimensions, axis => units.sum(unit => unit.vector[axis]))
+  List.filled_by(dimensions, axis => math.exact_sum(units.map(unit => unit.vector[axis])))
 }
 
 fn cosine(a: [F64], b: [F64]) -> F64 {
@@ -295,4 +294,34 @@ test "the drawn cases end in every way" {
   for _ in 0..3000 { endings.increment(draw_case(kind, edit rng).check()) }
   expect endings.size == 6 and endings.all((_, count) => count >= 10)
   expect endings["divided"] >= 500
+}
+
+// Its numbers are fractions of very different magnitudes. Half of the units undo a recent one.
+fn draw_long_case(edit rng: random.Rng) -> Case {
+  var units = List<VectorUnit>()
+  for _ in 0..60 {
+    vector = if rng.choice(units.last_items(3)) is some(recent) and rng.chance(0.5) {
+      recent.vector.map(number => -number)
+    } else {
+      exponent = 12 * rng.between(-3, 3)
+      List.filled_by(dimensions, _ => (rng.float() - 0.5).ldexp(exponent))
+    }
+
+    units.push(VectorUnit { vector, size: 1 })
+  }
+
+  levels: List<Level> = [Level { min_size: 20 }, Level {}]
+  options = Options { levels, window: rng.between(1, 8), smoothing: rng.below(6) }
+  Case { kind: :spread, units, options }
+}
+
+test "rounding error doesn't show in the scores or representatives of a long input" (seed: u32) {
+  var rng = random.new(seed)
+  drawn = draw_long_case(edit rng)
+  found = drawn.split()
+  drawn.check_similarities(found.gaps)
+  drawn.check_strengths(found.gaps)
+  for section in found.at_level(0) + found.at_level(1) {
+    expect section.representative == drawn.representative(section.start, section.end)
+  }
 }
