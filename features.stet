@@ -87,8 +87,6 @@ pub fn Features.similarities(self, window: Size) -> List<F64> {
   var left = List.filled(@dimensions, 0.0), right = List.filled(@dimensions, 0.0)
   var similarities = List<F64>(), passed = 0, similarity = 0.0
   for unit in 0..@peaks.size - 1 {
-    invariant passed == @peaks[..unit].count(peak => peak > 0.0)
-
     if @peaks[unit] > 0.0 {
       passed += 1
       before = units[..passed].last_items(window)

@@ -49,7 +49,6 @@ fn starts_for(places: [Place], level: Level, end: Size) -> Run {
   claim are_starts(result, places, level, end)
 
   offset = places[end].offset
-  prove every place in places[..end] { 0 <= place.offset <= offset }
   Run {
     start: places[..end].partition_point(place => level.is_too_large(offset - place.offset)),
     end: places[..end].partition_point(place => not level.is_too_small(offset - place.offset)),
@@ -83,7 +82,6 @@ fn Nesting.explore(edit self, level: Size, origin: Size, last: Size) {
   var reach = replace(edit @layers[level].reaches[origin], Reach {})
   if reach.explored == 0 { reach.add(origin) }
   for end in origin + reach.explored + 1..last + 1 {
-    invariant @is_for(old @places, old @levels)
     invariant lists_reach(reach.runs, @places, @levels, level, origin, end)
 
     proof finer_divides(@places, @levels, level, origin, end)
@@ -107,7 +105,6 @@ fn Nesting.has_section_to(edit self, level: Size, reach: Reach, end: Size) -> Bo
 
   starts = @layers[level].starts[end]
   for at, run in reverse reach.runs {
-    invariant @is_for(old @places, old @levels)
     invariant every tried in at..reach.runs.size {
       every start in reach.runs[tried].start..reach.runs[tried].end {
         not is_section(@places, @levels, level, start, end)
@@ -116,7 +113,6 @@ fn Nesting.has_section_to(edit self, level: Size, reach: Reach, end: Size) -> Bo
 
     if run.end <= starts.start { break }
     for start in reverse max(run.start, starts.start)..min(run.end, starts.end) {
-      invariant @is_for(old @places, old @levels)
       invariant every later in start..run.end {
         not is_section(@places, @levels, level, later, end)
       }
@@ -156,11 +152,6 @@ pub fn Nesting.furthest(edit self, level: Size) -> Size {
   claim is_furthest(@places, @levels, level, result)
 
   for end in reverse 1..@layers[level].starts.size {
-    invariant @is_for(old @places, old @levels)
-    invariant every later in end..@places.size {
-      not is_divisible(@places, @levels, level, 0, later)
-    }
-
     if @can_divide(level, 0, end) { return end }
   }
 

@@ -79,7 +79,6 @@ fn divide(
 
   bounds = try breaks.choose(places, levels, level, first, last, edit nesting)
   for at in 1..bounds.size {
-    invariant nesting.is_for(places, levels)
     invariant covers(sections, places[first].unit, places[bounds[at - 1]].unit)
     invariant every section in sections {
       is_sound(section, input, levels[level])

@@ -53,13 +53,6 @@ pub fn list_places(
       place.unit <= gap and place.offset <= offset and is_place(place, sizes, is_allowed)
     }
 
-    invariant every at in 1..places.size { has_scores(places[at], curve, depths) }
-    invariant every done in 0..gap {
-      if is_allowed[done] {
-        any place in places { place.unit == done + 1 }
-      }
-    }
-
     offset += sizes[gap]
     if is_allowed[gap] {
       places.push(Place { unit: gap + 1, offset, similarity: curve[gap], strength: depths[gap] })

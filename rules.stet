@@ -213,11 +213,6 @@ pub proof fn one_subject_stays_whole(found: [Section], whole: Section, gaps: [Ga
   }
 
   claim found.size <= 1
-
-  prove every count in 0..found.size + 1 {
-    rank(found[..count], gaps, level).gain <= 0
-      and rank(found[..count], gaps, level).break_count >= count - 1
-  }
 }
 
 // Units are never left together if the limits allow a break that's stronger than the threshold.

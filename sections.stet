@@ -206,8 +206,6 @@ pub fn Outline.at_level(self, level: Size) -> List<Section> {
 
   var sections = @sections
   for depth in 0..level {
-    invariant identical(sections, rules.descend(@sections, depth))
-
     if sections.is_empty() {
       prove every deeper in depth..level + 1 { rules.descend(@sections, deeper).size == 0 }
       break

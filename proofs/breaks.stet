@@ -85,8 +85,6 @@ pub proof fn rank_follows_best_start(search: Search, start: Int, end: Int) {
   claim search.rank_at(end) == search.with_break(search.rank_at(start), end)
 
   best_rank_is_highest(search, end, end)
-  prove search.best_rank(end, end) == some(search.rank_at(start))
-  unfold search.rank_at(end)
 }
 
 pub proof fn rank_is_highest(search: Search, start: Int, end: Int) {
@@ -94,7 +92,6 @@ pub proof fn rank_is_highest(search: Search, start: Int, end: Int) {
   claim not search.with_break(search.rank_at(start), end).beats(search.rank_at(end))
 
   best_rank_is_highest(search, end, end)
-  unfold search.rank_at(end)
 }
 
 // Whether a candidate is reached before `end`, and has the merit of the best division up to it.

@@ -42,9 +42,9 @@ pub proof fn divisions_agree(
   } by {
     divisions_agree(places, input, levels, level, first, start)
     divisions_agree(places, input, levels, level + 1, start, last)
-    sizes_agree(places, input, start, last)
   }
 
+  // No other unit can start the last section, since every edge is a place.
   prove every unit in from..to {
     if can_end_with(from, unit, to, input, levels, level) {
       is_divisible(places, levels, level, first, last)
@@ -108,9 +108,6 @@ proof fn search_considers(search: Search, input: Input, gaps: [Gap], other: [Sec
   rest = other[..other.size - 1]
   all_but_last_divide(other, places[first].unit, places[end].unit, input, levels, level)
   edge_is_place(places, input, first, end, last.start)
-  sizes_agree(places, input, start, end)
-  no_division_is_overlooked(rest, places[first].unit, last.start, input, levels, level)
-  divisions_agree(places, input, levels, level, first, start)
   no_division_is_overlooked(last.children, last.start, last.end, input, levels, level + 1)
   divisions_agree(places, input, levels, level + 1, start, end)
   rank_starts_at_zero(search)
@@ -156,12 +153,10 @@ proof fn best_starts_win(
 
   Search { places, levels, level, first } = search
   (start, end) = (bounds[found.size - 1], bounds[found.size])
-  prove search.is_best_start(start, end)
   ranks_agree(search, input, gaps, bounds, found)
   search_considers(search, input, gaps, other, end)
   all_but_last_divide(other, places[first].unit, places[end].unit, input, levels, level)
   if found.size > 1 and other[other.size - 1].start == places[start].unit {
-    prove search.is_best_start(bounds[found.size - 2], start)
     best_starts_win(
       search,
       input,

@@ -15,8 +15,6 @@ pub proof fn all_but_last_divide(
   spec cut = found[found.size - 1].start
   claim divides(found[..found.size - 1], start, cut, input, levels, level)
   claim start <= cut < end and (start == cut) == (found.size == 1)
-
-  prove every at in 1..found.size { start < found[at].start }
 }
 
 // `can_divide` overlooks no sections that would keep the rules.
@@ -33,7 +31,6 @@ pub proof fn no_division_is_overlooked(
   decreases (max(levels.size - level, 0), found.size)
 
   if found.last() is some(last) {
-    all_but_last_divide(found, start, end, input, levels, level)
     no_division_is_overlooked(found[..found.size - 1], start, last.start, input, levels, level)
     no_division_is_overlooked(last.children, last.start, end, input, levels, level + 1)
   }
@@ -52,12 +49,7 @@ proof fn children_divide(
 
   if found.last() is some(last) {
     rest = found[..found.size - 1]
-    all_but_last_divide(found, start, end, input, levels, level)
     children_divide(rest, start, last.start, input, levels, level)
-    prove identical(
-      found.flat_map(section => section.children),
-      rest.flat_map(section => section.children) + last.children,
-    )
   }
 }
 
