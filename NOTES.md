@@ -4,6 +4,7 @@
 - **Do size limits apply to each level of nesting, or only to the finest?** The spec doesn't say. Each level has its own, and a level can go without.
 - **Is an input that's smaller than the minimum size one short section, or a failure?** It's a failure, since no division meets the limits. An input with no units has no sections, and doesn't fail.
 - **What are "the strongest compatible breaks"?** They're the set whose strengths, each less the level's threshold, have the largest total. So two good breaks can beat one better break that rules both out. Coarser levels choose first.
+- **Should vectors that nearly cancel out count as canceling?** They don't, since any tolerance would throw away some real small sums. They have to cancel exactly, as the floats that they are. So 3, -2 and -1 do, but 0.3, -0.2 and -0.1 leave a trace, which counts like any other sum.
 
 ## Rules that must always hold
 1. Every one of my units is in exactly one section of each level, in the order that I gave them.
@@ -17,12 +18,12 @@
 ## Other rules
 - Units are added up as they're given, so a long sentence or a long vector weighs more than a short one. A unit's size only counts toward the limits.
 - A unit with no terms, or a vector of zeros, is passed over when windows are filled. It's a representative only if its whole section is like that.
-- If one side of a gap has no features, or they cancel out, the similarity is 0. They have to cancel exactly, as the floats that they are: 3, -2 and -1 do, but 0.3, -0.2 and -0.1 leave a trace, which counts like any other sum.
+- If one side of a gap has no features, or they cancel out, the similarity is 0.
 - A dip needs a higher gap on both sides, so the first and last gaps have no strength.
 - Of the equal gaps at the bottom of a dip, the first allowed one gets the strength.
 - Smoothing weighs nearer gaps more, as 1, 2, 1 by default.
 - Similarities and thresholds are rounded to nine decimal places before they're compared.
-- Between divisions of equal strength, the one with fewer breaks wins, then the one with less similarity across its breaks, and then the one with later breaks. Between equal representatives, the earliest wins.
+- Between divisions of equal strength, the one with fewer breaks wins, then the one with less similarity across its breaks, and then the one with later breaks, compared from the last one back. Between equal representatives, the earliest wins.
 - A unit may have a size of 0, but a section always has at least one unit.
 - Forbidden breaks may repeat and come in any order. Forbidding 0 or the number of units does nothing, and a number outside those is refused.
-- If several things are in the way, one is reported, by the order of README.md's table of causes, except that `:leftover` and `:no_break_fits` rank together.
+- If several things are in the way, one is reported, by the order of README.md's table of causes, except that `:leftover` and `:no_break_fits` rank together. Then the coarsest level and the earliest units come first, but `:levels_conflict` names the finest level that has one. It and `:no_break_fits` end at the first allowed break past the maximum, or else at the end of the input.

@@ -68,15 +68,27 @@ A call fails with `InvalidInput` for such things as a NaN, vectors of different 
 2. Its strength is how far the similarity climbs from it, on the side where it climbs less, before reaching a lower allowed gap or the end. So only the bottom of a dip has any strength, and if that's forbidden, the dip goes to its lowest allowed gap.
 3. Each level, coarsest first, takes the breaks with the largest total of strength less threshold, among those that meet its limits and leave the finer levels able to meet theirs. It makes a weak break only for the sake of the limits.
 
-On one core, 100,000 units take about 0.3 s, as term counts on three levels or as vectors of 384 numbers, and a million take about 3 s. Time grows with the window, and at worst with the number of units times the square of the units in a coarse section. A fine level of exactly 100 or 101 units, inside one of at least 1,000, takes 4 s for 100,000.
+On one core, 100,000 units take about 0.3 s, as term counts on three levels or as vectors of 384 numbers, and a million take about 3 s. Time grows with the window, and at worst with the number of units times the square of the units in a coarse section. A fine level of exactly 100 or 101 units, inside one of at least 1,000, takes 4 s for 100,000. Vectors that nearly cancel out are added up again exactly, which takes about ten times as long.
 
 ## What's proved and what's tested
-Proved, whenever `split_terms` or `split_vectors` returns an outline (rules.stet):
+These are proved of `split_terms` and `split_vectors`, for inputs of any length. The claims are in sections.stet, and rules.stet defines their terms.
+
+When a call returns an outline:
 - The sections cover every unit once and in order, and each section's children do the same for it, down to the finest level.
+- `at_level` lists just that level's sections, so it has every unit once and in order. It's empty past the finest level.
 - No section starts at a forbidden break.
 - Each section's size is the total of its units', and is within its level's limits.
+- No other division that keeps those rules has stronger breaks, going by the scores in `gaps`, or wins a tie against it. That holds for the coarsest level, and for the children of each section.
+- `gaps` has every gap in order, and a forbidden one has no strength. Each section has the strength of the gap that it starts at.
 - Each representative is one of its section's own units.
 
-Both calls are also proved to end.
+When it doesn't:
+- It fails with `InvalidInput` if and only if the input is invalid.
+- It fails with an `Obstruction` only if no outline could keep the rules, and what the table of causes says of those units is true.
+- Every call ends, and only three checks at run time could make it panic: that a score is a number in its range, that a total over billions of breaks fits in an Int, and that the stack has room for the number of levels.
 
-Only tested, on short inputs against a model that tries every division: that a call fails only when there's no division, that what an obstruction says is true, that the breaks are the strongest, and that similarities and representatives are right. Strengths are tested against a plain walk along the curve. `at_level` and the refusal of invalid input are tested by examples, and test/scale.stet checks that planted topics are found in 100,000 units. Indexes and arithmetic that the compiler can't prove safe are checked at run time.
+The proofs stop at the arithmetic on features, so they'd hold even if the scores were wrong. These are only tested:
+- **That similarities and strengths are right, and that a representative is the earliest of the units most like its section.** tests/model.tests compares them with a plain model, on up to nine term counts or vectors, and on 60 vectors of mixed magnitudes that often cancel out. Other tests check that any finite numbers give scores in range.
+- **Which obstruction is reported if there are several, and the exact `end` of `:levels_conflict`.** The model lists them all, on up to nine units. It also tries every division of those, as a check on what the claims mean.
+- **Which case of `InvalidInput` is reported,** by examples.
+- **That the breaks fall where the subject changes.** test/scale.stet checks that planted topics are found in 100,000 units.
