@@ -146,3 +146,16 @@ test "vectors that cancel out are like nothing, and the earliest represents them
   whole = [5.0, -4.0, -1.0].map(x => VectorUnit { vector: [x], size: 1 })
   expect split_vectors(whole).sections.map(section => section.representative) == [0]
 }
+
+test "a long section whose vectors nearly cancel out has the right representative" {
+  var units = List<VectorUnit>()
+  for x in [0.7, 0.1, -0.7, -0.1] {
+    units.grow_by(10_000, VectorUnit { vector: [x, 0.0], size: 1 })
+  }
+
+  // The sum points straight up, and the first of these is a little closer to that.
+  units.push(VectorUnit { vector: [5e-4, 5.000005e-4], size: 1 })
+  units.push(VectorUnit { vector: [-5e-4, 5e-4], size: 1 })
+  found = split_vectors(units, Options { levels: [Level { min_size: units.size }] })
+  expect found.sections.map(section => section.representative) == [40_000]
+}
