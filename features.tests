@@ -107,3 +107,23 @@ test "any vectors cancel out with their opposites, in any order" (
   expect of_vectors(vectors + [[1.0, 2.0]], vectors.size).last() == 0.0
   expect representative(vectors) == vectors.find_where(vector => vector != [0.0, 0.0])
 }
+
+// Long runs of a few vectors, and then of their opposites, so that a running total climbs far above
+// what's left in the end. That's anything from a trace to a good part of the total.
+test "a sum keeps its direction, however many vectors it has and however little is left" (
+  seed: u32,
+) {
+  var rng = random.new(seed)
+  (x, y) = (rng.float() + 0.5, rng.float() - 0.5)
+  scale = 2.0.powi(rng.between(-20, 10))
+  runs = List.filled_by(3, _ => (1 << rng.below(13), rng.float() - 0.5, rng.float() - 0.5))
+  var vectors: List<List<F64>> = [[1.0, 0.0], [scale * x, scale * y]]
+  for sign in [1.0, -1.0] {
+    for (length, a, b) in runs { vectors.grow_by(length, [sign * a, sign * b]) }
+  }
+
+  features = Features.of_vectors(vectors.map(vector => vector[..]))
+  var left = [0.0, 0.0], right = [0.0, 0.0]
+  found = features.compare([0], features.nonblank_units(1, vectors.size), edit left, edit right)
+  expect found.is_near(x / x.hypot(y), 1e-11)
+}
