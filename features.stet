@@ -159,14 +159,36 @@ fn Features.add_up(self, units: [Size], edit sum: [F64]) {
 
   var peak = 0.0
   for unit in units { peak = max(peak, @peaks[unit]) }
-  for unit in units {
-    @rows.each(unit, (dimension, weight) => sum[dimension] += weight / peak)
-  }
+  match @rows {
+    // Counts are never negative, so rounding error stays small beside their sum.
+    :sparse(rows) => for unit in units {
+      for term in rows[unit] { sum[term.dimension] += term.count / peak }
+    }
+    :dense(vectors) => {
+      add_up_closely(vectors, units, peak, edit sum)
 
-  // If the units nearly cancel out, rounding error could be most of what's left. Counts are never
-  // negative, so only vectors can do that.
-  if @rows is :dense(vectors) and not units.is_empty() and sum.all(total => total.abs() < 1e-3) {
-    add_up_exactly(vectors, units, edit sum)
+      // If the units nearly cancel out, rounding error could still show in what's left. The cap
+      // keeps an exact sum under `peak`, so that it can't overflow.
+      var added = 0.0
+      for unit in units { added += @peaks[unit] / peak }
+      trace_limit = min(1e-4 * added, 0.5)
+      if sum.all(total => total.abs() < trace_limit) { add_up_exactly(vectors, units, edit sum) }
+    }
+  }
+}
+
+// Adds the units, divided by `peak`, to `sum`. What each addition rounds away is carried into the
+// next (Kahan's method), so the error is about 1e-16 of all that was added, however many there are.
+fn add_up_closely(vectors: [[F64]], units: [Size], peak: F64, edit sum: [F64]) {
+  var carries = List.filled(sum.size, 0.0)
+  for unit in units {
+    vector = vectors[unit][..sum.size]
+    for dimension, edit total in sum {
+      step = vector[dimension] / peak + carries[dimension]
+      next = total + step
+      carries[dimension] = step - (next - total)
+      total = next
+    }
   }
 }
 

@@ -40,6 +40,12 @@ test "whatever is left when large units cancel out still counts" {
   expect are_near(of_vectors(vectors, 3)[2..], [0.6])
 }
 
+test "what's left when many huge units cancel out can be too large for a float" {
+  huge = F64.max_value()
+  vectors: List<List<F64>> = List.filled(20_000, [-huge]) + List.filled(20_002, [huge])
+  expect representative(vectors) == 20_000
+}
+
 test "fewer than two units have no gaps" {
   expect of_vectors([], 1).is_empty()
   expect of_vectors([[1.0]], 1).is_empty()
