@@ -159,3 +159,11 @@ test "a long section whose vectors nearly cancel out has the right representativ
   found = split_vectors(units, Options { levels: [Level { min_size: units.size }] })
   expect found.sections.map(section => section.representative) == [40_000]
 }
+
+test "equally similar neighbors stay together, even halfway between two billionths" {
+  x = 0.0016666555
+  pair: List<List<F64>> = [[1.0, 0.0], [x, (1.0 - x * x).sqrt()]]
+  units = List.filled_by(9, unit => VectorUnit { vector: pair[unit % 2], size: 1 })
+  options = Options { window: 1, levels: [Level { threshold: 0.0 }] }
+  expect starts(split_vectors(units, options).sections) == [0]
+}
