@@ -9,6 +9,22 @@ test "a flat curve stays exactly flat" {
   expect smooth(List.filled(9, height), radius) == List.filled(9, to_score(height))
 }
 
+type Billionths = Int where -one <= it < one
+type Radius = Int where 0 <= it <= 6
+
+// Each run is halfway between two scores, where the least error changes how it's rounded.
+test "smoothing never takes a point outside those that it averages" (
+  runs: List<(Billionths, Radius)>,
+  radius: Radius,
+) {
+  var curve = List<F64>()
+  for (height, length) in runs { curve.grow_by(2 * length + 1, (F64(height) + 0.5) / 1e9) }
+  for at, found in smooth(curve, radius) {
+    near = curve[max(at - radius, 0)..].first_items(min(at, radius) + 1 + radius).map(to_score)
+    expect near.any(score => score <= found) and near.any(score => score >= found)
+  }
+}
+
 fn depths_except(curve: List<Score>, forbidden: List<Int>) -> List<Score> {
   depths(curve, List.filled_by(curve.size, at => not forbidden.has(at)))
 }
