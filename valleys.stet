@@ -1,7 +1,7 @@
 // Smooths a curve of similarities, and measures how deep its dips are.
 
 // A similarity or a depth, in billionths. Whole numbers add up exactly, and scores that differ only
-// by rounding error come out equal, so a flat curve has no dips.
+// by rounding error come out equal, unless they're halfway between two billionths.
 pub type Score = Int where -2 * one <= it <= 2 * one
 
 const one = 1_000_000_000
@@ -31,14 +31,15 @@ pub fn smooth(curve: [F64], radius: Size) -> List<Score> {
   claim result.size == curve.size
 
   List.filled_by(curve.size, center => {
+    // It averages the differences from the center, so that a flat stretch stays exactly as it is.
     var total = 0.0, total_weight = 0.0
     for at in max(center - radius, 0)..min(center + radius + 1, curve.size) {
       weight = F64(radius + 1 - (at - center).abs())
-      total += weight * curve[at]
+      total += weight * (curve[at] - curve[center])
       total_weight += weight
     }
 
-    to_score(total / total_weight)
+    to_score(curve[center] + total / total_weight)
   })
 }
 
