@@ -49,3 +49,15 @@ test "the answers agree with trying everything, in whatever order they're asked 
       == can_divide_slowly(sizes[origin..end], levels[level..])
   }
 }
+
+// How many places have been swept so far, from all origins and at all levels.
+fn Nesting.work(self) -> Int {
+  @layers.sum(layer => layer.reaches.sum(reach => reach.explored))
+}
+
+test "a large minimum doesn't have the finer level swept again from every place" {
+  places = places_of(List.filled(1000, 1))
+  var nesting = Nesting.new(places, [Level { min_size: 300 }, Level { min_size: 5, max_size: 50 }])
+  expect nesting.can_divide(0, 0, 1000)
+  expect nesting.work() <= 2000
+}
