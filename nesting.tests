@@ -61,3 +61,15 @@ test "a large minimum doesn't have the finer level swept again from every place"
   expect nesting.can_divide(0, 0, 1000)
   expect nesting.work() <= 2000
 }
+
+test "if only the finest level has a maximum, each level sweeps a stretch just once" (seed: u32) {
+  var rng = random.new(seed)
+  sizes: List<Size> = List.filled_by(rng.between(1, 60), _ => rng.below(4))
+  coarser = List.filled_by(rng.between(1, 3), _ => Level { min_size: rng.below(30) })
+  min_size = rng.below(6)
+  levels = coarser + [Level { min_size, max_size: min_size + rng.below(6) }]
+
+  var nesting = Nesting.new(places_of(sizes), levels)
+  for end in 1..=sizes.size { _ = nesting.can_divide(0, 0, end) }
+  expect nesting.work() <= levels.size * sizes.size
+}
