@@ -86,8 +86,10 @@ fn Nesting.explore(edit self, level: Size, origin: Size, last: Size) {
 
     proof finer_divides(@places, @levels, level, origin, end)
 
-    // The first test only saves time, where the finer levels can't end at this place at all.
-    if @can_divide(level + 1, origin, end) and @has_section_to(level, reach, end) { reach.add(end) }
+    // The search is only needed if the finer levels can get here, and one section can't.
+    if not @can_divide(level + 1, origin, end) { continue }
+    starts = @layers[level].starts[end]
+    if starts.start <= origin < starts.end or @has_section_to(level, reach, end) { reach.add(end) }
   }
 
   reach.explored = last - origin

@@ -84,6 +84,9 @@ fn main() {
   wide = Options { levels: [Level { min_size: count }, Level { min_size: 100, max_size: 800 }] }
   _ = timed("a large minimum", () => sections.split_terms(terms, wide))
 
+  loose = Options { levels: [Level { min_size: 3 * count }] + wide.levels }
+  _ = timed("a large minimum in the middle", () => sections.split_terms(terms, loose))
+
   start = Clock.monotonic()
   conflict = Options {
     levels: [Level { min_size: 1010, max_size: 1090 }, Level { min_size: 100, max_size: 100 }],
