@@ -72,6 +72,7 @@ pub fn split_terms(units: [TermUnit], options: Options = Options {}) -> Outline
   claim if succeeds { is_outline(result, sizes, options) }
   claim if succeeds { has_strongest_breaks(result, sizes, options) }
   claim if succeeds { has_gap_strengths(result, units.size, options) }
+  claim if succeeds { has_dip_depths(result.gaps, options) }
   claim if fails Obstruction(found) { is_obstruction(found, sizes, options) }
   claim (fails InvalidInput) == not (are_counts(units) and is_valid(sizes, options))
 
@@ -99,6 +100,7 @@ pub fn split_vectors(units: [VectorUnit], options: Options = Options {}) -> Outl
   claim if succeeds { is_outline(result, sizes, options) }
   claim if succeeds { has_strongest_breaks(result, sizes, options) }
   claim if succeeds { has_gap_strengths(result, units.size, options) }
+  claim if succeeds { has_dip_depths(result.gaps, options) }
   claim if fails Obstruction(found) { is_obstruction(found, sizes, options) }
   claim (fails InvalidInput) == not (are_vectors(units) and is_valid(sizes, options))
 
@@ -128,6 +130,7 @@ fn split(features: Features, sizes: [Size], options: Options) -> Outline {
   claim if succeeds { is_outline(result, sizes, options) }
   claim if succeeds { has_strongest_breaks(result, sizes, options) }
   claim if succeeds { has_gap_strengths(result, sizes.size, options) }
+  claim if succeeds { has_dip_depths(result.gaps, options) }
   claim if fails Obstruction(found) { is_obstruction(found, sizes, options) }
   claim (fails InvalidInput) == not is_valid(sizes, options)
 
@@ -142,6 +145,10 @@ fn split(features: Features, sizes: [Size], options: Options) -> Outline {
     similarity: valleys.to_float(curve[gap]),
     strength: valleys.to_float(depths[gap]),
   })
+
+  prove gaps.map(gap => valleys.billionths(gap.strength)) == depths
+  prove gaps.map(gap => valleys.billionths(gap.similarity)) == curve
+  prove gaps.map(gap => not options.forbidden_breaks.has(gap.unit)) == is_allowed
 
   candidates = places.list_places(sizes, is_allowed, curve, depths)
   spec input = Input { sizes, forbidden: options.forbidden_breaks }
@@ -246,6 +253,15 @@ pub spec fn has_gap_strengths(found: Outline, unit_count: Int, options: Options)
     and every at, gap in found.gaps {
       gap.unit == at + 1 and if options.forbidden_breaks.has(gap.unit) { gap.strength == 0.0 }
     }
+}
+
+// Whether each gap's strength is the depth of its dip, going by the similarities in `gaps`.
+pub spec fn has_dip_depths(gaps: [Gap], options: Options) -> Bool {
+  valleys.are_depths(
+    gaps.map(gap => valleys.billionths(gap.strength)),
+    gaps.map(gap => valleys.billionths(gap.similarity)),
+    gaps.map(gap => not options.forbidden_breaks.has(gap.unit)),
+  )
 }
 
 // Whether no outline at all would pass `is_outline`, and what the obstruction says is true.

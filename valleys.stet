@@ -1,5 +1,7 @@
 // Smooths a curve of similarities, and measures how deep its dips are.
 
+part proofs/valleys
+
 // A similarity or a depth, in billionths. Whole numbers add up exactly, and scores that differ only
 // by rounding error come out equal, unless they're halfway between two billionths.
 pub type Score = Int where -2 * one <= it <= 2 * one
@@ -51,26 +53,41 @@ pub fn smooth(curve: [F64], radius: Size) -> List<Score> {
 // points, the first counts as lower.
 pub fn depths(curve: [Score], is_allowed: [Bool]) -> List<Score> {
   require is_allowed.size == curve.size
-  claim result.size == curve.size
-  claim every at, depth in result { is_allowed[at] or depth == 0 }
+  claim are_depths(result, curve, is_allowed)
 
   left = climbs(curve, is_allowed, passes_equal: false)
   right = climbs(curve.reversed(), is_allowed.reversed(), passes_equal: true).reversed()
+  prove every at in 0..curve.size {
+    if is_allowed[at] { is_depth(min(left[at], right[at]), at, curve, is_allowed) }
+  } by {
+    left_climb_is_rise(curve, is_allowed, at, left[at])
+    right_climb_is_rise(curve, is_allowed, at, right[at])
+  }
+
   List.filled_by(curve.size, at => min(left[at], right[at]))
 }
 
 // An allowed point that no later one has passed, and the highest point that it reached itself.
-data Floor { height: Score, summit: Score }
+data Floor { at: Size, summit: Score }
 
 // Returns how far the curve climbs to the left of each allowed point, in linear time.
 fn climbs(curve: [Score], is_allowed: [Bool], passes_equal: Bool = false) -> List<Score> {
   require is_allowed.size == curve.size
+  spec walk = Walk { curve, is_allowed, passes_equal }
   claim result.size == curve.size
-  claim every at, climb in result { is_allowed[at] or climb == 0 }
+  claim every at, climb in result { walk.climbs(at, climb) }
 
   var climbs = List<Score>(), floors = List<Floor>()
   var summit: Score = -2 * one  // The highest point since the last floor.
   for at, height in curve {
+    invariant climbs.size == at and every done, climb in climbs { walk.climbs(done, climb) }
+    invariant walk.are_floors(floors) and start_after(floors) <= at
+    invariant every other in start_after(floors)..at {
+      not is_allowed[other] and curve[other] <= summit
+    }
+
+    invariant summit == -2 * one or any other in start_after(floors)..at { curve[other] == summit }
+
     summit = max(summit, height)
     if not is_allowed[at] {
       climbs.push(0)
@@ -78,15 +95,44 @@ fn climbs(curve: [Score], is_allowed: [Bool], passes_equal: Bool = false) -> Lis
     }
 
     while floors.last() is some(floor)
-        and (floor.height > height or (passes_equal and floor.height == height)) {
+        and (curve[floor.at] > height or (passes_equal and curve[floor.at] == height)) {
+      invariant walk.are_floors(floors) and walk.is_summit(start_after(floors), at, summit)
+
       summit = max(summit, floor.summit)
       floors.pop()
     }
 
+    prove walk.climbs(at, summit - height)
     climbs.push(summit - height)
-    floors.push(Floor { height, summit })
-    summit = height
+    floors.push(Floor { at, summit })
+    summit = -2 * one
   }
 
   climbs
+}
+
+// Whether each point has the depth that `depths` describes.
+pub spec fn are_depths(found: [Int], curve: [Int], is_allowed: [Bool]) -> Bool {
+  found.size == curve.size and is_allowed.size == curve.size and every at, depth in found {
+    if is_allowed[at] { is_depth(depth, at, curve, is_allowed) } else { depth == 0 }
+  }
+}
+
+// The curve climbs this far on both sides of the point, and on one of them no further.
+spec fn is_depth(depth: Int, at: Int, curve: [Int], is_allowed: [Bool]) -> Bool {
+  rises(curve, is_allowed, at, 0, at + 1, depth)
+    and rises(curve, is_allowed, at, at, curve.size, depth)
+    and not (rises(curve, is_allowed, at, 0, at + 1, depth + 1)
+      and rises(curve, is_allowed, at, at, curve.size, depth + 1))
+}
+
+// Whether a point from `start` to `end` is at least this much higher than `at`, with no lower
+// allowed point between them.
+spec fn rises(curve: [Int], is_allowed: [Bool], at: Int, start: Int, end: Int, rise: Int) -> Bool {
+  0 <= start <= at < end <= curve.size and is_allowed.size == curve.size and any to in start..end {
+    curve[to] >= curve[at] + rise and every other in min(at, to)..max(at, to) + 1 {
+      not (is_allowed[other]
+        and (curve[other] < curve[at] or (curve[other] == curve[at] and other < at)))
+    }
+  }
 }

@@ -1,0 +1,76 @@
+// What `climbs` knows of its stack, as it walks along the curve.
+
+part of valleys
+
+spec data Walk { curve: List<Int>, is_allowed: List<Bool>, passes_equal: Bool }
+
+// Whether a walk to the left from `at` gets as far as `start`.
+spec fn Walk.reaches(self, start: Int, at: Int) -> Bool {
+  0 <= start <= at < @curve.size and @is_allowed.size == @curve.size and every other in start..at {
+    not @is_allowed[other]
+      or @curve[other] > @curve[at]
+      or (@passes_equal and @curve[other] == @curve[at])
+  }
+}
+
+// Whether it does, and this is the highest point on the way.
+spec fn Walk.is_summit(self, start: Int, at: Int, summit: Int) -> Bool {
+  @reaches(start, at)
+    and (every other in start..at + 1 { @curve[other] <= summit })
+    and any other in start..at + 1 { @curve[other] == summit }
+}
+
+// Whether that walk climbs this far before it stops.
+spec fn Walk.climbs(self, at: Int, climb: Int) -> Bool {
+  0 <= at < @curve.size
+    and @is_allowed.size == @curve.size
+    and if @is_allowed[at] {
+      any start in 0..at + 1 {
+        @is_summit(start, at, @curve[at] + climb) and not @reaches(start - 1, at)
+      }
+    } else {
+      climb == 0
+    }
+}
+
+// Each floor stands for the points since the one before it.
+spec fn Walk.are_floors(self, floors: [Floor]) -> Bool {
+  every index, floor in floors {
+    @is_summit(start_after(floors[..index]), floor.at, floor.summit) and @is_allowed[floor.at]
+  }
+}
+
+spec fn start_after(floors: [Floor]) -> Int {
+  if floors.size == 0 { 0 } else { floors[floors.size - 1].at + 1 }
+}
+
+proof fn left_climb_is_rise(curve: [Int], is_allowed: [Bool], at: Int, climb: Int) {
+  require Walk { curve, is_allowed, passes_equal: false }.climbs(at, climb) and is_allowed[at]
+  claim rises(curve, is_allowed, at, 0, at + 1, climb)
+  claim not rises(curve, is_allowed, at, 0, at + 1, climb + 1)
+}
+
+proof fn right_climb_is_rise(curve: [Int], is_allowed: [Bool], at: Int, climb: Int) {
+  require is_allowed.size == curve.size and 0 <= at < curve.size and is_allowed[at]
+
+  spec back = Walk {
+    curve: curve.reversed(),
+    is_allowed: is_allowed.reversed(),
+    passes_equal: true,
+  }
+
+  spec last = curve.size - 1
+
+  require back.climbs(last - at, climb)
+
+  claim rises(curve, is_allowed, at, at, curve.size, climb)
+  claim not rises(curve, is_allowed, at, at, curve.size, climb + 1)
+
+  prove every other in 0..curve.size {
+    curve[other] == back.curve[last - other] and is_allowed[other] == back.is_allowed[last - other]
+  }
+
+  prove every other in 0..curve.size {
+    back.curve[other] == curve[last - other] and back.is_allowed[other] == is_allowed[last - other]
+  }
+}
