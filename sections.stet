@@ -75,6 +75,9 @@ pub fn split_terms(units: [TermUnit], options: Options = Options {}) -> Outline
   claim if succeeds { has_dip_depths(result.gaps, options) }
   claim if fails Obstruction(found) { is_obstruction(found, sizes, options) }
   claim (fails InvalidInput) == not (are_counts(units) and is_valid(sizes, options))
+  claim if fails InvalidInput(fault) {
+    is_count_fault(fault, units) or is_fault(fault, sizes, options)
+  }
 
   // The exceptions check a score's range, a total over billions of breaks, and the stack.
   claim never panics except [
@@ -103,6 +106,9 @@ pub fn split_vectors(units: [VectorUnit], options: Options = Options {}) -> Outl
   claim if succeeds { has_dip_depths(result.gaps, options) }
   claim if fails Obstruction(found) { is_obstruction(found, sizes, options) }
   claim (fails InvalidInput) == not (are_vectors(units) and is_valid(sizes, options))
+  claim if fails InvalidInput(fault) {
+    is_vector_fault(fault, units) or is_fault(fault, sizes, options)
+  }
 
   // The exceptions check a score's range, a total over billions of breaks, and the stack.
   claim never panics except [
@@ -133,6 +139,7 @@ fn split(features: Features, sizes: [Size], options: Options) -> Outline {
   claim if succeeds { has_dip_depths(result.gaps, options) }
   claim if fails Obstruction(found) { is_obstruction(found, sizes, options) }
   claim (fails InvalidInput) == not is_valid(sizes, options)
+  claim if fails InvalidInput(fault) { is_fault(fault, sizes, options) }
 
   check(sizes, options)
   if sizes.is_empty() { return Outline { sections: [], gaps: [] } }
@@ -165,6 +172,7 @@ fn split(features: Features, sizes: [Size], options: Options) -> Outline {
 
 fn check(sizes: [Size], options: Options) {
   claim succeeds == is_valid(sizes, options)
+  claim if fails InvalidInput(fault) { is_fault(fault, sizes, options) }
 
   if options.levels.is_empty() { fail InvalidInput.no_levels }
   if options.window == 0 { fail InvalidInput.zero_window }
@@ -291,4 +299,34 @@ pub spec fn is_valid(sizes: [Size], options: Options) -> Bool {
     and every level in options.levels {
       level.min_size <= (level.max_size else level.min_size) and 0.0 <= level.threshold <= 2.0
     }
+}
+
+// These three say whether the input really has this fault, in the place that it names.
+pub spec fn is_count_fault(fault: InvalidInput, units: [TermUnit]) -> Bool {
+  fault is :negative_count(at)
+    and at < units.size
+    and any _, count in units[at].counts { count < 0 }
+}
+
+pub spec fn is_vector_fault(fault: InvalidInput, units: [VectorUnit]) -> Bool {
+  match fault {
+    :different_length(at) => at < units.size and units[at].vector.size != units[0].vector.size
+    :not_finite(at) => at < units.size and any number in units[at].vector { not number.is_finite() }
+    else => false
+  }
+}
+
+pub spec fn is_fault(fault: InvalidInput, sizes: [Size], options: Options) -> Bool {
+  match fault {
+    :no_levels => options.levels.size == 0
+    :zero_window => options.window == 0
+    :min_above_max(at) => options.levels.get(at) is some(level)
+      and level.min_size > (level.max_size else level.min_size)
+    :threshold_out_of_range(at) =>
+      options.levels.get(at) is some(level) and not (0.0 <= level.threshold <= 2.0)
+    :break_out_of_range(unit) =>
+      options.forbidden_breaks.has(unit) and not (0 <= unit <= sizes.size)
+    :total_size_overflows => sizes.sum() > Int.max_value()
+    :negative_count(_) | :different_length(_) | :not_finite(_) => false
+  }
 }
