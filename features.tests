@@ -58,6 +58,12 @@ test "huge and tiny weights are compared like any others" {
   expect are_near(of_vectors([[b, 0.0], [b, 0.0], [b, 0.0]], 2), [1.0, 1.0])
 }
 
+test "a term that only one unit has counts, wherever that is in a wide window" {
+  units = List.filled_by(200, unit => Map<Text, Int>.of_pairs([("shared", 1), ("own {unit}", 1)]))
+  found = Features.of_terms(units.map(counts => counts)).similarities(100)
+  expect found[99].is_near(100.0 / 101.0, 1e-12)
+}
+
 type Count = Int where 0 <= it <= 3
 type Window = Int where 1 <= it <= 4
 

@@ -30,3 +30,16 @@ test "an obstruction reads as a sentence" {
   expect "{found}"
     == "no division meets the limits of level 1: units 4..6 (size 90) are over the maximum, and have no allowed break"
 }
+
+// Returns the part of the sentence that follows the units.
+fn reason(cause: Cause) -> Text {
+  found = Obstruction { cause, level: 0, start: 0, end: 1, size: 1 }
+  "{found}".cut_text(") ").1 else panic("the size is in parentheses")
+}
+
+test reason {
+  :input_too_small => "are the whole input, and are under the minimum"
+  :leftover        => "are left over, and are under the minimum"
+  :no_break_fits   => "have no allowed break between the minimum and the maximum"
+  :levels_conflict => "don't start with a section that also suits the finer levels"
+}

@@ -23,6 +23,11 @@ test "the defaults find where the subject changes" {
   expect starts(split_terms(units).sections) == [0, 5, 11]
 }
 
+test "the defaults are those in README.md" {
+  level = Level { min_size: 0, max_size: none, threshold: 0.1 }
+  expect Options {} == Options { levels: [level], forbidden_breaks: [], window: 3, smoothing: 1 }
+}
+
 test "a section has its range, size, representative and strength" {
   expect split_terms(words("a ab b xx x"), sharp).sections == [
     Section { start: 0, end: 3, size: 4, representative: 1, strength: none, children: [] },
@@ -117,6 +122,20 @@ test "invalid units are refused" {
 
   expect split_vectors(List.filled(127, good)) succeeds
   expect split_vectors(List.filled(128, good)) fails InvalidInput.total_size_overflows
+}
+
+fn describe(fault: InvalidInput) -> Text { "{fault}" }
+
+test describe {
+  :no_levels                 => "there has to be at least one level"
+  :zero_window               => "the window has to be at least 1"
+  :min_above_max(2)          => "level 2 has a minimum size above its maximum"
+  :threshold_out_of_range(2) => "level 2 has a threshold that isn't from 0 to 2"
+  :break_out_of_range(-1)    => "forbidden break -1 is outside the input"
+  :total_size_overflows      => "the units' total size doesn't fit in an Int"
+  :negative_count(7)         => "unit 7 has a negative count"
+  :different_length(7)       => "unit 7 has a vector of a different length than the first"
+  :not_finite(7)             => "unit 7 has a number that isn't finite"
 }
 
 test "any finite numbers and any window give scores in range" (

@@ -315,13 +315,34 @@ fn draw_long_case(edit rng: random.Rng) -> Case {
   Case { kind: :spread, units, options }
 }
 
+fn Case.check_scores(self) {
+  found = @split()
+  @check_similarities(found.gaps)
+  @check_strengths(found.gaps)
+  for section in found.at_level(0) + found.at_level(1) {
+    expect section.representative == @representative(section.start, section.end)
+  }
+}
+
 test "rounding error doesn't show in the scores or representatives of a long input" (seed: u32) {
   var rng = random.new(seed)
-  drawn = draw_long_case(edit rng)
-  found = drawn.split()
-  drawn.check_similarities(found.gaps)
-  drawn.check_strengths(found.gaps)
-  for section in found.at_level(0) + found.at_level(1) {
-    expect section.representative == drawn.representative(section.start, section.end)
-  }
+  draw_long_case(edit rng).check_scores()
+}
+
+test "rare terms, large counts, wide windows and wide smoothing all count in full" (seed: u32) {
+  var rng = random.new(seed)
+  largest = 1 << rng.below(41)
+  chances = [0.9, 0.3, 0.1, 0.03]
+  units = List.filled_by(60, _ => VectorUnit {
+    vector: chances.map(chance => if rng.chance(chance) {
+      F64(rng.between(1, largest))
+    } else {
+      0.0
+    }),
+    size: 1,
+  })
+
+  levels: List<Level> = [Level { min_size: 20 }, Level {}]
+  options = Options { levels, window: rng.between(1, 64), smoothing: rng.below(64) }
+  Case { kind: each(Kind.counts, Kind.spread), units, options }.check_scores()
 }
