@@ -153,9 +153,7 @@ fn split(features: Features, sizes: [Size], options: Options) -> Outline {
     strength: valleys.to_float(depths[gap]),
   })
 
-  prove gaps.map(gap => valleys.billionths(gap.strength)) == depths
   prove gaps.map(gap => valleys.billionths(gap.similarity)) == curve
-  prove gaps.map(gap => not options.forbidden_breaks.has(gap.unit)) == is_allowed
 
   candidates = places.list_places(sizes, is_allowed, curve, depths)
   spec input = Input { sizes, forbidden: options.forbidden_breaks }

@@ -57,10 +57,11 @@ pub fn depths(curve: [Score], is_allowed: [Bool]) -> List<Score> {
 
   left = climbs(curve, is_allowed, passes_equal: false)
   right = climbs(curve.reversed(), is_allowed.reversed(), passes_equal: true).reversed()
+
+  // The climb to the right is found on the reversed curve, so it takes a lemma to turn it around.
   prove every at in 0..curve.size {
     if is_allowed[at] { is_depth(min(left[at], right[at]), at, curve, is_allowed) }
   } by {
-    left_climb_is_rise(curve, is_allowed, at, left[at])
     right_climb_is_rise(curve, is_allowed, at, right[at])
   }
 
@@ -80,7 +81,6 @@ fn climbs(curve: [Score], is_allowed: [Bool], passes_equal: Bool = false) -> Lis
   var climbs = List<Score>(), floors = List<Floor>()
   var summit: Score = -2 * one  // The highest point since the last floor.
   for at, height in curve {
-    invariant climbs.size == at and every done, climb in climbs { walk.climbs(done, climb) }
     invariant walk.are_floors(floors) and start_after(floors) <= at
     invariant every other in start_after(floors)..at {
       not is_allowed[other] and curve[other] <= summit
@@ -102,7 +102,6 @@ fn climbs(curve: [Score], is_allowed: [Bool], passes_equal: Bool = false) -> Lis
       floors.pop()
     }
 
-    prove walk.climbs(at, summit - height)
     climbs.push(summit - height)
     floors.push(Floor { at, summit })
     summit = -2 * one

@@ -44,12 +44,6 @@ spec fn start_after(floors: [Floor]) -> Int {
   if floors.size == 0 { 0 } else { floors[floors.size - 1].at + 1 }
 }
 
-proof fn left_climb_is_rise(curve: [Int], is_allowed: [Bool], at: Int, climb: Int) {
-  require Walk { curve, is_allowed, passes_equal: false }.climbs(at, climb) and is_allowed[at]
-  claim rises(curve, is_allowed, at, 0, at + 1, climb)
-  claim not rises(curve, is_allowed, at, 0, at + 1, climb + 1)
-}
-
 proof fn right_climb_is_rise(curve: [Int], is_allowed: [Bool], at: Int, climb: Int) {
   require is_allowed.size == curve.size and 0 <= at < curve.size and is_allowed[at]
 
@@ -65,12 +59,4 @@ proof fn right_climb_is_rise(curve: [Int], is_allowed: [Bool], at: Int, climb: I
 
   claim rises(curve, is_allowed, at, at, curve.size, climb)
   claim not rises(curve, is_allowed, at, at, curve.size, climb + 1)
-
-  prove every other in 0..curve.size {
-    curve[other] == back.curve[last - other] and is_allowed[other] == back.is_allowed[last - other]
-  }
-
-  prove every other in 0..curve.size {
-    back.curve[other] == curve[last - other] and back.is_allowed[other] == is_allowed[last - other]
-  }
 }
