@@ -68,7 +68,16 @@ A call fails with `InvalidInput` for such things as a NaN, vectors of different 
 2. Its strength is how far the similarity climbs from it, on the side where it climbs less, before reaching a lower allowed gap or the end. So only the bottom of a dip has any strength, and if that's forbidden, the dip goes to its lowest allowed gap.
 3. Each level, coarsest first, takes the breaks with the largest total of strength less threshold, among those that meet its limits and leave the finer levels able to meet theirs. It makes a weak break only for the sake of the limits.
 
-On one core, 100,000 units take about 0.3 s, as term counts on three levels or as vectors of 384 numbers, and a million take about 3 s. Time grows with the window, and at worst with the number of units times the square of the units in a coarse section. A fine level of exactly 100 or 101 units, inside one of at least 1,000, takes 4 s for 100,000. Vectors that nearly cancel out are added up again exactly, which takes about ten times as long.
+On one core, 100,000 units take 0.3 to 0.4 s, as term counts on three levels or as vectors of 384 numbers, and a million take about 4 s. Time grows in step with the window and with the smoothing. Vectors that nearly cancel out are added up again exactly, which takes about ten times as long.
+
+Limits on nested levels can cost far more. At worst, time grows with the number of units times the square of the units that a coarse section may have. It's slow if a finer level's sections are long and their size has little leeway, or if its minimum is thousands of units:
+
+| Levels, with sizes in units | Units | Time |
+|-|-|-|
+| At least 1,000; 100 or 101 | 100,000 | 6 s |
+| Any size; 100 or 101 | 50,000 | 11 s |
+| Any size; at least 6,700; at least 7 | 100,000 | 3 s |
+| At most 5,237; at most 376; 363 to 543 | 20,000 | 17 s |
 
 ## What's proved and what's tested
 These are proved of `split_terms` and `split_vectors`, for inputs of any length. The claims are in sections.stet, and rules.stet defines their terms.
@@ -80,15 +89,16 @@ When a call returns an outline:
 - Each section's size is the total of its units', and is within its level's limits.
 - No other division that keeps those rules has stronger breaks, going by the scores in `gaps`, or wins a tie against it. That holds for the coarsest level, and for the children of each section.
 - `gaps` has every gap in order, and a forbidden one has no strength. Each section has the strength of the gap that it starts at.
+- An allowed gap's strength is the depth of its dip, as step 2 above has it, going by the similarities in `gaps`.
 - Each representative is one of its section's own units.
 
 When it doesn't:
-- It fails with `InvalidInput` if and only if the input is invalid.
+- It fails with `InvalidInput` if and only if the input is invalid. The fault that it names is really there, in the unit, level or break that it names.
 - It fails with an `Obstruction` only if no outline could keep the rules, and what the table of causes says of those units is true.
-- Every call ends, and only three checks at run time could make it panic: that a score is a number in its range, that a total over billions of breaks fits in an Int, and that the stack has room for the number of levels.
+- Given enough memory, every call ends, and only three checks at run time could make it panic: that a score is a number in its range, that a total over billions of breaks fits in an Int, and that the stack has room for the number of levels.
 
-The proofs stop at the arithmetic on features, so they'd hold even if the scores were wrong. These are only tested:
-- **That similarities and strengths are right, and that a representative is the earliest of the units most like its section.** tests/model.tests compares them with a plain model, on up to nine term counts or vectors, and on 60 vectors of mixed magnitudes that often cancel out. Other tests check that any finite numbers give scores in range.
+The proofs stop at the arithmetic on features, so they'd hold even if the similarities were wrong. These are only tested:
+- **That similarities and their smoothing are right, and that a representative is the earliest of the units most like its section.** tests/model.tests compares them with a plain model, on up to nine term counts or vectors, on 60 vectors of mixed magnitudes that often cancel out, and on 60 units with large counts and wide windows. Other tests check that a sum of thousands of vectors keeps its direction, that smoothing makes no dip of its own, and that any finite numbers give scores in range.
 - **Which obstruction is reported if there are several, and the exact `end` of `:levels_conflict`.** The model lists them all, on up to nine units. It also tries every division of those, as a check on what the claims mean.
-- **Which case of `InvalidInput` is reported,** by examples.
+- **The defaults, and the wording of failures,** by examples.
 - **That the breaks fall where the subject changes.** test/scale.stet checks that planted topics are found in 100,000 units.
