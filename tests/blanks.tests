@@ -1,5 +1,6 @@
 // Blank units, such as fillers in a transcript, say nothing about where the subject changes.
 
+import random
 import sections { Level, Options, Outline, TermUnit, VectorUnit, split_terms, split_vectors }
 
 type Form = terms | vectors
@@ -87,4 +88,83 @@ test "no other gap stands in for one that a size limit rules out" {
   expect ranges(found) == [(0, 10)]
   expect similarities(found)[3..5] == [0.223606798, 0.223606798]
   expect strengths(found)[3..5] == [0.741202266, 0.0]
+}
+
+// Splits units that are given as a weight for each term. Counts leave out the weights' signs, and
+// every other unit lists the terms that it lacks too, so a blank isn't always an empty map.
+fn Form.split_rows(self, rows: [List<Int>], options: Options) -> Outline {
+  match self {
+    :terms => {
+      units = List.filled_by(rows.size, unit => {
+        var counts = Map<Text, Int>()
+        for term, weight in rows[unit] {
+          if weight != 0 or unit % 2 == 1 { counts["term {term}"] = weight.abs() }
+        }
+
+        TermUnit { counts, size: 1 }
+      })
+
+      split_terms(units, options)
+    }
+    :vectors => {
+      units = rows.map(row => VectorUnit { vector: row.map(weight => F64(weight)), size: 1 })
+      split_vectors(units, options)
+    }
+  }
+}
+
+// The outlines of one input before and after blanks were added, and each old unit's new number.
+data Padding { before: Outline, after: Outline, numbers: List<Size> }
+
+const level_count = 3
+
+// The input may have blanks already, or vectors that cancel out. Runs of blanks are added anywhere,
+// including both ends.
+fn draw_padding(form: Form, edit rng: random.Rng) -> Padding {
+  blank = List.filled(rng.between(1, 4), 0)
+  rows = List.filled_by(rng.below(25), _ => blank.map(_ => rng.between(-1, 2)))
+
+  chance = rng.float()
+  var padded = List.filled(rng.below(3), blank), numbers = List<Size>()
+  for row in rows {
+    numbers.push(padded.size)
+    padded.push(row)
+    if rng.chance(chance) { padded.grow_by(rng.between(1, 5), blank) }
+  }
+
+  options = Options {
+    levels: List.filled_by(level_count, _ => Level { threshold: 0.125 * F64(rng.below(5)) }),
+    window: rng.between(1, 5),
+    smoothing: rng.below(5),
+  }
+
+  Padding {
+    before: form.split_rows(rows, options),
+    after: form.split_rows(padded, options),
+    numbers,
+  }
+}
+
+test "adding blanks never changes the similarity between two other units" (seed: u32) {
+  var rng = random.new(seed)
+  Padding { before, after, numbers } = draw_padding(each(Form.all), edit rng)
+  for at, gap in before.gaps {
+    between = after.gaps[numbers[at]..numbers[at + 1]]
+    expect between.all(other => other.similarity == gap.similarity)
+  }
+}
+
+// Lists a level's breaks, each with its strength.
+fn breaks_at(found: Outline, level: Size) -> List<(Int, F64)> {
+  found.at_level(level).filter_map(section => (section.start, try section.strength))
+}
+
+test "adding blanks never changes which units share a section, or a break's strength" (seed: u32) {
+  var rng = random.new(seed)
+  Padding { before, after, numbers } = draw_padding(each(Form.all), edit rng)
+  for level in 0..level_count {
+    renumbered = breaks_at(after, level)
+      .map(((start, strength)) => (numbers.count(number => number < start), strength))
+    expect renumbered == breaks_at(before, level)
+  }
 }

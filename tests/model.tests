@@ -182,16 +182,26 @@ fn cosine(a: [F64], b: [F64]) -> F64 {
 
 fn has_features(unit: VectorUnit) -> Bool { unit.vector.any(number => number != 0.0) }
 
+// Scores the input with its blanks removed. Each gap goes by the nonblank units on either side of
+// it, or else by the nearest two.
 fn Case.check_similarities(self, gaps: [Gap]) {
-  expect gaps.size == @units.size - 1
-  raw = gaps.map(
-    gap => cosine(
-      total(@units[..gap.unit].filter(has_features).last_items(@options.window)),
-      total(@units[gap.unit..].filter(has_features).first_items(@options.window)),
-    )
+  expect gaps.map(gap => gap.unit) == List.filled_by(@units.size - 1, at => at + 1)
+  kept = @units.filter(has_features)
+  if kept.size < 2 {
+    expect gaps.all(gap => gap.similarity == 0.0)
+    return
+  }
+
+  raw = List.filled_by(
+    kept.size - 1,
+    at => cosine(
+      total(kept[..at + 1].last_items(@options.window)),
+      total(kept[at + 1..].first_items(@options.window)),
+    ),
   )
 
-  for at, gap in gaps {
+  for gap in gaps {
+    at = (@units[..gap.unit].count(has_features) - 1).clamp(0, raw.size - 1)
     var sum = 0.0, weights = 0.0
     for other, similarity in raw {
       weight = F64(max(@options.smoothing + 1 - (other - at).abs(), 0))
@@ -199,7 +209,7 @@ fn Case.check_similarities(self, gaps: [Gap]) {
       weights += weight
     }
 
-    expect gap.unit == at + 1 and gap.similarity.is_near(sum / weights, 1e-8)
+    expect gap.similarity.is_near(sum / weights, 1e-8)
   }
 }
 
