@@ -1,7 +1,7 @@
 // Measures how alike groups of units are, whether they came as term counts or as vectors.
 
 import math
-import ./valleys { to_score }
+import ./valleys { Score, smooth, to_score }
 
 data Term { dimension: Size, count: F64 }
 
@@ -76,25 +76,39 @@ inline fn Rows.each(self, unit: Size, visit: fn(Size, F64)) {
   }
 }
 
-// Returns the similarity across each gap, from -1 to 1. Item i is for the gap after unit i.
+// Returns the smoothed similarity across each gap. Item i is for the gap after unit i.
 //
-// It's the cosine between the sums of `window` units on each side. Blank units are passed over, so
-// that a run of fillers such as "mm-hm" doesn't look like a change of subject.
-pub fn Features.similarities(self, window: Size) -> List<F64> {
+// The input is scored as if its blank units weren't there, so that fillers such as "mm-hm" can't
+// make or weaken a break. All the gaps between two nonblank units then share their score.
+pub fn Features.curve(self, window: Size, smoothing: Size) -> List<Score> {
   claim result.size == max(@unit_count() - 1, 0)
 
   units = @nonblank_units(0, @peaks.size)
-  var left = List.filled(@dimensions, 0.0), right = List.filled(@dimensions, 0.0)
-  var similarities = List<F64>(), passed = 0, similarity = 0.0
-  for unit in 0..@peaks.size - 1 {
-    if @peaks[unit] > 0.0 {
-      passed += 1
-      before = units[..passed].last_items(window)
-      after = units[passed..].first_items(window)
-      similarity = @compare(before, after, edit left, edit right)
-    }
+  gap_count = max(@peaks.size - 1, 0)
+  if units.size < 2 { return List.filled(gap_count, 0) }
 
-    similarities.push(similarity)
+  // The first score also covers the gaps before its units, and the last covers those after.
+  scores = smooth(@similarities(units, window), smoothing)
+  var curve = List<Score>()
+  for at, score in scores {
+    curve.grow_to(if at == scores.size - 1 { gap_count } else { units[at + 1] }, score)
+  }
+
+  curve
+}
+
+// Returns the similarity between each of these nonblank units and the next, from -1 to 1. It's the
+// cosine between the sums of `window` of them on each side.
+fn Features.similarities(self, units: [Size], window: Size) -> List<F64> {
+  proved require every unit in units { unit < @peaks.size }
+  claim result.size == max(units.size - 1, 0)
+
+  var left = List.filled(@dimensions, 0.0), right = List.filled(@dimensions, 0.0)
+  var similarities = List<F64>()
+  for next in 1..units.size {
+    before = units[..next].last_items(window)
+    after = units[next..].first_items(window)
+    similarities.push(@compare(before, after, edit left, edit right))
   }
 
   similarities

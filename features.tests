@@ -1,7 +1,11 @@
 import random
 
+fn Features.unsmoothed(self, window: Size) -> List<F64> {
+  @similarities(@nonblank_units(0, @peaks.size), window)
+}
+
 fn of_vectors(vectors: [List<F64>], window: Size) -> List<F64> {
-  Features.of_vectors(vectors.map(vector => vector[..])).similarities(window)
+  Features.of_vectors(vectors.map(vector => vector[..])).unsmoothed(window)
 }
 
 fn are_near(found: [F64], expected: [F64]) -> Bool {
@@ -18,12 +22,16 @@ test "a window adds up the units on each side, and is cut short at the ends" {
   expect are_near(of_vectors(vectors, 2), [0.0, 0.8, 1.0])
 }
 
-test "blank units don't look like a change of subject" {
-  expect are_near(of_vectors([[1.0], [0.0], [0.0], [1.0]], 1), [1.0, 1.0, 1.0])
+fn curve_of(vectors: [List<F64>]) -> List<F64> {
+  Features.of_vectors(vectors.map(vector => vector[..])).curve(1, 0).map(valleys.to_float)
 }
 
-test "a side with nothing on it, or whose units cancel out, is like nothing" {
-  expect of_vectors([[0.0], [1.0], [0.0]], 1) == [0.0, 0.0]
+test "blank units don't look like a change of subject" {
+  expect curve_of([[1.0], [0.0], [0.0], [1.0]]) == [1.0, 1.0, 1.0]
+}
+
+test "a lone nonblank unit, or a side whose units cancel out, is like nothing" {
+  expect curve_of([[0.0], [1.0], [0.0]]) == [0.0, 0.0]
   expect of_vectors([[1.0], [-1.0], [1.0]], 2) == [0.0, 0.0]
 }
 
@@ -60,7 +68,7 @@ test "huge and tiny weights are compared like any others" {
 
 test "a term that only one unit has counts, wherever that is in a wide window" {
   units = List.filled_by(200, unit => Map<Text, Int>.of_pairs([("shared", 1), ("own {unit}", 1)]))
-  found = Features.of_terms(units.map(counts => counts)).similarities(100)
+  found = Features.of_terms(units.map(counts => counts)).unsmoothed(100)
   expect found[99].is_near(100.0 / 101.0, 1e-12)
 }
 
@@ -81,7 +89,7 @@ test "term counts give the same similarities as vectors of them" (
     units.push(counts)
   }
 
-  found = Features.of_terms(units.map(counts => counts)).similarities(window)
+  found = Features.of_terms(units.map(counts => counts)).unsmoothed(window)
   expect are_near(found, of_vectors(rows.map(row => row.map(count => F64(count))), window))
 }
 

@@ -18,7 +18,8 @@ pub type Section = outline.Section
 pub type Obstruction = obstructions.Obstruction
 pub type Cause = obstructions.Cause
 
-// A unit's size is in whatever the limits count, such as words, tokens or seconds.
+// A unit's size is in whatever the limits count, such as words, tokens or seconds. A unit is blank
+// if it has no count above 0, or its vector has nothing but zeros.
 pub data TermUnit { counts: Map<Text, Int>, size: Size }
 pub data VectorUnit { vector: List<F64>, size: Size }
 
@@ -27,9 +28,9 @@ pub data Options {
   levels: List<Level> = [Level {}],
   // No section starts at one of these units, unless it's the first.
   forbidden_breaks: List<Int> = [],
-  // How many units are compared on each side of a gap.
+  // How many nonblank units are compared on each side of a gap.
   window: Size = 3,
-  // How many gaps on each side are averaged into a gap's similarity.
+  // How many gaps on each side are averaged into a gap's similarity, once blanks are removed.
   smoothing: Size = 1,
 }
 
@@ -145,7 +146,7 @@ fn split(features: Features, sizes: [Size], options: Options) -> Outline {
   if sizes.is_empty() { return Outline { sections: [], gaps: [] } }
 
   is_allowed = allowed_gaps(sizes.size, options.forbidden_breaks)
-  curve = valleys.smooth(features.similarities(options.window), options.smoothing)
+  curve = features.curve(options.window, options.smoothing)
   depths = valleys.depths(curve, is_allowed)
   gaps = List.filled_by(curve.size, gap => Gap {
     unit: gap + 1,
