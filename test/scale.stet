@@ -44,6 +44,18 @@ fn check_topics(outline: Outline, level: Size, count: Size) {
   }
 }
 
+// Puts a filler before each unit and a long run of them at the end, and expects the same breaks.
+fn check_fillers(units: [TermUnit]) {
+  filler = TermUnit { counts: Map(), size: 1 }
+  padded = units.flat_map(unit => [filler, unit]) + List.filled(units.size, filler)
+  found = timed("terms, with twice as many fillers", () => sections.split_terms(padded)).sections
+  expected = sections.split_terms(units).sections
+  if found.map(section => (section.start, section.strength))
+      != expected.map(section => (Size(2 * section.start), section.strength)) {
+    panic("fillers changed the breaks")
+  }
+}
+
 fn main() {
   count = if Env.args() is [argument] {
     argument.to_int() else panic("expected a number")
@@ -62,6 +74,7 @@ fn main() {
   }
 
   check_topics(timed("terms, three levels", () => sections.split_terms(terms, nested)), 2, count)
+  check_fillers(terms)
 
   vectors = vector_units(count, edit rng)
   check_topics(timed("vectors", () => sections.split_vectors(vectors)), 0, count)
