@@ -3,7 +3,6 @@
 ## Open questions about the spec
 In these examples units have a size of 1, a letter is a unit with that one term, and `_` is one with none.
 - **If the size limits rule out the bottom of a dip, should another of its gaps get its strength?** None does, though one would if the bottom were forbidden. So `a a a a _ b b b b b` with a minimum of 5 stays whole, though a break at 5 fits and is as low as the one at 4, and its mirror image is split. With a maximum of 5, it's split at both 4 and 5. The alternative is to let any gap of a dip stand for it, once. That finds more changes of subject, but puts some breaks beside the change, and needs a new search.
-- **Should units with no features be left out of the smoothing too?** They're only left out of windows. So one at either end of the input adds a similarity of 0, which weakens the nearest break (from 0.52 to 0.34 in `_ a a a b b b`), and a break that a maximum forces tends to go there. A run of them inside a dip deepens it, which can take it over the threshold. The alternative is to score the input as if they weren't there.
 - **Do size limits apply to each level of nesting, or only to the finest?** The spec doesn't say. Each level has its own, and a level can go without.
 - **Is an input that's smaller than the minimum size one short section, or a failure?** It's a failure, since no division meets the limits. An input with no units has no sections, and doesn't fail.
 - **What are "the strongest compatible breaks"?** They're the set whose strengths, each less the level's threshold, have the largest total. So two good breaks can beat one better break that rules both out. Coarser levels choose first.
@@ -17,11 +16,13 @@ In these examples units have a size of 1, a letter is a unit with that one term,
 5. I'm told that there's no division only if there really is none, and I'm shown the units that are in the way.
 6. No other breaks that fit my limits are stronger than the ones that I get.
 7. A section's representative is one of its own units, and none of the others is more like the section.
+8. Adding blank units anywhere never changes the similarity between two of my other units.
+9. With no size limits and no forbidden breaks, adding blank units never changes which of my other units share a section, at any level, or the strength of a break.
 
 ## Other rules
 - Units are added up as they're given, so a long sentence or a long vector weighs more than a short one. A unit's size only counts toward the limits.
-- A unit with no terms, or a vector of zeros, is passed over when windows are filled. It's a representative only if its whole section is like that.
-- If one side of a gap has no features, or they cancel out, the similarity is 0.
+- A blank unit is a representative only if its whole section is blank.
+- If the vectors on one side of a gap cancel out, its similarity is 0 before smoothing.
 - A dip needs a higher gap on both sides, so the first and last gaps have no strength.
 - Of the equal gaps at the bottom of a dip, the first allowed one gets the strength.
 - Smoothing weighs nearer gaps more, as 1, 2, 1 by default.

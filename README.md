@@ -38,8 +38,8 @@ Units are numbered from 0, a range leaves out its end, and a break has the numbe
 |-|-|-|
 | `levels` | `[Level {}]` | A `Level` for each depth of nesting, coarsest first |
 | `forbidden_breaks` | `[]` | Units that mustn't be parted from the one before |
-| `window` | 3 | How many units are compared on each side of a gap |
-| `smoothing` | 1 | How many gaps on each side are averaged into a gap's similarity |
+| `window` | 3 | How many nonblank units are compared on each side of a gap |
+| `smoothing` | 1 | How many gaps on each side are averaged into a gap's similarity, once blanks are removed |
 | A level's `min_size`, `max_size` | 0, none | Inclusive limits on a section's total size |
 | A level's `threshold` | 0.1 | What a break costs, from 0 to 2. Raise it for fewer sections |
 
@@ -68,6 +68,14 @@ A call fails with `InvalidInput` for such things as a NaN, vectors of different 
 2. Its strength is how far the similarity climbs from it, on the side where it climbs less, before reaching a lower allowed gap or the end. So only the bottom of a dip has any strength, and if that's forbidden, the dip goes to its lowest allowed gap.
 3. Each level, coarsest first, takes the breaks with the largest total of strength less threshold, among those that meet its limits and leave the finer levels able to meet theirs. It makes a weak break only for the sake of the limits.
 
+### Blank units
+A unit is blank if it has no count above 0, or is a vector with nothing but zeros, as "mm-hm" is once stop words are dropped. The input is scored as if the blanks weren't there:
+- Every gap between two neighboring nonblank units has the similarity that their one gap would have with all blanks removed. If that's the bottom of a dip, the first allowed one gets the strength.
+- A gap before the first nonblank unit has the first of those similarities, and a gap after the last has the last. With fewer than two nonblank units, every similarity is 0.
+
+Blanks keep their numbers and their sizes, which count toward the limits. With no size limits and no forbidden breaks, adding blanks never changes which of your other units share a section, or the strength of a break.
+
+## Speed
 On one core, 100,000 units take 0.3 to 0.4 s, as term counts on three levels or as vectors of 384 numbers, and a million take about 4 s. Time grows in step with the window and with the smoothing. Vectors that nearly cancel out are added up again exactly, which takes about ten times as long.
 
 Limits on nested levels can cost far more. At worst, time grows with the number of units times the square of the units that a coarse section may have. It's slow if a finer level's sections are long and their size has little leeway, or if its minimum is thousands of units:
@@ -99,6 +107,7 @@ When it doesn't:
 
 The proofs stop at the arithmetic on features, so they'd hold even if the similarities were wrong. These are only tested:
 - **That similarities and their smoothing are right, and that a representative is the earliest of the units most like its section.** tests/model.tests compares them with a plain model, on up to nine term counts or vectors, on 60 vectors of mixed magnitudes that often cancel out, and on 60 units with large counts and wide windows. Other tests check that a sum of thousands of vectors keeps its direction, that smoothing makes no dip of its own, and that any finite numbers give scores in range.
+- **That adding blanks changes no similarity between other units and, with no size limits or forbidden breaks, no break.** tests/blanks.tests adds runs of them anywhere in up to 24 term counts or vectors, and compares the results exactly, on three levels. test/scale.stet compares the breaks of 100,000 units with and without fillers.
 - **Which obstruction is reported if there are several, and the exact `end` of `:levels_conflict`.** The model lists them all, on up to nine units. It also tries every division of those, as a check on what the claims mean.
 - **The defaults, and the wording of failures,** by examples.
 - **That the breaks fall where the subject changes.** test/scale.stet checks that planted topics are found in 100,000 units.
