@@ -75,6 +75,9 @@ A unit is blank if it has no count above 0, or is a vector with nothing but zero
 
 Blanks keep their numbers and their sizes, which count toward the limits. With no size limits and no forbidden breaks, adding blanks never changes which of your other units share a section, or the strength of a break.
 
+### A size limit can hide a change of subject
+If size limits rule out the gap that has a dip's strength, no other gap stands in, though one would if that gap were forbidden. Take `a a a a _ b b b b b`, where a letter is a unit with that one term, `_` is blank and every size is 1. Gaps 4 and 5 both have a similarity of 0.223606798, but gap 4 has a strength of 0.741202266, and gap 5 has 0. A minimum of 5 rules out gap 4, so the input stays one section, even though a break at 5 would fit.
+
 ## Speed
 On one core, 100,000 units take 0.3 to 0.4 s, as term counts on three levels or as vectors of 384 numbers, and a million take about 4 s. Time grows in step with the window and with the smoothing. Vectors that nearly cancel out are added up again exactly, which takes about ten times as long.
 
