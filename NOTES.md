@@ -9,10 +9,15 @@ None.
 3. A break that I forbade is never used.
 4. No section is smaller or larger than its level allows.
 5. I'm told that there's no division only if there really is none, and I'm shown the units that are in the way.
-6. No other breaks that fit my limits are stronger than the ones that I get.
+6. No other breaks that fit my sizes and counts are stronger than the ones that I get.
 7. A section's representative is one of its own units, and none of the others is more like the section.
 8. Adding blank units anywhere never changes the similarity between two of my other units.
-9. With no size limits and no forbidden breaks, adding blank units never changes which of my other units share a section, at any level, or the strength of a break.
+9. With no size limits and no forbidden breaks, adding blank units never changes which of my other units share a section, at any level, or the strength of a break. That holds with any counts.
+10. I never get fewer or more sections than I asked for, at the top or inside any section. An input with no units still has no sections.
+11. I'm told that my counts can't be met only if no division meets them, and a number that I'm offered really works.
+12. At a level whose fewest is above 1, every section has a nonblank unit.
+13. Counts change no gap's similarity or strength.
+14. A valid call that would fail without its counts fails in just the same way with them.
 
 ## Other rules
 The owner has settled these:
@@ -36,4 +41,6 @@ These also hold:
 - If the input is invalid in several ways, one of them is reported.
 - A unit may have a size of 0, but a section always has at least one unit.
 - Forbidden breaks may repeat and come in any order. Forbidding 0 or the number of units does nothing, and a number outside those is refused.
+- A fewest above the number of units is valid input, and fails as any other count that can't be met.
+- A number that's offered goes by the rule on blanks for exactly that many. So an input that's all blank can be offered 1, and a level whose fewest is 1 isn't offered a number that takes a blank section.
 - If several things are in the way, one is reported, by the order of README.md's table of causes, except that `:leftover` and `:no_break_fits` rank together. Then the coarsest level and the earliest units come first, but `:levels_conflict` names the finest level that has one. It and `:no_break_fits` end at the first allowed break past the maximum, or else at the end of the input.
