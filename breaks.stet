@@ -1,12 +1,13 @@
-// Chooses the strongest breaks that meet one level's size limits.
+// Chooses the strongest breaks that meet one level's limits.
 
 part proofs/breaks
 
 import ./nesting { Nesting }
 import ./places {
   Level, Place, finer_divides, is_divisible, is_far_enough, is_near_enough, is_ordered, is_section,
-  size_between,
+  reaches, size_between,
 }
+import ./quota { Quota }
 import ./rules { Rank }
 import ./valleys { billionths, to_score }
 
@@ -22,99 +23,88 @@ fn is_better(a: Candidate, b: Candidate) -> Bool {
     > (b.merit.gain, a.merit.break_count, a.merit.similarity, b.place)
 }
 
-// Divides the units between two places into sections. Returns the places that bound them, from
-// `first` to `last`, or none if no division meets the limits. A section is only used if the finer
-// levels can divide it.
+// The divisions of the units between two places into sections of one level. A section is only used
+// if the finer levels can divide it.
+pub data Search { places: [Place], levels: [Level], level: Size, first: Size, last: Size }
+
+// The best division that a quota allows up to each place, from the search's first on. Its link is
+// where its last section starts, and its merit includes a break at that place.
+data Row { links: List<Size?> = [], merits: List<Merit?> = [] }
+
+// Returns the places that bound the best division's sections, from `first` to `last`, or none if no
+// division meets the limits and the quota.
 //
+// There's a row for each number of sections that may still follow, and each is built on the last.
+pub fn Search.choose(self, quota: Quota, edit nesting: Nesting) -> List<Size>? {
+  proved require @is_sound() and nesting.is_for(@places, @levels)
+  claim nesting.is_for(@places, @levels)
+  claim (result is not none) == @reaches(quota, @last)
+  claim if result is some(bounds) { @is_best_path(quota, bounds, @last) }
+
+  var rows = List<List<Size?>>(), merits = List<Merit?>()
+  for done in 0..=quota.depth() {
+    row = @sweep(quota.less(quota.depth() - done), merits, edit nesting)
+    rows.push(row.links)
+    merits = row.merits
+  }
+
+  @follow(rows, proof_only(quota))
+}
+
 // The best division up to a place is the best one up to an earlier place, and one more section. A
 // heap holds the earlier places that are far enough back, with the best on top.
-pub fn choose(
-  places: [Place],
-  levels: [Level],
-  level: Size,
-  first: Size,
-  last: Size,
-  edit nesting: Nesting,
-) -> List<Size>? {
-  require first < last < places.size
-  proved require is_ordered(places) and level < levels.size and nesting.is_for(places, levels)
-  spec search = Search { places, levels, level, first }
-  claim nesting.is_for(places, levels)
-  claim (result is not none) == is_divisible(places, levels, level, first, last)
-  claim if result is some(bounds) {
-    bounds.size >= 2
-      and bounds[0] == first
-      and bounds[bounds.size - 1] == last
-      and (every bound in bounds { first <= bound <= last })
-      and every at in 1..bounds.size { search.is_best_start(bounds[at - 1], bounds[at]) }
-  }
+//
+// `earlier` has their merits, for a quota of one section less. If the quota is free, that's the
+// same quota, so the row is built on itself.
+fn Search.sweep(self, quota: Quota, earlier: [Merit?], edit nesting: Nesting) -> Row {
+  proved require @is_sound() and nesting.is_for(@places, @levels)
+  claim nesting.is_for(@places, @levels)
 
-  proof rank_starts_at_zero(search)
-  threshold = to_score(levels[level].threshold)
-  var waiting = Deque.of([Candidate { place: first, merit: Merit {} }])
-  var starts = Heap<Candidate>()
+  threshold = to_score(@levels[@level].threshold)
+  var waiting = Deque<Candidate>(), starts = Heap<Candidate>()
+  var links: List<Size?> = List.filled(@last - @first + 1, none)
+  var merits: List<Merit?> = List.filled(links.size, none)
+  if quota.fewest == 0 { merits[0] = Merit {} }
+  if quota.most == 0 { return Row { links, merits } }
 
-  // For each place from `first` on, where the best section that ends there starts.
-  var links: List<Size?> = [none]
-  for end in first + 1..last + 1 {
-    invariant links.size == end - first and nesting.is_for(places, levels)
-    invariant every at, link in links {
-      if link is some(start) { search.is_best_start(start, first + at) }
+  for end in @first + 1..@last + 1 {
+    at = end - @first
+    if (if quota.is_free() { merits[at - 1] } else { earlier[at - 1] }) is some(merit) {
+      waiting.push_back(Candidate { place: end - 1, merit })
     }
 
-    invariant every at in 1..links.size { (links[at] is not none) == search.reaches(first + at) }
-    invariant search.is_queued(waiting.items(), starts.items(), end, end - 1)
-
-    admit(edit waiting, edit starts, places, levels[level], end, proof_only(search))
+    admit(edit waiting, edit starts, self, end, proof_only(quota))
 
     // If the finer levels can't get here at all, there's no need to try each start.
-    start = if nesting.can_divide(level + 1, first, end) {
-      best_start(edit starts, places, levels, level, end, edit nesting)
-    } else {
-      none
-    }
-
-    proof finer_divides(places, levels, level, first, end)
-    prove search.is_queued(waiting.items(), starts.items(), end, end)
-    prove if start is some(chosen) {
-      search.is_right(chosen, end) and search.is_best_start(chosen.place, end)
-    }
-
-    prove (start is not none) == search.reaches(end)
-    links.push(start?.place)
-    if start is some(chosen) {
-      proof rank_follows_best_start(search, chosen.place, end)
-      waiting.push_back(Candidate {
-        place: end,
-        merit: chosen.merit.with_break(places[end], threshold),
-      })
+    if not nesting.can_divide(@level + 1, @first, end) { continue }
+    if best_start(edit starts, @places, @levels, @level, end, edit nesting) is some(start) {
+      links[at] = start.place
+      merits[at] = start.merit.with_break(@places[end], threshold)
     }
   }
 
-  follow(links, first)
+  Row { links, merits }
 }
 
 // Moves the places that are now far enough back into the heap.
 fn admit(
   edit waiting: Deque<Candidate>,
   edit starts: Heap<Candidate>,
-  places: [Place],
-  level: Level,
+  search: Search,
   end: Size,
-  search: ProofOnly<Search>,
+  quota: ProofOnly<Quota>,
 ) {
-  proved require identical(search.places, places)
-    and identical(search.levels.get(search.level), some(level))
-  proved require is_ordered(places) and 0 <= search.first < end < places.size
-  proved require search.is_queued(waiting.items(), starts.items(), end, end - 1)
-  claim search.is_queued(waiting.items(), starts.items(), end, end)
+  proved require search.is_sound() and search.first < end <= search.last
+  proved require search.is_queued(quota.less(1), waiting.items(), starts.items(), end, end - 1)
+  claim search.is_queued(quota.less(1), waiting.items(), starts.items(), end, end)
   claim every start in search.first..end {
-    if search.can_end_with(start, end) { has_place(starts.items(), start) }
+    if search.can_end_with(quota, start, end) { has_place(starts.items(), start) }
   }
 
+  level = search.levels[search.level]
   while waiting.first() is some(next)
-      and not level.is_too_small(size_between(places, next.place, end)) {
-    invariant search.is_queued(waiting.items(), starts.items(), end, end)
+      and not level.is_too_small(size_between(search.places, next.place, end)) {
+    invariant search.is_queued(quota.less(1), waiting.items(), starts.items(), end, end)
 
     proof is_better_orders(starts.items() + [next])
     starts.push(next, is_better)
@@ -207,37 +197,17 @@ fn best_start(
   best
 }
 
-// Follows the links back from the last place, and returns the places that it passes, in order.
-fn follow(links: [Size?], first: Size) -> List<Size>? {
-  proved require links.size > 1
-  proved require every i, link in links {
-    if link is some(start) {
-      first <= start < first + i and (start == first or links[start - first] is not none)
-    }
-  }
+// Follows the links back from the last place, and returns the places that it passes, in order. Each
+// link leads to the row before, except in the first row, which was built on itself.
+fn Search.follow(self, rows: [List<Size?>], quota: ProofOnly<Quota>) -> List<Size>? {
+  claim if result is some(bounds) { @is_best_path(quota, bounds, @last) }
 
-  claim (result is not none) == (links[links.size - 1] is not none)
-  claim if result is some(bounds) {
-    bounds.size >= 2
-      and bounds[0] == first
-      and bounds[bounds.size - 1] == first + links.size - 1
-      and (every bound in bounds { first <= bound < first + links.size })
-      and every i in 1..bounds.size { links[bounds[i] - first] == some(bounds[i - 1]) }
-  }
-
-  var at = first + links.size - 1
+  var at = @last
   var bounds: List<Size> = [at]
-  while at > first {
-    invariant bounds.size >= 1
-      and bounds[0] == first + links.size - 1
-      and bounds[bounds.size - 1] == at
-    invariant at == first
-      or at == first + links.size - 1
-      or (links[at - first] is not none and links[links.size - 1] is not none)
-    invariant at == first + links.size - 1 or links[links.size - 1] is not none
+  while at > @first {
     decreases at
 
-    at = try links[at - first]
+    at = try rows[max(rows.size - bounds.size, 0)][at - @first]
     bounds.push(at)
   }
 

@@ -1,18 +1,22 @@
 import ./nesting { Nesting }
 
-// Divides units of size 1, whose gaps have these strengths.
-fn divide(strengths: List<F64>, level: Level, finer: List<Level> = []) -> List<Size>? {
+// Lists the places among units of size 1, whose gaps have these strengths.
+fn places_of(strengths: List<F64>) -> List<Place> {
   var places: List<Place> = [Place { unit: 0, offset: 0 }]
   for strength in strengths + [0.0] {
     places.push(Place { unit: places.size, offset: places.size, strength: to_score(strength) })
   }
 
-  choose_coarsest(places, [level] + finer)
+  places
 }
 
-fn choose_coarsest(places: [Place], levels: [Level]) -> List<Size>? {
+fn divide(strengths: List<F64>, level: Level, finer: List<Level> = []) -> List<Size>? {
+  choose_coarsest(places_of(strengths), [level] + finer)
+}
+
+fn choose_coarsest(places: [Place], levels: [Level], quota: Quota = Quota {}) -> List<Size>? {
   var nesting = Nesting.new(places, levels)
-  choose(places, levels, 0, 0, places.size - 1, edit nesting)
+  Search { places, levels, level: 0, first: 0, last: places.size - 1 }.choose(quota, edit nesting)
 }
 
 test "with no limits, it breaks wherever the strength is over the threshold" {
@@ -55,4 +59,24 @@ test "a strong break is given up if the finer level couldn't divide its sections
   coarse = Level { min_size: 3 }
   expect divide(strengths, coarse) == [0, 5, 10]
   expect divide(strengths, coarse, [Level { min_size: 3, max_size: 4 }]) == [0, 3, 10]
+}
+
+fn divide_into(fewest: Size, most: Size?) -> List<Size>? {
+  choose_coarsest(places_of([0.5, 0.05, 0.0, 0.7, 0.0]), [Level {}], Quota { fewest, most })
+}
+
+test divide_into {
+  1, 1    => [0, 6]
+  1, 2    => [0, 4, 6]
+  2, 5    => [0, 1, 4, 6]
+  2, none => [0, 1, 4, 6]
+  4, none => [0, 1, 2, 4, 6]
+  5, 5    => [0, 1, 2, 4, 5, 6]
+  7, none => none
+}
+
+test "the best two breaks needn't include the best one" {
+  places = places_of([0.0, 0.3, 0.9, 0.3, 0.0])
+  expect choose_coarsest(places, [Level { min_size: 2 }], Quota.exactly(2)) == [0, 3, 6]
+  expect choose_coarsest(places, [Level { min_size: 2 }], Quota.exactly(3)) == [0, 2, 4, 6]
 }

@@ -6,6 +6,7 @@ import ./breaks { Search, rank_follows_best_start, rank_is_highest, rank_starts_
 import ./features { Features, Representer }
 import ./nesting { Nesting }
 import ./places { Level, Place, is_divisible, is_ordered, is_section, size_between }
+import ./quota { Quota }
 import ./rules {
   Input, all_but_last_divide, allows, can_divide, covers, divides, has_strengths, is_as_good,
   is_sound, is_strongest, no_division_is_overlooked, rank,
@@ -77,7 +78,8 @@ fn divide(
   var sections = List<Section>()
   if level >= levels.size { return sections }
 
-  bounds = try breaks.choose(places, levels, level, first, last, edit nesting)
+  search = Search { places, levels, level, first, last }
+  bounds = try search.choose(Quota {}, edit nesting)
   for at in 1..bounds.size {
     invariant covers(sections, places[first].unit, places[bounds[at - 1]].unit)
     invariant every section in sections {
@@ -116,7 +118,7 @@ fn divide(
       is_as_good(sections, other, gaps, levels[level])
     }
   } by {
-    best_starts_win(Search { places, levels, level, first }, input, gaps, bounds, sections, other)
+    best_starts_win(search, Quota {}, input, gaps, bounds, sections, other)
   }
 
   sections

@@ -1,6 +1,7 @@
 // The places where a section may start or end, and the limits on the size between two of them.
 // A forbidden break isn't a place, so the searches never see one.
 
+import ./quota { Quota }
 import ./valleys { Score }
 
 // One level of nesting, such as chapters or paragraphs.
@@ -118,6 +119,24 @@ pub spec fn is_divisible(
     is_divisible(places, levels, level, first, start)
       and fits(places, levels[level], start, last)
       and is_divisible(places, levels, level + 1, start, last)
+  }
+}
+
+// The same, with a number of sections that the quota allows.
+pub spec fn reaches(
+  places: [Place],
+  levels: [Level],
+  level: Int,
+  quota: Quota,
+  first: Int,
+  last: Int,
+) -> Bool {
+  decreases max(last - first, 0)
+
+  if first == last { return quota.fewest == 0 }
+  quota.most != 0 and any start in first..last {
+    reaches(places, levels, level, quota.less(1), first, start)
+      and is_section(places, levels, level, start, last)
   }
 }
 
