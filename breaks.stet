@@ -11,7 +11,7 @@ import ./quota { Quota }
 import ./rules { Rank }
 import ./valleys { billionths, to_score }
 
-// The totals over some breaks. Gain is their strength beyond the level's threshold.
+// The totals over some breaks. Their gain depends on the search's goal.
 data Merit { gain: Int = 0, break_count: Int = 0, similarity: Int = 0 }
 
 // A place, and the merit of the best division that leads up to it.
@@ -23,9 +23,19 @@ fn is_better(a: Candidate, b: Candidate) -> Bool {
     > (b.merit.gain, a.merit.break_count, a.merit.similarity, b.place)
 }
 
+// What makes one division better than another.
+pub type Goal = strongest_breaks | fewest_sections | most_sections
+
 // The divisions of the units between two places into sections of one level. A section is only used
 // if the finer levels can divide it.
-pub data Search { places: [Place], levels: [Level], level: Size, first: Size, last: Size }
+pub data Search {
+  places: [Place],
+  levels: [Level],
+  level: Size,
+  first: Size,
+  last: Size,
+  goal: Goal = :strongest_breaks,
+}
 
 // The best division that a quota allows up to each place, from the search's first on. Its link is
 // where its last section starts, and its merit includes a break at that place.
@@ -34,8 +44,32 @@ data Row { links: List<Size?> = [], merits: List<Merit?> = [] }
 // Returns the places that bound the best division's sections, from `first` to `last`, or none if no
 // division meets the limits and the quota.
 //
-// There's a row for each number of sections that may still follow, and each is built on the last.
+// A limit costs a sweep for each section that it counts. So it's only applied if the best division
+// without it breaks it, and if one more sweep shows that some division keeps it.
 pub fn Search.choose(self, quota: Quota, edit nesting: Nesting) -> List<Size>? {
+  proved require @is_sound() and nesting.is_for(@places, @levels)
+  claim nesting.is_for(@places, @levels)
+  claim (result is not none) == @reaches(quota, @last)
+  claim if result is some(bounds) { @is_best_path(quota, bounds, @last) }
+
+  var bounds = try @best_within(Quota {}, edit nesting)
+  if quota.is_too_few(bounds.size - 1) {
+    most = try Search { ..self, goal: :most_sections }.best_within(Quota {}, edit nesting)
+    if quota.is_too_few(most.size - 1) { return none }
+    bounds = try @best_within(Quota { fewest: quota.fewest }, edit nesting)
+  }
+
+  if quota.is_too_many(bounds.size - 1) {
+    fewest = try Search { ..self, goal: :fewest_sections }.best_within(Quota {}, edit nesting)
+    if quota.is_too_many(fewest.size - 1) { return none }
+    bounds = try @best_within(quota, edit nesting)
+  }
+
+  bounds
+}
+
+// Fills a row for each number of sections that may still follow, each built on the one before.
+fn Search.best_within(self, quota: Quota, edit nesting: Nesting) -> List<Size>? {
   proved require @is_sound() and nesting.is_for(@places, @levels)
   claim nesting.is_for(@places, @levels)
   claim (result is not none) == @reaches(quota, @last)
@@ -79,7 +113,7 @@ fn Search.sweep(self, quota: Quota, earlier: [Merit?], edit nesting: Nesting) ->
     if not nesting.can_divide(@level + 1, @first, end) { continue }
     if best_start(edit starts, @places, @levels, @level, end, edit nesting) is some(start) {
       links[at] = start.place
-      merits[at] = start.merit.with_break(@places[end], threshold)
+      merits[at] = start.merit.with_break(@places[end], @goal, threshold)
     }
   }
 
@@ -112,9 +146,15 @@ fn admit(
   }
 }
 
-fn Merit.with_break(self, place: Place, threshold: Int) -> Merit {
+fn Merit.with_break(self, place: Place, goal: Goal, threshold: Int) -> Merit {
+  gain = match goal {
+    :strongest_breaks => place.strength - threshold
+    :fewest_sections => -1
+    :most_sections => 1
+  }
+
   Merit {
-    gain: @gain + place.strength - threshold,
+    gain: @gain + gain,
     break_count: @break_count + 1,
     similarity: @similarity + place.similarity,
   }

@@ -80,3 +80,26 @@ test "the best two breaks needn't include the best one" {
   expect choose_coarsest(places, [Level { min_size: 2 }], Quota.exactly(2)) == [0, 3, 6]
   expect choose_coarsest(places, [Level { min_size: 2 }], Quota.exactly(3)) == [0, 2, 4, 6]
 }
+
+test "a huge limit takes no row for each section" {
+  expect divide_into(2, 1 << 56) == [0, 1, 4, 6]
+  expect divide_into(1 << 56, none) is none
+}
+
+fn count_sections(goal: Goal, fewest: Size, most: Size?) -> Int? {
+  places = places_of([0.0, 0.0, 0.9, 0.0, 0.0, 0.9, 0.0, 0.0, 0.0])
+  levels: List<Level> = [Level { min_size: 2, max_size: 5 }]
+  var nesting = Nesting.new(places, levels)
+  search = Search { places, levels, level: 0, first: 0, last: 10, goal }
+  (try search.choose(Quota { fewest, most }, edit nesting)).size - 1
+}
+
+test count_sections {
+  :strongest_breaks, 0, none => 3
+  :fewest_sections, 0, none  => 2
+  :fewest_sections, 4, none  => 4
+  :fewest_sections, 6, none  => none
+  :most_sections, 0, none    => 5
+  :most_sections, 0, 4       => 4
+  :most_sections, 0, 1       => none
+}

@@ -54,8 +54,14 @@ pub spec fn Search.rank_at(self, quota: Quota, place: Int) -> Rank {
 pub spec fn Search.with_break(self, rank: Rank, place: Int) -> Rank {
   require 0 <= place < @places.size and @level < @levels.size
 
+  gain = match @goal {
+    :strongest_breaks => @places[place].strength - billionths(@levels[@level].threshold)
+    :fewest_sections => -1
+    :most_sections => 1
+  }
+
   Rank {
-    gain: rank.gain + @places[place].strength - billionths(@levels[@level].threshold),
+    gain: rank.gain + gain,
     break_count: rank.break_count + 1,
     similarity: rank.similarity + @places[place].similarity,
   }
