@@ -110,7 +110,7 @@ fn Search.sweep(self, quota: Quota, earlier: [Merit?], edit nesting: Nesting) ->
     admit(edit waiting, edit starts, self, end, proof_only(quota))
 
     // If the finer levels can't get here at all, there's no need to try each start.
-    if not nesting.can_divide(@level + 1, @first, end) { continue }
+    if not nesting.can_reach(@level + 1, @first, end) { continue }
     if best_start(edit starts, @places, @levels, @level, end, edit nesting) is some(start) {
       links[at] = start.place
       merits[at] = start.merit.with_break(@places[end], @goal, threshold)

@@ -4,7 +4,10 @@
 // There's a stretch for every pair of places, and few of them are ever asked about. So the answers
 // are found on demand, by sweeping forward from a stretch's start, and are kept.
 
-import ./places { Level, Place, finer_divides, fits, is_divisible, is_ordered, is_section }
+import ./places {
+  Level, Place, finer_divides, fits, is_divisible, is_ordered, is_section, quota_of, reaches,
+}
+import ./quota { Quota }
 
 // The places from `start` up to but not including `end`.
 data Run { start: Size, end: Size }
@@ -14,10 +17,13 @@ data Run { start: Size, end: Size }
 data Reach { explored: Size = 0, runs: List<Run> = [] }
 
 data Layer {
+  quota: Quota,
   // For each place, where a section that ends there may start, going by this level's limits alone.
   starts: List<Run>,
-  // For each place as an origin.
+  // For each place as an origin, where any number of sections can reach.
   reaches: List<Reach>,
+  // The same for each number of sections, from 0 up. It's empty if the quota is free.
+  counted: List<List<Reach>>,
 }
 
 pub type Nesting {
@@ -37,10 +43,22 @@ pub fn Nesting.new(places: [Place], levels: [Level]) -> Nesting {
   Nesting {
     places: proof_only(places),
     levels: proof_only(levels),
-    layers: levels.map(level => Layer {
-      starts: List.filled_by(places.size, end => starts_for(places, level, end)),
-      reaches: List.filled(places.size, Reach {}),
-    }),
+    layers: List.filled_by(levels.size, level => Layer.new(places, levels, level)),
+  }
+}
+
+fn Layer.new(places: [Place], levels: [Level], level: Size) -> Layer {
+  proved require is_ordered(places) and level < levels.size
+  claim is_layer(result, places, levels, level)
+
+  // A most that no division could pass isn't worth counting for.
+  var quota = quota_of(levels[level])
+  if not quota.is_too_many(places.size - 1) { quota.most = none }
+  Layer {
+    quota,
+    starts: List.filled_by(places.size, end => starts_for(places, levels[level], end)),
+    reaches: List.filled(places.size, Reach {}),
+    counted: List.filled(if quota.is_free() { 0 } else { places.size }, List<Reach>()),
   }
 }
 
@@ -67,33 +85,109 @@ pub fn Nesting.can_divide(edit self, level: Size, origin: Size, end: Size) -> Bo
   if level == @layers.size { return true }
 
   // allow(deep-input): it goes one step down for each level, however long the input is.
-  if origin + @layers[level].reaches[origin].explored < end { @explore(level, origin, end) }
+  @can_reach(level, origin, end)
+    and (@layers[level].quota.is_free() or @meets_quota(level, origin, end))
+}
+
+// The same, but with any number of this level's sections. The finer levels' counts still hold.
+pub fn Nesting.can_reach(edit self, level: Size, origin: Size, end: Size) -> Bool {
+  require origin < end
+  proved require level <= @levels.size and end < @places.size
+  claim result == reaches(@places, @levels, level, Quota {}, origin, end)
+  claim @is_for(old @places, old @levels)
+
+  if level == @layers.size { return true }
+  if origin + @layers[level].reaches[origin].explored < end {
+    // It's taken out while it grows. Only finer levels are consulted meanwhile.
+    var reach = replace(edit @layers[level].reaches[origin], Reach {})
+    @explore(level, edit reach, origin, end)
+    @layers[level].reaches[origin] = reach
+  }
+
   @layers[level].reaches[origin].has(end)
 }
 
-// Extends an origin's reach as far as the place `last`.
-fn Nesting.explore(edit self, level: Size, origin: Size, last: Size) {
+// Extends the reach of any number of sections as far as the place `last`.
+fn Nesting.explore(edit self, level: Size, edit reach: Reach, origin: Size, last: Size) {
   proved require level < @levels.size and origin < last < @places.size
-  proved require origin + @layers[level].reaches[origin].explored < last
+  proved require is_reach(reach, @places, @levels, level, Quota {}, origin)
   claim @is_for(old @places, old @levels)
-  claim origin + @layers[level].reaches[origin].explored == last
+  claim is_reach(reach, @places, @levels, level, Quota {}, origin)
+    and origin + reach.explored >= last
 
-  // It's taken out while it grows. Only finer levels are consulted meanwhile.
-  var reach = replace(edit @layers[level].reaches[origin], Reach {})
+  if origin + reach.explored >= last { return }
   if reach.explored == 0 { reach.add(origin) }
   for end in origin + reach.explored + 1..last + 1 {
-    invariant lists_reach(reach.runs, @places, @levels, level, origin, end)
+    invariant lists_reach(reach.runs, @places, @levels, level, Quota {}, origin, end)
 
-    proof finer_divides(@places, @levels, level, origin, end)
+    proof finer_divides(@places, @levels, level, Quota {}, origin, end)
 
     // The search is only needed if the finer levels can get here, and one section can't.
-    if not @can_divide(level + 1, origin, end) { continue }
+    if not @can_reach(level + 1, origin, end) { continue }
     starts = @layers[level].starts[end]
-    if starts.start <= origin < starts.end or @has_section_to(level, reach, end) { reach.add(end) }
+    is_one_section = starts.start <= origin < starts.end and @can_divide(level + 1, origin, end)
+    if is_one_section or @has_section_to(level, reach, end) { reach.add(end) }
   }
 
   reach.explored = last - origin
-  @layers[level].reaches[origin] = reach
+}
+
+// Tries one section, then two, and so on, until the quota is met or no more sections fit.
+fn Nesting.meets_quota(edit self, level: Size, origin: Size, end: Size) -> Bool {
+  proved require level < @levels.size and origin < end < @places.size
+  proved require not @layers[level].quota.is_free()
+  claim result == is_divisible(@places, @levels, level, origin, end)
+  claim @is_for(old @places, old @levels)
+
+  quota = @layers[level].quota
+  if quota.is_too_few(end - origin) { return false }
+
+  // With no most, each row is for at least its number of sections, so the first is for any number.
+  var rows = replace(edit @layers[level].counted[origin], [])
+  if rows.is_empty() { rows.push(Reach {}) }
+  if quota.most is none {
+    @explore(level, edit rows[0], origin, end)
+  } else {
+    rows[0].stay_at(origin, end)
+  }
+
+  var is_met = false
+  for done in 0..quota.depth() {
+    count = done + 1
+    if rows.size == count { rows.push(Reach {}) }
+    @explore_after(level, rows[count - 1], edit rows[count], origin, end)
+    is_met = not quota.is_too_few(count) and rows[count].has(end)
+    if is_met or rows[count].runs.is_empty() { break }
+  }
+
+  @layers[level].counted[origin] = rows
+  is_met
+}
+
+// Extends the reach of no sections as far as the place `last`.
+fn Reach.stay_at(edit self, origin: Size, last: Size) {
+  if @explored == 0 { @add(origin) }
+  @explored = max(@explored, last - origin)
+}
+
+// Extends the reach of one section more than `earlier` has, as far as the place `last`.
+fn Nesting.explore_after(
+  edit self,
+  level: Size,
+  earlier: Reach,
+  edit reach: Reach,
+  origin: Size,
+  last: Size,
+) {
+  proved require level < @levels.size and origin < last < @places.size
+  claim @is_for(old @places, old @levels)
+
+  if origin + reach.explored >= last { return }
+  for end in origin + reach.explored + 1..last + 1 {
+    if @has_section_to(level, earlier, end) { reach.add(end) }
+  }
+
+  reach.explored = last - origin
 }
 
 // Says whether one more section leads to `end` from a place that's been reached. The shortest is
@@ -147,14 +241,14 @@ fn Reach.has(self, place: Size) -> Bool {
   @runs.get(@runs.partition_point(run => run.end <= place)) is some(run) and run.start <= place
 }
 
-// Returns the furthest place that sections of this level can reach from the start of the input.
+// Returns the furthest place that any number of this level's sections can reach from the start.
 pub fn Nesting.furthest(edit self, level: Size) -> Size {
   proved require level < @levels.size and @places.size > 0
   claim @is_for(old @places, old @levels)
   claim is_furthest(@places, @levels, level, result)
 
   for end in reverse 1..@layers[level].starts.size {
-    if @can_divide(level, 0, end) { return end }
+    if @can_reach(level, 0, end) { return end }
   }
 
   0
@@ -166,8 +260,10 @@ pub spec fn Nesting.is_for(self, places: [Place], levels: [Level]) -> Bool {
 
 pub spec fn is_furthest(places: [Place], levels: [Level], level: Int, end: Int) -> Bool {
   0 <= end < places.size
-    and is_divisible(places, levels, level, 0, end)
-    and every later in end + 1..places.size { not is_divisible(places, levels, level, 0, later) }
+    and reaches(places, levels, level, Quota {}, 0, end)
+    and every later in end + 1..places.size {
+      not reaches(places, levels, level, Quota {}, 0, later)
+    }
 }
 
 spec fn is_layer(layer: Layer, places: [Place], levels: [Level], level: Int) -> Bool {
@@ -175,7 +271,9 @@ spec fn is_layer(layer: Layer, places: [Place], levels: [Level], level: Int) -> 
     and layer.starts.size == places.size
     and layer.reaches.size == places.size
     and (every end, starts in layer.starts { are_starts(starts, places, levels[level], end) })
-    and every origin, reach in layer.reaches { is_reach(reach, places, levels, level, origin) }
+    and every origin, reach in layer.reaches {
+      is_reach(reach, places, levels, level, Quota {}, origin)
+    }
 }
 
 spec fn are_starts(starts: Run, places: [Place], level: Level, end: Int) -> Bool {
@@ -184,9 +282,16 @@ spec fn are_starts(starts: Run, places: [Place], level: Level, end: Int) -> Bool
   }
 }
 
-spec fn is_reach(reach: Reach, places: [Place], levels: [Level], level: Int, origin: Int) -> Bool {
+spec fn is_reach(
+  reach: Reach,
+  places: [Place],
+  levels: [Level],
+  level: Int,
+  quota: Quota,
+  origin: Int,
+) -> Bool {
   if reach.explored == 0 { return reach.runs.size == 0 }
-  lists_reach(reach.runs, places, levels, level, origin, origin + reach.explored + 1)
+  lists_reach(reach.runs, places, levels, level, quota, origin, origin + reach.explored + 1)
 }
 
 // Whether the runs hold just the places before `end` that can be reached from the origin.
@@ -195,11 +300,12 @@ spec fn lists_reach(
   places: [Place],
   levels: [Level],
   level: Int,
+  quota: Quota,
   origin: Int,
   end: Int,
 ) -> Bool {
   is_ascending(runs) and (every run in runs { run.end <= end }) and every place in 0..end {
-    has_place(runs, place) == is_divisible(places, levels, level, origin, place)
+    has_place(runs, place) == reaches(places, levels, level, quota, origin, place)
   }
 }
 

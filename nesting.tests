@@ -17,14 +17,18 @@ test "each level may be possible alone, and not inside the other" {
   expect not nesting.can_divide(0, 0, 9)
 }
 
-// Tries every first section.
-fn can_divide_slowly(sizes: [Size], levels: [Level]) -> Bool {
-  if sizes.is_empty() or levels.is_empty() { return true }
+// Tries every next section, after those that are already made.
+fn can_divide_slowly(sizes: [Size], levels: [Level], made: Int = 0) -> Bool {
+  if levels.is_empty() { return true }
+  if sizes.is_empty() {
+    return levels[0].min_sections <= made <= (levels[0].max_sections else made)
+  }
+
   for end in 1..=sizes.size {
     size = sizes[..end].sum()
     if levels[0].min_size <= size <= (levels[0].max_size else size)
         and can_divide_slowly(sizes[..end], levels[1..])
-        and can_divide_slowly(sizes[end..], levels) {
+        and can_divide_slowly(sizes[end..], levels, made + 1) {
       return true
     }
   }
@@ -35,10 +39,17 @@ fn can_divide_slowly(sizes: [Size], levels: [Level]) -> Bool {
 test "the answers agree with trying everything, in whatever order they're asked for" (seed: u32) {
   var rng = random.new(seed)
   sizes: List<Size> = List.filled_by(rng.between(1, 10), _ => rng.below(4))
-  levels = List.filled_by(rng.between(1, 3), level => {
+  var levels = List.filled_by(rng.between(1, 3), level => {
     min_size = rng.below(7 - 2 * level)
     Level { min_size, max_size: if rng.chance(0.2) { none } else { min_size + rng.below(4) } }
   })
+
+  if each(false, true) {
+    for edit level in levels {
+      level.min_sections = rng.between(1, 3)
+      if rng.chance(0.7) { level.max_sections = level.min_sections + rng.below(3) }
+    }
+  }
 
   var nesting = Nesting.new(places_of(sizes), levels)
   for _ in 0..30 {

@@ -1,20 +1,21 @@
-// Explains why no division meets the size limits.
+// Explains why no division meets the sizes and counts.
 
 part proofs/obstructions
 
 import ./nesting { Nesting, is_furthest }
 import ./outline { describes, divisions_agree, sizes_agree }
-import ./places { Level, Place, is_divisible, is_ordered, size_between }
+import ./places { Level, Place, counted_from, is_divisible, is_ordered, size_between }
 import ./rules { Input, allows, can_divide, is_in_the_way, stops_at }
 
-// For the last three, the level's sections can cover the units before `start`, and no division of
-// them gets any further.
+// For `leftover`, `no_break_fits` and `levels_conflict`, the level's sections can cover the units
+// before `start`, and no division of them gets any further. Only the last cause involves counts.
 pub type Cause =
   | unbreakable      // One unit, or a run whose breaks are all forbidden, is over the maximum.
   | input_too_small  // The whole input is under the minimum.
   | leftover         // The rest of the input is under the minimum.
   | no_break_fits    // One break comes before the minimum, and the next is past the maximum.
   | levels_conflict  // The level's own limits can be met, but not along with the finer levels'.
+  | section_count    // The sizes can be met, but not along with this level's counts and finer ones.
 
 // The units from `start` up to but not including `end` are in the way, and `size` is their total.
 // `level` is the index of the level whose limits they defeat.
@@ -28,16 +29,25 @@ pub Obstruction is Shown {
       :leftover => "are left over, and are under the minimum"
       :no_break_fits => "have no allowed break between the minimum and the maximum"
       :levels_conflict => "don't start with a section that also suits the finer levels"
+      :section_count => "can't be divided to give the number of sections that was asked for"
     }
 
     "no division meets the limits of level {@level}: units {@start}..{@end} (size {@size}) {reason}"
   }
 }
 
-// Returns what's in the way, or none if there is a division. If several things are, it prefers the
-// cause that involves the fewest limits, since that's the clearest to act on.
-pub fn find_obstruction(places: [Place], levels: [Level], input: ProofOnly<Input>) -> Obstruction? {
+// Returns what's in the way of a division. If several things are, it prefers the cause that
+// involves the fewest limits, since that's the clearest to act on.
+pub fn find_obstruction(places: [Place], levels: [Level], input: ProofOnly<Input>) -> Obstruction {
   require places.size >= 2
+  proved require describes(places, input) and not can_divide(0, input.sizes.size, input, levels, 0)
+  claim is_in_the_way(result, input, levels)
+
+  blame_sizes(places, counted_from(levels, levels.size), input) else blame_counts(places, levels)
+}
+
+// Takes levels that have the default counts, and returns none if they have a division.
+fn blame_sizes(places: [Place], levels: [Level], input: ProofOnly<Input>) -> Obstruction? {
   proved require describes(places, input)
   claim if result is none { can_divide(0, input.sizes.size, input, levels, 0) }
   claim if result is some(found) { is_in_the_way(found, input, levels) }
@@ -95,6 +105,18 @@ pub fn find_obstruction(places: [Place], levels: [Level], input: ProofOnly<Input
   }
 
   none
+}
+
+// Blames the finest level that has no division even if the coarser ones have the default counts.
+fn blame_counts(places: [Place], levels: [Level]) -> Obstruction {
+  last = places.size - 1
+  for level in reverse 1..levels.size {
+    var nesting = Nesting.new(places, counted_from(levels, level))
+    start = nesting.furthest(0)
+    if start < last { return between(places, :section_count, level, start, last) }
+  }
+
+  between(places, :section_count, 0, 0, last)
 }
 
 // Returns the first place that's past the maximum from `start`, or else the end of the input.

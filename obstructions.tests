@@ -5,7 +5,7 @@ fn explain(
 ) -> (Cause, Int, Int, Int)? {
   places = List.filled_by(sizes.size + 1, unit => Place { unit, offset: sizes[..unit].sum() })
   levels = limits.map(((min_size, max_size)) => Level { min_size, max_size })
-  found = try find_obstruction(
+  found = try blame_sizes(
     places.filter(place => not forbidden.has(place.unit)),
     levels,
     proof_only(Input { sizes, forbidden }),

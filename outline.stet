@@ -5,7 +5,7 @@ part proofs/outline
 import ./breaks { Search, rank_follows_best_start, rank_is_highest, rank_starts_at_zero }
 import ./features { Features, Representer }
 import ./nesting { Nesting }
-import ./places { Level, Place, is_divisible, is_ordered, is_section, size_between }
+import ./places { Level, Place, is_divisible, is_ordered, is_section, quota_of, size_between }
 import ./quota { Quota }
 import ./rules {
   Input, all_but_last_divide, allows, can_divide, covers, divides, has_strengths, is_as_good,
@@ -79,7 +79,7 @@ fn divide(
   if level >= levels.size { return sections }
 
   search = Search { places, levels, level, first, last }
-  bounds = try search.choose(Quota {}, edit nesting)
+  bounds = try search.choose(quota_of(levels[level]), edit nesting)
   for at in 1..bounds.size {
     invariant covers(sections, places[first].unit, places[bounds[at - 1]].unit)
     invariant every section in sections {
@@ -118,7 +118,7 @@ fn divide(
       is_as_good(sections, other, gaps, levels[level])
     }
   } by {
-    best_starts_win(search, Quota {}, input, gaps, bounds, sections, other)
+    best_starts_win(search, quota_of(levels[level]), input, gaps, bounds, sections, other)
   }
 
   sections

@@ -12,11 +12,32 @@ pub data Level {
   // What a break costs, from 0 to 2. One that's no stronger is only made for the sake of the
   // limits.
   threshold: F64 = 0.1,
+  // How many sections the whole input has, or at a finer level, how many children each section
+  // above has. Both limits are inclusive.
+  min_sections: Int = 1,
+  max_sections: Int? = none,
 }
 
 pub fn Level.is_too_small(self, size: Int) -> Bool { size < @min_size }
 
 pub fn Level.is_too_large(self, size: Int) -> Bool { @max_size is some(limit) and size > limit }
+
+// Any units make at least one section, so a fewest of 1 needs no counting.
+pub fn quota_of(level: Level) -> Quota {
+  Quota {
+    fewest: if level.min_sections > 1 { level.min_sections } else { 0 },
+    most: if level.max_sections is some(limit) { max(limit, 0) } else { none },
+  }
+}
+
+// Puts the counts of the levels before `level` back to the defaults.
+pub fn counted_from(levels: [Level], level: Size) -> List<Level> {
+  List.filled_by(levels.size, at => if at < level {
+    Level { ..levels[at], min_sections: 1, max_sections: none }
+  } else {
+    levels[at]
+  })
+}
 
 // The start of the input, an allowed break or the end of the input.
 pub data Place {
@@ -103,26 +124,8 @@ pub spec fn fits(places: [Place], level: Level, start: Int, end: Int) -> Bool {
     and is_near_enough(places, level, start, end)
 }
 
-// Whether the units between two places can be divided into sections of this level, each of which
-// can be divided at the next, and so on.
-pub spec fn is_divisible(
-  places: [Place],
-  levels: [Level],
-  level: Int,
-  first: Int,
-  last: Int,
-) -> Bool {
-  decreases (max(levels.size - level, 0), max(last - first, 0))
-
-  if level < 0 or level >= levels.size or first == last { return true }
-  any start in first..last {
-    is_divisible(places, levels, level, first, start)
-      and fits(places, levels[level], start, last)
-      and is_divisible(places, levels, level + 1, start, last)
-  }
-}
-
-// The same, with a number of sections that the quota allows.
+// Whether the units between two places can be divided into as many sections of this level as the
+// quota allows, each of which can be divided as the next level asks, and so on.
 pub spec fn reaches(
   places: [Place],
   levels: [Level],
@@ -131,13 +134,30 @@ pub spec fn reaches(
   first: Int,
   last: Int,
 ) -> Bool {
-  decreases max(last - first, 0)
+  decreases (max(levels.size - level, 0), max(last - first, 0))
 
+  if level < 0 or level >= levels.size { return true }
   if first == last { return quota.fewest == 0 }
   quota.most != 0 and any start in first..last {
     reaches(places, levels, level, quota.less(1), first, start)
-      and is_section(places, levels, level, start, last)
+      and fits(places, levels[level], start, last)
+      and reaches(places, levels, level + 1, quota_at(levels, level + 1), start, last)
   }
+}
+
+pub spec fn quota_at(levels: [Level], level: Int) -> Quota {
+  if 0 <= level < levels.size { quota_of(levels[level]) } else { Quota {} }
+}
+
+// The same as `reaches`, for the level's own counts.
+pub spec fn is_divisible(
+  places: [Place],
+  levels: [Level],
+  level: Int,
+  first: Int,
+  last: Int,
+) -> Bool {
+  reaches(places, levels, level, quota_at(levels, level), first, last)
 }
 
 // Whether the units between two places can be one section, which the finer levels can divide.
@@ -147,46 +167,54 @@ pub spec fn is_section(places: [Place], levels: [Level], level: Int, start: Int,
     and is_divisible(places, levels, level + 1, start, end)
 }
 
-// Two divisions that meet make one.
+// Two divisions that meet make one, if they aren't counted.
 proof fn divisions_join(
   places: [Place],
   levels: [Level],
   level: Int,
+  quota: Quota,
   first: Int,
   middle: Int,
   last: Int,
 ) {
   require first <= middle <= last
-  require is_divisible(places, levels, level, first, middle)
-  require is_divisible(places, levels, level, middle, last)
-  claim is_divisible(places, levels, level, first, last)
+  require reaches(places, levels, level, Quota {}, first, middle)
+  require reaches(places, levels, level, quota, middle, last)
+  claim reaches(places, levels, level, Quota {}, first, last)
   decreases last - middle
 
   prove every start in middle..last {
-    if is_divisible(places, levels, level, middle, start) {
-      is_divisible(places, levels, level, first, start)
+    if reaches(places, levels, level, quota.less(1), middle, start) {
+      reaches(places, levels, level, Quota {}, first, start)
     }
   } by {
-    divisions_join(places, levels, level, first, middle, start)
+    divisions_join(places, levels, level, quota.less(1), first, middle, start)
   }
 }
 
-// Whatever a level can divide, the next finer one can divide too.
-pub proof fn finer_divides(places: [Place], levels: [Level], level: Int, first: Int, last: Int) {
+// Wherever a level's sections can reach, the next finer one's can too, if they aren't counted.
+pub proof fn finer_divides(
+  places: [Place],
+  levels: [Level],
+  level: Int,
+  quota: Quota,
+  first: Int,
+  last: Int,
+) {
   require 0 <= level < levels.size
-  claim if is_divisible(places, levels, level, first, last) {
-    is_divisible(places, levels, level + 1, first, last)
+  claim if reaches(places, levels, level, quota, first, last) {
+    reaches(places, levels, level + 1, Quota {}, first, last)
   }
 
   decreases max(last - first, 0)
 
   prove every start in first..last {
-    if is_divisible(places, levels, level, first, start)
+    if reaches(places, levels, level, quota.less(1), first, start)
         and is_divisible(places, levels, level + 1, start, last) {
-      is_divisible(places, levels, level + 1, first, last)
+      reaches(places, levels, level + 1, Quota {}, first, last)
     }
   } by {
-    finer_divides(places, levels, level, first, start)
-    divisions_join(places, levels, level + 1, first, start, last)
+    finer_divides(places, levels, level, quota.less(1), first, start)
+    divisions_join(places, levels, level + 1, quota_at(levels, level + 1), first, start, last)
   }
 }

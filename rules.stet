@@ -125,6 +125,7 @@ pub spec fn is_in_the_way(found: Obstruction, input: Input, levels: [Level]) -> 
         and can_divide(0, count, input, [limits], 0)
         and can_divide(0, count, input, levels, level + 1)
         and (is_over or end == count)
+      :section_count => end == count
     }
 }
 

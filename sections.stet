@@ -48,6 +48,8 @@ pub type InvalidInput =
   | negative_count(Size)
   | different_length(Size)
   | not_finite(Size)
+  | fewest_below_one(Size)
+  | most_below_fewest(Size)
 
 pub InvalidInput is Shown {
   fn text(self) -> Text {
@@ -61,12 +63,15 @@ pub InvalidInput is Shown {
       :negative_count(unit) => "unit {unit} has a negative count"
       :different_length(unit) => "unit {unit} has a vector of a different length than the first"
       :not_finite(unit) => "unit {unit} has a number that isn't finite"
+      :fewest_below_one(level) => "level {level} has a minimum number of sections below 1"
+      :most_below_fewest(level) =>
+        "level {level} has a maximum number of sections below its minimum"
     }
   }
 }
 
 // Splits units that are given as term counts. Fails with an Obstruction if no division meets the
-// size limits.
+// sizes and counts.
 pub fn split_terms(units: [TermUnit], options: Options = Options {}) -> Outline
     fails InvalidInput | Obstruction {
   spec sizes = units.map(unit => unit.size)
@@ -97,7 +102,7 @@ pub fn split_terms(units: [TermUnit], options: Options = Options {}) -> Outline
 }
 
 // Splits units that are given as vectors, such as embeddings. Fails with an Obstruction if no
-// division meets the size limits.
+// division meets the sizes and counts.
 pub fn split_vectors(units: [VectorUnit], options: Options = Options {}) -> Outline
     fails InvalidInput | Obstruction {
   spec sizes = units.map(unit => unit.size)
@@ -163,7 +168,7 @@ fn split(features: Features, sizes: [Size], options: Options) -> Outline {
       rules.no_division_is_overlooked(other.sections, 0, sizes.size, input, options.levels, 0)
     }
 
-    fail obstructions.find_obstruction(candidates, options.levels, proof_only(input)) else never
+    fail obstructions.find_obstruction(candidates, options.levels, proof_only(input))
   }
 
   Outline { sections, gaps }
@@ -178,6 +183,10 @@ fn check(sizes: [Size], options: Options) {
   for index, level in options.levels {
     if level.is_too_large(level.min_size) { fail InvalidInput.min_above_max(index) }
     if not (0.0 <= level.threshold <= 2.0) { fail InvalidInput.threshold_out_of_range(index) }
+    if level.min_sections < 1 { fail InvalidInput.fewest_below_one(index) }
+    if level.max_sections is some(most) and most < level.min_sections {
+      fail InvalidInput.most_below_fewest(index)
+    }
   }
 
   // The input's two ends aren't breaks, so it does no harm to forbid them.
@@ -296,7 +305,9 @@ pub spec fn is_valid(sizes: [Size], options: Options) -> Bool {
     and sizes.sum() <= Int.max_value()
     and (every unit in options.forbidden_breaks { 0 <= unit <= sizes.size })
     and every level in options.levels {
-      level.min_size <= (level.max_size else level.min_size) and 0.0 <= level.threshold <= 2.0
+      level.min_size <= (level.max_size else level.min_size)
+        and 0.0 <= level.threshold <= 2.0
+        and 1 <= level.min_sections <= (level.max_sections else level.min_sections)
     }
 }
 
@@ -323,6 +334,9 @@ pub spec fn is_fault(fault: InvalidInput, sizes: [Size], options: Options) -> Bo
       and level.min_size > (level.max_size else level.min_size)
     :threshold_out_of_range(at) =>
       options.levels.get(at) is some(level) and not (0.0 <= level.threshold <= 2.0)
+    :fewest_below_one(at) => options.levels.get(at) is some(level) and level.min_sections < 1
+    :most_below_fewest(at) => options.levels.get(at) is some(level)
+      and level.min_sections > (level.max_sections else level.min_sections)
     :break_out_of_range(unit) =>
       options.forbidden_breaks.has(unit) and not (0 <= unit <= sizes.size)
     :total_size_overflows => sizes.sum() > Int.max_value()

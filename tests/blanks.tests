@@ -2,30 +2,7 @@
 
 import random
 import sections { Level, Options, Outline, TermUnit, VectorUnit, split_terms, split_vectors }
-
-type Form = terms | vectors
-
-// Splits units of size 1, where `a` and `b` have that one term and `_` is blank.
-fn Form.split(self, text: Str, options: Options = Options {}) -> Outline {
-  match self {
-    :terms => split_terms(text.words().map(term_unit), options)
-    :vectors => split_vectors(text.words().map(vector_unit), options)
-  }
-}
-
-fn term_unit(word: Str) -> TermUnit {
-  var counts = Map<Text, Int>()
-  if word != "_" { counts.increment(word) }
-  TermUnit { counts, size: 1 }
-}
-
-fn vector_unit(word: Str) -> VectorUnit {
-  VectorUnit { vector: ["a", "b"].map(term => if term == word { 1.0 } else { 0.0 }), size: 1 }
-}
-
-fn ranges(found: Outline) -> List<(Int, Int)> {
-  found.sections.map(section => (section.start, section.end))
-}
+import ./letters { Form, ranges }
 
 fn break_strengths(found: Outline) -> List<F64> {
   found.sections.filter_map(section => section.strength)

@@ -24,7 +24,7 @@ test "the defaults find where the subject changes" {
 }
 
 test "the defaults are those in README.md" {
-  level = Level { min_size: 0, max_size: none, threshold: 0.1 }
+  level = Level { min_size: 0, max_size: none, threshold: 0.1, min_sections: 1, max_sections: none }
   expect Options {} == Options { levels: [level], forbidden_breaks: [], window: 3, smoothing: 1 }
 }
 
@@ -136,6 +136,8 @@ test describe {
   :negative_count(7)         => "unit 7 has a negative count"
   :different_length(7)       => "unit 7 has a vector of a different length than the first"
   :not_finite(7)             => "unit 7 has a number that isn't finite"
+  :fewest_below_one(2)       => "level 2 has a minimum number of sections below 1"
+  :most_below_fewest(2)      => "level 2 has a maximum number of sections below its minimum"
 }
 
 test "any finite numbers and any window give scores in range" (

@@ -158,6 +158,7 @@ table priority(cause: Cause) -> Int {
   :input_too_small            => 1
   :leftover or :no_break_fits => 2
   :levels_conflict            => 3
+  :section_count              => 4
 }
 
 fn billionths(number: F64) -> Int {
