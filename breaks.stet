@@ -5,7 +5,7 @@ part proofs/breaks
 import ./nesting { Nesting }
 import ./places {
   Level, Place, finer_divides, is_divisible, is_far_enough, is_near_enough, is_ordered, is_section,
-  reaches, size_between,
+  is_too_short, reaches, size_between,
 }
 import ./quota { Quota }
 import ./rules { Rank }
@@ -137,7 +137,7 @@ fn admit(
 
   level = search.levels[search.level]
   while waiting.first() is some(next)
-      and not level.is_too_small(size_between(search.places, next.place, end)) {
+      and not is_too_short(level, search.places[next.place], search.places[end]) {
     invariant search.is_queued(quota.less(1), waiting.items(), starts.items(), end, end)
 
     proof is_better_orders(starts.items() + [next])

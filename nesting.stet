@@ -5,7 +5,8 @@
 // are found on demand, by sweeping forward from a stretch's start, and are kept.
 
 import ./places {
-  Level, Place, finer_divides, fits, is_divisible, is_ordered, is_section, quota_of, reaches,
+  Level, Place, finer_divides, fits, is_divisible, is_ordered, is_section, is_too_short, quota_of,
+  reaches,
 }
 import ./quota { Quota }
 
@@ -69,7 +70,7 @@ fn starts_for(places: [Place], level: Level, end: Size) -> Run {
   offset = places[end].offset
   Run {
     start: places[..end].partition_point(place => level.is_too_large(offset - place.offset)),
-    end: places[..end].partition_point(place => not level.is_too_small(offset - place.offset)),
+    end: places[..end].partition_point(place => not is_too_short(level, place, places[end])),
   }
 }
 

@@ -1,7 +1,12 @@
 import random
 
+// A unit of size 0 is blank.
 fn places_of(sizes: [Size]) -> List<Place> {
-  List.filled_by(sizes.size + 1, unit => Place { unit, offset: sizes[..unit].sum() })
+  List.filled_by(sizes.size + 1, unit => Place {
+    unit,
+    offset: sizes[..unit].sum(),
+    nonblank: sizes[..unit].count(size => size > 0),
+  })
 }
 
 test "each level may be possible alone, and not inside the other" {
@@ -27,6 +32,7 @@ fn can_divide_slowly(sizes: [Size], levels: [Level], made: Int = 0) -> Bool {
   for end in 1..=sizes.size {
     size = sizes[..end].sum()
     if levels[0].min_size <= size <= (levels[0].max_size else size)
+        and (size > 0 or levels[0].min_sections == 1)
         and can_divide_slowly(sizes[..end], levels[1..])
         and can_divide_slowly(sizes[end..], levels, made + 1) {
       return true

@@ -2,9 +2,12 @@
 
 part proofs/obstructions
 
+import ./breaks { Goal, Search }
 import ./nesting { Nesting, is_furthest }
 import ./outline { describes, divisions_agree, sizes_agree }
-import ./places { Level, Place, counted_from, is_divisible, is_ordered, size_between }
+import ./places {
+  Level, Place, counted_from, is_divisible, is_ordered, quota_of, size_between, with_counts,
+}
 import ./rules { Input, allows, can_divide, is_in_the_way, stops_at }
 
 // For `leftover`, `no_break_fits` and `levels_conflict`, the level's sections can cover the units
@@ -19,7 +22,17 @@ pub type Cause =
 
 // The units from `start` up to but not including `end` are in the way, and `size` is their total.
 // `level` is the index of the level whose limits they defeat.
-pub data Obstruction { cause: Cause, level: Size, start: Size, end: Size, size: Int }
+pub data Obstruction {
+  cause: Cause,
+  level: Size,
+  start: Size,
+  end: Size,
+  size: Int,
+  // If the coarsest level's counts are the cause, the nearest numbers below its minimum and above
+  // its maximum that would work, if exactly that many were asked for.
+  nearest_below: Size? = none,
+  nearest_above: Size? = none,
+}
 
 pub Obstruction is Shown {
   fn text(self) -> Text {
@@ -32,7 +45,13 @@ pub Obstruction is Shown {
       :section_count => "can't be divided to give the number of sections that was asked for"
     }
 
-    "no division meets the limits of level {@level}: units {@start}..{@end} (size {@size}) {reason}"
+    offer = match (@nearest_below, @nearest_above) {
+      (some(below), some(above)) => "; exactly {below} or exactly {above} would work"
+      (some(count), none) | (none, some(count)) => "; exactly {count} would work"
+      (none, none) => ""
+    }
+
+    "no division meets the limits of level {@level}: units {@start}..{@end} (size {@size}) {reason}{offer}"
   }
 }
 
@@ -116,7 +135,41 @@ fn blame_counts(places: [Place], levels: [Level]) -> Obstruction {
     if start < last { return between(places, :section_count, level, start, last) }
   }
 
-  between(places, :section_count, 0, 0, last)
+  Obstruction {
+    ..between(places, :section_count, 0, 0, last),
+    nearest_below: nearest_below(places, levels),
+    nearest_above: nearest_above(places, levels),
+  }
+}
+
+// One section is tried by itself, since unlike two or more, it may be blank.
+fn nearest_below(places: [Place], levels: [Level]) -> Size? {
+  fewest = levels[0].min_sections
+  if fewest > 2
+      and count_sections(places, with_counts(levels, 2, fewest - 1), :most_sections)
+        is some(count) {
+    return count
+  }
+
+  if fewest > 1 {
+    count_sections(places, with_counts(levels, 1, 1), :fewest_sections)
+  } else {
+    none
+  }
+}
+
+fn nearest_above(places: [Place], levels: [Level]) -> Size? {
+  most = try levels[0].max_sections
+  if most >= places.size - 1 { return none }
+  count_sections(places, with_counts(levels, most + 1, none), :fewest_sections)
+}
+
+// Returns the number of coarsest sections in the division that best meets the goal, if there is
+// one.
+fn count_sections(places: [Place], levels: [Level], goal: Goal) -> Size? {
+  var nesting = Nesting.new(places, levels)
+  search = Search { places, levels, level: 0, first: 0, last: places.size - 1, goal }
+  (try search.choose(quota_of(levels[0]), edit nesting)).size - 1
 }
 
 // Returns the first place that's past the maximum from `start`, or else the end of the input.

@@ -13,7 +13,7 @@ pub data Level {
   // limits.
   threshold: F64 = 0.1,
   // How many sections the whole input has, or at a finer level, how many children each section
-  // above has. Both limits are inclusive.
+  // above has. Both limits are inclusive. If the minimum is above 1, each needs a nonblank unit.
   min_sections: Int = 1,
   max_sections: Int? = none,
 }
@@ -30,6 +30,15 @@ pub fn quota_of(level: Level) -> Quota {
   }
 }
 
+// Gives the coarsest level other counts.
+pub fn with_counts(levels: [Level], min_sections: Int, max_sections: Int?) -> List<Level> {
+  List.filled_by(levels.size, at => if at == 0 {
+    Level { ..levels[at], min_sections, max_sections }
+  } else {
+    levels[at]
+  })
+}
+
 // Puts the counts of the levels before `level` back to the defaults.
 pub fn counted_from(levels: [Level], level: Size) -> List<Level> {
   List.filled_by(levels.size, at => if at < level {
@@ -41,8 +50,9 @@ pub fn counted_from(levels: [Level], level: Size) -> List<Level> {
 
 // The start of the input, an allowed break or the end of the input.
 pub data Place {
-  unit: Size,   // How many units come before it.
-  offset: Int,  // Their total size.
+  unit: Size,          // How many units come before it.
+  offset: Int,         // Their total size.
+  nonblank: Size = 0,  // How many of them aren't blank.
   similarity: Score = 0,
   strength: Score = 0,
 }
@@ -51,16 +61,17 @@ pub data Place {
 // last.
 pub fn list_places(
   sizes: [Size],
+  is_blank: [Bool],
   is_allowed: [Bool],
   curve: [Score],
   depths: [Score],
 ) -> List<Place> {
-  require is_allowed.size == sizes.size - 1
+  require is_blank.size == sizes.size and is_allowed.size == sizes.size - 1
   require curve.size == is_allowed.size and depths.size == is_allowed.size
   proved require sizes.sum() <= Int.max_value()
   claim result.size >= 2 and result[0].unit == 0 and result[result.size - 1].unit == sizes.size
   claim is_ordered(result)
-  claim every place in result { is_place(place, sizes, is_allowed) }
+  claim every place in result { is_place(place, sizes, is_blank, is_allowed) }
   claim every at in 1..result.size - 1 { has_scores(result[at], curve, depths) }
   claim every gap in 0..is_allowed.size {
     if is_allowed[gap] {
@@ -68,20 +79,31 @@ pub fn list_places(
     }
   }
 
-  var places: List<Place> = [Place { unit: 0, offset: 0 }], offset = 0
+  var places: List<Place> = [Place { unit: 0, offset: 0 }], offset = 0, nonblank = 0
   for gap in 0..is_allowed.size {
-    invariant offset == sizes[..gap].sum()
+    invariant offset == sizes[..gap].sum() and nonblank == is_blank[..gap].count_of(false)
     invariant every place in places {
-      place.unit <= gap and place.offset <= offset and is_place(place, sizes, is_allowed)
+      place.unit <= gap
+        and place.offset <= offset
+        and place.nonblank <= nonblank
+        and is_place(place, sizes, is_blank, is_allowed)
     }
 
     offset += sizes[gap]
+    if not is_blank[gap] { nonblank += 1 }
     if is_allowed[gap] {
-      places.push(Place { unit: gap + 1, offset, similarity: curve[gap], strength: depths[gap] })
+      places.push(Place {
+        unit: gap + 1,
+        offset,
+        nonblank,
+        similarity: curve[gap],
+        strength: depths[gap],
+      })
     }
   }
 
-  places.push(Place { unit: sizes.size, offset: offset + sizes[sizes.size - 1] })
+  if not is_blank[sizes.size - 1] { nonblank += 1 }
+  places.push(Place { unit: sizes.size, offset: offset + sizes[sizes.size - 1], nonblank })
   places
 }
 
@@ -90,16 +112,27 @@ pub fn size_between(places: [Place], start: Size, end: Size) -> Int {
   places[end].offset - places[start].offset
 }
 
+// Says whether a section needs more units than lie between two places. Blank units alone mustn't
+// make up a number of sections.
+pub fn is_too_short(level: Level, start: Place, end: Place) -> Bool {
+  level.is_too_small(end.offset - start.offset)
+    or (level.min_sections > 1 and end.nonblank <= start.nonblank)
+}
+
 pub spec fn is_ordered(places: [Place]) -> Bool {
   every j in 0..places.size {
     places[j].offset >= 0 and every i in 0..j {
-      places[i].unit < places[j].unit and places[i].offset <= places[j].offset
+      places[i].unit < places[j].unit
+        and places[i].offset <= places[j].offset
+        and places[i].nonblank <= places[j].nonblank
     }
   }
 }
 
-pub spec fn is_place(place: Place, sizes: [Size], is_allowed: [Bool]) -> Bool {
+pub spec fn is_place(place: Place, sizes: [Size], is_blank: [Bool], is_allowed: [Bool]) -> Bool {
   place.unit <= sizes.size
+    and is_blank.size == sizes.size
+    and place.nonblank == is_blank[..place.unit].count_of(false)
     and place.offset == sizes[..place.unit].sum()
     and (is_allowed.get(place.unit - 1) else true)
 }
@@ -109,7 +142,9 @@ pub spec fn has_scores(place: Place, curve: [Score], depths: [Score]) -> Bool {
 }
 
 pub spec fn is_far_enough(places: [Place], level: Level, start: Int, end: Int) -> Bool {
-  0 <= start <= end < places.size and places[end].offset - places[start].offset >= level.min_size
+  0 <= start <= end < places.size
+    and places[end].offset - places[start].offset >= level.min_size
+    and if level.min_sections > 1 { places[start].nonblank < places[end].nonblank }
 }
 
 pub spec fn is_near_enough(places: [Place], level: Level, start: Int, end: Int) -> Bool {

@@ -103,7 +103,7 @@ pub spec fn can_divide(start: Int, end: Int, input: Input, levels: [Level], leve
 
 // Whether an obstruction says something true, as README.md's table of causes has it.
 pub spec fn is_in_the_way(found: Obstruction, input: Input, levels: [Level]) -> Bool {
-  Obstruction { cause, level, start, end, size } = found
+  Obstruction { cause, level, start, end, size, .. } = found
   limits = levels.get(level) else return false
   count = input.sizes.size
   is_over = size > (limits.max_size else size)

@@ -18,10 +18,13 @@ pub type Section = outline.Section
 pub type Obstruction = obstructions.Obstruction
 pub type Cause = obstructions.Cause
 
-// A unit's size is in whatever the limits count, such as words, tokens or seconds. A unit is blank
-// if it has no count above 0, or its vector has nothing but zeros.
+// A unit's size is in whatever the limits count, such as words, tokens or seconds.
 pub data TermUnit { counts: Map<Text, Int>, size: Size }
 pub data VectorUnit { vector: List<F64>, size: Size }
+
+// A blank unit, such as a filler, says nothing about the subject.
+pub fn TermUnit.is_blank(self) -> Bool { not @counts.any((_, count) => count > 0) }
+pub fn VectorUnit.is_blank(self) -> Bool { @vector.all(number => number == 0.0) }
 
 pub data Options {
   // From the coarsest to the finest.
@@ -98,7 +101,12 @@ pub fn split_terms(units: [TermUnit], options: Options = Options {}) -> Outline
     if unit.counts.any((_, count) => count < 0) { fail InvalidInput.negative_count(index) }
   }
 
-  split(Features.of_terms(units.map(unit => unit.counts)), units.map(unit => unit.size), options)
+  split(
+    Features.of_terms(units.map(unit => unit.counts)),
+    units.map(unit => unit.size),
+    units.map(unit => unit.is_blank()),
+    options,
+  )
 }
 
 // Splits units that are given as vectors, such as embeddings. Fails with an Obstruction if no
@@ -133,12 +141,13 @@ pub fn split_vectors(units: [VectorUnit], options: Options = Options {}) -> Outl
   split(
     Features.of_vectors(units.map(unit => unit.vector[..])),
     units.map(unit => unit.size),
+    units.map(unit => unit.is_blank()),
     options,
   )
 }
 
-fn split(features: Features, sizes: [Size], options: Options) -> Outline {
-  proved require features.unit_count() == sizes.size
+fn split(features: Features, sizes: [Size], is_blank: [Bool], options: Options) -> Outline {
+  proved require features.unit_count() == sizes.size and is_blank.size == sizes.size
   claim if succeeds { is_outline(result, sizes, options) }
   claim if succeeds { has_strongest_breaks(result, sizes, options) }
   claim if succeeds { has_gap_strengths(result, sizes.size, options) }
@@ -161,7 +170,7 @@ fn split(features: Features, sizes: [Size], options: Options) -> Outline {
 
   prove gaps.map(gap => valleys.billionths(gap.similarity)) == curve
 
-  candidates = places.list_places(sizes, is_allowed, curve, depths)
+  candidates = places.list_places(sizes, is_blank, is_allowed, curve, depths)
   spec input = Input { sizes, forbidden: options.forbidden_breaks }
   sections = outline.build(candidates, gaps, options.levels, features, proof_only(input)) else {
     prove every other: Outline { not is_outline(other, sizes, options) } by {

@@ -97,7 +97,7 @@ const level_count = 3
 
 // The input may have blanks already, or vectors that cancel out. Runs of blanks are added anywhere,
 // including both ends.
-fn draw_padding(form: Form, edit rng: random.Rng) -> Padding {
+fn draw_padding(form: Form, has_counts: Bool, edit rng: random.Rng) -> Padding {
   blank = List.filled(rng.between(1, 4), 0)
   rows = List.filled_by(rng.below(25), _ => blank.map(_ => rng.between(-1, 2)))
 
@@ -109,12 +109,18 @@ fn draw_padding(form: Form, edit rng: random.Rng) -> Padding {
     if rng.chance(chance) { padded.grow_by(rng.between(1, 5), blank) }
   }
 
-  options = Options {
-    levels: List.filled_by(level_count, _ => Level { threshold: 0.125 * F64(rng.below(5)) }),
-    window: rng.between(1, 5),
-    smoothing: rng.below(5),
+  var levels = List.filled_by(level_count, _ => Level { threshold: 0.125 * F64(rng.below(5)) })
+  if has_counts {
+    // The counts can always be met, since they leave a nonblank unit for each finest section.
+    var room = max(rows.count(row => row != blank), 1)
+    for edit level in levels {
+      level.min_sections = rng.between(1, min(room, 5))
+      if rng.chance(0.7) { level.max_sections = level.min_sections + rng.below(3) }
+      room /= level.min_sections
+    }
   }
 
+  options = Options { levels, window: rng.between(1, 5), smoothing: rng.below(5) }
   Padding {
     before: form.split_rows(rows, options),
     after: form.split_rows(padded, options),
@@ -124,7 +130,7 @@ fn draw_padding(form: Form, edit rng: random.Rng) -> Padding {
 
 test "adding blanks never changes the similarity between two other units" (seed: u32) {
   var rng = random.new(seed)
-  Padding { before, after, numbers } = draw_padding(each(Form.all), edit rng)
+  Padding { before, after, numbers } = draw_padding(each(Form.all), each(false, true), edit rng)
   for at, gap in before.gaps {
     between = after.gaps[numbers[at]..numbers[at + 1]]
     expect between.all(other => other.similarity == gap.similarity)
@@ -138,7 +144,7 @@ fn breaks_at(found: Outline, level: Size) -> List<(Int, F64)> {
 
 test "adding blanks never changes which units share a section, or a break's strength" (seed: u32) {
   var rng = random.new(seed)
-  Padding { before, after, numbers } = draw_padding(each(Form.all), edit rng)
+  Padding { before, after, numbers } = draw_padding(each(Form.all), each(false, true), edit rng)
   for level in 0..level_count {
     renumbered = breaks_at(after, level)
       .map(((start, strength)) => (numbers.count(number => number < start), strength))

@@ -55,6 +55,8 @@ test "a finer level's counts are blamed for the units that coarsest sections can
     start: 10,
     end: 12,
     size: 2,
+    nearest_below: none,
+    nearest_above: none,
   }
 }
 
@@ -65,6 +67,8 @@ test "sizes that can't be met are blamed before counts" {
     start: 10,
     end: 12,
     size: 2,
+    nearest_below: none,
+    nearest_above: none,
   }
 }
 
@@ -82,4 +86,39 @@ test "counts that make no sense are refused, even with no units" {
 
 test "no units have no sections, whatever the counts" {
   expect split([exactly(3)], "").sections.is_empty()
+}
+
+test "blanks don't make up the number" {
+  expect ranges(split([exactly(3)], "a a a _ _ b b b")) == [(0, 3), (3, 6), (6, 8)]
+  expect ranges(split([exactly(2), exactly(2)], "a _ _ _ b b b"), 1)
+    == [(0, 4), (4, 5), (5, 6), (6, 7)]
+}
+
+test "a section may be blank if its level's fewest is 1" {
+  expect ranges(split([Level { max_size: 2, max_sections: 3 }], "a a _ _ b b"))
+    == [(0, 2), (2, 4), (4, 6)]
+}
+
+// Returns the numbers below and above that are offered when the coarsest level's counts are blamed.
+fn offers(levels: List<Level>, text: Str = three_subjects) -> (Size?, Size?) {
+  _ = split(levels, text) catch Obstruction(found) {
+    count = text.words().count()
+    expect (found.cause, found.level) == (:section_count, 0)
+    expect (found.start, found.end, found.size) == (0, count, count)
+    return (found.nearest_below, found.nearest_above)
+  }
+
+  panic("the counts weren't refused")
+}
+
+test "the nearest numbers that would work are offered" {
+  expect offers([exactly(7)], "a a a _ _ b b b") == (6, none)
+  expect offers([exactly(2, max_size: 5)]) == (none, 3)
+  expect offers([exactly(3), exactly(2, min_size: 3)]) == (2, none)
+  expect offers([exactly(Int.max_value())]) == (12, none)
+}
+
+test "an offer goes by the rule on blanks for exactly that many" {
+  expect offers([exactly(3)], "_ _ _ _") == (1, none)
+  expect offers([Level { max_size: 2, max_sections: 2 }], "a a _ _ b b") == (none, 4)
 }

@@ -81,6 +81,8 @@ test "limits that can't be met fail with the obstruction" {
     start: 1,
     end: 3,
     size: 5,
+    nearest_below: none,
+    nearest_above: none,
   }
 }
 
