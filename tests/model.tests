@@ -85,15 +85,23 @@ fn Case.size(self, start: Int, end: Int) -> Int { @units[start..end].sum(unit =>
 // Lists every division of a range that suits these levels, as the starts of the first level's
 // sections.
 fn Case.divisions(self, levels: [Level], start: Int, end: Int) -> List<List<Int>> {
-  if start == end or levels.is_empty() { return [[]] }
+  level = levels.first() else return [[]]
+  @uncounted(levels, start, end)
+    .filter(starts => level.min_sections <= starts.size <= (level.max_sections else starts.size))
+}
+
+// The same, but with any number of the first level's sections.
+fn Case.uncounted(self, levels: [Level], start: Int, end: Int) -> List<List<Int>> {
+  if start == end { return [[]] }
   if start > 0 and @options.forbidden_breaks.has(start) { return [] }
 
   var found = List<List<Int>>()
   for next in start + 1..=end {
     size = @size(start, next)
     if size < levels[0].min_size or size > (levels[0].max_size else size) { continue }
+    if levels[0].min_sections > 1 and not @units[start..next].any(has_features) { continue }
     if @divisions(levels[1..], start, next).is_empty() { continue }
-    for rest in @divisions(levels, next, end) { found.push([start] + rest) }
+    for rest in @uncounted(levels, next, end) { found.push([start] + rest) }
   }
 
   found
@@ -108,7 +116,7 @@ fn Case.edges(self) -> List<Int> {
 
 // Returns the furthest that sections can reach from the start of the input.
 fn Case.reach(self, levels: [Level]) -> Int {
-  @edges().last_where(end => not @divisions(levels, 0, end).is_empty())
+  @edges().last_where(end => not @uncounted(levels, 0, end).is_empty())
     else panic("the start is always reached")
 }
 
@@ -126,9 +134,37 @@ fn Case.blame_next(self, cause: Cause, level: Int, start: Int) -> Obstruction {
   @blame(cause, level, start, end)
 }
 
+// Puts the counts of this many of the coarsest levels back to the defaults.
+fn Case.relaxed(self, count: Int) -> List<Level> {
+  @options.levels[..count].map(level => Level { ..level, min_sections: 1, max_sections: none })
+    + @options.levels[count..]
+}
+
+fn Case.is_possible(self, levels: [Level]) -> Bool {
+  not @divisions(levels, 0, @units.size).is_empty()
+}
+
+fn Case.blame_counts(self) -> Obstruction? {
+  (levels, count) = (@options.levels, @units.size)
+  level = try List.filled_by(levels.size, at => at).last_where(at => not @is_possible(@relaxed(at)))
+  if level > 0 {
+    return @blame(:section_count, level, @reach(@relaxed(level)), count)
+  }
+
+  working = List.filled_by(count, at => Size(at + 1)).filter(number => {
+    @is_possible([Level { ..levels[0], min_sections: number, max_sections: number }] + levels[1..])
+  })
+
+  Obstruction {
+    ..@blame(:section_count, 0, 0, count),
+    nearest_below: working.last_where(number => number < levels[0].min_sections),
+    nearest_above: working.first_where(number => number > (levels[0].max_sections else number)),
+  }
+}
+
 // Lists everything that's in the way, by level and then by position.
 fn Case.obstructions(self) -> List<Obstruction> {
-  (levels, count, edges) = (@options.levels, @units.size, @edges())
+  (levels, count, edges) = (@relaxed(@options.levels.size), @units.size, @edges())
   var found = List<Obstruction>()
   for level, limits in levels {
     for at in 1..edges.size {
@@ -150,6 +186,7 @@ fn Case.obstructions(self) -> List<Obstruction> {
     }
   }
 
+  if @blame_counts() is some(obstruction) { found.push(obstruction) }
   found
 }
 
@@ -261,7 +298,7 @@ fn Case.check_sections(self, found: [Section], gaps: [Gap], levels: [Level], sta
 
 // Checks that there's no division, and that what the obstruction says is true.
 fn Case.check_obstruction(self, found: Obstruction) {
-  expect @reach(@options.levels) < @units.size
+  expect not @is_possible(@options.levels)
   expect found == @obstructions().min_by(other => priority(other.cause))
   expect found.start < found.end
   if found.cause is :no_break_fits { expect @is_over(found.level, found.start, found.end) }
@@ -305,6 +342,43 @@ test "the drawn cases end in every way" {
   for _ in 0..3000 { endings.increment(draw_case(kind, edit rng).check()) }
   expect endings.size == 6 and endings.all((_, count) => count >= 10)
   expect endings["divided"] >= 500
+}
+
+// Some of the size limits are lifted, since they'd often leave the counts nothing to decide.
+fn draw_counted_case(kind: Kind, edit rng: random.Rng) -> Case {
+  var drawn = draw_case(kind, edit rng)
+  for at, edit level in drawn.options.levels {
+    if rng.chance(0.6) { level.min_size = 0 }
+    if rng.chance(0.4) { level.max_size = none }
+    if rng.chance(0.6) {
+      level.min_sections = rng.between(1, if at == 0 { 5 } else { 3 })
+    }
+
+    if rng.chance(0.7) { level.max_sections = level.min_sections + rng.below(3) }
+  }
+
+  drawn
+}
+
+test "with counts, it gives the best division, or the first obstruction" (seed: u32) {
+  var rng = random.new(seed)
+  for kind in Kind.all {
+    for _ in 0..10 { _ = draw_counted_case(kind, edit rng).check() }
+  }
+}
+
+test "the drawn counts are met, and fail at every level and with each offer" {
+  var rng = random.new(1), divided = 0, failures = Map<(Int, Bool, Bool), Int>()
+  for _ in 0..4000 {
+    drawn = draw_counted_case(:counts, edit rng)
+    ending = drawn.check()
+    if ending == "divided" { divided += 1 }
+    if ending == "section_count" and drawn.blame_counts() is some(found) {
+      failures.increment((found.level, found.nearest_below is none, found.nearest_above is none))
+    }
+  }
+
+  expect divided >= 500 and failures.count((_, count) => count >= 10) == 5
 }
 
 // Its numbers are fractions of very different magnitudes. Half of the units undo a recent one.
