@@ -5,7 +5,7 @@ part proofs/breaks
 import ./nesting { Nesting }
 import ./places {
   Level, Place, finer_divides, is_divisible, is_far_enough, is_near_enough, is_ordered, is_section,
-  is_too_short, reaches, size_between,
+  is_too_short, reaches, size_between, tightened,
 }
 import ./quota { Quota }
 import ./rules { Rank }
@@ -94,7 +94,8 @@ fn Search.sweep(self, quota: Quota, earlier: [Merit?], edit nesting: Nesting) ->
   proved require @is_sound() and nesting.is_for(@places, @levels)
   claim nesting.is_for(@places, @levels)
 
-  threshold = to_score(@levels[@level].threshold)
+  limits = tightened(@levels, @level)
+  threshold = to_score(limits.threshold)
   var waiting = Deque<Candidate>(), starts = Heap<Candidate>()
   var links: List<Size?> = List.filled(@last - @first + 1, none)
   var merits: List<Merit?> = List.filled(links.size, none)
@@ -111,7 +112,7 @@ fn Search.sweep(self, quota: Quota, earlier: [Merit?], edit nesting: Nesting) ->
 
     // If the finer levels can't get here at all, there's no need to try each start.
     if not nesting.can_reach(@level + 1, @first, end) { continue }
-    if best_start(edit starts, @places, @levels, @level, end, edit nesting) is some(start) {
+    if best_start(edit starts, @places, @levels, @level, limits, end, edit nesting) is some(start) {
       links[at] = start.place
       merits[at] = start.merit.with_break(@places[end], @goal, threshold)
     }
@@ -167,6 +168,7 @@ fn best_start(
   places: [Place],
   levels: [Level],
   level: Size,
+  limits: Level,
   end: Size,
   edit nesting: Nesting,
 ) -> Candidate? {
@@ -178,12 +180,12 @@ fn best_start(
   claim is_heap(starts.items(), is_better)
   claim every start in starts.items() { offered.has(start) }
   claim every start in offered {
-    if is_near_enough(places, levels[level], start.place, end) { starts.items().has(start) }
+    if is_near_enough(places, limits, start.place, end) { starts.items().has(start) }
   }
 
   claim if result is some(start) {
     offered.has(start)
-      and is_near_enough(places, levels[level], start.place, end)
+      and is_near_enough(places, limits, start.place, end)
       and is_divisible(places, levels, level + 1, start.place, end)
   }
 
@@ -202,14 +204,14 @@ fn best_start(
     }
 
     invariant every other in offered {
-      if is_near_enough(places, levels[level], other.place, end) {
+      if is_near_enough(places, limits, other.place, end) {
         starts.items().has(other) or set_aside.has(other)
       }
     }
 
     proof is_better_orders(starts.items())
     proof heap_root_is_minimum(starts.items(), is_better)
-    if not levels[level].is_too_large(size_between(places, start.place, end)) {
+    if not limits.is_too_large(size_between(places, start.place, end)) {
       if nesting.can_divide(level + 1, start.place, end) {
         best = start
         break
@@ -225,7 +227,7 @@ fn best_start(
     invariant is_heap(starts.items(), is_better)
     invariant every kept in starts.items() { offered.has(kept) }
     invariant every other in offered {
-      if is_near_enough(places, levels[level], other.place, end) {
+      if is_near_enough(places, limits, other.place, end) {
         starts.items().has(other) or set_aside[at..].has(other)
       }
     }

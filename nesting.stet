@@ -6,7 +6,7 @@
 
 import ./places {
   Level, Place, finer_divides, fits, is_divisible, is_ordered, is_section, is_too_short, quota_of,
-  reaches,
+  reaches, tightened,
 }
 import ./quota { Quota }
 
@@ -19,7 +19,7 @@ data Reach { explored: Size = 0, runs: List<Run> = [] }
 
 data Layer {
   quota: Quota,
-  // For each place, where a section that ends there may start, going by this level's limits alone.
+  // For each place, where a section that ends there may start, going by its size and its blanks.
   starts: List<Run>,
   // For each place as an origin, where any number of sections can reach.
   reaches: List<Reach>,
@@ -55,9 +55,11 @@ fn Layer.new(places: [Place], levels: [Level], level: Size) -> Layer {
   // A most that no division could pass isn't worth counting for.
   var quota = quota_of(levels[level])
   if not quota.is_too_many(places.size - 1) { quota.most = none }
+
+  limits = tightened(levels, level)
   Layer {
     quota,
-    starts: List.filled_by(places.size, end => starts_for(places, levels[level], end)),
+    starts: List.filled_by(places.size, end => starts_for(places, limits, end)),
     reaches: List.filled(places.size, Reach {}),
     counted: List.filled(if quota.is_free() { 0 } else { places.size }, List<Reach>()),
   }

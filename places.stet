@@ -30,6 +30,24 @@ pub fn quota_of(level: Level) -> Quota {
   }
 }
 
+// Returns a level with the maximum size that's in effect, which is no more than a section's
+// children can add up to. It rules out no division, but saves trying stretches that are far too
+// long.
+pub fn tightened(levels: [Level], level: Size) -> Level {
+  require level < levels.size
+
+  var limits = levels[level]
+  if levels.get(level + 1)?.max_sections is some(count)
+      // allow(deep-input): it goes one step down for each level, however long the input is.
+      and tightened(levels, level + 1).max_size is some(size)
+      and Size.of(i128(count) * size) is some(total)
+      and not limits.is_too_large(total) {
+    limits.max_size = total
+  }
+
+  limits
+}
+
 // Gives the coarsest level other counts.
 pub fn with_counts(levels: [Level], min_sections: Int, max_sections: Int?) -> List<Level> {
   List.filled_by(levels.size, at => if at == 0 {

@@ -56,6 +56,55 @@ fn check_fillers(units: [TermUnit]) {
   }
 }
 
+fn exactly(count: Int) -> Level { Level { min_sections: count, max_sections: count } }
+
+// Expects the counts to be met at the top, and inside each of those sections.
+fn check_counts(name: Str, units: [TermUnit], levels: List<Level>) {
+  found = timed(name, () => sections.split_terms(units, Options { levels })).sections
+  check_count(found.size, levels[0])
+  if levels.size > 1 {
+    for section in found { check_count(section.children.size, levels[1]) }
+  }
+}
+
+fn check_count(count: Size, level: Level) {
+  if not (level.min_sections <= count <= (level.max_sections else count)) {
+    panic("{count} sections weren't asked for")
+  }
+}
+
+// Expects this level's counts to be blamed.
+fn check_refusal(units: [TermUnit], levels: List<Level>, level: Size) {
+  start = Clock.monotonic()
+  _ = sections.split_terms(units, Options { levels }) catch sections.Obstruction(found) {
+    Console.print("{found}, in {Clock.monotonic() - start}")
+    if found.cause != :section_count or found.level != level { panic("the wrong limit was blamed") }
+    return
+  }
+
+  panic("counts that can't be met weren't refused")
+}
+
+fn try_counts(units: [TermUnit]) {
+  check_counts("exactly 20", units, [exactly(20)])
+  check_counts("2 to a million", units, [Level { min_sections: 2, max_sections: 1_000_000 }])
+  check_refusal(units, [Level { ..exactly(20), max_size: 50 }], 0)
+  check_refusal(units, [Level { ..exactly(units.size / 2), min_size: 50 }], 0)
+
+  sentences = units.first_items(3000)
+  chapters = Level { min_sections: 8, max_sections: 12 }
+  parts = Level { min_size: 200, max_size: 1500, min_sections: 2, max_sections: 6 }
+  check_counts("chapters and parts", sentences, [chapters, parts])
+  check_refusal(sentences, [chapters, Level { ..parts, max_size: 500 }], 0)
+  check_refusal(sentences, [exactly(200), parts], 0)
+  check_refusal(sentences, [chapters, Level { ..exactly(7), min_size: 1400, max_size: 1500 }], 1)
+  check_counts("as few chapters as their parts allow", units, [Level { threshold: 2.0 }, parts])
+  check_counts("chapters and parts of any size", units, [
+    chapters,
+    Level { ..parts, min_size: 0, max_size: none },
+  ])
+}
+
 fn main() {
   count = if Env.args() is [argument] {
     argument.to_int() else panic("expected a number")
@@ -75,6 +124,10 @@ fn main() {
 
   check_topics(timed("terms, three levels", () => sections.split_terms(terms, nested)), 2, count)
   check_fillers(terms)
+  try_counts(terms)
+
+  // With one subject, every gap ties and every break is forced.
+  try_counts(terms.map(unit => TermUnit { ..terms[0], size: unit.size }))
 
   vectors = vector_units(count, edit rng)
   check_topics(timed("vectors", () => sections.split_vectors(vectors)), 0, count)
