@@ -93,7 +93,7 @@ pub fn Nesting.can_divide(edit self, level: Size, origin: Size, end: Size) -> Bo
 }
 
 // The same, but with any number of this level's sections. The finer levels' counts still hold.
-pub fn Nesting.can_reach(edit self, level: Size, origin: Size, end: Size) -> Bool {
+pub inline fn Nesting.can_reach(edit self, level: Size, origin: Size, end: Size) -> Bool {
   require origin < end
   proved require level <= @levels.size and end < @places.size
   claim result == reaches(@places, @levels, level, Quota {}, origin, end)
@@ -241,6 +241,8 @@ fn Reach.has(self, place: Size) -> Bool {
   proved require is_ascending(@runs)
   claim result == has_place(@runs, place)
 
+  // It's nearly always asked about a place in the last run.
+  if @runs.last() is some(last) and last.start <= place { return place < last.end }
   @runs.get(@runs.partition_point(run => run.end <= place)) is some(run) and run.start <= place
 }
 
