@@ -5,7 +5,7 @@ part proofs/breaks
 import ./nesting { Nesting }
 import ./places {
   Level, Place, finer_divides, is_divisible, is_far_enough, is_near_enough, is_ordered, is_section,
-  is_too_short, reaches, size_between, tightened,
+  is_tightening, is_too_short, quota_widens, reaches, size_between, tightened,
 }
 import ./quota { Quota }
 import ./rules { Rank }
@@ -39,7 +39,7 @@ pub data Search {
 
 // The best division that a quota allows up to each place, from the search's first on. Its link is
 // where its last section starts, and its merit includes a break at that place.
-data Row { links: List<Size?> = [], merits: List<Merit?> = [] }
+data Row { links: List<Size?>, merits: List<Merit?> }
 
 // Returns the places that bound the best division's sections, from `first` to `last`, or none if no
 // division meets the limits and the quota.
@@ -52,17 +52,33 @@ pub fn Search.choose(self, quota: Quota, edit nesting: Nesting) -> List<Size>? {
   claim (result is not none) == @reaches(quota, @last)
   claim if result is some(bounds) { @is_best_path(quota, bounds, @last) }
 
+  floor = Quota { fewest: quota.fewest }
+  proof quota_widens(@places, @levels, @level, quota, floor, @first, @last)
+  proof quota_widens(@places, @levels, @level, quota, Quota {}, @first, @last)
   var bounds = try @best_within(Quota {}, edit nesting)
   if quota.is_too_few(bounds.size - 1) {
     most = try Search { ..self, goal: :most_sections }.best_within(Quota {}, edit nesting)
+    proof count_is_extreme(Search { ..self, goal: :most_sections }, quota, Quota {}, most, @last)
     if quota.is_too_few(most.size - 1) { return none }
-    bounds = try @best_within(Quota { fewest: quota.fewest }, edit nesting)
+    bounds = try @best_within(floor, edit nesting)
+  } else {
+    proof best_path_narrows(self, floor, Quota {}, bounds, @last)
   }
 
   if quota.is_too_many(bounds.size - 1) {
     fewest = try Search { ..self, goal: :fewest_sections }.best_within(Quota {}, edit nesting)
+    proof count_is_extreme(
+      Search { ..self, goal: :fewest_sections },
+      quota,
+      Quota {},
+      fewest,
+      @last,
+    )
     if quota.is_too_many(fewest.size - 1) { return none }
     bounds = try @best_within(quota, edit nesting)
+  } else {
+    proof path_has_its_count(self, floor, bounds, @last)
+    proof best_path_narrows(self, quota, floor, bounds, @last)
   }
 
   bounds
@@ -70,13 +86,20 @@ pub fn Search.choose(self, quota: Quota, edit nesting: Nesting) -> List<Size>? {
 
 // Fills a row for each number of sections that may still follow, each built on the one before.
 fn Search.best_within(self, quota: Quota, edit nesting: Nesting) -> List<Size>? {
+  proved require quota.depth() < Int.max_value()
   proved require @is_sound() and nesting.is_for(@places, @levels)
   claim nesting.is_for(@places, @levels)
   claim (result is not none) == @reaches(quota, @last)
   claim if result is some(bounds) { @is_best_path(quota, bounds, @last) }
 
   var rows = List<List<Size?>>(), merits = List<Merit?>()
-  for done in 0..=quota.depth() {
+  for done in 0..quota.depth() + 1 {
+    invariant nesting.is_for(@places, @levels) and rows.size == done
+    invariant every at, links in rows { @has_links(quota.less(quota.depth() - at), links, @last) }
+    invariant if done > 0 {
+      @has_merits(quota.less(quota.depth() - done + 1), merits, @last)
+    }
+
     row = @sweep(quota.less(quota.depth() - done), merits, edit nesting)
     rows.push(row.links)
     merits = row.merits
@@ -92,9 +115,12 @@ fn Search.best_within(self, quota: Quota, edit nesting: Nesting) -> List<Size>? 
 // same quota, so the row is built on itself.
 fn Search.sweep(self, quota: Quota, earlier: [Merit?], edit nesting: Nesting) -> Row {
   proved require @is_sound() and nesting.is_for(@places, @levels)
+  proved require quota.is_free() or quota.most == 0 or @has_merits(quota.less(1), earlier, @last)
   claim nesting.is_for(@places, @levels)
+  claim @has_links(quota, result.links, @last) and @has_merits(quota, result.merits, @last)
 
-  limits = tightened(@levels, @level)
+  proof rank_starts_at_zero(self, quota)
+  limits = tightened(@levels, @level, proof_only(@places))
   threshold = to_score(limits.threshold)
   var waiting = Deque<Candidate>(), starts = Heap<Candidate>()
   var links: List<Size?> = List.filled(@last - @first + 1, none)
@@ -103,16 +129,24 @@ fn Search.sweep(self, quota: Quota, earlier: [Merit?], edit nesting: Nesting) ->
   if quota.most == 0 { return Row { links, merits } }
 
   for end in @first + 1..@last + 1 {
+    invariant nesting.is_for(@places, @levels)
+    invariant @has_links(quota, links, end - 1) and @has_merits(quota, merits, end - 1)
+    invariant @is_queued(quota.less(1), limits, waiting.items(), starts.items(), end - 1, end - 1)
+
     at = end - @first
     if (if quota.is_free() { merits[at - 1] } else { earlier[at - 1] }) is some(merit) {
       waiting.push_back(Candidate { place: end - 1, merit })
     }
 
-    admit(edit waiting, edit starts, self, end, proof_only(quota))
+    admit(edit waiting, edit starts, self, limits, end, proof_only(quota))
+
+    proof finer_divides(@places, @levels, @level, quota, @first, end)
 
     // If the finer levels can't get here at all, there's no need to try each start.
-    if not nesting.can_reach(@level + 1, @first, end) { continue }
+    if starts.is_empty() or not nesting.can_reach(@level + 1, @first, end) { continue }
     if best_start(edit starts, @places, @levels, @level, limits, end, edit nesting) is some(start) {
+      prove @is_right(quota.less(1), start, end) and @is_best_start(quota, start.place, end)
+      proof rank_follows_best_start(self, quota, start.place, end)
       links[at] = start.place
       merits[at] = start.merit.with_break(@places[end], @goal, threshold)
     }
@@ -126,20 +160,28 @@ fn admit(
   edit waiting: Deque<Candidate>,
   edit starts: Heap<Candidate>,
   search: Search,
+  limits: Level,
   end: Size,
   quota: ProofOnly<Quota>,
 ) {
   proved require search.is_sound() and search.first < end <= search.last
-  proved require search.is_queued(quota.less(1), waiting.items(), starts.items(), end, end - 1)
-  claim search.is_queued(quota.less(1), waiting.items(), starts.items(), end, end)
+  proved require is_tightening(limits, search.places, search.levels, search.level)
+  proved require search.is_queued(
+    quota.less(1),
+    limits,
+    waiting.items(),
+    starts.items(),
+    end,
+    end - 1,
+  )
+  claim search.is_queued(quota.less(1), limits, waiting.items(), starts.items(), end, end)
   claim every start in search.first..end {
     if search.can_end_with(quota, start, end) { has_place(starts.items(), start) }
   }
 
-  level = search.levels[search.level]
   while waiting.first() is some(next)
-      and not is_too_short(level, search.places[next.place], search.places[end]) {
-    invariant search.is_queued(quota.less(1), waiting.items(), starts.items(), end, end)
+      and not is_too_short(limits, search.places[next.place], search.places[end]) {
+    invariant search.is_queued(quota.less(1), limits, waiting.items(), starts.items(), end, end)
 
     proof is_better_orders(starts.items() + [next])
     starts.push(next, is_better)
@@ -173,7 +215,7 @@ fn best_start(
   edit nesting: Nesting,
 ) -> Candidate? {
   proved require level < levels.size and end < places.size and nesting.is_for(places, levels)
-  proved require is_heap(starts.items(), is_better)
+  proved require is_tightening(limits, places, levels, level) and is_heap(starts.items(), is_better)
   proved require every start in starts.items() { start.place < end }
   claim nesting.is_for(places, levels)
   spec offered = (old starts).items()
@@ -242,16 +284,30 @@ fn best_start(
 // Follows the links back from the last place, and returns the places that it passes, in order. Each
 // link leads to the row before, except in the first row, which was built on itself.
 fn Search.follow(self, rows: [List<Size?>], quota: ProofOnly<Quota>) -> List<Size>? {
+  proved require @is_sound() and rows.size == quota.depth() + 1
+  proved require every i, links in rows { @has_links(quota.less(quota.depth() - i), links, @last) }
+  claim (result is not none) == @reaches(quota, @last)
   claim if result is some(bounds) { @is_best_path(quota, bounds, @last) }
 
   var at = @last
   var bounds: List<Size> = [at]
   while at > @first {
+    invariant bounds.size >= 1
+      and bounds[0] == @last
+      and bounds[bounds.size - 1] == at
+      and @first <= at <= @last
+    invariant if bounds.size > 1 {
+      @reaches(quota, @last) and @reaches(quota.less(bounds.size - 1), at)
+    }
+
+    invariant @is_trail(quota, bounds)
     decreases at
 
+    prove @has_links(quota.less(bounds.size - 1), rows[max(rows.size - bounds.size, 0)], @last)
     at = try rows[max(rows.size - bounds.size, 0)][at - @first]
     bounds.push(at)
   }
 
+  proof trail_is_path(self, quota, bounds)
   bounds.reversed()
 }

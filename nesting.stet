@@ -4,11 +4,13 @@
 // There's a stretch for every pair of places, and few of them are ever asked about. So the answers
 // are found on demand, by sweeping forward from a stretch's start, and are kept.
 
+part proofs/nesting
+
 import ./places {
-  Level, Place, finer_divides, fits, is_divisible, is_ordered, is_section, is_too_short, quota_of,
-  reaches, tightened,
+  Level, Place, ample_most_is_no_limit, finer_divides, fits, is_divisible, is_ordered, is_section,
+  is_too_short, quota_of, quota_widens, reaches, some_count_reaches, tightened,
 }
-import ./quota { Quota }
+import ./quota { Count, Quota }
 
 // The places from `start` up to but not including `end`.
 data Run { start: Size, end: Size }
@@ -56,7 +58,7 @@ fn Layer.new(places: [Place], levels: [Level], level: Size) -> Layer {
   var quota = quota_of(levels[level])
   if not quota.is_too_many(places.size - 1) { quota.most = none }
 
-  limits = tightened(levels, level)
+  limits = tightened(levels, level, proof_only(places))
   Layer {
     quota,
     starts: List.filled_by(places.size, end => starts_for(places, limits, end)),
@@ -87,13 +89,15 @@ pub fn Nesting.can_divide(edit self, level: Size, origin: Size, end: Size) -> Bo
 
   if level == @layers.size { return true }
 
+  proof kept_quota_is_as_good(@places, @levels, level, @layers[level].quota, origin, end)
+
   // allow(deep-input): it goes one step down for each level, however long the input is.
   @can_reach(level, origin, end)
     and (@layers[level].quota.is_free() or @meets_quota(level, origin, end))
 }
 
 // The same, but with any number of this level's sections. The finer levels' counts still hold.
-pub inline fn Nesting.can_reach(edit self, level: Size, origin: Size, end: Size) -> Bool {
+pub fn Nesting.can_reach(edit self, level: Size, origin: Size, end: Size) -> Bool {
   require origin < end
   proved require level <= @levels.size and end < @places.size
   claim result == reaches(@places, @levels, level, Quota {}, origin, end)
@@ -120,15 +124,23 @@ fn Nesting.explore(edit self, level: Size, edit reach: Reach, origin: Size, last
 
   if origin + reach.explored >= last { return }
   if reach.explored == 0 { reach.add(origin) }
+  is_finer_free = level + 1 == @layers.size or @layers[level + 1].quota.is_free()
   for end in origin + reach.explored + 1..last + 1 {
     invariant lists_reach(reach.runs, @places, @levels, level, Quota {}, origin, end)
 
     proof finer_divides(@places, @levels, level, Quota {}, origin, end)
+    prove if level + 1 < @levels.size {
+      is_divisible(@places, @levels, level + 1, origin, end)
+        == reaches(@places, @levels, level + 1, @layers[level + 1].quota, origin, end)
+    } by {
+      kept_quota_is_as_good(@places, @levels, level + 1, @layers[level + 1].quota, origin, end)
+    }
 
     // The search is only needed if the finer levels can get here, and one section can't.
     if not @can_reach(level + 1, origin, end) { continue }
     starts = @layers[level].starts[end]
-    is_one_section = starts.start <= origin < starts.end and @can_divide(level + 1, origin, end)
+    is_one_section = starts.start <= origin < starts.end
+      and (is_finer_free or @meets_quota(level + 1, origin, end))
     if is_one_section or @has_section_to(level, reach, end) { reach.add(end) }
   }
 
@@ -139,7 +151,7 @@ fn Nesting.explore(edit self, level: Size, edit reach: Reach, origin: Size, last
 fn Nesting.meets_quota(edit self, level: Size, origin: Size, end: Size) -> Bool {
   proved require level < @levels.size and origin < end < @places.size
   proved require not @layers[level].quota.is_free()
-  claim result == is_divisible(@places, @levels, level, origin, end)
+  claim result == reaches(@places, @levels, level, (old @layers)[level].quota, origin, end)
   claim @is_for(old @places, old @levels)
 
   quota = @layers[level].quota
@@ -156,20 +168,44 @@ fn Nesting.meets_quota(edit self, level: Size, origin: Size, end: Size) -> Bool 
 
   var is_met = false
   for done in 0..quota.depth() {
+    invariant @is_for(old @places, old @levels)
+      and are_rows(rows, @places, @levels, level, quota, origin)
+    invariant done < rows.size and origin + rows[done].explored >= end
+    invariant not is_met and every tried in max(quota.fewest, 1)..done + 1 {
+      not reaches(@places, @levels, level, row_quota(quota, tried), origin, end)
+    }
+
     count = done + 1
     if rows.size == count { rows.push(Reach {}) }
-    @explore_after(level, rows[count - 1], edit rows[count], origin, end)
+    @explore_after(
+      level,
+      rows[count - 1],
+      edit rows[count],
+      origin,
+      end,
+      proof_only(row_quota(quota, count)),
+    )
     is_met = not quota.is_too_few(count) and rows[count].has(end)
-    if is_met or rows[count].runs.is_empty() { break }
+    if is_met { break }
+    if rows[count].runs.is_empty() {
+      prove every more in count..quota.depth() + 1 {
+        not reaches(@places, @levels, level, row_quota(quota, more), origin, end)
+      } by {
+        rows_stay_empty(@places, @levels, level, quota, count, more, origin, end)
+      }
+
+      break
+    }
   }
 
+  proof rows_decide(@places, @levels, level, quota, origin, end)
   @layers[level].counted[origin] = rows
   is_met
 }
 
 // Extends the reach of no sections as far as the place `last`.
 fn Reach.stay_at(edit self, origin: Size, last: Size) {
-  if @explored == 0 { @add(origin) }
+  if @explored == 0 { @runs = [Run { start: origin, end: origin + 1 }] }
   @explored = max(@explored, last - origin)
 }
 
@@ -181,12 +217,21 @@ fn Nesting.explore_after(
   edit reach: Reach,
   origin: Size,
   last: Size,
+  quota: ProofOnly<Quota>,
 ) {
   proved require level < @levels.size and origin < last < @places.size
+  proved require quota.fewest > 0
+    and quota.most != 0
+    and is_reach(reach, @places, @levels, level, quota, origin)
+  proved require is_reach(earlier, @places, @levels, level, quota.less(1), origin)
+    and origin + earlier.explored >= last
   claim @is_for(old @places, old @levels)
+  claim is_reach(reach, @places, @levels, level, quota, origin) and origin + reach.explored >= last
 
   if origin + reach.explored >= last { return }
   for end in origin + reach.explored + 1..last + 1 {
+    invariant lists_reach(reach.runs, @places, @levels, level, quota, origin, end)
+
     if @has_section_to(level, earlier, end) { reach.add(end) }
   }
 
@@ -273,12 +318,60 @@ pub spec fn is_furthest(places: [Place], levels: [Level], level: Int, end: Int) 
 
 spec fn is_layer(layer: Layer, places: [Place], levels: [Level], level: Int) -> Bool {
   0 <= level < levels.size
+    and layer.quota == kept_quota(places, levels[level])
+    and (layer.quota.is_free() or layer.counted.size == places.size)
+    and (every origin, rows in layer.counted {
+      are_rows(rows, places, levels, level, layer.quota, origin)
+    })
     and layer.starts.size == places.size
     and layer.reaches.size == places.size
-    and (every end, starts in layer.starts { are_starts(starts, places, levels[level], end) })
+    and (every end, starts in layer.starts { has_all_starts(starts, places, levels, level, end) })
     and every origin, reach in layer.reaches {
       is_reach(reach, places, levels, level, Quota {}, origin)
     }
+}
+
+spec fn kept_quota(places: [Place], level: Level) -> Quota {
+  quota = quota_of(level)
+  if quota.most is some(limit) and limit < places.size - 1 {
+    quota
+  } else {
+    Quota { fewest: quota.fewest }
+  }
+}
+
+spec fn are_rows(
+  rows: [Reach],
+  places: [Place],
+  levels: [Level],
+  level: Int,
+  quota: Quota,
+  origin: Int,
+) -> Bool {
+  rows.size <= Int.max_value() and every count, row in rows {
+    is_reach(row, places, levels, level, row_quota(quota, count), origin)
+  }
+}
+
+// A row is for exactly its number of sections, or if there's no most, for at least that many.
+spec fn row_quota(quota: Quota, count: Count) -> Quota {
+  if quota.most is none { Quota { fewest: count } } else { Quota.exactly(count) }
+}
+
+spec fn has_all_starts(
+  starts: Run,
+  places: [Place],
+  levels: [Level],
+  level: Int,
+  end: Int,
+) -> Bool {
+  0 <= level < levels.size and starts.end <= end and every start in 0..end {
+    if starts.start <= start < starts.end {
+      fits(places, levels[level], start, end)
+    } else {
+      not is_section(places, levels, level, start, end)
+    }
+  }
 }
 
 spec fn are_starts(starts: Run, places: [Place], level: Level, end: Int) -> Bool {

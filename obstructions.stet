@@ -2,13 +2,18 @@
 
 part proofs/obstructions
 
-import ./breaks { Goal, Search }
+import ./breaks { Goal, Search, count_is_extreme, path_has_its_count }
 import ./nesting { Nesting, is_furthest }
 import ./outline { describes, divisions_agree, sizes_agree }
 import ./places {
-  Level, Place, counted_from, is_divisible, is_ordered, quota_of, size_between, with_counts,
+  Level, Place, have_same_sections, is_ordered, quota_of, quota_widens, reaches,
+  same_sections_reach_alike, size_between,
 }
-import ./rules { Input, allows, can_divide, is_in_the_way, stops_at }
+import ./quota { Quota }
+import ./rules {
+  Input, allows, can_divide, can_reach, defeats_counts, defeats_sizes, has_division, is_in_the_way,
+  is_nearest_above, is_nearest_below, relaxed, stops_at, with_exactly,
+}
 
 // For `leftover`, `no_break_fits` and `levels_conflict`, the level's sections can cover the units
 // before `start`, and no division of them gets any further. Only the last cause involves counts.
@@ -59,17 +64,21 @@ pub Obstruction is Shown {
 // involves the fewest limits, since that's the clearest to act on.
 pub fn find_obstruction(places: [Place], levels: [Level], input: ProofOnly<Input>) -> Obstruction {
   require places.size >= 2
-  proved require describes(places, input) and not can_divide(0, input.sizes.size, input, levels, 0)
+  proved require describes(places, input)
+    and has_valid_counts(levels)
+    and not has_division(input, levels)
   claim is_in_the_way(result, input, levels)
 
-  blame_sizes(places, counted_from(levels, levels.size), input) else blame_counts(places, levels)
+  blame_sizes(places, counted_from(levels, levels.size), input)
+    else blame_counts(places, levels, input)
 }
 
-// Takes levels that have the default counts, and returns none if they have a division.
+// Returns none if there is a division.
 fn blame_sizes(places: [Place], levels: [Level], input: ProofOnly<Input>) -> Obstruction? {
   proved require describes(places, input)
-  claim if result is none { can_divide(0, input.sizes.size, input, levels, 0) }
-  claim if result is some(found) { is_in_the_way(found, input, levels) }
+  proved require every level in levels { level.min_sections == 1 and level.max_sections is none }
+  claim if result is none { has_division(input, levels) }
+  claim if result is some(found) { defeats_sizes(found, input, levels) }
 
   prove every end in 0..places.size {
     every start in 0..end {
@@ -127,49 +136,128 @@ fn blame_sizes(places: [Place], levels: [Level], input: ProofOnly<Input>) -> Obs
 }
 
 // Blames the finest level that has no division even if the coarser ones have the default counts.
-fn blame_counts(places: [Place], levels: [Level]) -> Obstruction {
+fn blame_counts(places: [Place], levels: [Level], input: ProofOnly<Input>) -> Obstruction {
+  proved require describes(places, input) and has_valid_counts(levels)
+  proved require has_division(input, relaxed(levels, levels.size))
+    and not has_division(input, levels)
+  claim defeats_counts(result, input, levels)
+
   last = places.size - 1
   for level in reverse 1..levels.size {
-    var nesting = Nesting.new(places, counted_from(levels, level))
+    invariant every finer in level..levels.size + 1 { has_division(input, relaxed(levels, finer)) }
+
+    tried = counted_from(levels, level)
+    var nesting = Nesting.new(places, tried)
     start = nesting.furthest(0)
+    proof furthest_place_is_furthest_unit(places, input, tried, 0, start)
+    proof sizes_agree(places, input, start, last)
     if start < last { return between(places, :section_count, level, start, last) }
   }
 
+  prove identical(relaxed(levels, 0), levels)
   Obstruction {
     ..between(places, :section_count, 0, 0, last),
-    nearest_below: nearest_below(places, levels),
-    nearest_above: nearest_above(places, levels),
+    nearest_below: nearest_below(places, levels, input),
+    nearest_above: nearest_above(places, levels, input),
   }
 }
 
 // One section is tried by itself, since unlike two or more, it may be blank.
-fn nearest_below(places: [Place], levels: [Level]) -> Size? {
-  fewest = levels[0].min_sections
-  if fewest > 2
-      and count_sections(places, with_counts(levels, 2, fewest - 1), :most_sections)
-        is some(count) {
+fn nearest_below(places: [Place], levels: [Level], input: ProofOnly<Input>) -> Size? {
+  proved require describes(places, input) and has_valid_counts(levels)
+  claim is_nearest_below(result, input, levels)
+
+  below = levels[0].min_sections - 1
+  if below >= 2 and find_count(places, levels, 2, below, :most_sections, input) is some(count) {
     return count
   }
 
-  if fewest > 1 {
-    count_sections(places, with_counts(levels, 1, 1), :fewest_sections)
-  } else {
-    none
-  }
+  if below >= 1 { find_count(places, levels, 1, 1, :fewest_sections, input) } else { none }
 }
 
-fn nearest_above(places: [Place], levels: [Level]) -> Size? {
+fn nearest_above(places: [Place], levels: [Level], input: ProofOnly<Input>) -> Size? {
+  proved require describes(places, input) and has_valid_counts(levels)
+  claim is_nearest_above(result, input, levels)
+
   most = try levels[0].max_sections
-  if most >= places.size - 1 { return none }
-  count_sections(places, with_counts(levels, most + 1, none), :fewest_sections)
+  find_count(places, levels, try most.checked_add(1), none, :fewest_sections, input)
 }
 
-// Returns the number of coarsest sections in the division that best meets the goal, if there is
-// one.
-fn count_sections(places: [Place], levels: [Level], goal: Goal) -> Size? {
-  var nesting = Nesting.new(places, levels)
-  search = Search { places, levels, level: 0, first: 0, last: places.size - 1, goal }
-  (try search.choose(quota_of(levels[0]), edit nesting)).size - 1
+// Of the numbers of coarsest sections in this range that would work, returns the one that best
+// meets the goal.
+fn find_count(
+  places: [Place],
+  levels: [Level],
+  fewest: Int,
+  most: Int?,
+  goal: Goal,
+  input: ProofOnly<Input>,
+) -> Size? {
+  proved require describes(places, input) and levels.size > 0
+  proved require fewest > 1 or (fewest == 1 and most == 1)
+  claim if result is some(count) {
+    fewest <= count <= (most else count) and has_division(input, with_exactly(levels, count))
+  }
+
+  claim every other: Size {
+    if fewest <= other <= (most else other) and has_division(input, with_exactly(levels, other)) {
+      result is some(count)
+        and (if goal is :most_sections { count >= other })
+        and if goal is :fewest_sections { count <= other }
+    }
+  }
+
+  asked = with_counts(levels, fewest, most)
+  quota = quota_of(asked[0])
+  var nesting = Nesting.new(places, asked)
+  search = Search { places, levels: asked, level: 0, first: 0, last: places.size - 1, goal }
+  prove every other: Size {
+    if fewest <= other <= (most else other) {
+      has_division(input, with_exactly(levels, other))
+          == search.reaches(Quota.exactly(other), search.last)
+        and if has_division(input, with_exactly(levels, other)) {
+          search.reaches(quota, search.last)
+        }
+    }
+  } by {
+    exact_counts_agree(places, input, levels, asked, other)
+    quota_widens(places, asked, 0, Quota.exactly(other), quota, 0, search.last)
+  }
+
+  bounds = try search.choose(quota, edit nesting)
+  proof path_has_its_count(search, quota, bounds, search.last)
+  prove every other: Size {
+    if fewest <= other <= (most else other) and has_division(input, with_exactly(levels, other)) {
+      (if goal is :most_sections { bounds.size - 1 >= other })
+        and if goal is :fewest_sections { bounds.size - 1 <= other }
+    }
+  } by {
+    count_is_extreme(search, Quota.exactly(other), quota, bounds, search.last)
+  }
+
+  bounds.size - 1
+}
+
+// Gives the coarsest level other counts.
+fn with_counts(levels: [Level], min_sections: Int, max_sections: Int?) -> List<Level> {
+  proved require levels.size > 0
+
+  [Level { ..levels[0], min_sections, max_sections }] + levels[1..]
+}
+
+// Puts the counts of the levels before `level` back to the defaults.
+fn counted_from(levels: [Level], level: Size) -> List<Level> {
+  require level <= levels.size
+  claim identical(result, relaxed(levels, level))
+
+  levels[..level].map(coarser => Level { ..coarser, min_sections: 1, max_sections: none })
+    + levels[level..]
+}
+
+pub spec fn has_valid_counts(levels: [Level]) -> Bool {
+  levels.size > 0 and every level in levels {
+    1 <= level.min_sections <= (level.max_sections else level.min_sections)
+  }
 }
 
 // Returns the first place that's past the maximum from `start`, or else the end of the input.

@@ -2,14 +2,19 @@
 
 part proofs/outline
 
-import ./breaks { Search, rank_follows_best_start, rank_is_highest, rank_starts_at_zero }
+import ./breaks {
+  Search, path_has_its_count, path_has_sections, rank_follows_best_start, rank_is_highest,
+  rank_starts_at_zero,
+}
 import ./features { Features, Representer }
 import ./nesting { Nesting }
-import ./places { Level, Place, is_divisible, is_ordered, is_section, quota_of, size_between }
+import ./places {
+  Level, Place, is_divisible, is_ordered, is_section, quota_at, quota_of, reaches, size_between,
+}
 import ./quota { Quota }
 import ./rules {
-  Input, all_but_last_divide, allows, can_divide, covers, divides, has_strengths, is_as_good,
-  is_sound, is_strongest, no_division_is_overlooked, rank,
+  Input, all_but_last_divide, allows, can_divide, can_reach, covers, divides, has_count,
+  has_strengths, is_as_good, is_sound, is_strongest, no_division_is_overlooked, rank,
 }
 import ./valleys { billionths }
 
@@ -42,11 +47,12 @@ pub fn build(
   claim (result is not none) == can_divide(0, input.sizes.size, input, levels, 0)
   claim if result is some(found) {
     divides(found, 0, input.sizes.size, input, levels, 0)
+      and has_count(found, levels, 0)
       and is_strongest(found, 0, input.sizes.size, input, gaps, levels, 0)
       and has_strengths(found, gaps)
   }
 
-  proof divisions_agree(places, input, levels, 0, 0, places.size - 1)
+  proof divisions_agree(places, input, levels, 0, quota_at(levels, 0), 0, places.size - 1)
   var nesting = Nesting.new(places, levels), representer = Representer.new(features)
   divide(places, gaps, levels, 0, 0, places.size - 1, edit nesting, edit representer, input)
 }
@@ -69,6 +75,7 @@ fn divide(
   claim (result is not none) == is_divisible(places, levels, level, first, last)
   claim if result is some(found) {
     divides(found, places[first].unit, places[last].unit, input, levels, level)
+      and has_count(found, levels, level)
       and is_strongest(found, places[first].unit, places[last].unit, input, gaps, levels, level)
       and has_strengths(found, gaps)
   }
@@ -79,11 +86,15 @@ fn divide(
   if level >= levels.size { return sections }
 
   search = Search { places, levels, level, first, last }
-  bounds = try search.choose(quota_of(levels[level]), edit nesting)
+  quota = quota_of(levels[level])
+  bounds = try search.choose(quota, edit nesting)
+  proof path_has_sections(search, quota, bounds, last)
+  proof path_has_its_count(search, quota, bounds, last)
   for at in 1..bounds.size {
     invariant covers(sections, places[first].unit, places[bounds[at - 1]].unit)
     invariant every section in sections {
       is_sound(section, input, levels[level])
+        and has_count(section.children, levels, level + 1)
         and divides(section.children, section.start, section.end, input, levels, level + 1)
         and is_strongest(
           section.children,
@@ -114,11 +125,12 @@ fn divide(
   }
 
   prove every other: List<Section> {
-    if divides(other, places[first].unit, places[last].unit, input, levels, level) {
+    if divides(other, places[first].unit, places[last].unit, input, levels, level)
+        and has_count(other, levels, level) {
       is_as_good(sections, other, gaps, levels[level])
     }
   } by {
-    best_starts_win(search, quota_of(levels[level]), input, gaps, bounds, sections, other)
+    best_starts_win(search, quota, input, gaps, bounds, sections, other)
   }
 
   sections
@@ -129,9 +141,12 @@ pub spec fn describes(places: [Place], input: Input) -> Bool {
   places.size >= 2
     and places[0].unit == 0
     and places[places.size - 1].unit == input.sizes.size
+    and input.is_blank.size == input.sizes.size
     and is_ordered(places)
     and (every place in places {
-      input.is_edge(place.unit) and place.offset == input.sizes[..place.unit].sum()
+      input.is_edge(place.unit)
+        and place.offset == input.sizes[..place.unit].sum()
+        and place.nonblank == input.is_blank[..place.unit].count_of(false)
     })
     and every unit in 0..input.sizes.size + 1 {
       if input.is_edge(unit) {

@@ -1,6 +1,8 @@
 // The places where a section may start or end, and the limits on the size between two of them.
 // A forbidden break isn't a place, so the searches never see one.
 
+part proofs/places
+
 import ./quota { Quota }
 import ./valleys { Score }
 
@@ -33,43 +35,38 @@ pub fn quota_of(level: Level) -> Quota {
 // Returns a level with the maximum size that's in effect, which is no more than a section's
 // children can add up to. It rules out no division, but saves trying stretches that are far too
 // long.
-pub fn tightened(levels: [Level], level: Size) -> Level {
+pub fn tightened(levels: [Level], level: Size, places: ProofOnly<List<Place>>) -> Level {
   require level < levels.size
+  claim is_tightening(result, places, levels, level)
+  decreases levels.size - level
 
-  var limits = levels[level]
-  if levels.get(level + 1)?.max_sections is some(count)
-      // allow(deep-input): it goes one step down for each level, however long the input is.
-      and tightened(levels, level + 1).max_size is some(size)
-      and Size.of(i128(count) * size) is some(total)
-      and not limits.is_too_large(total) {
-    limits.max_size = total
+  own = levels[level]
+  if level + 1 == levels.size { return own }
+  count = quota_of(levels[level + 1]).most else return own
+
+  // allow(deep-input): it goes one step down for each level, however long the input is.
+  finer = tightened(levels, level + 1, places)
+  size = finer.max_size else return own
+  total = Size.of(i128(count) * size) else return own
+  prove every end in 0..places.size {
+    every start in 0..end {
+      if is_section(places, levels, level, start, end) {
+        places[end].offset - places[start].offset <= total
+      }
+    }
+  } by {
+    sizes_add_up(places, levels, level + 1, finer, quota_at(levels, level + 1), start, end)
   }
 
-  limits
+  if own.is_too_large(total) { own } else { Level { ..own, max_size: total } }
 }
 
-// Gives the coarsest level other counts.
-pub fn with_counts(levels: [Level], min_sections: Int, max_sections: Int?) -> List<Level> {
-  List.filled_by(levels.size, at => if at == 0 {
-    Level { ..levels[at], min_sections, max_sections }
-  } else {
-    levels[at]
-  })
-}
-
-// Puts the counts of the levels before `level` back to the defaults.
-pub fn counted_from(levels: [Level], level: Size) -> List<Level> {
-  List.filled_by(levels.size, at => if at < level {
-    Level { ..levels[at], min_sections: 1, max_sections: none }
-  } else {
-    levels[at]
-  })
-}
+pub type Offset = Int where it >= 0
 
 // The start of the input, an allowed break or the end of the input.
 pub data Place {
   unit: Size,          // How many units come before it.
-  offset: Int,         // Their total size.
+  offset: Offset,      // Their total size.
   nonblank: Size = 0,  // How many of them aren't blank.
   similarity: Score = 0,
   strength: Score = 0,
@@ -187,6 +184,7 @@ pub spec fn reaches(
   first: Int,
   last: Int,
 ) -> Bool {
+  claim if result and 0 <= level < levels.size { quota.fewest <= last - first }
   decreases (max(levels.size - level, 0), max(last - first, 0))
 
   if level < 0 or level >= levels.size { return true }
@@ -218,56 +216,4 @@ pub spec fn is_section(places: [Place], levels: [Level], level: Int, start: Int,
   0 <= level < levels.size
     and fits(places, levels[level], start, end)
     and is_divisible(places, levels, level + 1, start, end)
-}
-
-// Two divisions that meet make one, if they aren't counted.
-proof fn divisions_join(
-  places: [Place],
-  levels: [Level],
-  level: Int,
-  quota: Quota,
-  first: Int,
-  middle: Int,
-  last: Int,
-) {
-  require first <= middle <= last
-  require reaches(places, levels, level, Quota {}, first, middle)
-  require reaches(places, levels, level, quota, middle, last)
-  claim reaches(places, levels, level, Quota {}, first, last)
-  decreases last - middle
-
-  prove every start in middle..last {
-    if reaches(places, levels, level, quota.less(1), middle, start) {
-      reaches(places, levels, level, Quota {}, first, start)
-    }
-  } by {
-    divisions_join(places, levels, level, quota.less(1), first, middle, start)
-  }
-}
-
-// Wherever a level's sections can reach, the next finer one's can too, if they aren't counted.
-pub proof fn finer_divides(
-  places: [Place],
-  levels: [Level],
-  level: Int,
-  quota: Quota,
-  first: Int,
-  last: Int,
-) {
-  require 0 <= level < levels.size
-  claim if reaches(places, levels, level, quota, first, last) {
-    reaches(places, levels, level + 1, Quota {}, first, last)
-  }
-
-  decreases max(last - first, 0)
-
-  prove every start in first..last {
-    if reaches(places, levels, level, quota.less(1), first, start)
-        and is_divisible(places, levels, level + 1, start, last) {
-      reaches(places, levels, level + 1, Quota {}, first, last)
-    }
-  } by {
-    finer_divides(places, levels, level, quota.less(1), first, start)
-    divisions_join(places, levels, level + 1, quota_at(levels, level + 1), first, start, last)
-  }
 }

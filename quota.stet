@@ -21,7 +21,12 @@ pub fn Quota.less(self, made: Count) -> Quota {
   }
 }
 
-// Returns how far sections have to be counted. Past that, `less` makes no more difference.
-pub fn Quota.depth(self) -> Count { max(@fewest, @most else 0) }
+// Returns how far sections have to be counted. What's left after that allows none, or any number.
+pub fn Quota.depth(self) -> Count { @most else @fewest }
 
 pub spec fn Quota.allows(self, count: Int) -> Bool { @fewest <= count <= (@most else count) }
+
+// Whether each limit is at least as strict as the other quota's.
+pub spec fn Quota.is_within(self, wide: Quota) -> Bool {
+  wide.fewest <= @fewest and if wide.most is some(limit) { @most is some(own) and own <= limit }
+}

@@ -5,11 +5,12 @@ part proofs/rules
 
 import ./obstructions { Obstruction }
 import ./outline { Gap, Section }
-import ./places { Level }
+import ./places { Level, quota_at }
+import ./quota { Quota }
 import ./valleys { billionths }
 
-// The units' sizes, and the forbidden breaks.
-pub spec data Input { sizes: List<Size>, forbidden: List<Int> }
+// The units' sizes, which of them are blank, and the forbidden breaks.
+pub spec data Input { sizes: List<Size>, is_blank: List<Bool>, forbidden: List<Int> }
 
 // Whether a section may start or end at this unit.
 pub spec fn Input.is_edge(self, unit: Int) -> Bool {
@@ -24,7 +25,20 @@ pub spec fn allows(level: Level, size: Int) -> Bool {
   level.min_size <= size <= (level.max_size else size)
 }
 
-// Whether `found` divides the units from `start` to `end` at this level, and so on down.
+// At a level whose fewest is above 1, a section needs a nonblank unit.
+pub spec fn Input.has_content(self, level: Level, start: Int, end: Int) -> Bool {
+  level.min_sections <= 1
+    or (0 <= start <= end <= @is_blank.size and @is_blank[start..end].has(false))
+}
+
+// Whether there are as many sections as the level asks for.
+pub spec fn has_count(found: [Section], levels: [Level], level: Int) -> Bool {
+  limits = levels.get(level) else return true
+  limits.min_sections <= found.size <= (limits.max_sections else found.size)
+}
+
+// Whether `found` divides the units from `start` to `end` at this level, and so on down. Each
+// section's children are counted, but `found` itself isn't, since it may not have just one parent.
 pub spec fn divides(
   found: [Section],
   start: Int,
@@ -38,6 +52,7 @@ pub spec fn divides(
   if level < 0 or level >= levels.size { return found.size == 0 }
   covers(found, start, end) and every section in found {
     is_sound(section, input, levels[level])
+      and has_count(section.children, levels, level + 1)
       and divides(section.children, section.start, section.end, input, levels, level + 1)
   }
 }
@@ -55,6 +70,7 @@ pub spec fn is_sound(section: Section, input: Input, level: Level) -> Bool {
     and (section.start == 0 or not input.forbidden.has(section.start))
     and section.size == input.sizes[section.start..section.end].sum()
     and allows(level, section.size)
+    and input.has_content(level, section.start, section.end)
 }
 
 // Sections that pass `divides` never lose a unit, repeat one, or take one from outside their
@@ -90,20 +106,106 @@ pub spec fn is_level(found: [Section], input: Input, levels: [Level], level: Int
 
 // Whether the units between two edges have any division, at this level and so on down.
 pub spec fn can_divide(start: Int, end: Int, input: Input, levels: [Level], level: Int) -> Bool {
+  can_reach(start, end, input, levels, level, quota_at(levels, level))
+}
+
+// The same, with a quota in place of this level's own counts.
+pub spec fn can_reach(
+  start: Int,
+  end: Int,
+  input: Input,
+  levels: [Level],
+  level: Int,
+  quota: Quota,
+) -> Bool {
   decreases (max(levels.size - level, 0), max(end - start, 0))
 
-  if level < 0 or level >= levels.size or start == end { return true }
-  any cut in start..end {
+  if level < 0 or level >= levels.size { return true }
+  if start == end { return quota.fewest == 0 }
+  quota.most != 0 and any cut in start..end {
     input.is_edge(cut)
-      and can_divide(start, cut, input, levels, level)
+      and can_reach(start, cut, input, levels, level, quota.less(1))
       and allows(levels[level], input.size(cut, end))
-      and can_divide(cut, end, input, levels, level + 1)
+      and input.has_content(levels[level], cut, end)
+      and can_reach(cut, end, input, levels, level + 1, quota_at(levels, level + 1))
   }
+}
+
+pub spec fn has_division(input: Input, levels: [Level]) -> Bool {
+  can_divide(0, input.sizes.size, input, levels, 0)
+}
+
+// The levels, with the counts of those before `level` put back to the defaults.
+pub spec fn relaxed(levels: [Level], level: Int) -> [Level] {
+  range_list(0, levels.size).map(at => if at < level {
+    Level { ..levels[at], min_sections: 1, max_sections: none }
+  } else {
+    levels[at]
+  })
+}
+
+// The levels, with exactly this many coarsest sections.
+pub spec fn with_exactly(levels: [Level], count: Size) -> [Level] {
+  coarsest = levels.first() else return levels
+  levels.with_item_at(0, Level { ..coarsest, min_sections: count, max_sections: count })
 }
 
 // Whether an obstruction says something true, as README.md's table of causes has it.
 pub spec fn is_in_the_way(found: Obstruction, input: Input, levels: [Level]) -> Bool {
-  Obstruction { cause, level, start, end, size, .. } = found
+  if found.cause is :section_count {
+    defeats_counts(found, input, levels)
+  } else {
+    defeats_sizes(found, input, relaxed(levels, levels.size))
+  }
+}
+
+pub spec fn defeats_counts(found: Obstruction, input: Input, levels: [Level]) -> Bool {
+  Obstruction { cause, level, start, end, size, nearest_below, nearest_above } = found
+  cause is :section_count
+    and level < levels.size
+    and start < end
+    and input.is_edge(start)
+    and end == input.sizes.size
+    and size == input.size(start, end)
+    and not has_division(input, relaxed(levels, level))
+    and (every finer in level + 1..levels.size + 1 { has_division(input, relaxed(levels, finer)) })
+    and if level == 0 {
+      start == 0
+        and is_nearest_below(nearest_below, input, levels)
+        and is_nearest_above(nearest_above, input, levels)
+    } else {
+      stops_at(start, input, relaxed(levels, level), 0)
+        and nearest_below is none
+        and nearest_above is none
+    }
+}
+
+// Whether this is the largest number below the fewest that would work, or none would.
+pub spec fn is_nearest_below(offer: Size?, input: Input, levels: [Level]) -> Bool {
+  fewest = levels.first()?.min_sections else return false
+  (if offer is some(count) {
+    1 <= count < fewest and has_division(input, with_exactly(levels, count))
+  })
+    and every other: Size {
+      if (offer else 0) < other < fewest { not has_division(input, with_exactly(levels, other)) }
+    }
+}
+
+// Whether this is the smallest number above the most that would work, or none would.
+pub spec fn is_nearest_above(offer: Size?, input: Input, levels: [Level]) -> Bool {
+  most = levels.first()?.max_sections else return offer is none
+  (if offer is some(count) {
+    count > most and has_division(input, with_exactly(levels, count))
+  })
+    and every other: Size {
+      if other > most and (if offer is some(count) { other < count }) {
+        not has_division(input, with_exactly(levels, other))
+      }
+    }
+}
+
+pub spec fn defeats_sizes(found: Obstruction, input: Input, levels: [Level]) -> Bool {
+  Obstruction { cause, level, start, end, size, nearest_below, nearest_above } = found
   limits = levels.get(level) else return false
   count = input.sizes.size
   is_over = size > (limits.max_size else size)
@@ -112,6 +214,8 @@ pub spec fn is_in_the_way(found: Obstruction, input: Input, levels: [Level]) -> 
     and input.is_edge(start)
     and input.is_edge(end)
     and size == input.size(start, end)
+    and nearest_below is none
+    and nearest_above is none
     and match cause {
       :unbreakable => is_over and every unit in start + 1..end { input.forbidden.has(unit) }
       :input_too_small => is_under and start == 0 and end == count
@@ -125,15 +229,16 @@ pub spec fn is_in_the_way(found: Obstruction, input: Input, levels: [Level]) -> 
         and can_divide(0, count, input, [limits], 0)
         and can_divide(0, count, input, levels, level + 1)
         and (is_over or end == count)
-      :section_count => end == count
+      :section_count => false
     }
 }
 
-// Whether this is the furthest edge that a level's sections can reach from the start of the input.
+// Whether this is the furthest edge that any number of a level's sections can reach from the start.
 pub spec fn stops_at(unit: Int, input: Input, levels: [Level], level: Int) -> Bool {
-  can_divide(0, unit, input, levels, level) and every later in unit + 1..input.sizes.size + 1 {
-    if input.is_edge(later) { not can_divide(0, later, input, levels, level) }
-  }
+  can_reach(0, unit, input, levels, level, Quota {})
+    and every later in unit + 1..input.sizes.size + 1 {
+      if input.is_edge(later) { not can_reach(0, later, input, levels, level, Quota {}) }
+    }
 }
 
 // Whether each section, and so on down, has the strength of the gap that it starts at.
@@ -158,7 +263,7 @@ pub spec fn is_strongest(
 
   if level < 0 or level >= levels.size { return true }
   is_best = every other: List<Section> {
-    if divides(other, start, end, input, levels, level) {
+    if divides(other, start, end, input, levels, level) and has_count(other, levels, level) {
       is_as_good(found, other, gaps, levels[level])
     }
   }

@@ -78,11 +78,12 @@ pub InvalidInput is Shown {
 pub fn split_terms(units: [TermUnit], options: Options = Options {}) -> Outline
     fails InvalidInput | Obstruction {
   spec sizes = units.map(unit => unit.size)
-  claim if succeeds { is_outline(result, sizes, options) }
-  claim if succeeds { has_strongest_breaks(result, sizes, options) }
+  spec is_blank = units.map(unit => unit.is_blank())
+  claim if succeeds { is_outline(result, sizes, is_blank, options) }
+  claim if succeeds { has_strongest_breaks(result, sizes, is_blank, options) }
   claim if succeeds { has_gap_strengths(result, units.size, options) }
   claim if succeeds { has_dip_depths(result.gaps, options) }
-  claim if fails Obstruction(found) { is_obstruction(found, sizes, options) }
+  claim if fails Obstruction(found) { is_obstruction(found, sizes, is_blank, options) }
   claim (fails InvalidInput) == not (are_counts(units) and is_valid(sizes, options))
   claim if fails InvalidInput(fault) {
     is_count_fault(fault, units) or is_fault(fault, sizes, options)
@@ -114,11 +115,12 @@ pub fn split_terms(units: [TermUnit], options: Options = Options {}) -> Outline
 pub fn split_vectors(units: [VectorUnit], options: Options = Options {}) -> Outline
     fails InvalidInput | Obstruction {
   spec sizes = units.map(unit => unit.size)
-  claim if succeeds { is_outline(result, sizes, options) }
-  claim if succeeds { has_strongest_breaks(result, sizes, options) }
+  spec is_blank = units.map(unit => unit.is_blank())
+  claim if succeeds { is_outline(result, sizes, is_blank, options) }
+  claim if succeeds { has_strongest_breaks(result, sizes, is_blank, options) }
   claim if succeeds { has_gap_strengths(result, units.size, options) }
   claim if succeeds { has_dip_depths(result.gaps, options) }
-  claim if fails Obstruction(found) { is_obstruction(found, sizes, options) }
+  claim if fails Obstruction(found) { is_obstruction(found, sizes, is_blank, options) }
   claim (fails InvalidInput) == not (are_vectors(units) and is_valid(sizes, options))
   claim if fails InvalidInput(fault) {
     is_vector_fault(fault, units) or is_fault(fault, sizes, options)
@@ -148,11 +150,11 @@ pub fn split_vectors(units: [VectorUnit], options: Options = Options {}) -> Outl
 
 fn split(features: Features, sizes: [Size], is_blank: [Bool], options: Options) -> Outline {
   proved require features.unit_count() == sizes.size and is_blank.size == sizes.size
-  claim if succeeds { is_outline(result, sizes, options) }
-  claim if succeeds { has_strongest_breaks(result, sizes, options) }
+  claim if succeeds { is_outline(result, sizes, is_blank, options) }
+  claim if succeeds { has_strongest_breaks(result, sizes, is_blank, options) }
   claim if succeeds { has_gap_strengths(result, sizes.size, options) }
   claim if succeeds { has_dip_depths(result.gaps, options) }
-  claim if fails Obstruction(found) { is_obstruction(found, sizes, options) }
+  claim if fails Obstruction(found) { is_obstruction(found, sizes, is_blank, options) }
   claim (fails InvalidInput) == not is_valid(sizes, options)
   claim if fails InvalidInput(fault) { is_fault(fault, sizes, options) }
 
@@ -171,10 +173,18 @@ fn split(features: Features, sizes: [Size], is_blank: [Bool], options: Options) 
   prove gaps.map(gap => valleys.billionths(gap.similarity)) == curve
 
   candidates = places.list_places(sizes, is_blank, is_allowed, curve, depths)
-  spec input = Input { sizes, forbidden: options.forbidden_breaks }
+  spec input = Input { sizes, is_blank, forbidden: options.forbidden_breaks }
   sections = outline.build(candidates, gaps, options.levels, features, proof_only(input)) else {
-    prove every other: Outline { not is_outline(other, sizes, options) } by {
-      rules.no_division_is_overlooked(other.sections, 0, sizes.size, input, options.levels, 0)
+    prove every other: Outline { not is_outline(other, sizes, is_blank, options) } by {
+      rules.no_division_is_overlooked(
+        other.sections,
+        0,
+        sizes.size,
+        input,
+        options.levels,
+        0,
+        places.quota_at(options.levels, 0),
+      )
     }
 
     fail obstructions.find_obstruction(candidates, options.levels, proof_only(input))
@@ -224,13 +234,17 @@ fn allowed_gaps(unit_count: Size, forbidden_breaks: [Int]) -> List<Bool> {
 pub fn Outline.at_level(self, level: Size) -> List<Section> {
   claim identical(result, rules.descend(@sections, level))
   claim every sizes: List<Size> {
-    every options: Options {
-      if is_outline(self, sizes, options) { is_level(result, level, sizes, options) }
+    every is_blank: List<Bool> {
+      every options: Options {
+        if is_outline(self, sizes, is_blank, options) {
+          is_level(result, level, sizes, is_blank, options)
+        }
+      }
     }
   } by {
     rules.descendants_divide(
       @sections,
-      Input { sizes, forbidden: options.forbidden_breaks },
+      Input { sizes, is_blank, forbidden: options.forbidden_breaks },
       options.levels,
       level,
     )
@@ -249,24 +263,37 @@ pub fn Outline.at_level(self, level: Size) -> List<Section> {
   sections
 }
 
-// Whether the sections cover units of these sizes, nest, meet each level's limits and avoid the
-// forbidden breaks.
-pub spec fn is_outline(found: Outline, sizes: [Size], options: Options) -> Bool {
-  input = Input { sizes, forbidden: options.forbidden_breaks }
-  options.levels.size > 0 and rules.divides(found.sections, 0, sizes.size, input, options.levels, 0)
+// Whether the sections cover units of these sizes, nest, meet each level's sizes and counts, and
+// avoid the forbidden breaks. None is blank at a level whose fewest is above 1.
+pub spec fn is_outline(found: Outline, sizes: [Size], is_blank: [Bool], options: Options) -> Bool {
+  input = Input { sizes, is_blank, forbidden: options.forbidden_breaks }
+  options.levels.size > 0
+    and rules.divides(found.sections, 0, sizes.size, input, options.levels, 0)
+    and (sizes.size == 0 or rules.has_count(found.sections, options.levels, 0))
 }
 
 // Whether these sections have every unit once and in order, and keep the same rules for their
 // level. There are none past the finest.
-pub spec fn is_level(found: [Section], level: Int, sizes: [Size], options: Options) -> Bool {
-  input = Input { sizes, forbidden: options.forbidden_breaks }
+pub spec fn is_level(
+  found: [Section],
+  level: Int,
+  sizes: [Size],
+  is_blank: [Bool],
+  options: Options,
+) -> Bool {
+  input = Input { sizes, is_blank, forbidden: options.forbidden_breaks }
   rules.is_level(found, input, options.levels, level)
 }
 
 // Whether, in the whole input and inside each section, no other division that keeps those rules has
 // better breaks, going by the scores in `found.gaps`.
-pub spec fn has_strongest_breaks(found: Outline, sizes: [Size], options: Options) -> Bool {
-  input = Input { sizes, forbidden: options.forbidden_breaks }
+pub spec fn has_strongest_breaks(
+  found: Outline,
+  sizes: [Size],
+  is_blank: [Bool],
+  options: Options,
+) -> Bool {
+  input = Input { sizes, is_blank, forbidden: options.forbidden_breaks }
   rules.is_strongest(found.sections, 0, sizes.size, input, found.gaps, options.levels, 0)
 }
 
@@ -290,10 +317,16 @@ pub spec fn has_dip_depths(gaps: [Gap], options: Options) -> Bool {
 }
 
 // Whether no outline at all would pass `is_outline`, and what the obstruction says is true.
-pub spec fn is_obstruction(found: Obstruction, sizes: [Size], options: Options) -> Bool {
-  input = Input { sizes, forbidden: options.forbidden_breaks }
+pub spec fn is_obstruction(
+  found: Obstruction,
+  sizes: [Size],
+  is_blank: [Bool],
+  options: Options,
+) -> Bool {
+  input = Input { sizes, is_blank, forbidden: options.forbidden_breaks }
   rules.is_in_the_way(found, input, options.levels)
-    and every other: Outline { not is_outline(other, sizes, options) }
+    and not rules.has_division(input, options.levels)
+    and every other: Outline { not is_outline(other, sizes, is_blank, options) }
 }
 
 pub spec fn are_counts(units: [TermUnit]) -> Bool {

@@ -117,12 +117,191 @@ pub proof fn rank_is_highest(search: Search, quota: Quota, start: Int, end: Int)
   best_rank_is_highest(search, quota, end, end)
 }
 
+// A wider quota has all the divisions of a narrow one, so its best is at least as good.
+proof fn rank_widens(search: Search, narrow: Quota, wide: Quota, end: Int) {
+  require search.is_sound() and narrow.is_within(wide) and search.reaches(narrow, end)
+  claim search.reaches(wide, end)
+    and not search.rank_at(narrow, end).beats(search.rank_at(wide, end))
+  decreases max(end, 0)
+
+  if end == search.first {
+    rank_starts_at_zero(search, narrow)
+    rank_starts_at_zero(search, wide)
+    return
+  }
+
+  best_rank_is_highest(search, narrow, end, end)
+  prove every start in search.first..end {
+    if search.can_end_with(narrow, start, end) {
+      search.reaches(wide, end)
+        and not search.with_break(search.rank_at(narrow.less(1), start), end)
+          .beats(search.rank_at(wide, end))
+    }
+  } by {
+    rank_widens(search, narrow.less(1), wide.less(1), start)
+    rank_is_highest(search, wide, start, end)
+  }
+}
+
+// If the best division for a wide quota keeps a narrow one, it's the best for that one too.
+proof fn best_path_narrows(search: Search, narrow: Quota, wide: Quota, bounds: [Size], end: Int) {
+  require search.is_sound() and search.is_best_path(wide, bounds, end)
+  require narrow.is_within(wide) and narrow.allows(bounds.size - 1)
+  claim search.is_best_path(narrow, bounds, end) and search.reaches(narrow, end)
+  claim search.rank_at(narrow, end) == search.rank_at(wide, end)
+  decreases bounds.size
+
+  if bounds.size == 1 {
+    rank_starts_at_zero(search, narrow)
+    rank_starts_at_zero(search, wide)
+    return
+  }
+
+  start = bounds[bounds.size - 2]
+  best_path_narrows(search, narrow.less(1), wide.less(1), bounds[..bounds.size - 1], start)
+  prove every other in search.first..end {
+    if search.can_end_with(narrow, other, end) {
+      search.can_end_with(wide, other, end)
+        and not search.rank_at(narrow.less(1), other).beats(search.rank_at(wide.less(1), other))
+    }
+  } by {
+    rank_widens(search, narrow.less(1), wide.less(1), other)
+  }
+
+  rank_follows_best_start(search, narrow, start, end)
+  rank_follows_best_start(search, wide, start, end)
+}
+
+pub proof fn path_has_sections(search: Search, quota: Quota, bounds: [Size], end: Int) {
+  require search.is_best_path(quota, bounds, end)
+  claim bounds.size > 0 and bounds[0] == search.first and bounds[bounds.size - 1] == end
+  claim every bound in bounds { search.first <= bound <= end }
+  claim every at in 1..bounds.size {
+    is_section(search.places, search.levels, search.level, bounds[at - 1], bounds[at])
+  }
+
+  decreases bounds.size
+
+  if bounds.size > 1 {
+    path_has_sections(search, quota.less(1), bounds[..bounds.size - 1], bounds[bounds.size - 2])
+  }
+}
+
+pub proof fn path_has_its_count(search: Search, quota: Quota, bounds: [Size], end: Int) {
+  require search.is_sound() and search.is_best_path(quota, bounds, end)
+
+  spec count = bounds.size - 1
+  claim count <= end and quota.allows(count) and search.reaches(Quota.exactly(count), end)
+  claim if search.goal is :most_sections { search.rank_at(quota, end).gain == count }
+  claim if search.goal is :fewest_sections { search.rank_at(quota, end).gain == -count }
+
+  decreases bounds.size
+
+  rank_starts_at_zero(search, quota)
+  if count > 0 {
+    path_has_its_count(search, quota.less(1), bounds[..count], bounds[count - 1])
+    rank_follows_best_start(search, quota, bounds[count - 1], end)
+  }
+}
+
+// If the goal is a number of sections, the best division does at least as well as the quota
+// demands.
+proof fn quota_bounds_gain(search: Search, quota: Quota, end: Int) {
+  require search.is_sound() and search.reaches(quota, end)
+
+  spec gain = search.rank_at(quota, end).gain
+  spec is_bounded = (if search.goal is :most_sections { gain >= quota.fewest })
+    and if search.goal is :fewest_sections and quota.most is some(most) { gain >= -most }
+  claim is_bounded
+
+  decreases max(end, 0)
+
+  rank_starts_at_zero(search, quota)
+  prove every start in search.first..end {
+    if search.can_end_with(quota, start, end) { is_bounded }
+  } by {
+    quota_bounds_gain(search, quota.less(1), start)
+    rank_is_highest(search, quota, start, end)
+  }
+}
+
+// No narrower quota can be met that asks for more than the most, or fewer than the fewest.
+pub proof fn count_is_extreme(
+  search: Search,
+  narrow: Quota,
+  wide: Quota,
+  bounds: [Size],
+  end: Int,
+) {
+  require search.is_sound() and search.is_best_path(wide, bounds, end) and narrow.is_within(wide)
+  claim if search.reaches(narrow, end) {
+    (if search.goal is :most_sections { narrow.fewest <= bounds.size - 1 })
+      and if search.goal is :fewest_sections and narrow.most is some(most) {
+        bounds.size - 1 <= most
+      }
+  }
+
+  if not search.reaches(narrow, end) { return }
+  path_has_its_count(search, wide, bounds, end)
+  quota_bounds_gain(search, narrow, end)
+  rank_widens(search, narrow, wide, end)
+}
+
+// Whether each place is the best start for the one before it in the list.
+spec fn Search.is_trail(self, quota: Quota, trail: [Size]) -> Bool {
+  trail.size <= Int.max_value()
+    and every at in 1..trail.size { @is_best_start(quota.less(at - 1), trail[at], trail[at - 1]) }
+}
+
+proof fn trail_is_path(search: Search, quota: Quota, trail: [Size]) {
+  require search.is_trail(quota, trail)
+    and trail.last() == search.first
+    and quota.fewest < trail.size
+  claim search.is_best_path(quota, trail.reversed(), trail[0])
+  decreases trail.size
+
+  if trail.size == 1 { return }
+  prove every at in 1..trail.size - 1 {
+    search.is_best_start(quota.less(1).less(at - 1), trail[at + 1], trail[at])
+  } by {
+    prove quota.less(1).less(at - 1) == quota.less(at)
+  }
+
+  trail_is_path(search, quota.less(1), trail[1..])
+  prove quota.less(0) == quota
+  prove search.is_best_start(quota, trail[1], trail[0])
+  prove trail.reversed()[..trail.size - 1] == trail[1..].reversed()
+}
+
+// These two say whether a row is right as far as the place `end`.
+spec fn Search.has_links(self, quota: Quota, links: [Size?], end: Int) -> Bool {
+  links.size == @last - @first + 1 and end <= @last and every at in 1..end - @first + 1 {
+    if links[at] is some(start) {
+      @is_best_start(quota, start, @first + at)
+    } else {
+      not @reaches(quota, @first + at)
+    }
+  }
+}
+
+spec fn Search.has_merits(self, quota: Quota, merits: [Merit?], end: Int) -> Bool {
+  merits.size == @last - @first + 1 and end <= @last and every at in 0..end - @first + 1 {
+    if merits[at] is some(merit) {
+      @has_merit(quota, merit, @first + at)
+    } else {
+      not @reaches(quota, @first + at)
+    }
+  }
+}
+
+spec fn Search.has_merit(self, quota: Quota, merit: Merit, place: Int) -> Bool {
+  Merit { gain, break_count, similarity } = merit
+  @reaches(quota, place) and @rank_at(quota, place) == Rank { gain, break_count, similarity }
+}
+
 // Whether a candidate is reached before `end`, and has the merit of the best division up to it.
 spec fn Search.is_right(self, quota: Quota, candidate: Candidate, end: Int) -> Bool {
-  Merit { gain, break_count, similarity } = candidate.merit
-  @first <= candidate.place < end
-    and @reaches(quota, candidate.place)
-    and @rank_at(quota, candidate.place) == Rank { gain, break_count, similarity }
+  @first <= candidate.place < end and @has_merit(quota, candidate.merit, candidate.place)
 }
 
 // Whether each place that's reached before `end` is waiting its turn, is in the heap, or was
@@ -130,23 +309,23 @@ spec fn Search.is_right(self, quota: Quota, candidate: Candidate, end: Int) -> B
 spec fn Search.is_queued(
   self,
   quota: Quota,
+  limits: Level,
   waiting: [Candidate],
   starts: [Candidate],
   end: Int,
   seen: Int,
 ) -> Bool {
-  @level < @levels.size
-    and end - 1 <= seen < @places.size
+  end - 1 <= seen < @places.size
     and is_heap(starts, is_better)
     and (every next in waiting { @is_right(quota, next, end) })
     and (every j in 0..waiting.size {
       every i in 0..j { waiting[i].place < waiting[j].place }
     })
     and (every start in starts {
-      @is_right(quota, start, end) and is_far_enough(@places, @levels[@level], start.place, seen)
+      @is_right(quota, start, end) and is_far_enough(@places, limits, start.place, seen)
     })
     and every place in @first..end {
-      if @reaches(quota, place) and is_near_enough(@places, @levels[@level], place, seen) {
+      if @reaches(quota, place) and is_near_enough(@places, limits, place, seen) {
         has_place(waiting, place) or has_place(starts, place)
       }
     }

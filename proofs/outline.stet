@@ -8,6 +8,12 @@ pub proof fn sizes_agree(places: [Place], input: Input, first: Int, last: Int) {
     == input.size(places[first].unit, places[last].unit)
 }
 
+proof fn blanks_agree(places: [Place], input: Input, first: Int, last: Int) {
+  require describes(places, input) and 0 <= first <= last < places.size
+  claim (places[first].nonblank < places[last].nonblank)
+    == input.is_blank[places[first].unit..places[last].unit].has(false)
+}
+
 // An edge that's between two places is one of the places between them.
 pub proof fn edge_is_place(places: [Place], input: Input, first: Int, last: Int, unit: Int) {
   require describes(places, input) and 0 <= first <= last < places.size
@@ -20,6 +26,7 @@ pub proof fn divisions_agree(
   input: Input,
   levels: [Level],
   level: Int,
+  quota: Quota,
   first: Int,
   last: Int,
 ) {
@@ -29,25 +36,27 @@ pub proof fn divisions_agree(
 
   spec from = places[first].unit
   spec to = places[last].unit
-  claim is_divisible(places, levels, level, first, last)
-    == can_divide(from, to, input, levels, level)
+  claim reaches(places, levels, level, quota, first, last)
+    == can_reach(from, to, input, levels, level, quota)
 
   decreases (levels.size - level, last - first)
 
-  if level == levels.size or first == last { return }
+  if level == levels.size or first == last or quota.most == 0 { return }
   prove every start in first..last {
-    (is_divisible(places, levels, level, first, start)
+    (reaches(places, levels, level, quota.less(1), first, start)
         and is_section(places, levels, level, start, last))
-      == can_end_with(from, places[start].unit, to, input, levels, level)
+      == can_end_with(from, places[start].unit, to, input, levels, level, quota)
   } by {
-    divisions_agree(places, input, levels, level, first, start)
-    divisions_agree(places, input, levels, level + 1, start, last)
+    sizes_agree(places, input, start, last)
+    blanks_agree(places, input, start, last)
+    divisions_agree(places, input, levels, level, quota.less(1), first, start)
+    divisions_agree(places, input, levels, level + 1, quota_at(levels, level + 1), start, last)
   }
 
   // No other unit can start the last section, since every edge is a place.
   prove every unit in from..to {
-    if can_end_with(from, unit, to, input, levels, level) {
-      is_divisible(places, levels, level, first, last)
+    if can_end_with(from, unit, to, input, levels, level, quota) {
+      reaches(places, levels, level, quota, first, last)
     }
   } by {
     edge_is_place(places, input, first, last, unit)
@@ -61,10 +70,12 @@ spec fn can_end_with(
   input: Input,
   levels: [Level],
   level: Int,
+  quota: Quota,
 ) -> Bool {
   0 <= level < levels.size
     and input.is_edge(cut)
-    and can_divide(start, cut, input, levels, level)
+    and can_reach(start, cut, input, levels, level, quota.less(1))
+    and input.has_content(levels[level], cut, end)
     and allows(levels[level], input.size(cut, end))
     and can_divide(cut, end, input, levels, level + 1)
 }
@@ -82,7 +93,8 @@ spec fn starts_at(found: [Section], places: [Place], starts: [Size]) -> Bool {
 spec fn is_about(search: Search, input: Input, gaps: [Gap]) -> Bool {
   describes(search.places, input)
     and is_scored_by(search.places, gaps)
-    and 0 <= search.level < search.levels.size
+    and search.level < search.levels.size
+    and search.goal is :strongest_breaks
 }
 
 // Whether some sections divide the units from the search's first place up to the place `end`.
@@ -117,8 +129,17 @@ proof fn search_considers(
   rest = other[..other.size - 1]
   all_but_last_divide(other, places[first].unit, places[end].unit, input, levels, level)
   edge_is_place(places, input, first, end, last.start)
-  no_division_is_overlooked(last.children, last.start, last.end, input, levels, level + 1)
-  divisions_agree(places, input, levels, level + 1, start, end)
+  blanks_agree(places, input, start, end)
+  no_division_is_overlooked(
+    last.children,
+    last.start,
+    last.end,
+    input,
+    levels,
+    level + 1,
+    quota_at(levels, level + 1),
+  )
+  divisions_agree(places, input, levels, level + 1, quota_at(levels, level + 1), start, end)
   rank_starts_at_zero(search, quota.less(1))
   if rest.last() is some(previous) {
     search_considers(search, quota.less(1), input, gaps, rest, start)

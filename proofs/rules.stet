@@ -17,7 +17,7 @@ pub proof fn all_but_last_divide(
   claim start <= cut < end and (start == cut) == (found.size == 1)
 }
 
-// `can_divide` overlooks no sections that would keep the rules.
+// `can_reach` overlooks no sections that would keep the rules.
 pub proof fn no_division_is_overlooked(
   found: [Section],
   start: Int,
@@ -25,14 +25,16 @@ pub proof fn no_division_is_overlooked(
   input: Input,
   levels: [Level],
   level: Int,
+  quota: Quota,
 ) {
-  require divides(found, start, end, input, levels, level)
-  claim can_divide(start, end, input, levels, level)
+  require divides(found, start, end, input, levels, level) and quota.allows(found.size)
+  claim can_reach(start, end, input, levels, level, quota)
   decreases (max(levels.size - level, 0), found.size)
 
   if found.last() is some(last) {
-    no_division_is_overlooked(found[..found.size - 1], start, last.start, input, levels, level)
-    no_division_is_overlooked(last.children, last.start, end, input, levels, level + 1)
+    (rest, finer) = (found[..found.size - 1], quota_at(levels, level + 1))
+    no_division_is_overlooked(rest, start, last.start, input, levels, level, quota.less(1))
+    no_division_is_overlooked(last.children, last.start, end, input, levels, level + 1, finer)
   }
 }
 
