@@ -45,7 +45,7 @@ data Row { links: List<Size?>, merits: List<Merit?> }
 // division meets the limits and the quota.
 //
 // A limit costs a sweep for each section that it counts. So it's only applied if the best division
-// without it breaks it, and if one more sweep shows that some division keeps it.
+// without it is outside it, and one more sweep doesn't show that it's out of reach.
 pub fn Search.choose(self, quota: Quota, edit nesting: Nesting) -> List<Size>? {
   proved require @is_sound() and nesting.is_for(@places, @levels)
   claim nesting.is_for(@places, @levels)
@@ -58,6 +58,8 @@ pub fn Search.choose(self, quota: Quota, edit nesting: Nesting) -> List<Size>? {
   var bounds = try @best_within(Quota {}, edit nesting)
   if quota.is_too_few(bounds.size - 1) {
     most = try Search { ..self, goal: :most_sections }.best_within(Quota {}, edit nesting)
+
+    // No division has more sections than that one.
     proof count_is_extreme(Search { ..self, goal: :most_sections }, quota, Quota {}, most, @last)
     if quota.is_too_few(most.size - 1) { return none }
     bounds = try @best_within(floor, edit nesting)
@@ -94,7 +96,7 @@ fn Search.best_within(self, quota: Quota, edit nesting: Nesting) -> List<Size>? 
 
   var rows = List<List<Size?>>(), merits = List<Merit?>()
   for done in 0..quota.depth() + 1 {
-    invariant nesting.is_for(@places, @levels) and rows.size == done
+    // Each row is for what's left of the quota, once the sections that follow are made.
     invariant every at, links in rows { @has_links(quota.less(quota.depth() - at), links, @last) }
     invariant if done > 0 {
       @has_merits(quota.less(quota.depth() - done + 1), merits, @last)
@@ -129,7 +131,6 @@ fn Search.sweep(self, quota: Quota, earlier: [Merit?], edit nesting: Nesting) ->
   if quota.most == 0 { return Row { links, merits } }
 
   for end in @first + 1..@last + 1 {
-    invariant nesting.is_for(@places, @levels)
     invariant @has_links(quota, links, end - 1) and @has_merits(quota, merits, end - 1)
     invariant @is_queued(quota.less(1), limits, waiting.items(), starts.items(), end - 1, end - 1)
 
@@ -300,10 +301,10 @@ fn Search.follow(self, rows: [List<Size?>], quota: ProofOnly<Quota>) -> List<Siz
       @reaches(quota, @last) and @reaches(quota.less(bounds.size - 1), at)
     }
 
+    // Each bound so far is the best start for the section after it.
     invariant @is_trail(quota, bounds)
     decreases at
 
-    prove @has_links(quota.less(bounds.size - 1), rows[max(rows.size - bounds.size, 0)], @last)
     at = try rows[max(rows.size - bounds.size, 0)][at - @first]
     bounds.push(at)
   }

@@ -230,8 +230,6 @@ fn Nesting.explore_after(
 
   if origin + reach.explored >= last { return }
   for end in origin + reach.explored + 1..last + 1 {
-    invariant lists_reach(reach.runs, @places, @levels, level, quota, origin, end)
-
     if @has_section_to(level, earlier, end) { reach.add(end) }
   }
 

@@ -154,7 +154,6 @@ fn blame_counts(places: [Place], levels: [Level], input: ProofOnly<Input>) -> Ob
     if start < last { return between(places, :section_count, level, start, last) }
   }
 
-  prove identical(relaxed(levels, 0), levels)
   Obstruction {
     ..between(places, :section_count, 0, 0, last),
     nearest_below: nearest_below(places, levels, input),

@@ -124,11 +124,7 @@ proof fn rank_widens(search: Search, narrow: Quota, wide: Quota, end: Int) {
     and not search.rank_at(narrow, end).beats(search.rank_at(wide, end))
   decreases max(end, 0)
 
-  if end == search.first {
-    rank_starts_at_zero(search, narrow)
-    rank_starts_at_zero(search, wide)
-    return
-  }
+  if end == search.first { return }
 
   best_rank_is_highest(search, narrow, end, end)
   prove every start in search.first..end {
@@ -151,11 +147,7 @@ proof fn best_path_narrows(search: Search, narrow: Quota, wide: Quota, bounds: [
   claim search.rank_at(narrow, end) == search.rank_at(wide, end)
   decreases bounds.size
 
-  if bounds.size == 1 {
-    rank_starts_at_zero(search, narrow)
-    rank_starts_at_zero(search, wide)
-    return
-  }
+  if bounds.size == 1 { return }
 
   start = bounds[bounds.size - 2]
   best_path_narrows(search, narrow.less(1), wide.less(1), bounds[..bounds.size - 1], start)
@@ -169,7 +161,6 @@ proof fn best_path_narrows(search: Search, narrow: Quota, wide: Quota, bounds: [
   }
 
   rank_follows_best_start(search, narrow, start, end)
-  rank_follows_best_start(search, wide, start, end)
 }
 
 pub proof fn path_has_sections(search: Search, quota: Quota, bounds: [Size], end: Int) {
@@ -221,7 +212,6 @@ proof fn quota_bounds_gain(search: Search, quota: Quota, end: Int) {
     if search.can_end_with(quota, start, end) { is_bounded }
   } by {
     quota_bounds_gain(search, quota.less(1), start)
-    rank_is_highest(search, quota, start, end)
   }
 }
 
@@ -261,16 +251,8 @@ proof fn trail_is_path(search: Search, quota: Quota, trail: [Size]) {
   decreases trail.size
 
   if trail.size == 1 { return }
-  prove every at in 1..trail.size - 1 {
-    search.is_best_start(quota.less(1).less(at - 1), trail[at + 1], trail[at])
-  } by {
-    prove quota.less(1).less(at - 1) == quota.less(at)
-  }
 
   trail_is_path(search, quota.less(1), trail[1..])
-  prove quota.less(0) == quota
-  prove search.is_best_start(quota, trail[1], trail[0])
-  prove trail.reversed()[..trail.size - 1] == trail[1..].reversed()
 }
 
 // These two say whether a row is right as far as the place `end`.

@@ -76,9 +76,7 @@ proof fn rows_decide(
     quota_widens(places, levels, level, row_quota(quota, count), quota, origin, end)
   }
 
-  if quota.most is none {
-    prove row_quota(quota, quota.fewest) == quota
-  } else if reaches(places, levels, level, quota, origin, end) {
+  if quota.most is not none and reaches(places, levels, level, quota, origin, end) {
     some_count_reaches(places, levels, level, quota, origin, end)
   }
 }

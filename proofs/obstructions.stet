@@ -47,5 +47,4 @@ proof fn exact_counts_agree(
 
   divisions_agree(places, input, exact, 0, quota_of(exact[0]), 0, last)
   same_sections_reach_alike(places, exact, asked, 0, Quota.exactly(count), 0, last)
-  prove quota_of(exact[0]).less(1) == Quota.exactly(count).less(1)
 }

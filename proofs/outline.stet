@@ -47,7 +47,6 @@ pub proof fn divisions_agree(
         and is_section(places, levels, level, start, last))
       == can_end_with(from, places[start].unit, to, input, levels, level, quota)
   } by {
-    sizes_agree(places, input, start, last)
     blanks_agree(places, input, start, last)
     divisions_agree(places, input, levels, level, quota.less(1), first, start)
     divisions_agree(places, input, levels, level + 1, quota_at(levels, level + 1), start, last)
@@ -58,8 +57,6 @@ pub proof fn divisions_agree(
     if can_end_with(from, unit, to, input, levels, level, quota) {
       reaches(places, levels, level, quota, first, last)
     }
-  } by {
-    edge_is_place(places, input, first, last, unit)
   }
 }
 
@@ -170,7 +167,6 @@ proof fn ranks_agree(
   rank_starts_at_zero(search, quota.less(1))
   if found.size > 1 {
     ranks_agree(search, quota.less(1), input, gaps, bounds[..found.size], found[..found.size - 1])
-    prove search.is_best_start(quota, bounds[found.size - 1], bounds[found.size])
     rank_follows_best_start(search, quota.less(1), bounds[found.size - 2], bounds[found.size - 1])
   }
 }

@@ -121,10 +121,7 @@ pub proof fn some_count_reaches(
 
   decreases last
 
-  if first == last {
-    prove reaches(places, levels, level, Quota.exactly(0), first, last)
-    return
-  }
+  if first == last { return }
 
   prove every start in first..last {
     if reaches(places, levels, level, quota.less(1), first, start)
@@ -220,6 +217,5 @@ proof fn sizes_add_up(
     }
   } by {
     sizes_add_up(places, levels, level, limits, quota.less(1), first, start)
-    prove places[start].offset - places[first].offset <= (count - 1) * size
   }
 }
