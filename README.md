@@ -1,5 +1,5 @@
 # sections
-A Stet package that finds where the subject changes in a transcript, in notes or in any sequence of feature vectors. You give it units, such as sentences, as term counts or vectors with their sizes. It returns nested sections that meet your size limits and avoid the breaks that you forbid, or tells you which units make that impossible.
+A Stet package that finds where the subject changes in a transcript, in notes or in any sequence of feature vectors. You give it units, such as sentences, as term counts or vectors with their sizes. It returns nested sections that meet your sizes and counts and avoid the breaks that you forbid, or tells you which units make that impossible.
 
 Add it with `stet add PATH_TO_THIS_FOLDER local/sections`.
 
@@ -41,7 +41,24 @@ Units are numbered from 0, a range leaves out its end, and a break has the numbe
 | `window` | 3 | How many nonblank units are compared on each side of a gap |
 | `smoothing` | 1 | How many gaps on each side are averaged into a gap's similarity, once blanks are removed |
 | A level's `min_size`, `max_size` | 0, none | Inclusive limits on a section's total size |
+| A level's `min_sections`, `max_sections` | 1, none | Inclusive limits on the number of sections: in the whole input at the coarsest level, and in each section above at a finer one |
 | A level's `threshold` | 0.1 | What a break costs, from 0 to 2. Raise it for fewer sections |
+
+### Asking for a number of sections
+For exactly eight chapters, each with two to six parts of at least 200 words:
+
+```stet
+options = Options {
+  levels: [
+    Level { min_sections: 8, max_sections: 8 },
+    Level { min_sections: 2, max_sections: 6, min_size: 200 },
+  ],
+}
+```
+
+Counts hold together with size limits and forbidden breaks, and none gives way to another. Within your range, the threshold decides how many sections you get. If `min_sections` is above 1, every section of that level has a nonblank unit, so fillers can't make up the number.
+
+**Asking for more sections than there are dips gives slivers, unless there's a minimum size.** The extra breaks go where similarity is lowest, which is usually right beside another break. `a a a b b b b b c c c c` in exactly 4 gives 0..3, 3..8, 8..9 and 9..12. With a `min_size` of 2, it gives 0..3, 3..6, 6..8 and 8..12.
 
 ## The result
 An `Outline` has the coarsest level's `sections`, and `at_level(n)` lists all those of any level. Its `gaps` give every gap's similarity and strength, which helps in choosing thresholds.
@@ -53,7 +70,7 @@ An `Outline` has the coarsest level's `sections`, and `at_level(n)` lists all th
 | `strength` | The strength of the break at `start`, or none at the start of the input |
 | `children` | The next level's sections. If that level makes no break here, there's just one |
 
-A call fails with `InvalidInput` for such things as a NaN, vectors of different lengths or a minimum above its maximum. If no division meets the limits, it fails with an `Obstruction`. That has the `level`, the `start`, `end` and `size` of the units in the way, and a `cause`. Both print as a sentence.
+A call fails with `InvalidInput` for such things as a NaN, vectors of different lengths, a `min_sections` below 1 or a minimum above its maximum. If no division meets the limits, it fails with an `Obstruction`. That has the `level`, the `start`, `end` and `size` of the units in the way, and a `cause`. Both print as a sentence.
 
 | Cause | Those units |
 |-|-|
@@ -62,18 +79,25 @@ A call fails with `InvalidInput` for such things as a NaN, vectors of different 
 | `:leftover` | are what's left after the furthest that sections can reach, and are under the minimum |
 | `:no_break_fits` | follow the furthest that sections can reach, and have no allowed break within the limits |
 | `:levels_conflict` | follow the furthest that sections can reach while also meeting the finer levels' limits |
+| `:section_count` | are the whole input, if the level is the coarsest. Otherwise they're all that follows the furthest that whole coarsest sections can reach, with the coarser levels' counts at the defaults |
+
+A call that would fail without its counts fails in the same way with them. Any other that has no division gets `:section_count`, and names the finest level that still has none when all coarser levels' counts are put back to the defaults. If that's the coarsest, `nearest_below` is the largest number below your `min_sections` that would work if you asked for exactly that many, and `nearest_above` is the smallest above your `max_sections`. Either may be none, and both are for any other obstruction.
+
+```text
+no division meets the limits of level 0: units 0..12 (size 12) can't be divided to give the number of sections that was asked for; exactly 3 would work
+```
 
 ## How breaks are chosen
 1. A gap's similarity is the cosine between the sums of the units on each side, averaged with its neighbors'.
 2. Its strength is how far the similarity climbs from it, on the side where it climbs less, before reaching a lower allowed gap or the end. So only the bottom of a dip has any strength, and if that's forbidden, the dip goes to its lowest allowed gap.
-3. Each level, coarsest first, takes the breaks with the largest total of strength less threshold, among those that meet its limits and leave the finer levels able to meet theirs. It makes a weak break only for the sake of the limits.
+3. Each level, coarsest first, takes the breaks with the largest total of strength less threshold, among those that meet its sizes and counts and leave the finer levels able to meet theirs. It makes a weak break only for the sake of the limits.
 
 ### Blank units
 A unit is blank if it has no count above 0, or is a vector with nothing but zeros, as "mm-hm" is once stop words are dropped. The input is scored as if the blanks weren't there:
 - Every gap between two neighboring nonblank units has the similarity that their one gap would have with all blanks removed. If that's the bottom of a dip, the first allowed one gets the strength.
 - A gap before the first nonblank unit has the first of those similarities, and a gap after the last has the last. With fewer than two nonblank units, every similarity is 0.
 
-Blanks keep their numbers and their sizes, which count toward the limits. With no size limits and no forbidden breaks, adding blanks never changes which of your other units share a section, or the strength of a break.
+Blanks keep their numbers and their sizes, which count toward the limits. With no size limits and no forbidden breaks, adding blanks never changes which of your other units share a section, or the strength of a break, whatever the counts.
 
 ### A size limit can hide a change of subject
 If size limits rule out the gap that has a dip's strength, no other gap stands in, though one would if that gap were forbidden. Take `a a a a _ b b b b b`, where a letter is a unit with that one term, `_` is blank and every size is 1. Gaps 4 and 5 both have a similarity of 0.223606798, but gap 4 has a strength of 0.741202266, and gap 5 has 0. A minimum of 5 rules out gap 4, so the input stays one section, even though a break at 5 would fit.
@@ -90,6 +114,24 @@ Limits on nested levels can cost far more. At worst, time grows with the number 
 | Any size; at least 6,700; at least 7 | 100,000 | 3 s |
 | At most 5,237; at most 376; 363 to 543 | 20,000 | 17 s |
 
+### Which counts are slow
+On one level, a range costs nothing if the threshold already gives a number within it, and a number that can't be met is refused quickly. Otherwise time and memory grow with the number of units times the count that has to be enforced, at about 11 bytes for each. So **thousands of sections of a long input are slow, and take gigabytes.**
+
+Counts on a finer level are slow if each section needs hundreds of children, or if those have a minimum size of hundreds of units. Counts also multiply the cost of the slow limits above.
+
+| Levels, for 100,000 units, with sizes in units | Time |
+|-|-|
+| 2 to a million sections | 0.2 s |
+| Exactly 20 | 0.3 s |
+| Exactly 1,000 | 5 s, and 1.2 GB |
+| Exactly 4,000 | 18 s, and 4.5 GB |
+| Exactly 20; exactly 300 | 4 s |
+| Exactly 20; 2 to 1,000, of size at most 50 | 4 s |
+| Exactly 20; 2 to 6, of size at least 2,000 | 24 s |
+| Exactly 200; 2 to 6, of size at least 500, which is refused | 29 s |
+
+3,000 sentences in 8 to 12 chapters, each with 2 to 6 parts of 200 to 1,500 words, take under 0.1 s.
+
 ## What's proved and what's tested
 These are proved of `split_terms` and `split_vectors`, for inputs of any length. The claims are in sections.stet, and rules.stet defines their terms.
 
@@ -98,6 +140,7 @@ When a call returns an outline:
 - `at_level` lists just that level's sections, so it has every unit once and in order. It's empty past the finest level.
 - No section starts at a forbidden break.
 - Each section's size is the total of its units', and is within its level's limits.
+- The number of coarsest sections, and of each section's children, is within its level's counts, unless there are no units. At a level whose `min_sections` is above 1, every section has a nonblank unit.
 - No other division that keeps those rules has stronger breaks, going by the scores in `gaps`, or wins a tie against it. That holds for the coarsest level, and for the children of each section.
 - `gaps` has every gap in order, and a forbidden one has no strength. Each section has the strength of the gap that it starts at.
 - An allowed gap's strength is the depth of its dip, as step 2 above has it, going by the similarities in `gaps`.
@@ -106,11 +149,12 @@ When a call returns an outline:
 When it doesn't:
 - It fails with `InvalidInput` if and only if the input is invalid. The fault that it names is really there, in the unit, level or break that it names.
 - It fails with an `Obstruction` only if no outline could keep the rules, and what the table of causes says of those units is true.
+- `:section_count` is only given if there is a division without the counts, and it names the level as described above. A number that it offers would work, no nearer one would, and it offers none only if none would.
 - Given enough memory, every call ends, and only three checks at run time could make it panic: that a score is a number in its range, that a total over billions of breaks fits in an Int, and that the stack has room for the number of levels.
 
 The proofs stop at the arithmetic on features, so they'd hold even if the similarities were wrong. These are only tested:
 - **That similarities and their smoothing are right, and that a representative is the earliest of the units most like its section.** tests/model.tests compares them with a plain model, on up to nine term counts or vectors, on 60 vectors of mixed magnitudes that often cancel out, and on 60 units with large counts and wide windows. Other tests check that a sum of thousands of vectors keeps its direction, that smoothing makes no dip of its own, and that any finite numbers give scores in range.
-- **That adding blanks changes no similarity between other units and, with no size limits or forbidden breaks, no break.** tests/blanks.tests adds runs of them anywhere in up to 24 term counts or vectors, and compares the results exactly, on three levels. test/scale.stet compares the breaks of 100,000 units with and without fillers.
-- **Which obstruction is reported if there are several, and the exact `end` of `:levels_conflict`.** The model lists them all, on up to nine units. It also tries every division of those, as a check on what the claims mean.
-- **The defaults, and the wording of failures,** by examples.
+- **That adding blanks changes no similarity between other units and, with no size limits or forbidden breaks, no break.** tests/blanks.tests adds runs of them anywhere in up to 24 term counts or vectors, and compares the results exactly, on three levels, with and without counts. test/scale.stet compares the breaks of 100,000 units with and without fillers.
+- **Which obstruction is reported if there are several, and the exact `end` of `:levels_conflict`.** The model lists them all, on up to nine units, and checks that counts don't change the choice among the other causes. It also tries every division of those, as a check on what the claims mean.
+- **The defaults, the wording of failures, and that counts change no gap,** by examples.
 - **That the breaks fall where the subject changes.** test/scale.stet checks that planted topics are found in 100,000 units.
