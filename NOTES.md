@@ -1,7 +1,9 @@
 # Notes
 
 ## Open questions about the spec
-None.
+- **Should a heading win over a forbidden break, a minimum size or a count?** For now none gives way, by rules 3, 4, 10, 12 and 15. A heading at a forbidden break is invalid input, as a minimum above its maximum is, and the other clashes are obstructions.
+- **May a heading take the strength of a dip that only blanks part it from?** For now it does, with or without size limits. If the strength stayed at the first gap, a filler before a heading would weaken its break, become a section, and use up one of a limited number, against rule 9.
+- **Should a heading with only blanks before it do nothing, as one at 0 does?** For now it starts a section, by rule 15. The blanks are then a section too, which counts toward a most, and is refused if a fewest is above 1. So rule 9 is read with each heading staying with its unit, except that one at 0 stays at 0.
 
 ## Rules that must always hold
 1. Every one of my units is in exactly one section of each level, in the order that I gave them.
@@ -9,7 +11,7 @@ None.
 3. A break that I forbade is never used.
 4. No section is smaller or larger than its level allows.
 5. I'm told that there's no division only if there really is none, and I'm shown the units that are in the way.
-6. No other breaks that fit my sizes and counts are stronger than the ones that I get.
+6. No other breaks that fit my sizes, counts and headings are stronger than the ones that I get.
 7. A section's representative is one of its own units, and none of the others is more like the section.
 8. Adding blank units anywhere never changes the similarity between two of my other units.
 9. With no size limits and no forbidden breaks, adding blank units never changes which of my other units share a section, at any level, or the strength of a break. That holds with any counts.
@@ -18,6 +20,8 @@ None.
 12. At a level whose fewest is above 1, every section has a nonblank unit.
 13. Counts change no gap's similarity or strength.
 14. A valid call that would fail without its counts fails in just the same way with them.
+15. In any outline that I get, no section runs across one of my headings, at any level.
+16. A heading changes no gap's similarity, and makes no dip of its own.
 
 ## Other rules
 The owner has settled these:
@@ -34,13 +38,14 @@ These also hold:
 - A blank unit is a representative only if its whole section is blank.
 - If the vectors on one side of a gap cancel out, its similarity is 0 before smoothing.
 - A dip needs a higher gap on both sides, so the first and last gaps have no strength.
-- Of the equal gaps at the bottom of a dip, the first allowed one gets the strength.
+- Of the equal gaps at the bottom of a dip, the first allowed one gets the strength. If only blanks part that gap from one or more headings, the first of those gets it instead, unless the gap has a heading itself.
 - Smoothing weighs nearer gaps more, as 1, 2, 1 by default.
 - Similarities and thresholds are rounded to nine decimal places before they're compared. Two that are equal in theory can still come out a billionth apart, if they're halfway between two billionths.
 - Between divisions of equal strength, the one with fewer breaks wins, then the one with less similarity across its breaks, and then the one with later breaks, compared from the last one back. Between equal representatives, the earliest wins.
 - If the input is invalid in several ways, one of them is reported.
 - A unit may have a size of 0, but a section always has at least one unit.
 - Forbidden breaks may repeat and come in any order. Forbidding 0 or the number of units does nothing, and a number outside those is refused.
+- A heading at 0 or at the number of units does nothing, even if that number is also forbidden.
 - A fewest above the number of units is valid input, and fails as any other count that can't be met.
 - A number that's offered goes by the rule on blanks for exactly that many. So an input that's all blank can be offered 1, and a level whose fewest is 1 isn't offered a number that takes a blank section.
-- If several things are in the way, one is reported, by the order of README.md's table of causes, except that `:leftover` and `:no_break_fits` rank together. Then the coarsest level and the earliest units come first, but `:levels_conflict` names the finest level that has one. It and `:no_break_fits` end at the first allowed break past the maximum, or else at the end of the input.
+- If several things are in the way, one is reported, by the order of README.md's table of causes, except that `:leftover` and `:no_break_fits` rank together. Then the coarsest level and the earliest units come first, but `:levels_conflict` names the finest level that has one. It and `:no_break_fits` end at the first allowed break past the maximum, the next heading or the end of the input, whichever comes first.
