@@ -5,7 +5,7 @@ part proofs/breaks
 import ./nesting { Nesting }
 import ./places {
   Level, Place, finer_divides, is_divisible, is_far_enough, is_near_enough, is_ordered, is_section,
-  is_tightening, is_too_short, quota_widens, reaches, size_between, tightened,
+  is_tightening, is_too_long, is_too_short, quota_widens, reaches, tightened,
 }
 import ./quota { Quota }
 import ./rules { Rank }
@@ -254,7 +254,7 @@ fn best_start(
 
     proof is_better_orders(starts.items())
     proof heap_root_is_minimum(starts.items(), is_better)
-    if not limits.is_too_large(size_between(places, start.place, end)) {
+    if not is_too_long(limits, places[start.place], places[end]) {
       if nesting.can_divide(level + 1, start.place, end) {
         best = start
         break

@@ -61,6 +61,16 @@ test "a strong break is given up if the finer level couldn't divide its sections
   expect divide(strengths, coarse, [Level { min_size: 3, max_size: 4 }]) == [0, 3, 10]
 }
 
+test "a heading is always a break, and rules out a stronger one that's too close" {
+  var places = places_of([0.0, 0.0, 0.9, 0.0, 0.5, 0.0])
+  for edit place in places[3..] { place.heading = 2 }
+  expect choose_coarsest(places, [Level {}]) == [0, 2, 3, 5, 7]
+  expect choose_coarsest(places, [Level { min_size: 2 }]) == [0, 2, 5, 7]
+  expect choose_coarsest(places, [Level { min_size: 3 }]) is none
+  expect choose_coarsest(places, [Level {}], Quota.exactly(2)) == [0, 2, 7]
+  expect choose_coarsest(places, [Level {}], Quota.exactly(1)) is none
+}
+
 fn divide_into(fewest: Size, most: Size?) -> List<Size>? {
   choose_coarsest(places_of([0.5, 0.05, 0.0, 0.7, 0.0]), [Level {}], Quota { fewest, most })
 }

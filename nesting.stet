@@ -8,7 +8,7 @@ part proofs/nesting
 
 import ./places {
   Level, Place, ample_most_is_no_limit, finer_divides, fits, is_divisible, is_ordered, is_section,
-  is_too_short, quota_of, quota_widens, reaches, some_count_reaches, tightened,
+  is_too_long, is_too_short, quota_of, quota_widens, reaches, some_count_reaches, tightened,
 }
 import ./quota { Count, Quota }
 
@@ -21,7 +21,7 @@ data Reach { explored: Size = 0, runs: List<Run> = [] }
 
 data Layer {
   quota: Quota,
-  // For each place, where a section that ends there may start, going by its size and its blanks.
+  // For each place, where a section that ends there may start, going by size, blanks and headings.
   starts: List<Run>,
   // For each place as an origin, where any number of sections can reach.
   reaches: List<Reach>,
@@ -71,9 +71,8 @@ fn starts_for(places: [Place], level: Level, end: Size) -> Run {
   proved require is_ordered(places) and end < places.size
   claim are_starts(result, places, level, end)
 
-  offset = places[end].offset
   Run {
-    start: places[..end].partition_point(place => level.is_too_large(offset - place.offset)),
+    start: places[..end].partition_point(place => is_too_long(level, place, places[end])),
     end: places[..end].partition_point(place => not is_too_short(level, place, places[end])),
   }
 }

@@ -22,6 +22,14 @@ test "each level may be possible alone, and not inside the other" {
   expect not nesting.can_divide(0, 0, 9)
 }
 
+test "a stretch is only divided in ways that break at its heading" {
+  var places = places_of(List.filled(12, 1))
+  for edit place in places[5..] { place.heading = 4 }
+  var nesting = Nesting.new(places, [Level {}, Level { min_size: 3, max_size: 3 }])
+  expect nesting.can_divide(0, 1, 10) and nesting.can_divide(0, 4, 7)
+  expect not nesting.can_divide(0, 0, 12) and not nesting.can_divide(1, 3, 6)
+}
+
 // Tries every next section, after those that are already made.
 fn can_divide_slowly(sizes: [Size], levels: [Level], made: Int = 0) -> Bool {
   if levels.is_empty() { return true }

@@ -68,6 +68,7 @@ pub data Place {
   unit: Size,          // How many units come before it.
   offset: Offset,      // Their total size.
   nonblank: Size = 0,  // How many of them aren't blank.
+  heading: Size = 0,   // The last of them that's a heading, or 0 if none is.
   similarity: Score = 0,
   strength: Score = 0,
 }
@@ -134,12 +135,19 @@ pub fn is_too_short(level: Level, start: Place, end: Place) -> Bool {
     or (level.min_sections > 1 and end.nonblank <= start.nonblank)
 }
 
+// Says whether the units between two places are too many for one section, because they're over the
+// maximum or run across a heading.
+pub fn is_too_long(level: Level, start: Place, end: Place) -> Bool {
+  level.is_too_large(end.offset - start.offset) or start.unit < end.heading
+}
+
 pub spec fn is_ordered(places: [Place]) -> Bool {
   every j in 0..places.size {
     places[j].offset >= 0 and every i in 0..j {
       places[i].unit < places[j].unit
         and places[i].offset <= places[j].offset
         and places[i].nonblank <= places[j].nonblank
+        and places[i].heading <= places[j].heading
     }
   }
 }
@@ -164,10 +172,11 @@ pub spec fn is_far_enough(places: [Place], level: Level, start: Int, end: Int) -
 
 pub spec fn is_near_enough(places: [Place], level: Level, start: Int, end: Int) -> Bool {
   0 <= start <= end < places.size
+    and places[end].heading <= places[start].unit
     and if level.max_size is some(limit) { places[end].offset - places[start].offset <= limit }
 }
 
-// Whether the units between two places can be one section, going by its size.
+// Whether the units between two places can be one section, going by its size and the headings.
 pub spec fn fits(places: [Place], level: Level, start: Int, end: Int) -> Bool {
   start < end
     and is_far_enough(places, level, start, end)
