@@ -73,16 +73,18 @@ pub data Place {
   strength: Score = 0,
 }
 
-// Lists the places in order. The last three lists have an item for the gap after each unit but the
+// Lists the places in order. The last four lists have an item for the gap after each unit but the
 // last.
 pub fn list_places(
   sizes: [Size],
   is_blank: [Bool],
   is_allowed: [Bool],
+  is_heading: [Bool],
   curve: [Score],
   depths: [Score],
 ) -> List<Place> {
   require is_blank.size == sizes.size and is_allowed.size == sizes.size - 1
+  require is_heading.size == is_allowed.size
   require curve.size == is_allowed.size and depths.size == is_allowed.size
   proved require sizes.sum() <= Int.max_value()
   claim result.size >= 2 and result[0].unit == 0 and result[result.size - 1].unit == sizes.size
@@ -95,7 +97,7 @@ pub fn list_places(
     }
   }
 
-  var places: List<Place> = [Place { unit: 0, offset: 0 }], offset = 0, nonblank = 0
+  var places: List<Place> = [Place { unit: 0, offset: 0 }], offset = 0, nonblank = 0, heading = 0
   for gap in 0..is_allowed.size {
     invariant offset == sizes[..gap].sum() and nonblank == is_blank[..gap].count_of(false)
     invariant every place in places {
@@ -112,14 +114,17 @@ pub fn list_places(
         unit: gap + 1,
         offset,
         nonblank,
+        heading,
         similarity: curve[gap],
         strength: depths[gap],
       })
     }
+
+    if is_heading[gap] { heading = gap + 1 }
   }
 
   if not is_blank[sizes.size - 1] { nonblank += 1 }
-  places.push(Place { unit: sizes.size, offset: offset + sizes[sizes.size - 1], nonblank })
+  places.push(Place { unit: sizes.size, offset: offset + sizes[sizes.size - 1], nonblank, heading })
   places
 }
 

@@ -31,6 +31,8 @@ pub data Options {
   levels: List<Level> = [Level {}],
   // No section starts at one of these units, unless it's the first.
   forbidden_breaks: List<Int> = [],
+  // Each of these units starts a section at every level. It mustn't be a forbidden break too.
+  headings: List<Int> = [],
   // How many nonblank units are compared on each side of a gap.
   window: Size = 3,
   // How many gaps on each side are averaged into a gap's similarity, once blanks are removed.
@@ -40,7 +42,8 @@ pub data Options {
 // `sections` is the coarsest level. `gaps` has every gap in order, which helps to set thresholds.
 pub data Outline { sections: List<Section>, gaps: List<Gap> }
 
-// A case's number is the index of the level or the unit that's at fault, or the break itself.
+// A case's number is the index of the level or the unit that's at fault, or the break or the
+// heading itself.
 pub type InvalidInput =
   | no_levels
   | zero_window
@@ -53,6 +56,8 @@ pub type InvalidInput =
   | not_finite(Size)
   | fewest_below_one(Size)
   | most_below_fewest(Size)
+  | heading_out_of_range(Int)
+  | forbidden_heading(Size)
 
 pub InvalidInput is Shown {
   fn text(self) -> Text {
@@ -69,12 +74,14 @@ pub InvalidInput is Shown {
       :fewest_below_one(level) => "level {level} has a minimum number of sections below 1"
       :most_below_fewest(level) =>
         "level {level} has a maximum number of sections below its minimum"
+      :heading_out_of_range(unit) => "heading {unit} is outside the input"
+      :forbidden_heading(unit) => "heading {unit} is at a forbidden break"
     }
   }
 }
 
 // Splits units that are given as term counts. Fails with an Obstruction if no division meets the
-// sizes and counts.
+// sizes, counts and headings.
 pub fn split_terms(units: [TermUnit], options: Options = Options {}) -> Outline
     fails InvalidInput | Obstruction {
   spec sizes = units.map(unit => unit.size)
@@ -111,7 +118,7 @@ pub fn split_terms(units: [TermUnit], options: Options = Options {}) -> Outline
 }
 
 // Splits units that are given as vectors, such as embeddings. Fails with an Obstruction if no
-// division meets the sizes and counts.
+// division meets the sizes, counts and headings.
 pub fn split_vectors(units: [VectorUnit], options: Options = Options {}) -> Outline
     fails InvalidInput | Obstruction {
   spec sizes = units.map(unit => unit.size)
@@ -162,6 +169,7 @@ fn split(features: Features, sizes: [Size], is_blank: [Bool], options: Options) 
   if sizes.is_empty() { return Outline { sections: [], gaps: [] } }
 
   is_allowed = allowed_gaps(sizes.size, options.forbidden_breaks)
+  is_heading = heading_gaps(sizes.size, options.headings)
   curve = features.curve(options.window, options.smoothing)
   depths = valleys.depths(curve, is_allowed)
   gaps = List.filled_by(curve.size, gap => Gap {
@@ -172,7 +180,7 @@ fn split(features: Features, sizes: [Size], is_blank: [Bool], options: Options) 
 
   prove gaps.map(gap => valleys.billionths(gap.similarity)) == curve
 
-  candidates = places.list_places(sizes, is_blank, is_allowed, curve, depths)
+  candidates = places.list_places(sizes, is_blank, is_allowed, is_heading, curve, depths)
   spec input = Input { sizes, is_blank, forbidden: options.forbidden_breaks }
   sections = outline.build(candidates, gaps, options.levels, features, proof_only(input)) else {
     prove every other: Outline { not is_outline(other, sizes, is_blank, options) } by {
@@ -213,13 +221,27 @@ fn check(sizes: [Size], options: Options) {
     if unit < 0 or unit > sizes.size { fail InvalidInput.break_out_of_range(unit) }
   }
 
+  check_headings(sizes.size, options)
+
   var total = 0
   for size in sizes {
     total = total.checked_add(size) else fail InvalidInput.total_size_overflows
   }
 }
 
-// Item i is for the gap after unit i.
+fn check_headings(unit_count: Size, options: Options) {
+  for unit in options.headings {
+    if unit < 0 or unit > unit_count { fail InvalidInput.heading_out_of_range(unit) }
+  }
+
+  // No outline could both break at a unit and avoid it.
+  headings = Set.of(options.headings)
+  for unit in options.forbidden_breaks {
+    if 0 < unit < unit_count and headings.has(unit) { fail InvalidInput.forbidden_heading(unit) }
+  }
+}
+
+// In both of these, item i is for the gap after unit i.
 fn allowed_gaps(unit_count: Size, forbidden_breaks: [Int]) -> List<Bool> {
   require unit_count > 0
   claim result.size == unit_count - 1
@@ -227,6 +249,19 @@ fn allowed_gaps(unit_count: Size, forbidden_breaks: [Int]) -> List<Bool> {
 
   forbidden = Set.of(forbidden_breaks)
   List.filled_by(unit_count - 1, gap => not forbidden.has(gap + 1))
+}
+
+fn heading_gaps(unit_count: Size, headings: [Int]) -> List<Bool> {
+  require unit_count > 0
+  claim result.size == unit_count - 1
+  claim every gap, is_heading in result { is_heading == headings.has(gap + 1) }
+
+  var is_heading = List.filled(unit_count - 1, false)
+  for unit in headings {
+    if 0 < unit < unit_count { is_heading[unit - 1] = true }
+  }
+
+  is_heading
 }
 
 // Returns all the sections of one level, in order. Level 0 is the coarsest, and there are none past
@@ -346,6 +381,10 @@ pub spec fn is_valid(sizes: [Size], options: Options) -> Bool {
     and options.window > 0
     and sizes.sum() <= Int.max_value()
     and (every unit in options.forbidden_breaks { 0 <= unit <= sizes.size })
+    and (every unit in options.headings {
+      0 <= unit <= sizes.size
+        and if 0 < unit < sizes.size { not options.forbidden_breaks.has(unit) }
+    })
     and every level in options.levels {
       level.min_size <= (level.max_size else level.min_size)
         and 0.0 <= level.threshold <= 2.0
@@ -381,6 +420,9 @@ pub spec fn is_fault(fault: InvalidInput, sizes: [Size], options: Options) -> Bo
       and level.min_sections > (level.max_sections else level.min_sections)
     :break_out_of_range(unit) =>
       options.forbidden_breaks.has(unit) and not (0 <= unit <= sizes.size)
+    :heading_out_of_range(unit) => options.headings.has(unit) and not (0 <= unit <= sizes.size)
+    :forbidden_heading(unit) =>
+      options.headings.has(unit) and options.forbidden_breaks.has(unit) and 0 < unit < sizes.size
     :total_size_overflows => sizes.sum() > Int.max_value()
     :negative_count(_) | :different_length(_) | :not_finite(_) => false
   }

@@ -25,7 +25,8 @@ test "the defaults find where the subject changes" {
 
 test "the defaults are those in README.md" {
   level = Level { min_size: 0, max_size: none, threshold: 0.1, min_sections: 1, max_sections: none }
-  expect Options {} == Options { levels: [level], forbidden_breaks: [], window: 3, smoothing: 1 }
+  expect Options {}
+    == Options { levels: [level], forbidden_breaks: [], headings: [], window: 3, smoothing: 1 }
 }
 
 test "a section has its range, size, representative and strength" {
@@ -140,6 +141,8 @@ test describe {
   :not_finite(7)             => "unit 7 has a number that isn't finite"
   :fewest_below_one(2)       => "level 2 has a minimum number of sections below 1"
   :most_below_fewest(2)      => "level 2 has a maximum number of sections below its minimum"
+  :heading_out_of_range(-1)  => "heading -1 is outside the input"
+  :forbidden_heading(7)      => "heading 7 is at a forbidden break"
 }
 
 test "any finite numbers and any window give scores in range" (

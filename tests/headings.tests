@@ -1,0 +1,75 @@
+// Starting a section at each of the caller's headings.
+
+import sections { InvalidInput, Level, Options, Outline, VectorUnit, split_vectors }
+import ./letters { Form, ranges }
+
+const three_subjects = "a a a b b b b b c c c c"
+
+fn exactly(count: Int) -> Level { Level { min_sections: count, max_sections: count } }
+
+fn split(
+  headings: List<Int>,
+  levels: List<Level> = [Level {}],
+  text: Str = three_subjects,
+) -> Outline {
+  each(Form.all).split(text, Options { levels, headings })
+}
+
+test "a heading starts a section where there's no dip, and changes no gap" {
+  found = split([5])
+  expect ranges(found) == [(0, 3), (3, 5), (5, 8), (8, 12)]
+  expect found.sections[2].strength == 0.0
+  expect found.gaps == split([]).gaps
+}
+
+test "a heading at a dip has the dip's strength, and those at the ends do nothing" {
+  found = split([8])
+  expect ranges(found) == [(0, 3), (3, 8), (8, 12)]
+  expect found.sections[2].strength == 0.559016994
+  expect split([0, 12]) == found
+}
+
+test "headings may repeat and come in any order, and hold whatever the threshold" {
+  found = split([10, 5, 10], [Level { threshold: 2.0 }])
+  expect ranges(found) == [(0, 5), (5, 10), (10, 12)]
+  expect found.sections.map(section => section.representative) == [0, 5, 10]
+}
+
+test "a heading starts a section at every level" {
+  found = split([5], [Level { threshold: 2.0 }, Level { threshold: 0.1 }])
+  expect ranges(found) == [(0, 5), (5, 12)]
+  expect ranges(found, 1) == [(0, 3), (3, 5), (5, 8), (8, 12)]
+  expect found.sections[1].representative == 8
+}
+
+test "a heading's section counts like any other" {
+  expect ranges(split([5], [exactly(3)])) == [(0, 5), (5, 8), (8, 12)]
+}
+
+test "headings divide vectors that are all alike" {
+  units = List.filled(4, VectorUnit { vector: [1.0, 0.0], size: 1 })
+  found = split_vectors(units, Options { headings: [1, 3] })
+  expect ranges(found) == [(0, 1), (1, 3), (3, 4)]
+  expect found.sections.map(section => section.strength) == [none, 0.0, 0.0]
+}
+
+test "a dip right beside a heading makes its own break, unless there's a minimum size" {
+  expect ranges(split([4])) == [(0, 3), (3, 4), (4, 8), (8, 12)]
+  expect ranges(split([4], [Level { min_size: 2 }])) == [(0, 4), (4, 8), (8, 12)]
+}
+
+test "a heading outside the input is refused" {
+  expect split([13]) fails InvalidInput.heading_out_of_range(13)
+  expect split([-1]) fails InvalidInput.heading_out_of_range(-1)
+  expect split([1], text: "") fails InvalidInput.heading_out_of_range(1)
+  expect split([0], text: "").sections.is_empty()
+}
+
+test "a heading at a forbidden break is refused, except at the ends" {
+  form = each(Form.all)
+  clash = Options { headings: [3, 5], forbidden_breaks: [4, 5] }
+  expect form.split(three_subjects, clash) fails InvalidInput.forbidden_heading(5)
+
+  ends = Options { headings: [0, 12], forbidden_breaks: [0, 12] }
+  expect form.split(three_subjects, ends) == form.split(three_subjects)
+}
