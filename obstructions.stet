@@ -1,4 +1,4 @@
-// Explains why no division meets the sizes and counts.
+// Explains why no division meets the sizes, counts and headings.
 
 part proofs/obstructions
 
@@ -16,11 +16,12 @@ import ./rules {
 }
 
 // For `leftover`, `no_break_fits` and `levels_conflict`, the level's sections can cover the units
-// before `start`, and no division of them gets any further. Only the last cause involves counts.
+// before `start`, and no division of them gets any further. The units in the way then stop at the
+// next heading, if not before. Only the last cause involves counts.
 pub type Cause =
   | unbreakable      // One unit, or a run whose breaks are all forbidden, is over the maximum.
   | input_too_small  // The whole input is under the minimum.
-  | leftover         // The rest of the input is under the minimum.
+  | leftover         // What's left before the next heading or the end is under the minimum.
   | no_break_fits    // One break comes before the minimum, and the next is past the maximum.
   | levels_conflict  // The level's own limits can be met, but not along with the finer levels'.
   | section_count    // The sizes can be met, but not along with this level's counts and finer ones.
@@ -109,11 +110,8 @@ fn blame_sizes(places: [Place], levels: [Level], input: ProofOnly<Input>) -> Obs
     proof furthest_place_is_furthest_unit(places, input, [level], 0, start)
     proof no_break_fits_after(input, level, places[start].unit)
     if start < last {
-      cause: Cause = if level.is_too_small(size_between(places, start, last)) {
-        :leftover
-      } else {
-        :no_break_fits
-      }
+      left = size_between(places, start, next_heading(places, start))
+      cause: Cause = if level.is_too_small(left) { :leftover } else { :no_break_fits }
 
       return between(places, cause, index, start, first_too_far(places, level, start))
     }
@@ -151,7 +149,9 @@ fn blame_counts(places: [Place], levels: [Level], input: ProofOnly<Input>) -> Ob
     start = nesting.furthest(0)
     proof furthest_place_is_furthest_unit(places, input, tried, 0, start)
     proof sizes_agree(places, input, start, last)
-    if start < last { return between(places, :section_count, level, start, last) }
+    if start < last {
+      return between(places, :section_count, level, start, next_heading(places, start))
+    }
   }
 
   Obstruction {
@@ -259,10 +259,17 @@ pub spec fn has_valid_counts(levels: [Level]) -> Bool {
   }
 }
 
-// Returns the first place that's past the maximum from `start`, or else the end of the input.
+// Returns the first place that's past the maximum from `start`, but goes no further than the next
+// heading or the end of the input.
 fn first_too_far(places: [Place], level: Level, start: Size) -> Size {
-  places.find_where(place => level.is_too_large(place.offset - places[start].offset))
-    else (places.size - 1)
+  last = next_heading(places, start)
+  places[..last].find_where(place => level.is_too_large(place.offset - places[start].offset))
+    else last
+}
+
+// Returns the place of the first heading after `start`, or else the end of the input.
+fn next_heading(places: [Place], start: Size) -> Size {
+  (places.find_where(place => place.heading > places[start].unit) else places.size) - 1
 }
 
 fn between(places: [Place], cause: Cause, level: Size, start: Size, end: Size) -> Obstruction {

@@ -1,6 +1,8 @@
 // Starting a section at each of the caller's headings.
 
-import sections { InvalidInput, Level, Options, Outline, VectorUnit, split_vectors }
+import sections {
+  Cause, InvalidInput, Level, Obstruction, Options, Outline, VectorUnit, split_vectors,
+}
 import ./letters { Form, ranges }
 
 const three_subjects = "a a a b b b b b c c c c"
@@ -72,4 +74,46 @@ test "a heading at a forbidden break is refused, except at the ends" {
 
   ends = Options { headings: [0, 12], forbidden_breaks: [0, 12] }
   expect form.split(three_subjects, ends) == form.split(three_subjects)
+}
+
+// Returns the obstruction's cause, level, start and end.
+fn blame(headings: List<Int>, levels: List<Level>) -> (Cause, Int, Int, Int) {
+  _ = split(headings, levels) catch Obstruction(found) {
+    return (found.cause, found.level, found.start, found.end)
+  }
+
+  panic("the headings weren't refused")
+}
+
+test "units that headings leave under the minimum are left over" {
+  levels: List<Level> = [Level {}, Level { min_size: 3, max_size: 4 }]
+  expect blame([2], levels) == (:leftover, 1, 0, 2)
+  expect blame([4, 6], levels) == (:leftover, 1, 4, 6)
+  expect blame([5], levels) == (:leftover, 1, 4, 5)
+  expect blame([11], levels) == (:leftover, 1, 11, 12)
+}
+
+test "the units that defeat a finer level stop at the next heading" {
+  conflict: List<Level> = [Level { min_size: 5, max_size: 6 }, Level { min_size: 3, max_size: 4 }]
+  expect split([10], conflict, three_subjects + " c c c c") fails Obstruction {
+    cause: :levels_conflict,
+    level: 0,
+    start: 6,
+    end: 10,
+    ..,
+  }
+
+  expect blame([4, 5], [Level {}, exactly(2)]) == (:section_count, 1, 4, 5)
+}
+
+test "if there are too many headings for the most, a number that has room for them is offered" {
+  expect split([2, 5, 10], [Level { max_sections: 2 }]) fails Obstruction {
+    cause: :section_count,
+    level: 0,
+    start: 0,
+    end: 12,
+    size: 12,
+    nearest_below: none,
+    nearest_above: 4,
+  }
 }

@@ -97,6 +97,7 @@ fn Case.uncounted(self, levels: [Level], start: Int, end: Int) -> List<List<Int>
 
   var found = List<List<Int>>()
   for next in start + 1..=end {
+    if @options.headings.any(heading => start < heading < next) { continue }
     size = @size(start, next)
     if size < levels[0].min_size or size > (levels[0].max_size else size) { continue }
     if levels[0].min_sections > 1 and not @units[start..next].any(has_features) { continue }
@@ -128,10 +129,15 @@ fn Case.blame(self, cause: Cause, level: Int, start: Int, end: Int) -> Obstructi
   Obstruction { cause, level, start, end, size: @size(start, end) }
 }
 
-// Blames the units from `start` up to the first edge that's past the maximum, or else all the rest.
+// Returns the first heading after `start`, or else the end of the input.
+fn Case.stop(self, start: Int) -> Int {
+  @options.headings.filter(heading => heading > start).min() else @units.size
+}
+
+// Blames the units from `start` up to the first edge that's past the maximum, or else to the stop.
 fn Case.blame_next(self, cause: Cause, level: Int, start: Int) -> Obstruction {
   end = @edges().first_where(edge => edge > start and @is_over(level, start, edge)) else @units.size
-  @blame(cause, level, start, end)
+  @blame(cause, level, start, min(end, @stop(start)))
 }
 
 // Puts the counts of this many of the coarsest levels back to the defaults.
@@ -148,7 +154,8 @@ fn Case.blame_counts(self) -> Obstruction? {
   (levels, count) = (@options.levels, @units.size)
   level = try List.filled_by(levels.size, at => at).last_where(at => not @is_possible(@relaxed(at)))
   if level > 0 {
-    return @blame(:section_count, level, @reach(@relaxed(level)), count)
+    start = @reach(@relaxed(level))
+    return @blame(:section_count, level, start, @stop(start))
   }
 
   working = List.filled_by(count, at => Size(at + 1)).filter(number => {
@@ -177,8 +184,8 @@ fn Case.obstructions(self) -> List<Obstruction> {
 
     alone = @reach([limits])
     together = @reach(levels[level..])
-    if alone < count and @size(alone, count) < limits.min_size {
-      found.push(@blame(:leftover, level, alone, count))
+    if alone < count and @size(alone, @stop(alone)) < limits.min_size {
+      found.push(@blame(:leftover, level, alone, @stop(alone)))
     } else if alone < count {
       found.push(@blame_next(:no_break_fits, level, alone))
     } else if together < count and @reach(levels[level + 1..]) == count {
@@ -379,6 +386,37 @@ test "the drawn counts are met, and fail at every level and with each offer" {
   }
 
   expect divided >= 500 and failures.count((_, count) => count >= 10) == 5
+}
+
+// Half of these have counts. A heading at a forbidden break is invalid, so that break is allowed.
+fn draw_headed_case(kind: Kind, edit rng: random.Rng) -> Case {
+  var drawn = if rng.chance(0.5) {
+    draw_case(kind, edit rng)
+  } else {
+    draw_counted_case(kind, edit rng)
+  }
+
+  headings = List.filled_by(rng.between(1, 3), _ => rng.between(0, drawn.units.size))
+  drawn.options.forbidden_breaks.retain(unit => not headings.has(unit))
+  drawn.options.headings = headings
+  drawn
+}
+
+test "with headings, it gives the best division, or the first obstruction" (seed: u32) {
+  var rng = random.new(seed)
+  for kind in Kind.all {
+    for _ in 0..10 { _ = draw_headed_case(kind, edit rng).check() }
+  }
+}
+
+test "the drawn headings end in every way" {
+  var rng = random.new(1), endings = Map<Text, Int>()
+  for _ in 0..6000 {
+    endings.increment(draw_headed_case(:counts, edit rng).check())
+  }
+
+  expect endings.size == 7 and endings.all((_, count) => count >= 10)
+  expect endings["divided"] >= 500
 }
 
 // Its numbers are fractions of very different magnitudes. Half of the units undo a recent one.
