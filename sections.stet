@@ -171,7 +171,7 @@ fn split(features: Features, sizes: [Size], is_blank: [Bool], options: Options) 
   is_allowed = allowed_gaps(sizes.size, options.forbidden_breaks)
   is_heading = heading_gaps(sizes.size, options.headings)
   curve = features.curve(options.window, options.smoothing)
-  depths = valleys.depths(curve, is_allowed)
+  depths = valleys.depths(curve, dip_gaps(is_allowed, is_heading, is_blank))
   gaps = List.filled_by(curve.size, gap => Gap {
     unit: gap + 1,
     similarity: valleys.to_float(curve[gap]),
@@ -262,6 +262,20 @@ fn heading_gaps(unit_count: Size, headings: [Int]) -> List<Bool> {
   }
 
   is_heading
+}
+
+// Says which gaps may have a dip's strength. A gap leaves it to a heading if only blanks lie
+// between them. Otherwise a filler before a heading would turn its one break into two.
+fn dip_gaps(is_allowed: [Bool], is_heading: [Bool], is_blank: [Bool]) -> List<Bool> {
+  require is_heading.size == is_allowed.size and is_blank.size == is_allowed.size + 1
+
+  var may_dip = copy is_allowed, is_before_heading = false
+  for gap in reverse 0..is_allowed.size {
+    if is_before_heading and not is_heading[gap] { may_dip[gap] = false }
+    is_before_heading = is_blank[gap] and (is_heading[gap] or is_before_heading)
+  }
+
+  may_dip
 }
 
 // Returns all the sections of one level, in order. Level 0 is the coarsest, and there are none past

@@ -1,7 +1,9 @@
 // Blank units, such as fillers in a transcript, say nothing about where the subject changes.
 
 import random
-import sections { Level, Options, Outline, TermUnit, VectorUnit, split_terms, split_vectors }
+import sections {
+  Level, Obstruction, Options, Outline, TermUnit, VectorUnit, split_terms, split_vectors,
+}
 import ./letters { Form, ranges }
 
 fn break_strengths(found: Outline) -> List<F64> {
@@ -97,7 +99,7 @@ const level_count = 3
 
 // The input may have blanks already, or vectors that cancel out. Runs of blanks are added anywhere,
 // including both ends.
-fn draw_padding(form: Form, has_counts: Bool, edit rng: random.Rng) -> Padding {
+fn draw_padding(form: Form, has_counts: Bool, has_headings: Bool, edit rng: random.Rng) -> Padding {
   blank = List.filled(rng.between(1, 4), 0)
   rows = List.filled_by(rng.below(25), _ => blank.map(_ => rng.between(-1, 2)))
 
@@ -120,17 +122,28 @@ fn draw_padding(form: Form, has_counts: Bool, edit rng: random.Rng) -> Padding {
     }
   }
 
-  options = Options { levels, window: rng.between(1, 5), smoothing: rng.below(5) }
+  var options = Options { levels, window: rng.between(1, 5), smoothing: rng.below(5) }
+  if has_headings and rows.size > 1 { add_headings(form, rows, edit options, edit rng) }
+  headings: List<Int> = options.headings.map(unit => numbers[unit])
   Padding {
     before: form.split_rows(rows, options),
-    after: form.split_rows(padded, options),
+    after: form.split_rows(padded, Options { ..options, headings }),
     numbers,
+  }
+}
+
+// Tries a few headings, and keeps those that the counts leave room for.
+fn add_headings(form: Form, rows: [List<Int>], edit options: Options, edit rng: random.Rng) {
+  for _ in 0..rng.between(1, 5) {
+    options.headings.push(rng.between(1, rows.size - 1))
+    _ = form.split_rows(rows, options) catch Obstruction(_) { _ = options.headings.pop() }
   }
 }
 
 test "adding blanks never changes the similarity between two other units" (seed: u32) {
   var rng = random.new(seed)
-  Padding { before, after, numbers } = draw_padding(each(Form.all), each(false, true), edit rng)
+  Padding { before, after, numbers } =
+    draw_padding(each(Form.all), each(false, true), each(false, true), edit rng)
   for at, gap in before.gaps {
     between = after.gaps[numbers[at]..numbers[at + 1]]
     expect between.all(other => other.similarity == gap.similarity)
@@ -144,7 +157,8 @@ fn breaks_at(found: Outline, level: Size) -> List<(Int, F64)> {
 
 test "adding blanks never changes which units share a section, or a break's strength" (seed: u32) {
   var rng = random.new(seed)
-  Padding { before, after, numbers } = draw_padding(each(Form.all), each(false, true), edit rng)
+  Padding { before, after, numbers } =
+    draw_padding(each(Form.all), each(false, true), each(false, true), edit rng)
   for level in 0..level_count {
     renumbered = breaks_at(after, level)
       .map(((start, strength)) => (numbers.count(number => number < start), strength))

@@ -117,3 +117,30 @@ test "if there are too many headings for the most, a number that has room for th
     nearest_above: 4,
   }
 }
+
+test "a heading takes the strength of a dip that only blanks part it from" {
+  heading = each(3, 4, 5)
+  found = split([heading], text: "a a a _ _ b b b")
+  expect ranges(found) == [(0, heading), (heading, 8)]
+  expect found.sections[1].strength == 0.521749194
+}
+
+test "of several headings among the same blanks, the first gets the strength" {
+  found = split([5, 4], text: "a a a _ _ b b b")
+  expect ranges(found) == [(0, 4), (4, 5), (5, 8)]
+  expect found.sections.map(section => section.strength) == [none, 0.521749194, 0.0]
+}
+
+test "a filler before a heading doesn't use up one of the sections" {
+  levels: List<Level> = [Level { max_sections: 3 }]
+  expect ranges(split([8], levels)) == [(0, 3), (3, 8), (8, 12)]
+  expect ranges(split([9], levels, "a a a b b b b b _ c c c c")) == [(0, 3), (3, 9), (9, 13)]
+}
+
+test "blanks that a heading cuts off are a section, but can't make up a number" {
+  text = "_ _ a a a b b b"
+  expect ranges(split([2], text: text)) == [(0, 2), (2, 5), (5, 8)]
+  expect ranges(split([2], [Level { max_sections: 2 }], text)) == [(0, 2), (2, 8)]
+  expect split([2], [exactly(3)], text) fails Obstruction { cause: :section_count, level: 0, .. }
+  expect split([0], text: text) == split([], text: text)
+}

@@ -258,9 +258,18 @@ fn Case.check_similarities(self, gaps: [Gap]) {
   }
 }
 
+// Says whether the gap before a unit has no heading, and only blanks part it from a gap that has.
+fn Case.gives_way(self, unit: Int) -> Bool {
+  not @options.headings.has(unit) and @options.headings.any(heading => {
+    0 < heading < @units.size
+      and not @units[min(unit, heading)..max(unit, heading)].any(has_features)
+  })
+}
+
 // Walks outward from each gap, as far as a lower allowed one. Of equal gaps, the first is lower.
 fn Case.check_strengths(self, gaps: [Gap]) {
-  allowed = gaps.filter(gap => not @options.forbidden_breaks.has(gap.unit))
+  allowed =
+    gaps.filter(gap => not @options.forbidden_breaks.has(gap.unit) and not @gives_way(gap.unit))
   for gap in gaps {
     lower = allowed.filter(other => (other.similarity, other.unit) < (gap.similarity, gap.unit))
     from = lower.last_where(other => other.unit < gap.unit)?.unit else 0
@@ -417,6 +426,26 @@ test "the drawn headings end in every way" {
 
   expect endings.size == 7 and endings.all((_, count) => count >= 10)
   expect endings["divided"] >= 500
+}
+
+// Lists each dip's strength, with the number of nonblank units before it.
+fn Case.dips(self, gaps: [Gap]) -> List<(Int, F64)> {
+  gaps
+    .filter(gap => gap.strength > 0.0)
+    .map(gap => (@units[..gap.unit].count(has_features), gap.strength))
+}
+
+test "headings change no similarity, and only move a dip across blanks" (seed: u32) {
+  var rng = random.new(seed)
+  for kind in Kind.all {
+    var drawn = draw_headed_case(kind, edit rng)
+    drawn.options.levels = [Level {}]
+    headed = drawn.split().gaps
+    drawn.options.headings = []
+    plain = drawn.split().gaps
+    expect headed.map(gap => gap.similarity) == plain.map(gap => gap.similarity)
+    expect drawn.dips(headed) == drawn.dips(plain)
+  }
 }
 
 // Its numbers are fractions of very different magnitudes. Half of the units undo a recent one.
