@@ -134,6 +134,12 @@ fn Search.sweep(self, quota: Quota, earlier: [Merit?], edit nesting: Nesting) ->
     invariant @has_links(quota, links, end - 1) and @has_merits(quota, merits, end - 1)
     invariant @is_queued(quota.less(1), limits, waiting.items(), starts.items(), end - 1, end - 1)
 
+    // Past a heading, no earlier start is of any use. Dropping them one by one would take longer.
+    if @places[end].heading == @places[end - 1].unit {
+      waiting.clear()
+      starts.clear()
+    }
+
     at = end - @first
     if (if quota.is_free() { merits[at - 1] } else { earlier[at - 1] }) is some(merit) {
       waiting.push_back(Candidate { place: end - 1, merit })

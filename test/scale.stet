@@ -105,6 +105,26 @@ fn try_counts(units: [TermUnit]) {
   ])
 }
 
+// Gives a heading about every 100 units, and expects a section at each, at every level.
+fn check_headings(name: Str, units: [TermUnit], levels: List<Level>) {
+  headings = List.filled_by(units.size / 100, at => 100 * at + at % 7)
+  found = timed(name, () => sections.split_terms(units, Options { levels, headings }))
+  for level in 0..levels.size {
+    starts = Set.of(found.at_level(level).map(section => Int(section.start)))
+    if not headings.all(unit => starts.has(unit)) { panic("a section runs across a heading") }
+  }
+}
+
+fn try_headings(units: [TermUnit]) {
+  check_headings("headings", units, [Level {}])
+  check_headings("headings and a few more sections", units, [exactly(units.size / 100 + 20)])
+  check_headings("headings on three levels", units, [
+    Level { min_size: 500 },
+    Level { min_size: 200, min_sections: 2 },
+    Level { min_size: 50, max_size: 200 },
+  ])
+}
+
 fn main() {
   count = if Env.args() is [argument] {
     argument.to_int() else panic("expected a number")
@@ -125,6 +145,7 @@ fn main() {
   check_topics(timed("terms, three levels", () => sections.split_terms(terms, nested)), 2, count)
   check_fillers(terms)
   try_counts(terms)
+  try_headings(terms)
 
   // With one subject, every gap ties and every break is forced.
   try_counts(terms.map(unit => TermUnit { ..terms[0], size: unit.size }))
