@@ -31,10 +31,12 @@ data Layer {
 
 pub type Nesting {
   layers: List<Layer>,
+  // For each place but the last, whether it's a heading.
+  is_heading: List<Bool>,
   pub readonly places: ProofOnly<List<Place>>,
   pub readonly levels: ProofOnly<List<Level>>,
 }
-  claim @layers.size == @levels.size
+  claim @layers.size == @levels.size and @is_heading.size == max(@places.size - 1, 0)
   // Nothing that's been kept is wrong.
   claim every level, layer in @layers { is_layer(layer, @places, @levels, level) }
 
@@ -47,6 +49,10 @@ pub fn Nesting.new(places: [Place], levels: [Level]) -> Nesting {
     places: proof_only(places),
     levels: proof_only(levels),
     layers: List.filled_by(levels.size, level => Layer.new(places, levels, level)),
+    is_heading: List.filled_by(
+      max(places.size - 1, 0),
+      at => places[at + 1].heading > places[at].heading,
+    ),
   }
 }
 
@@ -71,8 +77,13 @@ fn starts_for(places: [Place], level: Level, end: Size) -> Run {
   proved require is_ordered(places) and end < places.size
   claim are_starts(result, places, level, end)
 
+  is_limited = is_too_long(level, places[0], places[end])
   Run {
-    start: places[..end].partition_point(place => is_too_long(level, place, places[end])),
+    start: if is_limited {
+      places[..end].partition_point(place => is_too_long(level, place, places[end]))
+    } else {
+      0
+    },
     end: places[..end].partition_point(place => not is_too_short(level, place, places[end])),
   }
 }
@@ -140,10 +151,33 @@ fn Nesting.explore(edit self, level: Size, edit reach: Reach, origin: Size, last
     starts = @layers[level].starts[end]
     is_one_section = starts.start <= origin < starts.end
       and (is_finer_free or @meets_quota(level + 1, origin, end))
-    if is_one_section or @has_section_to(level, reach, end) { reach.add(end) }
+    if is_one_section
+        or @has_section_from_heading(level, reach, end)
+        or @has_section_to(level, reach, end) {
+      reach.add(end)
+    }
   }
 
   reach.explored = last - origin
+}
+
+// Says whether one more section leads to `end` from a heading that's been reached. It's tried
+// before other starts because the finer levels' sweep from a heading serves every end up to the
+// next one.
+fn Nesting.has_section_from_heading(edit self, level: Size, reach: Reach, end: Size) -> Bool {
+  proved require level < @levels.size and end < @places.size and is_ascending(reach.runs)
+  claim @is_for(old @places, old @levels)
+  claim if result {
+    any start in 0..end {
+      has_place(reach.runs, start) and is_section(@places, @levels, level, start, end)
+    }
+  }
+
+  starts = @layers[level].starts[end]
+  starts.start < starts.end
+    and @is_heading[starts.start]
+    and reach.has(starts.start)
+    and @can_divide(level + 1, starts.start, end)
 }
 
 // Tries one section, then two, and so on, until the quota is met or no more sections fit.

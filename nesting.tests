@@ -87,6 +87,14 @@ test "a large minimum doesn't have the finer level swept again from every place"
   expect nesting.work() <= 2000
 }
 
+test "past a heading, the finer level is only swept again from the heading" {
+  var places = places_of(List.filled(1000, 1))
+  for edit place in places[401..] { place.heading = 400 }
+  var nesting = Nesting.new(places, [Level { min_size: 300 }, Level { min_size: 5, max_size: 50 }])
+  expect nesting.can_divide(0, 0, 1000)
+  expect nesting.work() <= 3000
+}
+
 test "if only the finest level has a maximum, each level sweeps a stretch just once" (seed: u32) {
   var rng = random.new(seed)
   sizes: List<Size> = List.filled_by(rng.between(1, 60), _ => rng.below(4))
