@@ -110,10 +110,13 @@ fn blame_sizes(places: [Place], levels: [Level], input: ProofOnly<Input>) -> Obs
     proof furthest_place_is_furthest_unit(places, input, [level], 0, start)
     proof no_break_fits_after(input, level, places[start].unit)
     if start < last {
-      left = size_between(places, start, next_heading(places, start))
-      cause: Cause = if level.is_too_small(left) { :leftover } else { :no_break_fits }
+      end = next_heading(places, start, input)
+      if level.is_too_small(size_between(places, start, end)) {
+        return between(places, :leftover, index, start, end)
+      }
 
-      return between(places, cause, index, start, first_too_far(places, level, start))
+      too_far = first_too_far(places, level, start, input)
+      return between(places, :no_break_fits, index, start, too_far)
     }
   }
 
@@ -126,7 +129,8 @@ fn blame_sizes(places: [Place], levels: [Level], input: ProofOnly<Input>) -> Obs
     start = together.furthest(index)
     proof furthest_place_is_furthest_unit(places, input, levels, index, start)
     if start < last {
-      return between(places, :levels_conflict, index, start, first_too_far(places, level, start))
+      too_far = first_too_far(places, level, start, input)
+      return between(places, :levels_conflict, index, start, too_far)
     }
   }
 
@@ -150,7 +154,7 @@ fn blame_counts(places: [Place], levels: [Level], input: ProofOnly<Input>) -> Ob
     proof furthest_place_is_furthest_unit(places, input, tried, 0, start)
     proof sizes_agree(places, input, start, last)
     if start < last {
-      return between(places, :section_count, level, start, next_heading(places, start))
+      return between(places, :section_count, level, start, next_heading(places, start, input))
     }
   }
 
@@ -261,14 +265,25 @@ pub spec fn has_valid_counts(levels: [Level]) -> Bool {
 
 // Returns the first place that's past the maximum from `start`, but goes no further than the next
 // heading or the end of the input.
-fn first_too_far(places: [Place], level: Level, start: Size) -> Size {
-  last = next_heading(places, start)
+fn first_too_far(places: [Place], level: Level, start: Size, input: ProofOnly<Input>) -> Size {
+  proved require describes(places, input) and start < places.size - 1
+  claim start < result < places.size
+  claim not input.crosses_heading(places[start].unit, places[result].unit)
+  claim level.is_too_large(size_between(places, start, result))
+    or input.is_next_heading(places[start].unit, places[result].unit)
+  claim every end in start..result { not level.is_too_large(size_between(places, start, end)) }
+
+  last = next_heading(places, start, input)
   places[..last].find_where(place => level.is_too_large(place.offset - places[start].offset))
     else last
 }
 
 // Returns the place of the first heading after `start`, or else the end of the input.
-fn next_heading(places: [Place], start: Size) -> Size {
+fn next_heading(places: [Place], start: Size, input: ProofOnly<Input>) -> Size {
+  proved require describes(places, input) and start < places.size - 1
+  claim start < result < places.size
+  claim input.is_next_heading(places[start].unit, places[result].unit)
+
   (places.find_where(place => place.heading > places[start].unit) else places.size) - 1
 }
 

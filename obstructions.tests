@@ -8,7 +8,7 @@ fn explain(
   found = try blame_sizes(
     places.filter(place => not forbidden.has(place.unit)),
     levels,
-    proof_only(Input { sizes, is_blank: sizes.map(_ => true), forbidden }),
+    proof_only(Input { sizes, is_blank: sizes.map(_ => true), forbidden, headings: [] }),
   )
   (found.cause, found.level, found.start, found.end)
 }

@@ -136,7 +136,7 @@ fn divide(
   sections
 }
 
-// Whether the places are just the input's edges, in order and with the right offsets.
+// Whether the places are just the input's edges, in order and with the right offsets and headings.
 pub spec fn describes(places: [Place], input: Input) -> Bool {
   places.size >= 2
     and places[0].unit == 0
@@ -147,6 +147,11 @@ pub spec fn describes(places: [Place], input: Input) -> Bool {
       input.is_edge(place.unit)
         and place.offset == input.sizes[..place.unit].sum()
         and place.nonblank == input.is_blank[..place.unit].count_of(false)
+        and (place.heading == 0
+          or (place.heading < place.unit
+            and input.headings.has(place.heading)
+            and input.is_edge(place.heading)))
+        and not input.crosses_heading(place.heading, place.unit)
     })
     and every unit in 0..input.sizes.size + 1 {
       if input.is_edge(unit) {

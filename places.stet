@@ -90,6 +90,7 @@ pub fn list_places(
   claim result.size >= 2 and result[0].unit == 0 and result[result.size - 1].unit == sizes.size
   claim is_ordered(result)
   claim every place in result { is_place(place, sizes, is_blank, is_allowed) }
+  claim every place in result { is_last_heading(place.heading, place.unit, is_heading) }
   claim every at in 1..result.size - 1 { has_scores(result[at], curve, depths) }
   claim every gap in 0..is_allowed.size {
     if is_allowed[gap] {
@@ -100,10 +101,13 @@ pub fn list_places(
   var places: List<Place> = [Place { unit: 0, offset: 0 }], offset = 0, nonblank = 0, heading = 0
   for gap in 0..is_allowed.size {
     invariant offset == sizes[..gap].sum() and nonblank == is_blank[..gap].count_of(false)
+    invariant is_last_heading(heading, gap + 1, is_heading)
     invariant every place in places {
       place.unit <= gap
         and place.offset <= offset
         and place.nonblank <= nonblank
+        and place.heading <= heading
+        and is_last_heading(place.heading, place.unit, is_heading)
         and is_place(place, sizes, is_blank, is_allowed)
     }
 
@@ -163,6 +167,14 @@ pub spec fn is_place(place: Place, sizes: [Size], is_blank: [Bool], is_allowed: 
     and place.nonblank == is_blank[..place.unit].count_of(false)
     and place.offset == sizes[..place.unit].sum()
     and (is_allowed.get(place.unit - 1) else true)
+}
+
+// Whether this is the last heading before a unit, or 0 if there's none.
+pub spec fn is_last_heading(heading: Int, unit: Int, is_heading: [Bool]) -> Bool {
+  (heading == 0 or (heading < unit and is_heading.get(heading - 1) == true))
+    and every gap, has_one in is_heading {
+      if has_one { not (heading < gap + 1 < unit) }
+    }
 }
 
 pub spec fn has_scores(place: Place, curve: [Score], depths: [Score]) -> Bool {

@@ -9,12 +9,27 @@ import ./places { Level, quota_at }
 import ./quota { Quota }
 import ./valleys { billionths }
 
-// The units' sizes, which of them are blank, and the forbidden breaks.
-pub spec data Input { sizes: List<Size>, is_blank: List<Bool>, forbidden: List<Int> }
+// The units' sizes, which of them are blank, the forbidden breaks and the headings.
+pub spec data Input {
+  sizes: List<Size>,
+  is_blank: List<Bool>,
+  forbidden: List<Int>,
+  headings: List<Int>,
+}
 
 // Whether a section may start or end at this unit.
 pub spec fn Input.is_edge(self, unit: Int) -> Bool {
   unit == 0 or unit == @sizes.size or (0 < unit < @sizes.size and not @forbidden.has(unit))
+}
+
+// Whether a section of these units would run across a heading.
+pub spec fn Input.crosses_heading(self, start: Int, end: Int) -> Bool {
+  any heading in @headings { start < heading < end }
+}
+
+// Whether `end` is the first heading after `start`, or the end of the input if there's none.
+pub spec fn Input.is_next_heading(self, start: Int, end: Int) -> Bool {
+  (end == @sizes.size or @headings.has(end)) and not @crosses_heading(start, end)
 }
 
 pub spec fn Input.size(self, start: Int, end: Int) -> Int {
@@ -68,6 +83,7 @@ pub spec fn covers(found: [Section], start: Int, end: Int) -> Bool {
 pub spec fn is_sound(section: Section, input: Input, level: Level) -> Bool {
   section.start <= section.representative < section.end <= input.sizes.size
     and (section.start == 0 or not input.forbidden.has(section.start))
+    and not input.crosses_heading(section.start, section.end)
     and section.size == input.sizes[section.start..section.end].sum()
     and allows(level, section.size)
     and input.has_content(level, section.start, section.end)
@@ -100,6 +116,9 @@ pub spec fn is_level(found: [Section], input: Input, levels: [Level], level: Int
     and if level < levels.size {
       every unit in 0..input.sizes.size {
         found.count(section => section.start <= unit < section.end) == 1
+          and if input.headings.has(unit) {
+            any section in found { section.start == unit }
+          }
       }
     }
 }
@@ -127,6 +146,7 @@ pub spec fn can_reach(
       and can_reach(start, cut, input, levels, level, quota.less(1))
       and allows(levels[level], input.size(cut, end))
       and input.has_content(levels[level], cut, end)
+      and not input.crosses_heading(cut, end)
       and can_reach(cut, end, input, levels, level + 1, quota_at(levels, level + 1))
   }
 }
@@ -165,16 +185,18 @@ pub spec fn defeats_counts(found: Obstruction, input: Input, levels: [Level]) ->
     and level < levels.size
     and start < end
     and input.is_edge(start)
-    and end == input.sizes.size
+    and input.is_edge(end)
     and size == input.size(start, end)
     and not has_division(input, relaxed(levels, level))
     and (every finer in level + 1..levels.size + 1 { has_division(input, relaxed(levels, finer)) })
     and if level == 0 {
       start == 0
+        and end == input.sizes.size
         and is_nearest_below(nearest_below, input, levels)
         and is_nearest_above(nearest_above, input, levels)
     } else {
       stops_at(start, input, relaxed(levels, level), 0)
+        and input.is_next_heading(start, end)
         and nearest_below is none
         and nearest_above is none
     }
@@ -219,8 +241,10 @@ pub spec fn defeats_sizes(found: Obstruction, input: Input, levels: [Level]) -> 
     and match cause {
       :unbreakable => is_over and every unit in start + 1..end { input.forbidden.has(unit) }
       :input_too_small => is_under and start == 0 and end == count
-      :leftover => is_under and end == count and stops_at(start, input, [limits], 0)
+      :leftover =>
+        is_under and input.is_next_heading(start, end) and stops_at(start, input, [limits], 0)
       :no_break_fits => is_over
+        and not input.crosses_heading(start, end)
         and stops_at(start, input, [limits], 0)
         and every unit in start + 1..end {
           if input.is_edge(unit) { input.size(start, unit) < limits.min_size }
@@ -228,7 +252,8 @@ pub spec fn defeats_sizes(found: Obstruction, input: Input, levels: [Level]) -> 
       :levels_conflict => stops_at(start, input, levels, level)
         and can_divide(0, count, input, [limits], 0)
         and can_divide(0, count, input, levels, level + 1)
-        and (is_over or end == count)
+        and not input.crosses_heading(start, end)
+        and (is_over or input.is_next_heading(start, end))
       :section_count => false
     }
 }

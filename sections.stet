@@ -89,7 +89,7 @@ pub fn split_terms(units: [TermUnit], options: Options = Options {}) -> Outline
   claim if succeeds { is_outline(result, sizes, is_blank, options) }
   claim if succeeds { has_strongest_breaks(result, sizes, is_blank, options) }
   claim if succeeds { has_gap_strengths(result, units.size, options) }
-  claim if succeeds { has_dip_depths(result.gaps, options) }
+  claim if succeeds { has_dip_depths(result.gaps, is_blank, options) }
   claim if fails Obstruction(found) { is_obstruction(found, sizes, is_blank, options) }
   claim (fails InvalidInput) == not (are_counts(units) and is_valid(sizes, options))
   claim if fails InvalidInput(fault) {
@@ -126,7 +126,7 @@ pub fn split_vectors(units: [VectorUnit], options: Options = Options {}) -> Outl
   claim if succeeds { is_outline(result, sizes, is_blank, options) }
   claim if succeeds { has_strongest_breaks(result, sizes, is_blank, options) }
   claim if succeeds { has_gap_strengths(result, units.size, options) }
-  claim if succeeds { has_dip_depths(result.gaps, options) }
+  claim if succeeds { has_dip_depths(result.gaps, is_blank, options) }
   claim if fails Obstruction(found) { is_obstruction(found, sizes, is_blank, options) }
   claim (fails InvalidInput) == not (are_vectors(units) and is_valid(sizes, options))
   claim if fails InvalidInput(fault) {
@@ -160,7 +160,7 @@ fn split(features: Features, sizes: [Size], is_blank: [Bool], options: Options) 
   claim if succeeds { is_outline(result, sizes, is_blank, options) }
   claim if succeeds { has_strongest_breaks(result, sizes, is_blank, options) }
   claim if succeeds { has_gap_strengths(result, sizes.size, options) }
-  claim if succeeds { has_dip_depths(result.gaps, options) }
+  claim if succeeds { has_dip_depths(result.gaps, is_blank, options) }
   claim if fails Obstruction(found) { is_obstruction(found, sizes, is_blank, options) }
   claim (fails InvalidInput) == not is_valid(sizes, options)
   claim if fails InvalidInput(fault) { is_fault(fault, sizes, options) }
@@ -171,7 +171,8 @@ fn split(features: Features, sizes: [Size], is_blank: [Bool], options: Options) 
   is_allowed = allowed_gaps(sizes.size, options.forbidden_breaks)
   is_heading = heading_gaps(sizes.size, options.headings)
   curve = features.curve(options.window, options.smoothing)
-  depths = valleys.depths(curve, dip_gaps(is_allowed, is_heading, is_blank))
+  may_dip = dip_gaps(is_allowed, is_heading, is_blank)
+  depths = valleys.depths(curve, may_dip)
   gaps = List.filled_by(curve.size, gap => Gap {
     unit: gap + 1,
     similarity: valleys.to_float(curve[gap]),
@@ -179,9 +180,23 @@ fn split(features: Features, sizes: [Size], is_blank: [Bool], options: Options) 
   })
 
   prove gaps.map(gap => valleys.billionths(gap.similarity)) == curve
+  prove every unit in 1..sizes.size {
+    yields_to_heading(unit, is_blank, options.headings)
+      == (not is_heading[unit - 1] and leads_to_heading(unit, is_heading, is_blank))
+  }
+
+  prove gaps.map(
+    gap => not options.forbidden_breaks.has(gap.unit)
+      and not yields_to_heading(gap.unit, is_blank, options.headings)
+  ) == may_dip
 
   candidates = places.list_places(sizes, is_blank, is_allowed, is_heading, curve, depths)
-  spec input = Input { sizes, is_blank, forbidden: options.forbidden_breaks }
+  spec input = input_of(sizes, is_blank, options)
+  prove every unit in options.headings {
+    if 0 < unit < sizes.size { is_heading[unit - 1] }
+  }
+
+  prove every place in candidates { not input.crosses_heading(place.heading, place.unit) }
   sections = outline.build(candidates, gaps, options.levels, features, proof_only(input)) else {
     prove every other: Outline { not is_outline(other, sizes, is_blank, options) } by {
       rules.no_division_is_overlooked(
@@ -268,14 +283,34 @@ fn heading_gaps(unit_count: Size, headings: [Int]) -> List<Bool> {
 // between them. Otherwise a filler before a heading would turn its one break into two.
 fn dip_gaps(is_allowed: [Bool], is_heading: [Bool], is_blank: [Bool]) -> List<Bool> {
   require is_heading.size == is_allowed.size and is_blank.size == is_allowed.size + 1
+  claim result.size == is_allowed.size
+  claim every gap, may in result {
+    may
+      == (is_allowed[gap]
+        and (is_heading[gap] or not leads_to_heading(gap + 1, is_heading, is_blank)))
+  }
 
   var may_dip = copy is_allowed, is_before_heading = false
   for gap in reverse 0..is_allowed.size {
+    invariant is_before_heading == leads_to_heading(gap, is_heading, is_blank)
+    invariant may_dip.size == is_allowed.size and every at, may in may_dip {
+      may
+        == (is_allowed[at]
+          and (at < gap or is_heading[at] or not leads_to_heading(at + 1, is_heading, is_blank)))
+    }
+
     if is_before_heading and not is_heading[gap] { may_dip[gap] = false }
     is_before_heading = is_blank[gap] and (is_heading[gap] or is_before_heading)
   }
 
   may_dip
+}
+
+// Whether the units from this one up to some later heading are all blank.
+spec fn leads_to_heading(unit: Int, is_heading: [Bool], is_blank: [Bool]) -> Bool {
+  0 <= unit and is_blank.size == is_heading.size + 1 and any heading in unit + 1..is_blank.size {
+    is_heading[heading - 1] and every at in unit..heading { is_blank[at] }
+  }
 }
 
 // Returns all the sections of one level, in order. Level 0 is the coarsest, and there are none past
@@ -291,12 +326,7 @@ pub fn Outline.at_level(self, level: Size) -> List<Section> {
       }
     }
   } by {
-    rules.descendants_divide(
-      @sections,
-      Input { sizes, is_blank, forbidden: options.forbidden_breaks },
-      options.levels,
-      level,
-    )
+    rules.descendants_divide(@sections, input_of(sizes, is_blank, options), options.levels, level)
   }
 
   var sections = @sections
@@ -312,17 +342,22 @@ pub fn Outline.at_level(self, level: Size) -> List<Section> {
   sections
 }
 
+spec fn input_of(sizes: [Size], is_blank: [Bool], options: Options) -> Input {
+  Input { sizes, is_blank, forbidden: options.forbidden_breaks, headings: options.headings }
+}
+
 // Whether the sections cover units of these sizes, nest, meet each level's sizes and counts, and
-// avoid the forbidden breaks. None is blank at a level whose fewest is above 1.
+// avoid the forbidden breaks. None runs across a heading, and none is blank at a level whose fewest
+// is above 1.
 pub spec fn is_outline(found: Outline, sizes: [Size], is_blank: [Bool], options: Options) -> Bool {
-  input = Input { sizes, is_blank, forbidden: options.forbidden_breaks }
+  input = input_of(sizes, is_blank, options)
   options.levels.size > 0
     and rules.divides(found.sections, 0, sizes.size, input, options.levels, 0)
     and (sizes.size == 0 or rules.has_count(found.sections, options.levels, 0))
 }
 
 // Whether these sections have every unit once and in order, and keep the same rules for their
-// level. There are none past the finest.
+// level. One starts at each heading. There are none past the finest.
 pub spec fn is_level(
   found: [Section],
   level: Int,
@@ -330,7 +365,7 @@ pub spec fn is_level(
   is_blank: [Bool],
   options: Options,
 ) -> Bool {
-  input = Input { sizes, is_blank, forbidden: options.forbidden_breaks }
+  input = input_of(sizes, is_blank, options)
   rules.is_level(found, input, options.levels, level)
 }
 
@@ -342,7 +377,7 @@ pub spec fn has_strongest_breaks(
   is_blank: [Bool],
   options: Options,
 ) -> Bool {
-  input = Input { sizes, is_blank, forbidden: options.forbidden_breaks }
+  input = input_of(sizes, is_blank, options)
   rules.is_strongest(found.sections, 0, sizes.size, input, found.gaps, options.levels, 0)
 }
 
@@ -357,12 +392,22 @@ pub spec fn has_gap_strengths(found: Outline, unit_count: Int, options: Options)
 }
 
 // Whether each gap's strength is the depth of its dip, going by the similarities in `gaps`.
-pub spec fn has_dip_depths(gaps: [Gap], options: Options) -> Bool {
+pub spec fn has_dip_depths(gaps: [Gap], is_blank: [Bool], options: Options) -> Bool {
   valleys.are_depths(
     gaps.map(gap => valleys.billionths(gap.strength)),
     gaps.map(gap => valleys.billionths(gap.similarity)),
-    gaps.map(gap => not options.forbidden_breaks.has(gap.unit)),
+    gaps.map(
+      gap => not options.forbidden_breaks.has(gap.unit)
+        and not yields_to_heading(gap.unit, is_blank, options.headings)
+    ),
   )
+}
+
+// Whether a unit isn't a heading, and is one of some blanks that come right before one.
+spec fn yields_to_heading(unit: Int, is_blank: [Bool], headings: [Int]) -> Bool {
+  0 <= unit and not headings.has(unit) and any heading in unit + 1..is_blank.size {
+    headings.has(heading) and every at in unit..heading { is_blank[at] }
+  }
 }
 
 // Whether no outline at all would pass `is_outline`, and what the obstruction says is true.
@@ -372,7 +417,7 @@ pub spec fn is_obstruction(
   is_blank: [Bool],
   options: Options,
 ) -> Bool {
-  input = Input { sizes, is_blank, forbidden: options.forbidden_breaks }
+  input = input_of(sizes, is_blank, options)
   rules.is_in_the_way(found, input, options.levels)
     and not rules.has_division(input, options.levels)
     and every other: Outline { not is_outline(other, sizes, is_blank, options) }

@@ -287,7 +287,7 @@ spec fn Search.is_right(self, quota: Quota, candidate: Candidate, end: Int) -> B
 }
 
 // Whether each place that's reached before `end` is waiting its turn, is in the heap, or was
-// dropped for being too far back. Distances are measured to the place `seen`.
+// dropped for being too far back or behind a heading. Distances are measured to the place `seen`.
 spec fn Search.is_queued(
   self,
   quota: Quota,
@@ -298,6 +298,7 @@ spec fn Search.is_queued(
   seen: Int,
 ) -> Bool {
   end - 1 <= seen < @places.size
+    and 0 <= end < @places.size
     and is_heap(starts, is_better)
     and (every next in waiting { @is_right(quota, next, end) })
     and (every j in 0..waiting.size {
@@ -307,7 +308,9 @@ spec fn Search.is_queued(
       @is_right(quota, start, end) and is_far_enough(@places, limits, start.place, seen)
     })
     and every place in @first..end {
-      if @reaches(quota, place) and is_near_enough(@places, limits, place, seen) {
+      if @reaches(quota, place)
+          and is_near_enough(@places, limits, place, seen)
+          and @places[end].heading <= @places[place].unit {
         has_place(waiting, place) or has_place(starts, place)
       }
     }

@@ -22,11 +22,14 @@ proof fn furthest_place_is_furthest_unit(
   }
 }
 
-// If a break after the furthest place met both limits, it would be further still.
+// If a break after the furthest place met both limits with no heading between, it would be further
+// still.
 proof fn no_break_fits_after(input: Input, level: Level, start: Int) {
   require stops_at(start, input, [level], 0) and input.is_edge(start) and level.min_sections == 1
   claim every unit in start + 1..input.sizes.size + 1 {
-    if input.is_edge(unit) { not allows(level, input.size(start, unit)) }
+    if input.is_edge(unit) and not input.crosses_heading(start, unit) {
+      not allows(level, input.size(start, unit))
+    }
   }
 }
 

@@ -14,6 +14,12 @@ proof fn blanks_agree(places: [Place], input: Input, first: Int, last: Int) {
     == input.is_blank[places[first].unit..places[last].unit].has(false)
 }
 
+pub proof fn headings_agree(places: [Place], input: Input, first: Int, last: Int) {
+  require describes(places, input) and 0 <= first <= last < places.size
+  claim (places[first].unit < places[last].heading)
+    == input.crosses_heading(places[first].unit, places[last].unit)
+}
+
 // An edge that's between two places is one of the places between them.
 pub proof fn edge_is_place(places: [Place], input: Input, first: Int, last: Int, unit: Int) {
   require describes(places, input) and 0 <= first <= last < places.size
@@ -48,6 +54,7 @@ pub proof fn divisions_agree(
       == can_end_with(from, places[start].unit, to, input, levels, level, quota)
   } by {
     blanks_agree(places, input, start, last)
+    headings_agree(places, input, start, last)
     divisions_agree(places, input, levels, level, quota.less(1), first, start)
     divisions_agree(places, input, levels, level + 1, quota_at(levels, level + 1), start, last)
   }
@@ -73,6 +80,7 @@ spec fn can_end_with(
     and input.is_edge(cut)
     and can_reach(start, cut, input, levels, level, quota.less(1))
     and input.has_content(levels[level], cut, end)
+    and not input.crosses_heading(cut, end)
     and allows(levels[level], input.size(cut, end))
     and can_divide(cut, end, input, levels, level + 1)
 }
@@ -127,6 +135,7 @@ proof fn search_considers(
   all_but_last_divide(other, places[first].unit, places[end].unit, input, levels, level)
   edge_is_place(places, input, first, end, last.start)
   blanks_agree(places, input, start, end)
+  headings_agree(places, input, start, end)
   no_division_is_overlooked(
     last.children,
     last.start,
