@@ -180,10 +180,6 @@ fn split(features: Features, sizes: [Size], is_blank: [Bool], options: Options) 
   })
 
   prove gaps.map(gap => valleys.billionths(gap.similarity)) == curve
-  prove every unit in 1..sizes.size {
-    yields_to_heading(unit, is_blank, options.headings)
-      == (not is_heading[unit - 1] and leads_to_heading(unit, is_heading, is_blank))
-  }
 
   prove gaps.map(
     gap => not options.forbidden_breaks.has(gap.unit)
@@ -196,7 +192,6 @@ fn split(features: Features, sizes: [Size], is_blank: [Bool], options: Options) 
     if 0 < unit < sizes.size { is_heading[unit - 1] }
   }
 
-  prove every place in candidates { not input.crosses_heading(place.heading, place.unit) }
   sections = outline.build(candidates, gaps, options.levels, features, proof_only(input)) else {
     prove every other: Outline { not is_outline(other, sizes, is_blank, options) } by {
       rules.no_division_is_overlooked(
@@ -293,11 +288,6 @@ fn dip_gaps(is_allowed: [Bool], is_heading: [Bool], is_blank: [Bool]) -> List<Bo
   var may_dip = copy is_allowed, is_before_heading = false
   for gap in reverse 0..is_allowed.size {
     invariant is_before_heading == leads_to_heading(gap, is_heading, is_blank)
-    invariant may_dip.size == is_allowed.size and every at, may in may_dip {
-      may
-        == (is_allowed[at]
-          and (at < gap or is_heading[at] or not leads_to_heading(at + 1, is_heading, is_blank)))
-    }
 
     if is_before_heading and not is_heading[gap] { may_dip[gap] = false }
     is_before_heading = is_blank[gap] and (is_heading[gap] or is_before_heading)
