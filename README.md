@@ -1,5 +1,5 @@
 # sections
-A Stet package that finds where the subject changes in a transcript, in notes or in any sequence of feature vectors. You give it units, such as sentences, as term counts or vectors with their sizes. It returns nested sections that meet your sizes and counts and avoid the breaks that you forbid, or tells you which units make that impossible.
+A Stet package that finds where the subject changes in a transcript, in notes or in any sequence of feature vectors. You give it units, such as sentences, as term counts or vectors with their sizes. It returns nested sections that meet your sizes and counts, break at your headings and avoid the breaks that you forbid, or tells you which units make that impossible.
 
 Add it with `stet add PATH_TO_THIS_FOLDER local/sections`.
 
@@ -38,11 +38,27 @@ Units are numbered from 0, a range leaves out its end, and a break has the numbe
 |-|-|-|
 | `levels` | `[Level {}]` | A `Level` for each depth of nesting, coarsest first |
 | `forbidden_breaks` | `[]` | Units that mustn't be parted from the one before |
+| `headings` | `[]` | Units that must start a section, at every level |
 | `window` | 3 | How many nonblank units are compared on each side of a gap |
 | `smoothing` | 1 | How many gaps on each side are averaged into a gap's similarity, once blanks are removed |
 | A level's `min_size`, `max_size` | 0, none | Inclusive limits on a section's total size |
 | A level's `min_sections`, `max_sections` | 1, none | Inclusive limits on the number of sections: in the whole input at the coarsest level, and in each section above at a finer one |
 | A level's `threshold` | 0.1 | What a break costs, from 0 to 2. Raise it for fewer sections |
+
+### Giving your own headings
+If you already know some of the breaks, list the units that they come before:
+
+```stet
+options = Options { headings: [5] }
+```
+
+`a a a b b b b b c c c c`, where a letter is a unit with that one term, then gives 0..3, 3..5, 5..8 and 8..12. Each heading starts a section at every level, whatever the threshold, and the other breaks are the strongest that go with those. A heading changes no similarity and makes no dip, so its section has the strength of its gap, which is 0 here.
+
+**A dip right beside a heading can still make a break of its own.** A heading at 4 gives 0..3, 3..4, 4..8 and 8..12. With a `min_size` of 2, it gives 0..4, 4..8 and 8..12. If only blanks lie between the dip and the heading, the heading takes the dip's strength, so a filler before a heading doesn't become a section.
+
+Headings may repeat and come in any order. One at 0 or at the number of units does nothing. A number outside those fails with `heading_out_of_range`, and a heading at a forbidden break with `forbidden_heading`. Both are cases of `InvalidInput`, and give the number.
+
+Sizes and counts don't give way to a heading, and its section counts like any other. So headings that are closer than a `min_size` fail with `:leftover`, and too many for the coarsest level's `max_sections` fail with `:section_count`.
 
 ### Asking for a number of sections
 For exactly eight chapters, each with two to six parts of at least 200 words:
@@ -56,7 +72,7 @@ options = Options {
 }
 ```
 
-Counts hold together with size limits and forbidden breaks, and none gives way to another. Within your range, the threshold decides how many sections you get. If `min_sections` is above 1, every section of that level has a nonblank unit, so fillers can't make up the number.
+Counts hold together with size limits, headings and forbidden breaks, and none gives way to another. Within your range, the threshold decides how many sections you get. If `min_sections` is above 1, every section of that level has a nonblank unit, so fillers can't make up the number.
 
 **Asking for more sections than there are dips gives slivers, unless there's a minimum size.** The extra breaks go where similarity is lowest, which is usually right beside another break. `a a a b b b b b c c c c` in exactly 4 gives 0..3, 3..8, 8..9 and 9..12. With a `min_size` of 2, it gives 0..3, 3..6, 6..8 and 8..12.
 
@@ -76,10 +92,10 @@ A call fails with `InvalidInput` for such things as a NaN, vectors of different 
 |-|-|
 | `:unbreakable` | are over the maximum, and are one unit or have only forbidden breaks |
 | `:input_too_small` | are the whole input, and are under the minimum |
-| `:leftover` | are what's left after the furthest that sections can reach, and are under the minimum |
+| `:leftover` | are what's left after the furthest that sections can reach, up to the next heading or the end, and are under the minimum |
 | `:no_break_fits` | follow the furthest that sections can reach, and have no allowed break within the limits |
 | `:levels_conflict` | follow the furthest that sections can reach while also meeting the finer levels' limits |
-| `:section_count` | are the whole input, if the level is the coarsest. Otherwise they're all that follows the furthest that whole coarsest sections can reach, with the coarser levels' counts at the defaults |
+| `:section_count` | are the whole input, if the level is the coarsest. Otherwise they're all that follows the furthest that whole coarsest sections can reach, with the coarser levels' counts at the defaults, up to the next heading or the end |
 
 A call that would fail without its counts fails in the same way with them. Any other that has no division gets `:section_count`, and names the finest level that still has none when all coarser levels' counts are put back to the defaults. If that's the coarsest, `nearest_below` is the largest number below your `min_sections` that would work if you asked for exactly that many, and `nearest_above` is the smallest above your `max_sections`. Either may be none, and both are for any other obstruction.
 
@@ -89,21 +105,23 @@ no division meets the limits of level 0: units 0..12 (size 12) can't be divided 
 
 ## How breaks are chosen
 1. A gap's similarity is the cosine between the sums of the units on each side, averaged with its neighbors'.
-2. Its strength is how far the similarity climbs from it, on the side where it climbs less, before reaching a lower allowed gap or the end. So only the bottom of a dip has any strength, and if that's forbidden, the dip goes to its lowest allowed gap.
-3. Each level, coarsest first, takes the breaks with the largest total of strength less threshold, among those that meet its sizes and counts and leave the finer levels able to meet theirs. It makes a weak break only for the sake of the limits.
+2. Its strength is how far the similarity climbs from it, on the side where it climbs less, before reaching a lower allowed gap or the end. So only the bottom of a dip has any strength, and if that's forbidden, the dip goes to its lowest allowed gap. For this step alone, a gap with no heading counts as forbidden if only blanks lie between it and a later heading.
+3. Each level, coarsest first, takes the breaks with the largest total of strength less threshold, among those that include every heading, meet its sizes and counts and leave the finer levels able to meet theirs. It makes a weak break only for the sake of a heading or the limits.
 
 ### Blank units
 A unit is blank if it has no count above 0, or is a vector with nothing but zeros, as "mm-hm" is once stop words are dropped. The input is scored as if the blanks weren't there:
-- Every gap between two neighboring nonblank units has the similarity that their one gap would have with all blanks removed. If that's the bottom of a dip, the first allowed one gets the strength.
+- Every gap between two neighboring nonblank units has the similarity that their one gap would have with all blanks removed. If that's the bottom of a dip, the first one with a heading gets the strength, or else the first allowed one.
 - A gap before the first nonblank unit has the first of those similarities, and a gap after the last has the last. With fewer than two nonblank units, every similarity is 0.
 
-Blanks keep their numbers and their sizes, which count toward the limits. With no size limits and no forbidden breaks, adding blanks never changes which of your other units share a section, or the strength of a break, whatever the counts.
+Blanks keep their numbers and their sizes, which count toward the limits. With no size limits and no forbidden breaks, adding blanks never changes which of your other units share a section, or the strength of a break, whatever the counts. That holds with headings too, if each stays with its unit, except that one at 0 stays at 0. A heading with only blanks before it makes them a section.
 
 ### A size limit can hide a change of subject
 If size limits rule out the gap that has a dip's strength, no other gap stands in, though one would if that gap were forbidden. Take `a a a a _ b b b b b`, where a letter is a unit with that one term, `_` is blank and every size is 1. Gaps 4 and 5 both have a similarity of 0.223606798, but gap 4 has a strength of 0.741202266, and gap 5 has 0. A minimum of 5 rules out gap 4, so the input stays one section, even though a break at 5 would fit.
 
 ## Speed
 On one core, 100,000 units take 0.3 to 0.4 s, as term counts on three levels or as vectors of 384 numbers, and a million take about 4 s. Time grows in step with the window and with the smoothing. Vectors that nearly cancel out are added up again exactly, which takes about ten times as long.
+
+A thousand headings in 100,000 units take about as long as none, unless they push the number of sections past your `max_sections`. That count then has to be enforced, at the cost given below.
 
 Limits on nested levels can cost far more. At worst, time grows with the number of units times the square of the units that a coarse section may have. It's slow if a finer level's sections are long and their size has little leeway, or if its minimum is thousands of units:
 
@@ -139,6 +157,7 @@ When a call returns an outline:
 - The sections cover every unit once and in order, and each section's children do the same for it, down to the finest level.
 - `at_level` lists just that level's sections, so it has every unit once and in order. It's empty past the finest level.
 - No section starts at a forbidden break.
+- No section runs across a heading, at any level, and `at_level` has a section that starts at each heading's unit.
 - Each section's size is the total of its units', and is within its level's limits.
 - The number of coarsest sections, and of each section's children, is within its level's counts, unless there are no units. At a level whose `min_sections` is above 1, every section has a nonblank unit.
 - No other division that keeps those rules has stronger breaks, going by the scores in `gaps`, or wins a tie against it. That holds for the coarsest level, and for the children of each section.
@@ -147,14 +166,15 @@ When a call returns an outline:
 - Each representative is one of its section's own units.
 
 When it doesn't:
-- It fails with `InvalidInput` if and only if the input is invalid. The fault that it names is really there, in the unit, level or break that it names.
+- It fails with `InvalidInput` if and only if the input is invalid. The fault that it names is really there, in the unit, level, break or heading that it names.
 - It fails with an `Obstruction` only if no outline could keep the rules, and what the table of causes says of those units is true.
 - `:section_count` is only given if there is a division without the counts, and it names the level as described above. A number that it offers would work, no nearer one would, and it offers none only if none would.
 - Given enough memory, every call ends, and only three checks at run time could make it panic: that a score is a number in its range, that a total over billions of breaks fits in an Int, and that the stack has room for the number of levels.
 
 The proofs stop at the arithmetic on features, so they'd hold even if the similarities were wrong. These are only tested:
 - **That similarities and their smoothing are right, and that a representative is the earliest of the units most like its section.** tests/model.tests compares them with a plain model, on up to nine term counts or vectors, on 60 vectors of mixed magnitudes that often cancel out, and on 60 units with large counts and wide windows. Other tests check that a sum of thousands of vectors keeps its direction, that smoothing makes no dip of its own, and that any finite numbers give scores in range.
-- **That adding blanks changes no similarity between other units and, with no size limits or forbidden breaks, no break.** tests/blanks.tests adds runs of them anywhere in up to 24 term counts or vectors, and compares the results exactly, on three levels, with and without counts. test/scale.stet compares the breaks of 100,000 units with and without fillers.
+- **That adding blanks changes no similarity between other units and, with no size limits or forbidden breaks, no break.** tests/blanks.tests adds runs of them anywhere in up to 24 term counts or vectors, and compares the results exactly, on three levels, with and without counts and headings. test/scale.stet compares the breaks of 100,000 units with and without fillers.
 - **Which obstruction is reported if there are several, and the exact `end` of `:levels_conflict`.** The model lists them all, on up to nine units, and checks that counts don't change the choice among the other causes. It also tries every division of those, as a check on what the claims mean.
+- **That headings change no similarity, and only move a dip across blanks.** tests/model.tests compares the gaps of up to nine units with and without them.
 - **The defaults, the wording of failures, and that counts change no gap,** by examples.
 - **That the breaks fall where the subject changes.** test/scale.stet checks that planted topics are found in 100,000 units.
