@@ -160,18 +160,21 @@ When a call returns an outline:
 - No section runs across a heading, at any level, and `at_level` has a section that starts at each heading's unit.
 - Each section's size is the total of its units', and is within its level's limits.
 - The number of coarsest sections, and of each section's children, is within its level's counts, unless there are no units. At a level whose `min_sections` is above 1, every section has a nonblank unit.
-- No other division that keeps those rules has stronger breaks, going by the scores in `gaps`, or wins a tie against it. That holds for the coarsest level, and for the children of each section.
+- No other division that keeps those rules has a larger total of strength less threshold, going by the scores in `gaps`, or wins a tie against it. That holds for the coarsest level, and then for the children of each section that was chosen. So a coarse break is never moved just to get stronger breaks inside it.
 - `gaps` has every gap in order, and a forbidden one has no strength. Each section has the strength of the gap that it starts at.
-- An allowed gap's strength is the depth of its dip, as step 2 above has it, going by the similarities in `gaps`.
+- Each gap's strength follows from the similarities in `gaps`, by step 2 of "How breaks are chosen".
 - Each representative is one of its section's own units.
 
-When it doesn't:
+When a call fails:
 - It fails with `InvalidInput` if and only if the input is invalid. The fault that it names is really there, in the unit, level, break or heading that it names.
 - It fails with an `Obstruction` only if no outline could keep the rules, and what the table of causes says of those units is true.
-- `:section_count` is only given if there is a division without the counts, and it names the level as described above. A number that it offers would work, no nearer one would, and it offers none only if none would.
-- Given enough memory, every call ends, and only three checks at run time could make it panic: that a score is a number in its range, that a total over billions of breaks fits in an Int, and that the stack has room for the number of levels.
+- `:section_count` is only given if there is a division without the counts, and it names the level that "The result" describes.
+- `nearest_below` and `nearest_above` are the nearest numbers that would work. If the coarsest level's counts are blamed, one is missing only if no number on that side would work.
 
-The proofs stop at the arithmetic on features, so they'd hold even if the similarities were wrong. These are only tested:
+Every call ends, given enough time and memory, but nothing is proved about how much it needs. It can only panic if a score comes out as NaN or out of range, which no test has seen, if a total over billions of breaks overflows, or if tens of thousands of levels overflow the stack.
+
+The proofs take it on trust which units are blank and how alike units are, so they'd hold even if those were wrong. These are only tested:
+- **That the right units count as blank.** The claims share `is_blank` with the code, so tests/model.tests checks the results against a separate definition.
 - **That similarities and their smoothing are right, and that a representative is the earliest of the units most like its section.** tests/model.tests compares them with a plain model, on up to nine term counts or vectors, on 60 vectors of mixed magnitudes that often cancel out, and on 60 units with large counts and wide windows. Other tests check that a sum of thousands of vectors keeps its direction, that smoothing makes no dip of its own, and that any finite numbers give scores in range.
 - **That adding blanks changes no similarity between other units and, with no size limits or forbidden breaks, no break.** tests/blanks.tests adds runs of them anywhere in up to 24 term counts or vectors, and compares the results exactly, on three levels, with and without counts and headings. test/scale.stet compares the breaks of 100,000 units with and without fillers.
 - **Which obstruction is reported if there are several, and the exact `end` of `:levels_conflict`.** The model lists them all, on up to nine units, and checks that counts don't change the choice among the other causes. It also tries every division of those, as a check on what the claims mean.
