@@ -1,9 +1,7 @@
 # Notes
 
 ## Open questions about the spec
-- **Should a heading win over a forbidden break, a minimum size or a count?** For now none gives way, by rules 3, 4, 10, 12 and 15. A heading at a forbidden break is invalid input, as a minimum above its maximum is, and the other clashes are obstructions.
-- **May a heading take the strength of a dip that only blanks part it from?** For now it does, with or without size limits. If the strength stayed at the first gap, a filler before a heading would weaken its break, become a section, and use up one of a limited number, against rule 9.
-- **Should a heading with only blanks before it do nothing, as one at 0 does?** For now it starts a section, by rule 15. The blanks are then a section too, which counts toward a most, and is refused if a fewest is above 1. So rule 9 is read with each heading staying with its unit, except that one at 0 stays at 0.
+None.
 
 ## Rules that must always hold
 1. Every one of my units is in exactly one section of each level, in the order that I gave them.
@@ -32,6 +30,9 @@ The owner has settled these:
 - Vectors cancel only if they do so exactly, as floats. So 3, -2 and -1 do, but 0.3, -0.2 and -0.1 leave a trace, which counts like any other sum.
 - The slow nested limits in README.md's table are acceptable.
 - There's no limit on the number of levels, and it's acceptable that tens of thousands of them can overflow the stack, which panics.
+- No forbidden break, size or count gives way to a heading.
+- A heading takes the strength of a dip that only blanks part it from.
+- A heading with only blanks before it makes them a section. So in rule 9 each heading stays with its unit, except that one at 0 stays at 0.
 
 These also hold:
 - Units are added up as they're given, so a long sentence or a long vector weighs more than a short one. A unit's size only counts toward the limits.
