@@ -77,7 +77,7 @@ Counts hold together with size limits, headings and forbidden breaks, and none g
 **Asking for more sections than there are dips gives slivers, unless there's a minimum size.** The extra breaks go where similarity is lowest, which is usually right beside another break. `a a a b b b b b c c c c` in exactly 4 gives 0..3, 3..8, 8..9 and 9..12. With a `min_size` of 2, it gives 0..3, 3..6, 6..8 and 8..12.
 
 ## The result
-An `Outline` has the coarsest level's `sections`, and `at_level(n)` lists all those of any level. Its `gaps` give every gap's similarity and strength, which helps in choosing thresholds.
+An `Outline` has the coarsest level's `sections`, and `at_level(n)` lists all those of any level. Its `gaps` give every gap's `similarity`, `unsmoothed_similarity` and `strength`, which helps in choosing thresholds.
 
 | A section's field | Meaning |
 |-|-|

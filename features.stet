@@ -76,19 +76,34 @@ inline fn Rows.each(self, unit: Size, visit: fn(Size, F64)) {
   }
 }
 
-// Returns the smoothed similarity across each gap. Item i is for the gap after unit i.
-//
+// The similarity across each gap. Item i of each list is for the gap after unit i.
+pub data Curves { smoothed: List<Score>, unsmoothed: List<Score> }
+
 // The input is scored as if its blank units weren't there, so that fillers such as "mm-hm" can't
-// make or weaken a break. All the gaps between two nonblank units then share their score.
-pub fn Features.curve(self, window: Size, smoothing: Size) -> List<Score> {
-  claim result.size == max(@unit_count() - 1, 0)
+// make or weaken a break.
+pub fn Features.curves(self, window: Size, smoothing: Size) -> Curves {
+  claim result.smoothed.size == max(@unit_count() - 1, 0)
+  claim result.unsmoothed.size == result.smoothed.size
 
   units = @nonblank_units(0, @peaks.size)
+  similarities = @similarities(units, window)
+  Curves {
+    smoothed: @spread(smooth(similarities, smoothing), units),
+    unsmoothed: @spread(similarities.map(to_score), units),
+  }
+}
+
+// Takes a score between each of these nonblank units and the next, and gives it to all the gaps
+// between the two.
+fn Features.spread(self, scores: [Score], units: [Size]) -> List<Score> {
+  proved require scores.size == max(units.size - 1, 0)
+    and every unit in units { unit < @peaks.size }
+  claim result.size == max(@unit_count() - 1, 0)
+
   gap_count = max(@peaks.size - 1, 0)
-  if units.size < 2 { return List.filled(gap_count, 0) }
+  if scores.is_empty() { return List.filled(gap_count, 0) }
 
   // The first score also covers the gaps before its units, and the last covers those after.
-  scores = smooth(@similarities(units, window), smoothing)
   var curve = List<Score>()
   for at, score in scores {
     curve.grow_to(if at == scores.size - 1 { gap_count } else { units[at + 1] }, score)

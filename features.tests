@@ -23,7 +23,7 @@ test "a window adds up the units on each side, and is cut short at the ends" {
 }
 
 fn curve_of(vectors: [List<F64>]) -> List<F64> {
-  Features.of_vectors(vectors.map(vector => vector[..])).curve(1, 0).map(valleys.to_float)
+  Features.of_vectors(vectors.map(vector => vector[..])).curves(1, 0).smoothed.map(valleys.to_float)
 }
 
 test "blank units don't look like a change of subject" {

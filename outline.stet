@@ -19,7 +19,7 @@ import ./rules {
 import ./valleys { billionths }
 
 // The scores of the gap before one unit. A forbidden break has no strength.
-pub data Gap { unit: Size, similarity: F64, strength: F64 }
+pub data Gap { unit: Size, similarity: F64, unsmoothed_similarity: F64, strength: F64 }
 
 // The units from `start` up to but not including `end`.
 pub data Section {

@@ -5,7 +5,7 @@
 pub module
 
 import ./breaks
-import ./features { Features }
+import ./features { Curves, Features }
 import ./obstructions
 import ./outline
 import ./places
@@ -170,12 +170,13 @@ fn split(features: Features, sizes: [Size], is_blank: [Bool], options: Options) 
 
   is_allowed = allowed_gaps(sizes.size, options.forbidden_breaks)
   is_heading = heading_gaps(sizes.size, options.headings)
-  curve = features.curve(options.window, options.smoothing)
+  Curves { smoothed: curve, unsmoothed } = features.curves(options.window, options.smoothing)
   may_dip = dip_gaps(is_allowed, is_heading, is_blank)
   depths = valleys.depths(curve, may_dip)
   gaps = List.filled_by(curve.size, gap => Gap {
     unit: gap + 1,
     similarity: valleys.to_float(curve[gap]),
+    unsmoothed_similarity: valleys.to_float(unsmoothed[gap]),
     strength: valleys.to_float(depths[gap]),
   })
 

@@ -147,6 +147,7 @@ test "adding blanks never changes the similarity between two other units" (seed:
   for at, gap in before.gaps {
     between = after.gaps[numbers[at]..numbers[at + 1]]
     expect between.all(other => other.similarity == gap.similarity)
+    expect between.all(other => other.unsmoothed_similarity == gap.unsmoothed_similarity)
   }
 }
 

@@ -41,9 +41,9 @@ test "vectors that point opposite ways make the strongest break" {
   found = split_vectors(units, sharp)
   expect starts(found.sections) == [0, 2]
   expect found.gaps == [
-    Gap { unit: 1, similarity: 1.0, strength: 0.0 },
-    Gap { unit: 2, similarity: -1.0, strength: 2.0 },
-    Gap { unit: 3, similarity: 1.0, strength: 0.0 },
+    Gap { unit: 1, similarity: 1.0, unsmoothed_similarity: 1.0, strength: 0.0 },
+    Gap { unit: 2, similarity: -1.0, unsmoothed_similarity: -1.0, strength: 2.0 },
+    Gap { unit: 3, similarity: 1.0, unsmoothed_similarity: 1.0, strength: 0.0 },
   ]
 }
 

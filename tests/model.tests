@@ -233,7 +233,7 @@ fn Case.check_similarities(self, gaps: [Gap]) {
   expect gaps.map(gap => gap.unit) == List.filled_by(@units.size - 1, at => at + 1)
   kept = @units.filter(has_features)
   if kept.size < 2 {
-    expect gaps.all(gap => gap.similarity == 0.0)
+    expect gaps.all(gap => gap.similarity == 0.0 and gap.unsmoothed_similarity == 0.0)
     return
   }
 
@@ -255,6 +255,7 @@ fn Case.check_similarities(self, gaps: [Gap]) {
     }
 
     expect gap.similarity.is_near(sum / weights, 1e-8)
+    expect gap.unsmoothed_similarity.is_near(raw[at], 1e-8)
   }
 }
 
@@ -444,6 +445,8 @@ test "headings change no similarity, and only move a dip across blanks" (seed: u
     drawn.options.headings = []
     plain = drawn.split().gaps
     expect headed.map(gap => gap.similarity) == plain.map(gap => gap.similarity)
+    expect headed.map(gap => gap.unsmoothed_similarity)
+      == plain.map(gap => gap.unsmoothed_similarity)
     expect drawn.dips(headed) == drawn.dips(plain)
   }
 }
