@@ -4,7 +4,7 @@ import sections { Options, Outline, TermUnit, VectorUnit, split_terms, split_vec
 
 pub type Form = terms | vectors
 
-// Splits units of size 1, where `a`, `b` and `c` have that one term and `_` is blank.
+// Splits units of size 1. A letter has that one term, `a3` has it three times, and `_` is blank.
 pub fn Form.split(self, text: Str, options: Options = Options {}) -> Outline {
   match self {
     :terms => split_terms(text.words().map(term_unit), options)
@@ -12,14 +12,18 @@ pub fn Form.split(self, text: Str, options: Options = Options {}) -> Outline {
   }
 }
 
+fn times(word: Str) -> Int { word[1..].to_int() else 1 }
+
 fn term_unit(word: Str) -> TermUnit {
   var counts = Map<Text, Int>()
-  if word != "_" { counts.increment(word) }
+  if word != "_" { counts[word[..1]] = times(word) }
   TermUnit { counts, size: 1 }
 }
 
 fn vector_unit(word: Str) -> VectorUnit {
-  VectorUnit { vector: ["a", "b", "c"].map(term => if term == word { 1.0 } else { 0.0 }), size: 1 }
+  var vector = List.filled(26, 0.0)
+  if word != "_" { vector[word[0] - 'a'] = F64(times(word)) }
+  VectorUnit { vector, size: 1 }
 }
 
 pub fn ranges(found: Outline, level: Size = 0) -> List<(Int, Int)> {
