@@ -1,6 +1,7 @@
 // A dip's strength moves to a neighboring gap that's less alike before smoothing.
 
-import sections { Gap, Level, Options, Outline }
+import random
+import sections { Gap, Options, Outline }
 import ./letters { Form, ranges }
 
 const long_sentence = "a a a a a a3 b b b b b b"
@@ -61,4 +62,18 @@ test "a heading doesn't keep the strength from moving on" {
 
 test "unrelated lines at either end make no dip" {
   expect strengths(split(each("p q r s t u a a a a a a", "a a a a a a p q r s t u"))).is_empty()
+}
+
+test "clean changes of subject are found exactly, however long the sentences are" (seed: u32) {
+  var rng = random.new(seed), text = "", starts = List<Int>()
+  blank_chance = each(0.0, 0.3)
+  for subject in ["a", "b", "c", "d", "e"] {
+    starts.push(text.words().count())
+    for _ in 0..rng.between(6, 12) {
+      while rng.chance(blank_chance) { text += "_ " }
+      text += "{subject}{rng.between(2, 20)} "
+    }
+  }
+
+  expect ranges(split(text)).map(range => range.0) == starts
 }

@@ -267,17 +267,43 @@ fn Case.gives_way(self, unit: Int) -> Bool {
   })
 }
 
+// Returns how many nonblank units come before a gap, which is its number once blanks are removed.
+fn Case.number(self, gap: Gap) -> Int { @units[..gap.unit].count(has_features) }
+
+// Returns the gap that gets the strength of a dip at this one.
+fn Case.destination(self, gaps: [Gap], dip: Gap) -> Gap {
+  last = @units.count(has_features) - 1
+  gaps
+      .filter(gap => (@number(gap) - @number(dip)).abs() == 1 and 1 < @number(gap) < last)
+      .filter(gap => not @options.forbidden_breaks.has(gap.unit))
+      .filter(gap => gap.unsmoothed_similarity < dip.unsmoothed_similarity)
+      .min_by(
+        gap => (
+          gap.unsmoothed_similarity,
+          @number(gap),
+          not @options.headings.has(gap.unit),
+          gap.unit,
+        )
+      )
+    else dip
+}
+
 // Walks outward from each gap, as far as a lower allowed one. Of equal gaps, the first is lower.
 fn Case.check_strengths(self, gaps: [Gap]) {
   allowed =
     gaps.filter(gap => not @options.forbidden_breaks.has(gap.unit) and not @gives_way(gap.unit))
-  for gap in gaps {
+  var strengths = List.filled(gaps.size, 0)
+  for gap in allowed {
     lower = allowed.filter(other => (other.similarity, other.unit) < (gap.similarity, gap.unit))
     from = lower.last_where(other => other.unit < gap.unit)?.unit else 0
     to = lower.first_where(other => other.unit > gap.unit)?.unit else @units.size
     climb = min(highest(gaps[from..gap.unit]), highest(gaps[gap.unit - 1..to - 1])) - gap.similarity
-    expect billionths(gap.strength) == if allowed.has(gap) { billionths(climb) } else { 0 }
+    if climb == 0.0 { continue }
+    edit strength = strengths[@destination(gaps, gap).unit - 1]
+    strength = max(strength, billionths(climb))
   }
+
+  expect gaps.map(gap => billionths(gap.strength)) == strengths
 }
 
 fn highest(gaps: [Gap]) -> F64 {
@@ -431,9 +457,7 @@ test "the drawn headings end in every way" {
 
 // Lists each dip's strength, with the number of nonblank units before it.
 fn Case.dips(self, gaps: [Gap]) -> List<(Int, F64)> {
-  gaps
-    .filter(gap => gap.strength > 0.0)
-    .map(gap => (@units[..gap.unit].count(has_features), gap.strength))
+  gaps.filter(gap => gap.strength > 0.0).map(gap => (@number(gap), gap.strength))
 }
 
 test "headings change no similarity, and only move a dip across blanks" (seed: u32) {
@@ -448,6 +472,29 @@ test "headings change no similarity, and only move a dip across blanks" (seed: u
     expect headed.map(gap => gap.unsmoothed_similarity)
       == plain.map(gap => gap.unsmoothed_similarity)
     expect drawn.dips(headed) == drawn.dips(plain)
+  }
+}
+
+// Nine units leave little room for a dip to move, or for two to meet.
+test "dips move as they should among blanks, headings and forbidden breaks" (seed: u32) {
+  var rng = random.new(seed)
+  for kind in Kind.all {
+    var drawn = draw_case(kind, edit rng)
+    drawn.units = List.filled_by(40, _ => VectorUnit {
+      vector: if rng.chance(0.3) {
+        List.filled(dimensions, 0.0)
+      } else {
+        draw_vector(kind, edit rng)
+      },
+      size: 1,
+    })
+
+    headings = List.filled_by(rng.below(8), _ => rng.between(0, 40))
+    forbidden = List.filled_by(rng.below(16), _ => rng.between(0, 40))
+    drawn.options.forbidden_breaks = forbidden.filter(unit => not headings.has(unit))
+    drawn.options.headings = headings
+    drawn.options.levels = [Level {}]
+    drawn.check_strengths(drawn.split().gaps)
   }
 }
 
