@@ -20,6 +20,7 @@ None.
 14. A valid call that would fail without its counts fails in just the same way with them.
 15. In any outline that I get, no section runs across one of my headings, at any level.
 16. A heading changes no gap's similarity, and makes no dip of its own.
+17. A dip's strength only ever moves to an allowed neighboring gap that's less alike before smoothing.
 
 ## Other rules
 The owner has settled these:
@@ -39,7 +40,8 @@ These also hold:
 - A blank unit is a representative only if its whole section is blank.
 - If the vectors on one side of a gap cancel out, its similarity is 0 before smoothing.
 - A dip needs a higher gap on both sides, so the first and last gaps have no strength.
-- Of the equal gaps at the bottom of a dip, the first allowed one gets the strength. If only blanks part that gap from one or more headings, the first of those gets it instead, unless the gap has a heading itself.
+- Of the equal gaps at the bottom of a dip, the first allowed one has the dip. If only blanks part that gap from one or more headings, the first of those has it instead, unless the gap has a heading itself.
+- A heading doesn't keep a dip's strength from moving to a neighboring gap.
 - Smoothing weighs nearer gaps more, as 1, 2, 1 by default.
 - Similarities and thresholds are rounded to nine decimal places before they're compared. Two that are equal in theory can still come out a billionth apart, if they're halfway between two billionths.
 - Between divisions of equal strength, the one with fewer breaks wins, then the one with less similarity across its breaks, and then the one with later breaks, compared from the last one back. Between equal representatives, the earliest wins.

@@ -106,11 +106,16 @@ no division meets the limits of level 0: units 0..12 (size 12) can't be divided 
 ## How breaks are chosen
 1. A gap's similarity is the cosine between the sums of the units on each side, averaged with its neighbors'.
 2. Its strength is how far the similarity climbs from it, on the side where it climbs less, before reaching a lower allowed gap or the end. So only the bottom of a dip has any strength, and if that's forbidden, the dip goes to its lowest allowed gap. For this step alone, a gap with no heading counts as forbidden if only blanks lie between it and a later heading.
-3. Each level, coarsest first, takes the breaks with the largest total of strength less threshold, among those that include every heading, meet its sizes and counts and leave the finer levels able to meet theirs. It makes a weak break only for the sake of a heading or the limits.
+3. Smoothing can leave the bottom of a dip one gap off, as it does beside a long sentence. So each dip's strength then moves, once, to the gap on its left or right if that has a strictly lower unsmoothed similarity. If both have, the lower wins, and then the earlier. The first and last gaps don't qualify, nor does one with no allowed break. A gap that gets two dips keeps the stronger.
+4. Each level, coarsest first, takes the breaks with the largest total of strength less threshold, among those that include every heading, meet its sizes and counts and leave the finer levels able to meet theirs. It makes a weak break only for the sake of a heading or the limits.
+
+Two kinds of change are still missed, with `a`, `b` and so on as units that have one term:
+- **An aside that's shorter than the window can be cut badly.** `a a a a a a b b a a a a a a` gives 0..5, 5..9 and 9..14.
+- **Unrelated lines at either end make no dip,** since a dip needs a higher gap on both sides. `p q r s t u a a a a a a` stays whole, unless a heading or a limit parts it.
 
 ### Blank units
 A unit is blank if it has no count above 0, or is a vector with nothing but zeros, as "mm-hm" is once stop words are dropped. The input is scored as if the blanks weren't there:
-- Every gap between two neighboring nonblank units has the similarity that their one gap would have with all blanks removed. If that's the bottom of a dip, the first one with a heading gets the strength, or else the first allowed one.
+- Every gap between two neighboring nonblank units has the similarity that their one gap would have with all blanks removed. If that's the bottom of a dip, the first one with a heading gets the strength, or else the first allowed one. Those gaps also count as one when a strength moves, and it lands among them by the same rule.
 - A gap before the first nonblank unit has the first of those similarities, and a gap after the last has the last. With fewer than two nonblank units, every similarity is 0.
 
 Blanks keep their numbers and their sizes, which count toward the limits. With no size limits and no forbidden breaks, adding blanks never changes which of your other units share a section, or the strength of a break, whatever the counts. That holds with headings too, if each stays with its unit, except that one at 0 stays at 0. A heading with only blanks before it makes them a section.
@@ -162,7 +167,7 @@ When a call returns an outline:
 - The number of coarsest sections, and of each section's children, is within its level's counts, unless there are no units. At a level whose `min_sections` is above 1, every section has a nonblank unit.
 - No other division that keeps those rules has a larger total of strength less threshold, going by the scores in `gaps`, or wins a tie against it. That holds for the coarsest level, and then for the children of each section that was chosen. So a coarse break is never moved just to get stronger breaks inside it.
 - `gaps` has every gap in order, and a forbidden one has no strength. Each section has the strength of the gap that it starts at.
-- Each gap's strength follows from the similarities in `gaps`, by step 2 of "How breaks are chosen".
+- Each gap's strength follows from the similarities in `gaps`, by steps 2 and 3 of "How breaks are chosen". So a dip's strength only ever moves to an allowed neighboring gap that's less alike before smoothing.
 - Each representative is one of its section's own units.
 
 When a call fails:
@@ -180,4 +185,4 @@ The proofs take it on trust which units are blank and how alike units are, so th
 - **Which obstruction is reported if there are several, and the exact `end` of `:levels_conflict`.** The model lists them all, on up to nine units, and checks that counts don't change the choice among the other causes. It also tries every division of those, as a check on what the claims mean.
 - **That headings change no similarity, and only move a dip across blanks.** tests/model.tests compares the gaps of up to nine units with and without them.
 - **The defaults, the wording of failures, and that counts change no gap,** by examples.
-- **That the breaks fall where the subject changes.** test/scale.stet checks that planted topics are found in 100,000 units.
+- **That the breaks fall where the subject changes.** test/scale.stet checks that planted topics are found in 100,000 units, and tests/dips.tests that clean changes are found exactly among sentences of 2 to 20 terms.

@@ -81,17 +81,17 @@ pub fn list_places(
   is_allowed: [Bool],
   is_heading: [Bool],
   curve: [Score],
-  depths: [Score],
+  strengths: [Score],
 ) -> List<Place> {
   require is_blank.size == sizes.size and is_allowed.size == sizes.size - 1
   require is_heading.size == is_allowed.size
-  require curve.size == is_allowed.size and depths.size == is_allowed.size
+  require curve.size == is_allowed.size and strengths.size == is_allowed.size
   proved require sizes.sum() <= Int.max_value()
   claim result.size >= 2 and result[0].unit == 0 and result[result.size - 1].unit == sizes.size
   claim is_ordered(result)
   claim every place in result { is_place(place, sizes, is_blank, is_allowed) }
   claim every place in result { is_last_heading(place.heading, place.unit, is_heading) }
-  claim every at in 1..result.size - 1 { has_scores(result[at], curve, depths) }
+  claim every at in 1..result.size - 1 { has_scores(result[at], curve, strengths) }
   claim every gap in 0..is_allowed.size {
     if is_allowed[gap] {
       any place in result { place.unit == gap + 1 }
@@ -120,7 +120,7 @@ pub fn list_places(
         nonblank,
         heading,
         similarity: curve[gap],
-        strength: depths[gap],
+        strength: strengths[gap],
       })
     }
 
@@ -177,8 +177,8 @@ pub spec fn is_last_heading(heading: Int, unit: Int, is_heading: [Bool]) -> Bool
     }
 }
 
-pub spec fn has_scores(place: Place, curve: [Score], depths: [Score]) -> Bool {
-  curve.get(place.unit - 1) == place.similarity and depths.get(place.unit - 1) == place.strength
+pub spec fn has_scores(place: Place, curve: [Score], strengths: [Score]) -> Bool {
+  curve.get(place.unit - 1) == place.similarity and strengths.get(place.unit - 1) == place.strength
 }
 
 pub spec fn is_far_enough(places: [Place], level: Level, start: Int, end: Int) -> Bool {

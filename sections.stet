@@ -6,6 +6,7 @@ pub module
 
 import ./breaks
 import ./features { Curves, Features }
+import ./moves
 import ./obstructions
 import ./outline
 import ./places
@@ -173,21 +174,22 @@ fn split(features: Features, sizes: [Size], is_blank: [Bool], options: Options) 
   Curves { smoothed: curve, unsmoothed } = features.curves(options.window, options.smoothing)
   may_dip = dip_gaps(is_allowed, is_heading, is_blank)
   depths = valleys.depths(curve, may_dip)
+  strengths = moves.move_dips(depths, unsmoothed, may_dip, is_blank)
   gaps = List.filled_by(curve.size, gap => Gap {
     unit: gap + 1,
     similarity: valleys.to_float(curve[gap]),
     unsmoothed_similarity: valleys.to_float(unsmoothed[gap]),
-    strength: valleys.to_float(depths[gap]),
+    strength: valleys.to_float(strengths[gap]),
   })
 
   prove gaps.map(gap => valleys.billionths(gap.similarity)) == curve
+  prove gaps.map(gap => valleys.billionths(gap.unsmoothed_similarity)) == unsmoothed
+  prove gaps.map(gap => valleys.billionths(gap.strength)) == strengths
+  prove gaps_that_may_dip(gaps, is_blank, options) == may_dip
+  prove are_dip_depths(depths, gaps, is_blank, options)
+    and has_moved_dips(gaps, depths, is_blank, options)
 
-  prove gaps.map(
-    gap => not options.forbidden_breaks.has(gap.unit)
-      and not yields_to_heading(gap.unit, is_blank, options.headings)
-  ) == may_dip
-
-  candidates = places.list_places(sizes, is_blank, is_allowed, is_heading, curve, depths)
+  candidates = places.list_places(sizes, is_blank, is_allowed, is_heading, curve, strengths)
   spec input = input_of(sizes, is_blank, options)
   prove every unit in options.headings {
     if 0 < unit < sizes.size { is_heading[unit - 1] }
@@ -382,15 +384,52 @@ pub spec fn has_gap_strengths(found: Outline, unit_count: Int, options: Options)
     }
 }
 
-// Whether each gap's strength is the depth of its dip, going by the similarities in `gaps`.
+// Whether each gap's strength is the depth of the strongest dip that ends up there, going by the
+// similarities in `gaps`.
 pub spec fn has_dip_depths(gaps: [Gap], is_blank: [Bool], options: Options) -> Bool {
+  any depths: List<valleys.Score> {
+    are_dip_depths(depths, gaps, is_blank, options)
+      and has_moved_dips(gaps, depths, is_blank, options)
+      and stays_near_dips(gaps, depths, is_blank, options)
+  }
+}
+
+spec fn are_dip_depths(depths: [Int], gaps: [Gap], is_blank: [Bool], options: Options) -> Bool {
   valleys.are_depths(
-    gaps.map(gap => valleys.billionths(gap.strength)),
+    depths,
     gaps.map(gap => valleys.billionths(gap.similarity)),
-    gaps.map(
-      gap => not options.forbidden_breaks.has(gap.unit)
-        and not yields_to_heading(gap.unit, is_blank, options.headings)
-    ),
+    gaps_that_may_dip(gaps, is_blank, options),
+  )
+}
+
+spec fn has_moved_dips(gaps: [Gap], depths: [Int], is_blank: [Bool], options: Options) -> Bool {
+  moves.Gaps {
+    unsmoothed: gaps.map(gap => valleys.billionths(gap.unsmoothed_similarity)),
+    may_dip: gaps_that_may_dip(gaps, is_blank, options),
+    is_blank,
+  }.are_moved(gaps.map(gap => valleys.billionths(gap.strength)), depths)
+}
+
+// Whether a strength is only ever at an allowed gap, which is its dip's own, or else a neighbor
+// that's less alike before smoothing.
+spec fn stays_near_dips(gaps: [Gap], depths: [Int], is_blank: [Bool], options: Options) -> Bool {
+  depths.size == gaps.size and every to, gap in gaps {
+    if valleys.billionths(gap.strength) != 0 {
+      not options.forbidden_breaks.has(gap.unit) and any from, dip in gaps {
+        depths[from] == valleys.billionths(gap.strength)
+          and (from == to
+            or (moves.are_neighbors(from, to, is_blank)
+              and valleys.billionths(gap.unsmoothed_similarity)
+                < valleys.billionths(dip.unsmoothed_similarity)))
+      }
+    }
+  }
+}
+
+spec fn gaps_that_may_dip(gaps: [Gap], is_blank: [Bool], options: Options) -> [Bool] {
+  gaps.map(
+    gap => not options.forbidden_breaks.has(gap.unit)
+      and not yields_to_heading(gap.unit, is_blank, options.headings)
   )
 }
 
