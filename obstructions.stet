@@ -17,7 +17,7 @@ import ./rules {
 
 // For `leftover`, `no_break_fits` and `levels_conflict`, the level's sections can cover the units
 // before `start`, and no division of them gets any further. The units in the way then stop at the
-// next heading, if not before. Only the last cause involves counts.
+// next heading, if not before. Only the last two causes involve counts.
 pub type Cause =
   | unbreakable      // One unit, or a run whose breaks are all forbidden, is over the maximum.
   | input_too_small  // The whole input is under the minimum.
@@ -25,6 +25,7 @@ pub type Cause =
   | no_break_fits    // One break comes before the minimum, and the next is past the maximum.
   | levels_conflict  // The level's own limits can be met, but not along with the finer levels'.
   | section_count    // The sizes can be met, but not along with this level's counts and finer ones.
+  | only_blanks      // Each section needs a nonblank unit, and these blanks are cut off from any.
 
 // The units from `start` up to but not including `end` are in the way, and `size` is their total.
 // `level` is the index of the level whose limits they defeat.
@@ -49,6 +50,7 @@ pub Obstruction is Shown {
       :no_break_fits => "have no allowed break between the minimum and the maximum"
       :levels_conflict => "don't start with a section that also suits the finer levels"
       :section_count => "can't be divided to give the number of sections that was asked for"
+      :only_blanks => "are blank, and can't share a section with a nonblank unit"
     }
 
     offer = match (@nearest_below, @nearest_above) {

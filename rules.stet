@@ -172,11 +172,49 @@ pub spec fn with_exactly(levels: [Level], count: Size) -> [Level] {
 
 // Whether an obstruction says something true, as README.md's table of causes has it.
 pub spec fn is_in_the_way(found: Obstruction, input: Input, levels: [Level]) -> Bool {
-  if found.cause is :section_count {
-    defeats_counts(found, input, levels)
-  } else {
-    defeats_sizes(found, input, relaxed(levels, levels.size))
+  match found.cause {
+    :section_count => defeats_counts(found, input, levels)
+      and every level in levels { not input.strands_blanks(level) }
+    :only_blanks => names_stranded_blanks(found, input, levels)
+      and has_division(input, relaxed(levels, levels.size))
+    else => defeats_sizes(found, input, relaxed(levels, levels.size))
   }
+}
+
+// Whether a unit is blank, and no range within the level's maximum holds both it and a nonblank
+// unit without running across a heading.
+pub spec fn Input.is_stranded(self, level: Level, unit: Int) -> Bool {
+  @is_blank.get(unit) == true and every start in 0..unit + 1 {
+    every end in unit + 1..@is_blank.size + 1 { not @holds_nonblank(level, start, end) }
+  }
+}
+
+pub spec fn Input.holds_nonblank(self, level: Level, start: Int, end: Int) -> Bool {
+  0 <= start <= end <= @is_blank.size
+    and @is_blank[start..end].has(false)
+    and not @crosses_heading(start, end)
+    and if level.max_size is some(limit) { @size(start, end) <= limit }
+}
+
+// Whether the level's fewest is above 1 and it has a stranded blank, unless all units are blank.
+pub spec fn Input.strands_blanks(self, level: Level) -> Bool {
+  level.min_sections > 1
+    and @is_blank.has(false)
+    and any unit in 0..@is_blank.size { @is_stranded(level, unit) }
+}
+
+// Whether it names the coarsest level that strands blanks, and its earliest whole run of them.
+pub spec fn names_stranded_blanks(found: Obstruction, input: Input, levels: [Level]) -> Bool {
+  Obstruction { cause, level, start, end, size, nearest_below, nearest_above } = found
+  limits = levels.get(level) else return false
+  cause is :only_blanks
+    and input.strands_blanks(limits)
+    and (every coarser in 0..level { not input.strands_blanks(levels[coarser]) })
+    and start < end <= input.sizes.size
+    and (every unit in 0..end + 1 { input.is_stranded(limits, unit) == (start <= unit < end) })
+    and size == input.size(start, end)
+    and nearest_below is none
+    and nearest_above is none
 }
 
 pub spec fn defeats_counts(found: Obstruction, input: Input, levels: [Level]) -> Bool {
@@ -254,7 +292,7 @@ pub spec fn defeats_sizes(found: Obstruction, input: Input, levels: [Level]) -> 
         and can_divide(0, count, input, levels, level + 1)
         and not input.crosses_heading(start, end)
         and (is_over or input.is_next_heading(start, end))
-      :section_count => false
+      :section_count | :only_blanks => false
     }
 }
 

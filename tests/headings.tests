@@ -141,6 +141,6 @@ test "blanks that a heading cuts off are a section, but can't make up a number" 
   text = "_ _ a a a b b b"
   expect ranges(split([2], text: text)) == [(0, 2), (2, 5), (5, 8)]
   expect ranges(split([2], [Level { max_sections: 2 }], text)) == [(0, 2), (2, 8)]
-  expect split([2], [exactly(3)], text) fails Obstruction { cause: :section_count, level: 0, .. }
+  expect split([2], [exactly(3)], text) fails Obstruction { cause: :only_blanks, level: 0, .. }
   expect split([0], text: text) == split([], text: text)
 }

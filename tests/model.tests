@@ -169,6 +169,24 @@ fn Case.blame_counts(self) -> Obstruction? {
   }
 }
 
+// Tries every range that holds the unit.
+fn Case.is_stranded(self, level: Int, unit: Int) -> Bool {
+  for start in 0..=unit {
+    for end in unit + 1..=@stop(start) {
+      if @units[start..end].any(has_features) and not @is_over(level, start, end) { return false }
+    }
+  }
+
+  not has_features(@units[unit])
+}
+
+fn Case.blame_blanks(self, level: Int) -> Obstruction? {
+  if @options.levels[level].min_sections == 1 or not @units.any(has_features) { return none }
+  is_stranded = List.filled_by(@units.size, unit => @is_stranded(level, unit)) + [false]
+  start = try is_stranded.find(true)
+  @blame(:only_blanks, level, start, start + try is_stranded[start..].find(false))
+}
+
 // Lists everything that's in the way, by level and then by position.
 fn Case.obstructions(self) -> List<Obstruction> {
   (levels, count, edges) = (@relaxed(@options.levels.size), @units.size, @edges())
@@ -181,6 +199,7 @@ fn Case.obstructions(self) -> List<Obstruction> {
     }
 
     if @size(0, count) < limits.min_size { found.push(@blame(:input_too_small, level, 0, count)) }
+    if @blame_blanks(level) is some(obstruction) { found.push(obstruction) }
 
     alone = @reach([limits])
     together = @reach(levels[level..])
@@ -202,7 +221,8 @@ table priority(cause: Cause) -> Int {
   :input_too_small            => 1
   :leftover or :no_break_fits => 2
   :levels_conflict            => 3
-  :section_count              => 4
+  :only_blanks                => 4
+  :section_count              => 5
 }
 
 fn billionths(number: F64) -> Int {
@@ -451,7 +471,7 @@ test "the drawn headings end in every way" {
     endings.increment(draw_headed_case(:counts, edit rng).check())
   }
 
-  expect endings.size == 7 and endings.all((_, count) => count >= 10)
+  expect endings.size == 8 and endings.all((_, count) => count >= 10)
   expect endings["divided"] >= 500
 }
 

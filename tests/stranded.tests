@@ -15,7 +15,7 @@ fn refusal(text: Str, options: Options) -> Obstruction {
 // Returns the level, start, end and size of the blanks that are blamed.
 fn stranded(text: Str, options: Options) -> (Int, Int, Int, Int) {
   found = refusal(text, options)
-  expect found.cause.name == "only_blanks"
+  expect found.cause == :only_blanks
   expect found.nearest_below is none and found.nearest_above is none
   (found.level, found.start, found.end, found.size)
 }
