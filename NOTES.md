@@ -21,6 +21,7 @@ None.
 15. In any outline that I get, no section runs across one of my headings, at any level.
 16. A heading changes no gap's similarity, and makes no dip of its own.
 17. A dip's strength only ever moves to an allowed neighboring gap that's less alike before smoothing.
+18. If I'm told that blanks are in the way, they really are stranded, and there really is no division.
 
 ## Other rules
 The owner has settled these:
@@ -51,4 +52,5 @@ These also hold:
 - A heading at 0 or at the number of units does nothing, even if that number is also forbidden.
 - A fewest above the number of units is valid input, and fails as any other count that can't be met.
 - A number that's offered goes by the rule on blanks for exactly that many. So an input that's all blank can be offered 1, and a level whose fewest is 1 isn't offered a number that takes a blank section.
+- A run of stranded blanks goes on past a heading, and may start or end at a forbidden break.
 - If several things are in the way, one is reported, by the order of README.md's table of causes, except that `:leftover` and `:no_break_fits` rank together. Then the coarsest level and the earliest units come first, but `:levels_conflict` names the finest level that has one. It and `:no_break_fits` end at the first allowed break past the maximum, the next heading or the end of the input, whichever comes first.

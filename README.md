@@ -95,9 +95,14 @@ A call fails with `InvalidInput` for such things as a NaN, vectors of different 
 | `:leftover` | are what's left after the furthest that sections can reach, up to the next heading or the end, and are under the minimum |
 | `:no_break_fits` | follow the furthest that sections can reach, and have no allowed break within the limits |
 | `:levels_conflict` | follow the furthest that sections can reach while also meeting the finer levels' limits |
+| `:only_blanks` | are blank, and can't share a section with a nonblank unit, at a level whose `min_sections` is above 1 |
 | `:section_count` | are the whole input, if the level is the coarsest. Otherwise they're all that follows the furthest that whole coarsest sections can reach, with the coarser levels' counts at the defaults, up to the next heading or the end |
 
-A call that would fail without its counts fails in the same way with them. Any other that has no division gets `:section_count`, and names the finest level that still has none when all coarser levels' counts are put back to the defaults. If that's the coarsest, `nearest_below` is the largest number below your `min_sections` that would work if you asked for exactly that many, and `nearest_above` is the smallest above your `max_sections`. Either may be none, and both are for any other obstruction.
+A call that would fail without its counts fails in the same way with them.
+
+A blank is *stranded* at a level if no range of units within that level's `max_size` holds both it and a nonblank unit without running across a heading. If a call fails only with its counts, and a level whose `min_sections` is above 1 has a stranded blank, it gets `:only_blanks`, unless the whole input is blank. That names the coarsest such level and its earliest whole run of stranded units. So `_ a a a b b b`, where `_` is blank, with a heading at 1 and in exactly 2 sections, blames units 0..1.
+
+Any other call that has no division gets `:section_count`, and names the finest level that still has none when all coarser levels' counts are put back to the defaults. If that's the coarsest, `nearest_below` is the largest number below your `min_sections` that would work if you asked for exactly that many, and `nearest_above` is the smallest above your `max_sections`. Either may be none, and both are for any other obstruction.
 
 ```text
 no division meets the limits of level 0: units 0..12 (size 12) can't be divided to give the number of sections that was asked for; exactly 3 would work
@@ -173,7 +178,7 @@ When a call returns an outline:
 When a call fails:
 - It fails with `InvalidInput` if and only if the input is invalid. The fault that it names is really there, in the unit, level, break or heading that it names.
 - It fails with an `Obstruction` only if no outline could keep the rules, and what the table of causes says of those units is true.
-- `:section_count` is only given if there is a division without the counts, and it names the level that "The result" describes.
+- `:only_blanks` and `:section_count` are only given if there is a division without the counts. Each is given when "The result" says, and names the level that it describes. The units that `:only_blanks` names are that level's earliest whole run of stranded blanks.
 - `nearest_below` and `nearest_above` are the nearest numbers that would work. If the coarsest level's counts are blamed, one is missing only if no number on that side would work.
 
 Every call ends, given enough time and memory, but nothing is proved about how much it needs. It can only panic if a score comes out as NaN or out of range, which no test has seen, if a total over billions of breaks overflows, or if tens of thousands of levels overflow the stack.

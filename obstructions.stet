@@ -14,6 +14,7 @@ import ./rules {
   Input, allows, can_divide, can_reach, defeats_counts, defeats_sizes, has_division, is_in_the_way,
   is_nearest_above, is_nearest_below, relaxed, stops_at, with_exactly,
 }
+import ./stranded { Units }
 
 // For `leftover`, `no_break_fits` and `levels_conflict`, the level's sections can cover the units
 // before `start`, and no division of them gets any further. The units in the way then stop at the
@@ -65,14 +66,21 @@ pub Obstruction is Shown {
 
 // Returns what's in the way of a division. If several things are, it prefers the cause that
 // involves the fewest limits, since that's the clearest to act on.
-pub fn find_obstruction(places: [Place], levels: [Level], input: ProofOnly<Input>) -> Obstruction {
+pub fn find_obstruction(
+  places: [Place],
+  units: Units,
+  levels: [Level],
+  input: ProofOnly<Input>,
+) -> Obstruction {
   require places.size >= 2
   proved require describes(places, input)
+    and units.describes(input)
     and has_valid_counts(levels)
     and not has_division(input, levels)
   claim is_in_the_way(result, input, levels)
 
   blame_sizes(places, counted_from(levels, levels.size), input)
+    else units.blame_blanks(levels, input)
     else blame_counts(places, levels, input)
 }
 

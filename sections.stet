@@ -11,6 +11,7 @@ import ./obstructions
 import ./outline
 import ./places
 import ./rules { Input }
+import ./stranded { Units }
 import ./valleys
 
 pub type Level = places.Level
@@ -208,7 +209,8 @@ fn split(features: Features, sizes: [Size], is_blank: [Bool], options: Options) 
       )
     }
 
-    fail obstructions.find_obstruction(candidates, options.levels, proof_only(input))
+    units = Units { sizes, is_blank, is_heading }
+    fail obstructions.find_obstruction(candidates, units, options.levels, proof_only(input))
   }
 
   Outline { sections, gaps }
