@@ -1,0 +1,103 @@
+// Gives long inputs limits on a fine level that decide what a coarse section can be. Each call has
+// to end in time, and give what it would with the coarse limits written out.
+
+import sections { Level, Obstruction, Options, Outline, TermUnit }
+import tasks
+
+const blank = TermUnit { counts: Map(), size: 1 }
+
+// Each unit has just its subject's term.
+fn subjects(count: Size, length: Size, size: Size = 1) -> List<TermUnit> {
+  List.filled_by(count, unit => TermUnit { counts: Map.of_pairs([("t{unit / length}", 1)]), size })
+}
+
+fn exactly(count: Int, min_size: Size = 0) -> Level {
+  Level { min_sections: count, max_sections: count, min_size }
+}
+
+// Fails if the call takes more than 10 seconds.
+fn split(name: Str, units: [TermUnit], levels: List<Level>) -> Outline {
+  Console.print(name)
+  tasks.isolated(
+    limits: tasks.Limits { cpu: :total(10s) },
+    () => sections.split_terms(units, Options { levels }),
+  )
+}
+
+// Expects the coarsest level's counts to be blamed, and returns the numbers that are offered.
+fn offers(name: Str, units: [TermUnit], levels: List<Level>) -> (Size?, Size?) {
+  _ = split(name, units, levels) catch Obstruction(found) {
+    check(found.cause == :section_count and found.level == 0, "the wrong limit was blamed")
+    return (found.nearest_below, found.nearest_above)
+  }
+
+  panic("counts that can't be met weren't refused")
+}
+
+fn check(holds: Bool, fault: Str) {
+  if not holds { panic("{fault}") }
+}
+
+fn starts(found: Outline, level: Size = 0) -> List<Int> {
+  found.at_level(level).map(section => section.start)
+}
+
+// Expects ten coarsest sections, of which all but the first are evenly spaced.
+fn check_ten_starts(found: Outline, second: Int, step: Int) {
+  check(starts(found) == [0] + List.filled_by(9, at => second + at * step), "the breaks are wrong")
+}
+
+fn try_minimums() {
+  (units, ten) = (subjects(30_000, 25), exactly(10))
+  found = split("three counts over a minimum", units, [ten, ten, exactly(10, 20)])
+  check_ten_starts(found, 12_000, 2000)
+  written = split("written out", units, [exactly(10, 2000), exactly(10, 200), exactly(10, 20)])
+  check(found == written, "the implied minimums changed the outline")
+
+  (long, finer) = (subjects(100_000, 10_000), Level { min_size: 500 })
+  check(
+    split("one count over a minimum", long, [exactly(100), finer])
+      == split("written out", long, [exactly(100, 500), finer]),
+    "the implied minimum changed the outline",
+  )
+
+  check_ten_starts(split("four counts", units, List.filled(4, ten)), 21_000, 1000)
+  check(
+    offers("four counts, refused", units[..3000], List.filled(4, ten)) == (3, none),
+    "the offer is wrong",
+  )
+}
+
+fn at_most(top: Int, max_size: Size) -> List<Level> {
+  [Level { max_sections: top }, Level { max_sections: 50 }, Level { max_sections: 50, max_size }]
+}
+
+fn try_maximums() {
+  units = subjects(30_000, 25, size: 300)
+  check(
+    split("maximums", units, at_most(20, 512)) == split("written out", units, at_most(20, 300)),
+    "the implied maximum changed the outline",
+  )
+
+  check(offers("maximums, refused", units, at_most(10, 512)) == (none, 12), "the offer is wrong")
+}
+
+fn try_blanks() {
+  (units, levels) = (subjects(3000, 25), List.filled(3, exactly(10)))
+  found =
+    split("counts among blanks", units.flat_map(unit => [unit] + List.filled(19, blank)), levels)
+  check_ten_starts(found, 41_981, 2000)
+  plain = split("without the blanks", units, levels)
+  for level in 0..levels.size {
+    check(
+      starts(found, level).map(start => start.ceil_div(20)) == starts(plain, level),
+      "blanks changed the breaks",
+    )
+  }
+}
+
+fn main() {
+  try_minimums()
+  try_maximums()
+  try_blanks()
+}
