@@ -1,4 +1,5 @@
 import random
+import ./breaks { Search }
 
 // A unit of size 0 is blank.
 fn places_of(sizes: [Size]) -> List<Place> {
@@ -75,10 +76,12 @@ test "the answers agree with trying everything, in whatever order they're asked 
   }
 }
 
-// How many places have been swept so far, from all origins and at all levels.
+// How many places have been swept so far, from all origins, at all levels and for all counts.
 fn Nesting.work(self) -> Int {
-  @layers.sum(layer => layer.reaches.sum(reach => reach.explored))
+  @layers.sum(layer => explored(layer.reaches) + layer.counted.sum(rows => explored(rows)))
 }
+
+fn explored(reaches: [Reach]) -> Int { reaches.sum(reach => reach.explored) }
 
 test "a large minimum doesn't have the finer level swept again from every place" {
   places = places_of(List.filled(1000, 1))
@@ -105,4 +108,46 @@ test "if only the finest level has a maximum, each level sweeps a stretch just o
   var nesting = Nesting.new(places_of(sizes), levels)
   for end in 1..=sizes.size { _ = nesting.can_divide(0, 0, end) }
   expect nesting.work() <= levels.size * sizes.size
+}
+
+// The units have sizes of 1 to 3. Some are blank, and some breaks are forbidden.
+fn draw_places(edit rng: random.Rng) -> List<Place> {
+  (blank_chance, forbidden_chance) = (0.8 * rng.float(), 0.3 * rng.float())
+  var places: List<Place> = [Place { unit: 0, offset: 0 }], offset = 0, nonblank = 0
+  for unit in 1..=300 {
+    offset += rng.between(1, 3)
+    if not rng.chance(blank_chance) { nonblank += 1 }
+    if unit % 2 == 0 or not rng.chance(forbidden_chance) {
+      places.push(Place { unit, offset, nonblank })
+    }
+  }
+
+  places
+}
+
+type Limits = minimums | maximums
+
+fn Limits.draw_level(self, edit rng: random.Rng) -> Level {
+  count = rng.between(1, 4)
+  match self {
+    :minimums => Level {
+      min_size: if rng.chance(0.5) { rng.below(12) } else { 0 },
+      min_sections: count,
+      max_sections: if rng.chance(0.7) { count + rng.below(3) } else { none },
+    }
+    :maximums => Level {
+      max_size: if rng.chance(0.5) { rng.between(6, 60) } else { none },
+      max_sections: if rng.chance(0.7) { count + rng.below(8) } else { none },
+    }
+  }
+}
+
+test "with sizes that are limited on one side, only the input's start is swept from" (seed: u32) {
+  var rng = random.new(seed)
+  (places, limits) = (draw_places(edit rng), each(Limits.all))
+  levels = List.filled_by(rng.between(2, 4), _ => limits.draw_level(edit rng))
+  var nesting = Nesting.new(places, levels)
+  search = Search { places, levels, level: 0, first: 0, last: places.size - 1 }
+  _ = search.choose(quota_of(levels[0]), edit nesting)
+  expect nesting.work() <= levels.size * places.size
 }

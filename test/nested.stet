@@ -1,6 +1,7 @@
 // Gives long inputs limits on a fine level that decide what a coarse section can be. Each call has
 // to end in time, and give what it would with the coarse limits written out.
 
+import random
 import sections { Level, Obstruction, Options, Outline, TermUnit }
 import tasks
 
@@ -96,8 +97,47 @@ fn try_blanks() {
   }
 }
 
+// The subjects are short or long, the sizes are uneven, and up to nine units in ten are blank.
+fn draw_units(edit rng: random.Rng) -> List<TermUnit> {
+  blank_chance = if rng.chance(0.5) { 0.9 * rng.float() } else { 0.0 }
+  subjects(30_000, 25 << rng.below(11)).map(unit => TermUnit {
+    counts: if rng.chance(blank_chance) { Map() } else { unit.counts },
+    size: rng.between(5, 25),
+  })
+}
+
+// Only the finest level limits its sizes, on one side or both, to near what the counts leave it.
+fn draw_levels(total_size: Int, edit rng: random.Rng) -> List<Level> {
+  has_minimum = rng.chance(0.7)
+  var share = total_size
+  var levels = List.filled_by(rng.between(2, 3), _ => {
+    count = rng.between(3, 14)
+    share /= count
+    Level { min_sections: if has_minimum { count - rng.below(2) } else { 1 }, max_sections: count }
+  })
+
+  edit finest = levels[levels.size - 1]
+  if has_minimum { finest.min_size = share * rng.below(120) / 100 }
+  if not has_minimum or rng.chance(0.5) {
+    finest.max_size = 2 * finest.min_size + share * rng.between(60, 200) / 100
+  }
+
+  levels
+}
+
+// These only have to end in time. tests/model.tests checks such answers on short inputs.
+fn try_drawn_limits() {
+  var rng = random.new(1)
+  for draw in 0..40 {
+    units = draw_units(edit rng)
+    levels = draw_levels(units.sum(unit => unit.size), edit rng)
+    _ = split("drawn limits {draw}", units, levels) catch Obstruction(_) {}
+  }
+}
+
 fn main() {
   try_minimums()
   try_maximums()
   try_blanks()
+  try_drawn_limits()
 }
