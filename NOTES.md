@@ -30,7 +30,7 @@ The owner has settled these:
 - An input under the minimum size fails, unless it has no units. Then it has no sections.
 - The strongest breaks have the largest total of strength less threshold, coarser levels first. So two good breaks can beat one better break that rules both out.
 - Vectors cancel only if they do so exactly, as floats. So 3, -2 and -1 do, but 0.3, -0.2 and -0.1 leave a trace, which counts like any other sum.
-- The slow nested limits in README.md's table are acceptable.
+- Nested limits may be slow if README.md names them as slow.
 - There's no limit on the number of levels, and it's acceptable that tens of thousands of them can overflow the stack, which panics.
 - No forbidden break, size or count gives way to a heading.
 - A heading takes the strength of a dip that only blanks part it from.

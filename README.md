@@ -133,19 +133,28 @@ On one core, 100,000 units take 0.3 to 0.4 s, as term counts on three levels or 
 
 A thousand headings in 100,000 units take about as long as none, unless they push the number of sections past your `max_sections`. That count then has to be enforced, at the cost given below.
 
-Limits on nested levels can cost far more. At worst, time grows with the number of units times the square of the units that a coarse section may have. It's slow if a finer level's sections are long and their size has little leeway, or if its minimum is thousands of units:
+Nested levels cost about what each would alone if their sizes have only minimums, only maximums, or plenty of room between the two. That holds with counts, uneven sizes, blanks, headings and forbidden breaks, and for refusals.
+
+### Which sizes are slow
+Under a coarser level, these limits can still take minutes on a long input, and counts multiply the cost:
+- **A maximum that's less than twice the minimum.** That includes the sizes that a level's children imply.
+- **A unit that's larger than the maximum less the minimum,** or a run of forbidden breaks that is.
+- **A run of blanks that's about as large as the maximum, or larger,** if `min_sections` is above 1.
+
+At worst, time then grows with the number of units times the square of the units that a coarse section may have.
 
 | Levels, with sizes in units | Units | Time |
 |-|-|-|
-| At least 1,000; 100 or 101 | 100,000 | 6 s |
-| Any size; 100 or 101 | 50,000 | 11 s |
-| Any size; at least 6,700; at least 7 | 100,000 | 3 s |
-| At most 5,237; at most 376; 363 to 543 | 20,000 | 17 s |
+| At least 1,000; 100 or 101 | 100,000 | 5 s |
+| Any size; 100 or 101 | 50,000 | 10 s |
+| At most 5,237; at most 376; 363 to 543 | 20,000 | 3 s |
+| 10 sections; 10 sections; 20 to 100, where one unit in 3,000 has a size of 100 | 100,000 | 25 s |
+| 10 sections; 10 sections; 2 or more of at most 120, with runs of 70 and 140 blanks | 100,000 | 15 s |
 
 ### Which counts are slow
 On one level, a range costs nothing if the threshold already gives a number within it, and a number that can't be met is refused quickly. Otherwise time and memory grow with the number of units times the count that has to be enforced, at about 11 bytes for each. So **thousands of sections of a long input are slow, and take gigabytes.**
 
-Counts on a finer level are slow if each section needs hundreds of children, or if those have a minimum size of hundreds of units. Counts also multiply the cost of the slow limits above.
+A finer level's count takes as long as the same count at the top, so thousands of children in each section are slow too.
 
 | Levels, for 100,000 units, with sizes in units | Time |
 |-|-|
@@ -153,10 +162,11 @@ Counts on a finer level are slow if each section needs hundreds of children, or 
 | Exactly 20 | 0.3 s |
 | Exactly 1,000 | 5 s, and 1.2 GB |
 | Exactly 4,000 | 18 s, and 4.5 GB |
-| Exactly 20; exactly 300 | 4 s |
-| Exactly 20; 2 to 1,000, of size at most 50 | 4 s |
-| Exactly 20; 2 to 6, of size at least 2,000 | 24 s |
-| Exactly 200; 2 to 6, of size at least 500, which is refused | 29 s |
+| Exactly 10; exactly 10; exactly 10, of size at least 50 | 0.2 s |
+| Exactly 20; exactly 300 | 1.5 s |
+| Exactly 20; exactly 2,000 | 6 s |
+| Exactly 20; 2 to 1,000, of size at most 50 | 2 s |
+| Exactly 20; 2 to 6, of size at least 2,000 | 0.2 s |
 
 3,000 sentences in 8 to 12 chapters, each with 2 to 6 parts of 200 to 1,500 words, take under 0.1 s.
 
@@ -185,9 +195,10 @@ Every call ends, given enough time and memory, but nothing is proved about how m
 
 The proofs take it on trust which units are blank and how alike units are, so they'd hold even if those were wrong. These are only tested:
 - **That the right units count as blank.** The claims share `is_blank` with the code, so tests/model.tests checks the results against a separate definition.
-- **That similarities and their smoothing are right, and that a representative is the earliest of the units most like its section.** tests/model.tests compares them with a plain model, on up to nine term counts or vectors, on 60 vectors of mixed magnitudes that often cancel out, and on 60 units with large counts and wide windows. Other tests check that a sum of thousands of vectors keeps its direction, that smoothing makes no dip of its own, and that any finite numbers give scores in range.
+- **That similarities are right, before and after smoothing, and that a representative is the earliest of the units most like its section.** tests/model.tests compares them with a plain model, on up to nine term counts or vectors, on 60 vectors of mixed magnitudes that often cancel out, and on 60 units with large counts and wide windows. Other tests check that a sum of thousands of vectors keeps its direction, that smoothing makes no dip of its own, and that any finite numbers give scores in range.
 - **That adding blanks changes no similarity between other units and, with no size limits or forbidden breaks, no break.** tests/blanks.tests adds runs of them anywhere in up to 24 term counts or vectors, and compares the results exactly, on three levels, with and without counts and headings. test/scale.stet compares the breaks of 100,000 units with and without fillers.
 - **Which obstruction is reported if there are several, and the exact `end` of `:levels_conflict`.** The model lists them all, on up to nine units, and checks that counts don't change the choice among the other causes. It also tries every division of those, as a check on what the claims mean.
 - **That headings change no similarity, and only move a dip across blanks.** tests/model.tests compares the gaps of up to nine units with and without them.
+- **Speed.** test/nested.stet gives fixed and drawn nested limits 10 seconds each, on up to 100,000 units. nesting.tests counts the work under drawn minimums or maximums.
 - **The defaults, the wording of failures, and that counts change no gap,** by examples.
 - **That the breaks fall where the subject changes.** test/scale.stet checks that planted topics are found in 100,000 units, and tests/dips.tests that clean changes are found exactly among sentences of 2 to 20 terms.

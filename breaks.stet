@@ -4,8 +4,7 @@ part proofs/breaks
 
 import ./nesting { Nesting }
 import ./places {
-  Level, Place, finer_divides, is_divisible, is_far_enough, is_near_enough, is_ordered, is_section,
-  is_tightening, is_too_long, is_too_short, quota_widens, reaches, tightened,
+  Level, Place, finer_divides, is_open, is_ordered, is_section, quota_widens, reaches,
 }
 import ./quota { Quota }
 import ./rules { Rank }
@@ -122,8 +121,7 @@ fn Search.sweep(self, quota: Quota, earlier: [Merit?], edit nesting: Nesting) ->
   claim @has_links(quota, result.links, @last) and @has_merits(quota, result.merits, @last)
 
   proof rank_starts_at_zero(self, quota)
-  limits = tightened(@levels, @level, proof_only(@places))
-  threshold = to_score(limits.threshold)
+  threshold = to_score(@levels[@level].threshold)
   var waiting = Deque<Candidate>(), starts = Heap<Candidate>()
   var links: List<Size?> = List.filled(@last - @first + 1, none)
   var merits: List<Merit?> = List.filled(links.size, none)
@@ -132,7 +130,7 @@ fn Search.sweep(self, quota: Quota, earlier: [Merit?], edit nesting: Nesting) ->
 
   for end in @first + 1..@last + 1 {
     invariant @has_links(quota, links, end - 1) and @has_merits(quota, merits, end - 1)
-    invariant @is_queued(quota.less(1), limits, waiting.items(), starts.items(), end - 1, end - 1)
+    invariant @is_queued(quota.less(1), waiting.items(), starts.items(), end - 1, end - 1)
 
     // Past a heading, no earlier start is of any use. Dropping them one by one would take longer.
     if @places[end].heading == @places[end - 1].unit {
@@ -145,13 +143,13 @@ fn Search.sweep(self, quota: Quota, earlier: [Merit?], edit nesting: Nesting) ->
       waiting.push_back(Candidate { place: end - 1, merit })
     }
 
-    admit(edit waiting, edit starts, self, limits, end, proof_only(quota))
+    admit(edit waiting, edit starts, self, nesting, end, proof_only(quota))
 
     proof finer_divides(@places, @levels, @level, quota, @first, end)
 
     // If the finer levels can't get here at all, there's no need to try each start.
     if starts.is_empty() or not nesting.can_reach(@level + 1, @first, end) { continue }
-    if best_start(edit starts, @places, @levels, @level, limits, end, edit nesting) is some(start) {
+    if best_start(edit starts, @places, @levels, @level, end, edit nesting) is some(start) {
       prove @is_right(quota.less(1), start, end) and @is_best_start(quota, start.place, end)
       proof rank_follows_best_start(self, quota, start.place, end)
       links[at] = start.place
@@ -167,28 +165,21 @@ fn admit(
   edit waiting: Deque<Candidate>,
   edit starts: Heap<Candidate>,
   search: Search,
-  limits: Level,
+  nesting: Nesting,
   end: Size,
   quota: ProofOnly<Quota>,
 ) {
   proved require search.is_sound() and search.first < end <= search.last
-  proved require is_tightening(limits, search.places, search.levels, search.level)
-  proved require search.is_queued(
-    quota.less(1),
-    limits,
-    waiting.items(),
-    starts.items(),
-    end,
-    end - 1,
-  )
-  claim search.is_queued(quota.less(1), limits, waiting.items(), starts.items(), end, end)
+  proved require nesting.is_for(search.places, search.levels)
+  proved require search.is_queued(quota.less(1), waiting.items(), starts.items(), end, end - 1)
+  claim search.is_queued(quota.less(1), waiting.items(), starts.items(), end, end)
   claim every start in search.first..end {
     if search.can_end_with(quota, start, end) { has_place(starts.items(), start) }
   }
 
-  while waiting.first() is some(next)
-      and not is_too_short(limits, search.places[next.place], search.places[end]) {
-    invariant search.is_queued(quota.less(1), limits, waiting.items(), starts.items(), end, end)
+  too_near = nesting.starts_for(search.level, end).end
+  while waiting.first() is some(next) and next.place < too_near {
+    invariant search.is_queued(quota.less(1), waiting.items(), starts.items(), end, end)
 
     proof is_better_orders(starts.items() + [next])
     starts.push(next, is_better)
@@ -217,25 +208,22 @@ fn best_start(
   places: [Place],
   levels: [Level],
   level: Size,
-  limits: Level,
   end: Size,
   edit nesting: Nesting,
 ) -> Candidate? {
   proved require level < levels.size and end < places.size and nesting.is_for(places, levels)
-  proved require is_tightening(limits, places, levels, level) and is_heap(starts.items(), is_better)
+  proved require is_heap(starts.items(), is_better)
   proved require every start in starts.items() { start.place < end }
   claim nesting.is_for(places, levels)
   spec offered = (old starts).items()
   claim is_heap(starts.items(), is_better)
   claim every start in starts.items() { offered.has(start) }
   claim every start in offered {
-    if is_near_enough(places, limits, start.place, end) { starts.items().has(start) }
+    if is_open(places, levels, level, start.place, end) { starts.items().has(start) }
   }
 
   claim if result is some(start) {
-    offered.has(start)
-      and is_near_enough(places, limits, start.place, end)
-      and is_divisible(places, levels, level + 1, start.place, end)
+    offered.has(start) and is_section(places, levels, level, start.place, end)
   }
 
   claim every other in offered {
@@ -244,24 +232,25 @@ fn best_start(
     }
   }
 
+  earliest = nesting.starts_for(level, end).first
   var best: Candidate? = none, set_aside = List<Candidate>()
   while starts.peek() is some(start) {
     invariant nesting.is_for(places, levels) and is_heap(starts.items(), is_better)
     invariant every kept in starts.items() { offered.has(kept) }
     invariant every kept in set_aside {
-      offered.has(kept) and not is_divisible(places, levels, level + 1, kept.place, end)
+      offered.has(kept) and not is_section(places, levels, level, kept.place, end)
     }
 
     invariant every other in offered {
-      if is_near_enough(places, limits, other.place, end) {
+      if is_open(places, levels, level, other.place, end) {
         starts.items().has(other) or set_aside.has(other)
       }
     }
 
     proof is_better_orders(starts.items())
     proof heap_root_is_minimum(starts.items(), is_better)
-    if not is_too_long(limits, places[start.place], places[end]) {
-      if nesting.can_divide(level + 1, start.place, end) {
+    if start.place >= earliest {
+      if nesting.can_be_section(level, start.place, end) {
         best = start
         break
       }
@@ -276,7 +265,7 @@ fn best_start(
     invariant is_heap(starts.items(), is_better)
     invariant every kept in starts.items() { offered.has(kept) }
     invariant every other in offered {
-      if is_near_enough(places, limits, other.place, end) {
+      if is_open(places, levels, level, other.place, end) {
         starts.items().has(other) or set_aside[at..].has(other)
       }
     }

@@ -1,16 +1,17 @@
 // Works out which stretches can be divided at a level and at all the finer ones, so that a coarse
 // break is never chosen if it would leave a section that can't be divided further.
 //
-// There's a stretch for every pair of places, and few of them are ever asked about. So the answers
-// are found on demand, by sweeping forward from a stretch's start, and are kept.
+// Bounds on where each section can start usually settle that at once. The stretches that they leave
+// in doubt are tried on demand, by sweeping forward from their start, and the answers are kept.
 
 part proofs/nesting
 
 import ./places {
-  Level, Place, ample_most_is_no_limit, finer_divides, fits, is_divisible, is_ordered, is_section,
-  is_too_long, is_too_short, quota_of, quota_widens, reaches, some_count_reaches, tightened,
+  Level, Place, ample_most_is_no_limit, finer_divides, is_divisible, is_open, is_ordered,
+  is_section, quota_of, quota_widens, reaches, some_count_reaches,
 }
 import ./quota { Count, Quota }
+import ./starts { Starts, Tier, all_starts, division_starts, section_starts }
 
 // The places from `start` up to but not including `end`.
 data Run { start: Size, end: Size }
@@ -21,8 +22,8 @@ data Reach { explored: Size = 0, runs: List<Run> = [] }
 
 data Layer {
   quota: Quota,
-  // For each place, where a section that ends there may start, going by size, blanks and headings.
-  starts: List<Run>,
+  // For each place, where a section that ends there may start.
+  starts: List<Starts>,
   // For each place as an origin, where any number of sections can reach.
   reaches: List<Reach>,
   // The same for each number of sections, from 0 up. It's empty if the quota is free.
@@ -45,10 +46,26 @@ pub fn Nesting.new(places: [Place], levels: [Level]) -> Nesting {
   proved require is_ordered(places)
   claim result.is_for(places, levels)
 
+  // Each layer's starts follow from those of the next finer one.
+  var layers = List<Layer>()
+  for level in reverse 0..levels.size {
+    invariant layers.size == levels.size - level
+    invariant every at, layer in layers { is_layer(layer, places, levels, levels.size - 1 - at) }
+
+    filled = if layers.last() is some(finer) {
+      finer.divisible_starts(proof_only(Tier { places, levels, level: level + 1 }))
+    } else {
+      all_starts(places.size)
+    }
+
+    layers.push(Layer.new(places, levels, level, filled))
+  }
+
+  layers.reverse()
   Nesting {
     places: proof_only(places),
     levels: proof_only(levels),
-    layers: List.filled_by(levels.size, level => Layer.new(places, levels, level)),
+    layers,
     is_heading: List.filled_by(
       max(places.size - 1, 0),
       at => places[at + 1].heading > places[at].heading,
@@ -56,36 +73,58 @@ pub fn Nesting.new(places: [Place], levels: [Level]) -> Nesting {
   }
 }
 
-fn Layer.new(places: [Place], levels: [Level], level: Size) -> Layer {
-  proved require is_ordered(places) and level < levels.size
+fn Layer.new(places: [Place], levels: [Level], level: Size, filled: [Starts]) -> Layer {
+  spec tier = Tier { places, levels, level }
+  proved require is_ordered(places) and level < levels.size and tier.are_filled(filled)
   claim is_layer(result, places, levels, level)
 
   // A most that no division could pass isn't worth counting for.
   var quota = quota_of(levels[level])
   if not quota.is_too_many(places.size - 1) { quota.most = none }
 
-  limits = tightened(levels, level, proof_only(places))
   Layer {
     quota,
-    starts: List.filled_by(places.size, end => starts_for(places, limits, end)),
+    starts: section_starts(places, levels[level], filled, proof_only(tier)),
     reaches: List.filled(places.size, Reach {}),
     counted: List.filled(if quota.is_free() { 0 } else { places.size }, List<Reach>()),
   }
 }
 
-fn starts_for(places: [Place], level: Level, end: Size) -> Run {
-  proved require is_ordered(places) and end < places.size
-  claim are_starts(result, places, level, end)
+// For each place, returns where a stretch that ends there may start, if this layer is to divide it.
+fn Layer.divisible_starts(self, tier: ProofOnly<Tier>) -> List<Starts> {
+  proved require is_layer(self, tier.places, tier.levels, tier.level)
+  claim tier.are_division_starts(result, quota_of(tier.levels[tier.level]))
 
-  is_limited = is_too_long(level, places[0], places[end])
-  Run {
-    start: if is_limited {
-      places[..end].partition_point(place => is_too_long(level, place, places[end]))
-    } else {
-      0
-    },
-    end: places[..end].partition_point(place => not is_too_short(level, place, places[end])),
+  prove every end in 0..tier.places.size {
+    every start in 0..end {
+      tier.reaches(@quota, start, end)
+        == is_divisible(tier.places, tier.levels, tier.level, start, end)
+    }
+  } by {
+    kept_quota_is_as_good(tier.places, tier.levels, tier.level, @quota, start, end)
   }
+
+  division_starts(@starts, @quota, tier)
+}
+
+// Returns where a section of this level that ends at `end` may start.
+pub fn Nesting.starts_for(self, level: Size, end: Size) -> Starts {
+  proved require level < @levels.size and end < @places.size
+  claim every start in 0..result.first { not is_open(@places, @levels, level, start, end) }
+  claim every start in result.end..end { not is_section(@places, @levels, level, start, end) }
+
+  @layers[level].starts[end]
+}
+
+// Says whether the units between two places can be one section, which the finer levels can divide.
+pub fn Nesting.can_be_section(edit self, level: Size, start: Size, end: Size) -> Bool {
+  proved require level < @levels.size and end < @places.size
+  claim result == is_section(@places, @levels, level, start, end)
+  claim @is_for(old @places, old @levels)
+
+  starts = @layers[level].starts[end]
+  starts.first <= start < starts.end
+    and (starts.sure <= start or @can_divide(level + 1, start, end))
 }
 
 // Says whether the units between two places can be divided into sections of this level, each of
@@ -134,24 +173,14 @@ fn Nesting.explore(edit self, level: Size, edit reach: Reach, origin: Size, last
 
   if origin + reach.explored >= last { return }
   if reach.explored == 0 { reach.add(origin) }
-  is_finer_free = level + 1 == @layers.size or @layers[level + 1].quota.is_free()
   for end in origin + reach.explored + 1..last + 1 {
     invariant lists_reach(reach.runs, @places, @levels, level, Quota {}, origin, end)
 
     proof finer_divides(@places, @levels, level, Quota {}, origin, end)
-    prove if level + 1 < @levels.size {
-      is_divisible(@places, @levels, level + 1, origin, end)
-        == reaches(@places, @levels, level + 1, @layers[level + 1].quota, origin, end)
-    } by {
-      kept_quota_is_as_good(@places, @levels, level + 1, @layers[level + 1].quota, origin, end)
-    }
 
     // The search is only needed if the finer levels can get here, and one section can't.
     if not @can_reach(level + 1, origin, end) { continue }
-    starts = @layers[level].starts[end]
-    is_one_section = starts.start <= origin < starts.end
-      and (is_finer_free or @meets_quota(level + 1, origin, end))
-    if is_one_section
+    if @can_be_section(level, origin, end)
         or @has_section_from_heading(level, reach, end)
         or @has_section_to(level, reach, end) {
       reach.add(end)
@@ -174,10 +203,10 @@ fn Nesting.has_section_from_heading(edit self, level: Size, reach: Reach, end: S
   }
 
   starts = @layers[level].starts[end]
-  starts.start < starts.end
-    and @is_heading[starts.start]
-    and reach.has(starts.start)
-    and @can_divide(level + 1, starts.start, end)
+  starts.first < starts.end
+    and @is_heading[starts.first]
+    and reach.has(starts.first)
+    and @can_be_section(level, starts.first, end)
 }
 
 // Tries one section, then two, and so on, until the quota is met or no more sections fit.
@@ -286,13 +315,13 @@ fn Nesting.has_section_to(edit self, level: Size, reach: Reach, end: Size) -> Bo
       }
     }
 
-    if run.end <= starts.start { break }
-    for start in reverse max(run.start, starts.start)..min(run.end, starts.end) {
+    if run.end <= starts.first { break }
+    for start in reverse max(run.start, starts.first)..min(run.end, starts.end) {
       invariant every later in start..run.end {
         not is_section(@places, @levels, level, later, end)
       }
 
-      if @can_divide(level + 1, start, end) { return true }
+      if @can_be_section(level, start, end) { return true }
     }
   }
 
@@ -354,9 +383,8 @@ spec fn is_layer(layer: Layer, places: [Place], levels: [Level], level: Int) -> 
     and (every origin, rows in layer.counted {
       are_rows(rows, places, levels, level, layer.quota, origin)
     })
-    and layer.starts.size == places.size
     and layer.reaches.size == places.size
-    and (every end, starts in layer.starts { has_all_starts(starts, places, levels, level, end) })
+    and Tier { places, levels, level }.are_section_starts(layer.starts)
     and every origin, reach in layer.reaches {
       is_reach(reach, places, levels, level, Quota {}, origin)
     }
@@ -387,28 +415,6 @@ spec fn are_rows(
 // A row is for exactly its number of sections, or if there's no most, for at least that many.
 spec fn row_quota(quota: Quota, count: Count) -> Quota {
   if quota.most is none { Quota { fewest: count } } else { Quota.exactly(count) }
-}
-
-spec fn has_all_starts(
-  starts: Run,
-  places: [Place],
-  levels: [Level],
-  level: Int,
-  end: Int,
-) -> Bool {
-  0 <= level < levels.size and starts.end <= end and every start in 0..end {
-    if starts.start <= start < starts.end {
-      fits(places, levels[level], start, end)
-    } else {
-      not is_section(places, levels, level, start, end)
-    }
-  }
-}
-
-spec fn are_starts(starts: Run, places: [Place], level: Level, end: Int) -> Bool {
-  starts.end <= end and every start in 0..end {
-    fits(places, level, start, end) == (starts.start <= start < starts.end)
-  }
 }
 
 spec fn is_reach(

@@ -110,15 +110,17 @@ test "if only the finest level has a maximum, each level sweeps a stretch just o
   expect nesting.work() <= levels.size * sizes.size
 }
 
-// The units have sizes of 1 to 3. Some are blank, and some breaks are forbidden.
+// The units have sizes of 1 to 3. Some are blank, a few are headings, and some breaks are
+// forbidden.
 fn draw_places(edit rng: random.Rng) -> List<Place> {
   (blank_chance, forbidden_chance) = (0.8 * rng.float(), 0.3 * rng.float())
-  var places: List<Place> = [Place { unit: 0, offset: 0 }], offset = 0, nonblank = 0
+  var places: List<Place> = [Place { unit: 0, offset: 0 }], offset = 0, nonblank = 0, heading = 0
   for unit in 1..=300 {
     offset += rng.between(1, 3)
     if not rng.chance(blank_chance) { nonblank += 1 }
     if unit % 2 == 0 or not rng.chance(forbidden_chance) {
-      places.push(Place { unit, offset, nonblank })
+      places.push(Place { unit, offset, nonblank, heading })
+      if rng.chance(0.005) { heading = unit }
     }
   }
 

@@ -32,35 +32,6 @@ pub fn quota_of(level: Level) -> Quota {
   }
 }
 
-// Returns a level with the maximum size that's in effect, which is no more than a section's
-// children can add up to. It rules out no division, but saves trying stretches that are far too
-// long.
-pub fn tightened(levels: [Level], level: Size, places: ProofOnly<List<Place>>) -> Level {
-  require level < levels.size
-  claim is_tightening(result, places, levels, level)
-  decreases levels.size - level
-
-  own = levels[level]
-  if level + 1 == levels.size { return own }
-  count = quota_of(levels[level + 1]).most else return own
-
-  // allow(deep-input): it goes one step down for each level, however long the input is.
-  finer = tightened(levels, level + 1, places)
-  size = finer.max_size else return own
-  total = Size.of(i128(count) * size) else return own
-  prove every end in 0..places.size {
-    every start in 0..end {
-      if is_section(places, levels, level, start, end) {
-        places[end].offset - places[start].offset <= total
-      }
-    }
-  } by {
-    sizes_add_up(places, levels, level + 1, finer, quota_at(levels, level + 1), start, end)
-  }
-
-  if own.is_too_large(total) { own } else { Level { ..own, max_size: total } }
-}
-
 pub type Offset = Int where it >= 0
 
 // The start of the input, an allowed break or the end of the input.
@@ -242,4 +213,9 @@ pub spec fn is_section(places: [Place], levels: [Level], level: Int, start: Int,
   0 <= level < levels.size
     and fits(places, levels[level], start, end)
     and is_divisible(places, levels, level + 1, start, end)
+}
+
+// Whether some section that starts at `start` ends at `end` or later.
+pub spec fn is_open(places: [Place], levels: [Level], level: Int, start: Int, end: Int) -> Bool {
+  any later in end..places.size { is_section(places, levels, level, start, later) }
 }

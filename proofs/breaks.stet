@@ -291,7 +291,6 @@ spec fn Search.is_right(self, quota: Quota, candidate: Candidate, end: Int) -> B
 spec fn Search.is_queued(
   self,
   quota: Quota,
-  limits: Level,
   waiting: [Candidate],
   starts: [Candidate],
   end: Int,
@@ -304,12 +303,10 @@ spec fn Search.is_queued(
     and (every j in 0..waiting.size {
       every i in 0..j { waiting[i].place < waiting[j].place }
     })
-    and (every start in starts {
-      @is_right(quota, start, end) and is_far_enough(@places, limits, start.place, seen)
-    })
+    and (every start in starts { @is_right(quota, start, end) })
     and every place in @first..end {
       if @reaches(quota, place)
-          and is_near_enough(@places, limits, place, seen)
+          and is_open(@places, @levels, @level, place, seen)
           and @places[end].heading <= @places[place].unit {
         has_place(waiting, place) or has_place(starts, place)
       }

@@ -174,48 +174,3 @@ pub proof fn same_sections_reach_alike(
     same_sections_reach_alike(places, a, b, level + 1, quota_at(a, level + 1), start, last)
   }
 }
-
-// Whether `limits` is this level, except perhaps for a lower maximum that rules out no section.
-pub spec fn is_tightening(limits: Level, places: [Place], levels: [Level], level: Int) -> Bool {
-  0 <= level < levels.size
-    and identical(limits, Level { ..levels[level], max_size: limits.max_size })
-    and (if levels[level].max_size is some(own) { limits.max_size is some(lower) and lower <= own })
-    and every end in 0..places.size {
-      every start in 0..end {
-        if is_section(places, levels, level, start, end) {
-          is_near_enough(places, limits, start, end)
-        }
-      }
-    }
-}
-
-// So many sections of such a size can only cover so much.
-proof fn sizes_add_up(
-  places: [Place],
-  levels: [Level],
-  level: Int,
-  limits: Level,
-  quota: Quota,
-  first: Int,
-  last: Int,
-) {
-  require is_tightening(limits, places, levels, level) and 0 <= first <= last < places.size
-  require reaches(places, levels, level, quota, first, last)
-  require quota.most is not none and limits.max_size is not none
-
-  spec count = quota.most else 0
-  spec size = limits.max_size else 0
-  claim places[last].offset - places[first].offset <= count * size
-
-  decreases last
-
-  prove every start in first..last {
-    if count > 0
-        and reaches(places, levels, level, quota.less(1), first, start)
-        and is_section(places, levels, level, start, last) {
-      places[last].offset - places[first].offset <= count * size
-    }
-  } by {
-    sizes_add_up(places, levels, level, limits, quota.less(1), first, start)
-  }
-}
