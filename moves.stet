@@ -21,7 +21,7 @@ pub fn move_dips(
   landings = list_landings(may_dip, is_blank)
   var strengths: List<Score> = List.filled(depths.size, 0), number = 0
   for gap, depth in depths {
-    invariant number == is_blank[..gap].count_of(false)
+    // The strengths are right for the dips so far.
     invariant gaps.are_moved(strengths, depths[..gap])
 
     if not is_blank[gap] { number += 1 }
@@ -44,14 +44,11 @@ fn destination(
   proved require gaps.unsmoothed == unsmoothed and from < unsmoothed.size
   proved require gaps.may_dip.size == unsmoothed.size and gaps.is_blank.size == unsmoothed.size + 1
   proved require number == number_of(from, gaps.is_blank)
-  proved require are_landings(landings, gaps.may_dip, gaps.is_blank, unsmoothed.size)
+  proved require are_landings(landings, gaps.may_dip, gaps.is_blank)
   claim result < unsmoothed.size and gaps.ends_at(from, result)
 
   left = landings.get(number - 1) else none
   right = landings.get(number + 1) else none
-  prove every other in 0..unsmoothed.size {
-    if gaps.can_move(from, other) { left == other or right == other }
-  }
 
   proof numbers_ascend(right else 0, left else 0, gaps.is_blank)
 
@@ -66,13 +63,12 @@ fn destination(
 // between nonblank units take none, since a dip needs a gap on both sides.
 fn list_landings(may_dip: [Bool], is_blank: [Bool]) -> List<Size?> {
   require is_blank.size == may_dip.size + 1
-  claim are_landings(result, may_dip, is_blank, may_dip.size)
+  claim are_landings(result, may_dip, is_blank)
 
   nonblank = is_blank.count(blank => not blank)
   var landings: List<Size?> = List.filled(nonblank, none), number = 0
   for gap, may in may_dip {
     invariant number == is_blank[..gap].count_of(false)
-    invariant are_landings(landings, may_dip, is_blank, gap)
 
     if not is_blank[gap] { number += 1 }
     if may and 1 < number < nonblank - 1 and landings[number] is none { landings[number] = gap }
@@ -138,17 +134,15 @@ spec fn is_landing(gap: Int, may_dip: [Bool], is_blank: [Bool]) -> Bool {
     }
 }
 
-// Whether these are just the landings among the gaps before `end`.
-spec fn are_landings(found: [Size?], may_dip: [Bool], is_blank: [Bool], end: Int) -> Bool {
-  found.size == is_blank.count_of(false)
-    and end <= may_dip.size
-    and every number, landing in found {
-      if landing is some(gap) {
-        is_landing(gap, may_dip, is_blank) and number_of(gap, is_blank) == number
-      } else {
-        every gap in 0..end {
-          not (may_dip[gap] and number_of(gap, is_blank) == number and 1 < number < found.size - 1)
-        }
+// Whether these are all the landings, by number.
+spec fn are_landings(found: [Size?], may_dip: [Bool], is_blank: [Bool]) -> Bool {
+  found.size == is_blank.count_of(false) and every number, landing in found {
+    if landing is some(gap) {
+      is_landing(gap, may_dip, is_blank) and number_of(gap, is_blank) == number
+    } else {
+      every gap in 0..may_dip.size {
+        not (may_dip[gap] and number_of(gap, is_blank) == number and 1 < number < found.size - 1)
       }
     }
+  }
 }

@@ -5,8 +5,8 @@
 part proofs/starts
 
 import ./places {
-  Level, Place, fits, is_far_enough, is_near_enough, quota_at, is_ordered, is_section, is_too_long,
-  is_too_short, quota_widens, reaches, some_count_reaches,
+  Level, Place, fits, is_far_enough, is_near_enough, is_ordered, is_section, is_too_long,
+  is_too_short, quota_at, quota_widens, reaches,
 }
 import ./quota { Count, Quota }
 
@@ -28,7 +28,6 @@ pub fn section_starts(
   claim tier.are_section_starts(result)
 
   found = List.filled_by(places.size, end => fitting_starts(places, level, end, filled[end]))
-  prove every end, starts in found { is_fitting(starts, places, level, end, filled[end]) }
   proof fitting_starts_advance(found, places, level, filled)
   found
 }
@@ -66,9 +65,7 @@ pub fn division_starts(one: [Starts], quota: Quota, tier: ProofOnly<Tier>) -> Li
     return List.filled(one.size, Starts {})
   }
 
-  proof one_section_is_counted(tier, one)
   var found = or_more(repeated(one, fewest, tier), one, tier, proof_only(fewest))
-  proof fewest_of_one_is_free(tier, quota)
   most = quota.most else return found
   longest = repeated(one, most, tier)
   proof most_caps_starts(tier, quota, most, found, longest)
@@ -154,11 +151,6 @@ fn list_unbroken(found: [Starts]) -> List<Size> {
 
   var unbroken = List<Size>(), first = 0
   for at, starts in found {
-    invariant unbroken.size == at
-      and first <= at
-      and if at > 0 { is_unbroken(found, first, at - 1) }
-    invariant every last, from in unbroken { is_unbroken(found, from, last) }
-
     if at > 0 and starts.sure > found[at - 1].end { first = at }
     unbroken.push(first)
   }

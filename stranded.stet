@@ -43,6 +43,7 @@ fn Units.list_stranded(self, level: Level, input: ProofOnly<Input>) -> List<Bool
   var is_stranded = copy @is_blank
   var span: Int? = none
   for unit, size in @sizes {
+    // No smaller range that ends here holds a nonblank unit.
     invariant is_span_before(span, unit, input)
     invariant every at, found in is_stranded {
       found == (@is_blank[at] and not (at < unit and joins_earlier(at, level, input)))
@@ -56,6 +57,7 @@ fn Units.list_stranded(self, level: Level, input: ProofOnly<Input>) -> List<Bool
 
   span = none
   for unit, size in reverse @sizes {
+    // No smaller range that starts here holds a nonblank unit.
     invariant is_span_after(span, unit, input)
     invariant every at, found in is_stranded {
       found

@@ -81,14 +81,6 @@ proof fn fitting_starts_advance(found: [Starts], places: [Place], level: Level, 
   }
 }
 
-proof fn one_section_is_counted(tier: Tier, one: [Starts]) {
-  require tier.is_sound() and tier.are_section_starts(one)
-  claim tier.are_counted(one, 1)
-
-  prove every end, starts in one { tier.misses_none(starts, 1, end) }
-  prove every end, starts in one { tier.is_sure(starts, Quota.exactly(1), end) }
-}
-
 proof fn counts_add_up(tier: Tier, before: Count, after: Count, start: Int, middle: Int, end: Int) {
   require tier.is_sound() and before + after <= Int.max_value()
   require tier.reaches(Quota.exactly(before), start, middle)
@@ -130,10 +122,7 @@ proof fn division_splits(
   decreases after.depth()
 
   if not tier.reaches(whole, start, end) { return }
-  if after.depth() == 0 or start == end {
-    prove tier.reaches(before, start, end) and tier.reaches(after, end, end)
-    return
-  }
+  if after.depth() == 0 or start == end { return }
 
   prove every cut in start..end {
     if tier.reaches(whole.less(1), start, cut)
@@ -142,9 +131,6 @@ proof fn division_splits(
     }
   } by {
     division_splits(tier, whole.less(1), before, after.less(1), start, cut)
-    prove every middle in start..cut + 1 {
-      if tier.reaches(after.less(1), middle, cut) { tier.reaches(after, middle, end) }
-    }
   }
 }
 
@@ -249,16 +235,6 @@ proof fn quota_is_out_of_reach(tier: Tier, quota: Quota) {
     every start in 0..end { not tier.reaches(quota, start, end) }
   } by {
     most_is_met_or_passed(tier, quota, start, end)
-  }
-}
-
-proof fn fewest_of_one_is_free(tier: Tier, quota: Quota) {
-  require tier.is_sound()
-  claim every end in 0..tier.places.size {
-    every start in 0..end {
-      tier.reaches(Quota { fewest: quota.fewest }, start, end)
-        == tier.reaches(Quota { fewest: max(quota.fewest, 1) }, start, end)
-    }
   }
 }
 

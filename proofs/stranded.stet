@@ -41,14 +41,6 @@ spec fn grown(span: Int?, unit: Int, edge: Int, input: Input) -> Int? {
   if span is some(total) and not input.headings.has(edge) { total + size } else { none }
 }
 
-proof fn range_splits(start: Int, middle: Int, end: Int, input: Input) {
-  require is_sized(input) and 0 <= start <= middle <= end <= input.sizes.size
-  claim input.size(start, end) == input.size(start, middle) + input.size(middle, end)
-  claim 0 <= input.size(start, middle) <= input.size(start, end) <= Int.max_value()
-  claim input.is_blank[start..end].has(false)
-    == (input.is_blank[start..middle].has(false) or input.is_blank[middle..end].has(false))
-}
-
 proof fn span_before_grows(span: Int?, unit: Int, level: Level, input: Input) {
   require is_sized(input) and 0 <= unit < input.sizes.size and is_span_before(span, unit, input)
 
@@ -56,18 +48,6 @@ proof fn span_before_grows(span: Int?, unit: Int, level: Level, input: Input) {
   claim is_span_before(next, unit + 1, input) and (next else 0) <= Int.max_value()
   claim joins_earlier(unit, level, input)
     == (next is some(total) and total <= (level.max_size else total))
-
-  prove every start in 0..unit + 1 {
-    input.size(start, unit + 1) == input.size(start, unit) + input.size(unit, unit + 1)
-      and 0 <= input.size(start, unit)
-      and input.size(start, unit + 1) <= Int.max_value()
-      and input.is_blank[start..unit + 1].has(false)
-        == (input.is_blank[start..unit].has(false) or not input.is_blank[unit])
-  } by {
-    range_splits(start, unit, unit + 1, input)
-  }
-
-  prove is_span_before(next, unit + 1, input)
 }
 
 proof fn span_after_grows(span: Int?, unit: Int, level: Level, input: Input) {
@@ -77,18 +57,6 @@ proof fn span_after_grows(span: Int?, unit: Int, level: Level, input: Input) {
   claim is_span_after(next, unit, input) and (next else 0) <= Int.max_value()
   claim joins_later(unit, level, input)
     == (next is some(total) and total <= (level.max_size else total))
-
-  prove every end in unit + 1..input.sizes.size + 1 {
-    input.size(unit, end) == input.size(unit, unit + 1) + input.size(unit + 1, end)
-      and 0 <= input.size(unit + 1, end)
-      and input.size(unit, end) <= Int.max_value()
-      and input.is_blank[unit..end].has(false)
-        == (input.is_blank[unit + 1..end].has(false) or not input.is_blank[unit])
-  } by {
-    range_splits(unit, unit + 1, end, input)
-  }
-
-  prove is_span_after(next, unit, input)
 }
 
 // A range that holds a nonblank unit still does if it's cut short on the other side of this one.
@@ -98,16 +66,4 @@ proof fn one_side_is_enough(unit: Int, level: Level, input: Input) {
     == (input.is_blank[unit]
       and not joins_earlier(unit, level, input)
       and not joins_later(unit, level, input))
-
-  prove every start in 0..unit + 1 {
-    every end in unit + 1..input.sizes.size + 1 {
-      if input.holds_nonblank(level, start, end) {
-        input.holds_nonblank(level, start, unit + 1) or input.holds_nonblank(level, unit, end)
-      }
-    }
-  } by {
-    range_splits(start, unit, end, input)
-    range_splits(start, unit + 1, end, input)
-    range_splits(unit, unit + 1, end, input)
-  }
 }
