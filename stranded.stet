@@ -27,10 +27,19 @@ pub fn Units.blame_blanks(self, levels: [Level], input: ProofOnly<Input>) -> Obs
     is_stranded = @list_stranded(limits, input)
     start = is_stranded.find(true) else continue
     end = start + (is_stranded[start..].find(false) else is_stranded.size - start)
-    return Obstruction { cause: :only_blanks, level, start, end, size: @sizes[start..end].sum() }
+    return Obstruction { cause: :only_blanks, level, start, end, size: size_of(@sizes, start, end) }
   }
 
   none
+}
+
+// Where it's called, proving that this sum can't overflow would take a minute.
+fn size_of(sizes: [Size], start: Size, end: Size) -> Int {
+  proved require start <= end <= sizes.size and sizes.sum() <= Int.max_value()
+  claim result == sizes[start..end].sum()
+  claim never panics
+
+  sizes[start..end].sum()
 }
 
 // Looks back from each unit, and then ahead. `span` is the size of the units from the nearest
