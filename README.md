@@ -114,7 +114,7 @@ no division meets the limits of level 0: units 0..12 (size 12) can't be divided 
 3. Smoothing can leave the bottom of a dip one gap off, as it does beside a long sentence. So each dip's strength then moves, once, to the gap on its left or right if that has a strictly lower unsmoothed similarity. If both have, the lower wins, and then the earlier. The first and last gaps don't qualify, nor does one with no allowed break. A gap that gets two dips keeps the stronger.
 4. Each level, coarsest first, takes the breaks with the largest total of strength less threshold, among those that include every heading, meet its sizes and counts and leave the finer levels able to meet theirs. It makes a weak break only for the sake of a heading or the limits.
 
-Two kinds of change are still missed, with `a`, `b` and so on as units that have one term:
+This has two limits. A letter is a unit with that one term.
 - **An aside that's shorter than the window can be cut badly.** `a a a a a a b b a a a a a a` gives 0..5, 5..9 and 9..14.
 - **Unrelated lines at either end make no dip,** since a dip needs a higher gap on both sides. `p q r s t u a a a a a a` stays whole, unless a heading or a limit parts it.
 
@@ -133,7 +133,7 @@ On one core, 100,000 units take 0.3 to 0.4 s, as term counts on three levels or 
 
 A thousand headings in 100,000 units take about as long as none, unless they push the number of sections past your `max_sections`. That count then has to be enforced, at the cost given below.
 
-Nested levels cost about what each would alone if their sizes have only minimums, only maximums, or plenty of room between the two. That holds with counts, uneven sizes, blanks, headings and forbidden breaks, and for refusals.
+Nested levels cost about what each would alone if their sizes have only minimums, only maximums, or plenty of room between the two. Apart from the cases below, that holds with counts, uneven sizes, blanks, headings and forbidden breaks, and for refusals.
 
 ### Which sizes are slow
 Under a coarser level, these limits can still take minutes on a long input, and counts multiply the cost:
