@@ -1,7 +1,7 @@
 import ./nesting { Nesting }
 
 // Lists the places among units of size 1, whose gaps have these strengths.
-fn places_of(strengths: List<F64>) -> List<Place> {
+fn places_with_strengths(strengths: List<F64>) -> List<Place> {
   var places: List<Place> = [Place { unit: 0, offset: 0 }]
   for strength in strengths + [0.0] {
     places.push(Place { unit: places.size, offset: places.size, strength: to_score(strength) })
@@ -11,7 +11,7 @@ fn places_of(strengths: List<F64>) -> List<Place> {
 }
 
 fn divide(strengths: List<F64>, level: Level, finer: List<Level> = []) -> List<Size>? {
-  choose_coarsest(places_of(strengths), [level] + finer)
+  choose_coarsest(places_with_strengths(strengths), [level] + finer)
 }
 
 fn choose_coarsest(places: [Place], levels: [Level], quota: Quota = Quota {}) -> List<Size>? {
@@ -62,7 +62,7 @@ test "a strong break is given up if the finer level couldn't divide its sections
 }
 
 test "a heading is always a break, and rules out a stronger one that's too close" {
-  var places = places_of([0.0, 0.0, 0.9, 0.0, 0.5, 0.0])
+  var places = places_with_strengths([0.0, 0.0, 0.9, 0.0, 0.5, 0.0])
   for edit place in places[3..] { place.heading = 2 }
   expect choose_coarsest(places, [Level {}]) == [0, 2, 3, 5, 7]
   expect choose_coarsest(places, [Level { min_size: 2 }]) == [0, 2, 5, 7]
@@ -72,7 +72,10 @@ test "a heading is always a break, and rules out a stronger one that's too close
 }
 
 fn divide_into(fewest: Size, most: Size?) -> List<Size>? {
-  choose_coarsest(places_of([0.5, 0.05, 0.0, 0.7, 0.0]), [Level {}], Quota { fewest, most })
+  choose_coarsest(places_with_strengths([0.5, 0.05, 0.0, 0.7, 0.0]), [Level {}], Quota {
+    fewest,
+    most,
+  })
 }
 
 test divide_into {
@@ -86,7 +89,7 @@ test divide_into {
 }
 
 test "the best two breaks needn't include the best one" {
-  places = places_of([0.0, 0.3, 0.9, 0.3, 0.0])
+  places = places_with_strengths([0.0, 0.3, 0.9, 0.3, 0.0])
   expect choose_coarsest(places, [Level { min_size: 2 }], Quota.exactly(2)) == [0, 3, 6]
   expect choose_coarsest(places, [Level { min_size: 2 }], Quota.exactly(3)) == [0, 2, 4, 6]
 }
@@ -97,7 +100,7 @@ test "a huge limit takes no row for each section" {
 }
 
 fn count_sections(goal: Goal, fewest: Size, most: Size?) -> Int? {
-  places = places_of([0.0, 0.0, 0.9, 0.0, 0.0, 0.9, 0.0, 0.0, 0.0])
+  places = places_with_strengths([0.0, 0.0, 0.9, 0.0, 0.0, 0.9, 0.0, 0.0, 0.0])
   levels: List<Level> = [Level { min_size: 2, max_size: 5 }]
   var nesting = Nesting.new(places, levels)
   search = Search { places, levels, level: 0, first: 0, last: 10, goal }

@@ -2,7 +2,7 @@ import random
 import ./breaks { Search }
 
 // A unit of size 0 is blank.
-fn places_of(sizes: [Size]) -> List<Place> {
+fn places_with_sizes(sizes: [Size]) -> List<Place> {
   List.filled_by(sizes.size + 1, unit => Place {
     unit,
     offset: sizes[..unit].sum(),
@@ -11,7 +11,7 @@ fn places_of(sizes: [Size]) -> List<Place> {
 }
 
 test "each level may be possible alone, and not inside the other" {
-  places = places_of(List.filled(12, 1))
+  places = places_with_sizes(List.filled(12, 1))
   fours = Level { min_size: 4, max_size: 4 }
   threes = Level { min_size: 3, max_size: 3 }
   var nesting = Nesting.new(places, [fours, threes])
@@ -24,7 +24,7 @@ test "each level may be possible alone, and not inside the other" {
 }
 
 test "a stretch is only divided in ways that break at its heading" {
-  var places = places_of(List.filled(12, 1))
+  var places = places_with_sizes(List.filled(12, 1))
   for edit place in places[5..] { place.heading = 4 }
   var nesting = Nesting.new(places, [Level {}, Level { min_size: 3, max_size: 3 }])
   expect nesting.can_divide(0, 1, 10) and nesting.can_divide(0, 4, 7)
@@ -66,7 +66,7 @@ test "the answers agree with trying everything, in whatever order they're asked 
     }
   }
 
-  var nesting = Nesting.new(places_of(sizes), levels)
+  var nesting = Nesting.new(places_with_sizes(sizes), levels)
   for _ in 0..30 {
     level = rng.below(levels.size)
     origin = rng.below(sizes.size)
@@ -84,14 +84,14 @@ fn Nesting.work(self) -> Int {
 fn explored(reaches: [Reach]) -> Int { reaches.sum(reach => reach.explored) }
 
 test "a large minimum doesn't have the finer level swept again from every place" {
-  places = places_of(List.filled(1000, 1))
+  places = places_with_sizes(List.filled(1000, 1))
   var nesting = Nesting.new(places, [Level { min_size: 300 }, Level { min_size: 5, max_size: 50 }])
   expect nesting.can_divide(0, 0, 1000)
   expect nesting.work() <= 2000
 }
 
 test "past a heading, the finer level is only swept again from the heading" {
-  var places = places_of(List.filled(1000, 1))
+  var places = places_with_sizes(List.filled(1000, 1))
   for edit place in places[401..] { place.heading = 400 }
   var nesting = Nesting.new(places, [Level { min_size: 300 }, Level { min_size: 5, max_size: 50 }])
   expect nesting.can_divide(0, 0, 1000)
@@ -105,7 +105,7 @@ test "if only the finest level has a maximum, each level sweeps a stretch just o
   min_size = rng.below(6)
   levels = coarser + [Level { min_size, max_size: min_size + rng.below(6) }]
 
-  var nesting = Nesting.new(places_of(sizes), levels)
+  var nesting = Nesting.new(places_with_sizes(sizes), levels)
   for end in 1..=sizes.size { _ = nesting.can_divide(0, 0, end) }
   expect nesting.work() <= levels.size * sizes.size
 }

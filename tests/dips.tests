@@ -1,20 +1,12 @@
 // A dip's strength moves to a neighboring gap that's less alike before smoothing.
 
 import random
-import sections { Gap, Options, Outline }
-import ./letters { Form, ranges }
+import sections { Gap }
+import ./helpers { ranges, strengths }
+import ./letters { split }
 
 const long_sentence = "a a a a a a3 b b b b b b"
 const with_blanks = "a a a a a a3 _ _ b _ b b b b b"
-
-fn split(text: Str, options: Options = Options {}) -> Outline {
-  each(Form.all).split(text, options)
-}
-
-// Lists the gaps that have any strength.
-fn strengths(found: Outline) -> List<(Int, F64)> {
-  found.gaps.filter(gap => gap.strength > 0.0).map(gap => (gap.unit, gap.strength))
-}
 
 test "a long sentence doesn't move the break" {
   found = split(long_sentence)
@@ -24,12 +16,12 @@ test "a long sentence doesn't move the break" {
     Gap { unit: 7, similarity: 0.259942862, unsmoothed_similarity: 0.242535625, strength: 0.0 },
   ]
 
-  expect split(long_sentence, Options { headings: [6] }) == found
+  expect split(long_sentence, headings: [6]) == found
   expect ranges(split("a a a a a a b3 b b b b b")) == [(0, 6), (6, 12)]
 }
 
 test "strength doesn't move to a forbidden break" {
-  found = split(long_sentence, Options { forbidden_breaks: [6] })
+  found = split(long_sentence, forbidden_breaks: [6])
   expect ranges(found) == [(0, 7), (7, 12)] and strengths(found) == [(7, 0.740057138)]
 }
 
@@ -37,13 +29,12 @@ test "among blanks, strength lands on the first heading, or else the first allow
   plain = split(with_blanks)
   expect ranges(plain) == [(0, 6), (6, 15)] and strengths(plain) == [(6, 0.740057138)]
 
-  headed = split(with_blanks, Options { headings: [8] })
+  headed = split(with_blanks, headings: [8])
   expect ranges(headed) == [(0, 8), (8, 15)] and strengths(headed) == [(8, 0.740057138)]
 
-  expect strengths(split(with_blanks, Options { headings: [8, 7] })) == [(7, 0.740057138)]
-  expect strengths(split(with_blanks, Options { forbidden_breaks: [6] })) == [(7, 0.740057138)]
-  expect strengths(split(with_blanks, Options { forbidden_breaks: [6, 7, 8] }))
-    == [(9, 0.740057138)]
+  expect strengths(split(with_blanks, headings: [8, 7])) == [(7, 0.740057138)]
+  expect strengths(split(with_blanks, forbidden_breaks: [6])) == [(7, 0.740057138)]
+  expect strengths(split(with_blanks, forbidden_breaks: [6, 7, 8])) == [(9, 0.740057138)]
 }
 
 test "of two equal neighbors, the earlier gets the strength" {
@@ -56,7 +47,7 @@ test "strength stays if no neighbor is strictly lower" {
 }
 
 test "a heading doesn't keep the strength from moving on" {
-  found = split(long_sentence, Options { headings: [7] })
+  found = split(long_sentence, headings: [7])
   expect ranges(found) == [(0, 6), (6, 7), (7, 12)] and strengths(found) == [(6, 0.740057138)]
 }
 

@@ -4,6 +4,7 @@ import sections {
   Gap, InvalidInput, Level, Obstruction, Options, Section, TermUnit, VectorUnit, split_terms,
   split_vectors,
 }
+import ./helpers { starts }
 
 // Each word is a unit, its letters are its terms, and its length is its size.
 fn words(text: Str) -> List<TermUnit> {
@@ -14,13 +15,11 @@ fn words(text: Str) -> List<TermUnit> {
   })
 }
 
-fn starts(found: [Section]) -> List<Int> { found.map(section => section.start) }
-
 const sharp = Options { window: 1, smoothing: 0 }
 
 test "the defaults find where the subject changes" {
   units = words("ab abc bc ac ab xy yz xyz xz xy yz pq qr pr pqr pq")
-  expect starts(split_terms(units).sections) == [0, 5, 11]
+  expect starts(split_terms(units)) == [0, 5, 11]
 }
 
 test "the defaults are those in README.md" {
@@ -39,7 +38,7 @@ test "a section has its range, size, representative and strength" {
 test "vectors that point opposite ways make the strongest break" {
   units = [1.0, 2.0, -1.0, -3.0].map(x => VectorUnit { vector: [x], size: 1 })
   found = split_vectors(units, sharp)
-  expect starts(found.sections) == [0, 2]
+  expect starts(found) == [0, 2]
   expect found.gaps == [
     Gap { unit: 1, similarity: 1.0, unsmoothed_similarity: 1.0, strength: 0.0 },
     Gap { unit: 2, similarity: -1.0, unsmoothed_similarity: -1.0, strength: 2.0 },
@@ -50,28 +49,28 @@ test "vectors that point opposite ways make the strongest break" {
 test "finer sections nest inside coarser ones" {
   levels: List<Level> = [Level { threshold: 0.7 }, Level { threshold: 0.2 }]
   found = split_terms(words("ab ab ac ac xy xy"), Options { ..sharp, levels })
-  expect found.sections.map(section => starts(section.children)) == [[0, 2], [4]]
-  expect starts(found.at_level(0)) == [0, 4]
-  expect starts(found.at_level(1)) == [0, 2, 4]
+  expect found.sections.map(section => section.children.map(child => child.start)) == [[0, 2], [4]]
+  expect starts(found) == [0, 4]
+  expect starts(found, 1) == [0, 2, 4]
   expect found.at_level(each(2, 1 << 56)).is_empty()
 }
 
 test "a forbidden break moves to the next best gap of its dip" {
   units = words("a a a a ab b b b b")
-  expect starts(split_terms(units).sections) == [0, 4]
-  expect starts(split_terms(units, Options { forbidden_breaks: [9, 4, 0, 4] }).sections) == [0, 5]
+  expect starts(split_terms(units)) == [0, 4]
+  expect starts(split_terms(units, Options { forbidden_breaks: [9, 4, 0, 4] })) == [0, 5]
 }
 
 test "one subject stays in one section, even with fillers and no threshold" {
   var units = words("abc abc abc abc abc abc abc abc abc abc abc abc")
   for filler in 4..8 { units[filler].counts = Map() }
-  expect starts(split_terms(units, Options { levels: [Level { threshold: 0.0 }] }).sections) == [0]
+  expect starts(split_terms(units, Options { levels: [Level { threshold: 0.0 }] })) == [0]
 }
 
 test "no units have no sections, and one unit has one" {
   expect split_terms([], Options { levels: [Level { min_size: 5 }] }).sections.is_empty()
   expect split_vectors([]).sections.is_empty()
-  expect starts(split_vectors([VectorUnit { vector: [], size: 0 }]).sections) == [0]
+  expect starts(split_vectors([VectorUnit { vector: [], size: 0 }])) == [0]
 }
 
 test "limits that can't be met fail with the obstruction" {
@@ -191,5 +190,5 @@ test "equally similar neighbors stay together, even halfway between two billiont
   pair: List<List<F64>> = [[1.0, 0.0], [x, (1.0 - x * x).sqrt()]]
   units = List.filled_by(9, unit => VectorUnit { vector: pair[unit % 2], size: 1 })
   options = Options { window: 1, levels: [Level { threshold: 0.0 }] }
-  expect starts(split_vectors(units, options).sections) == [0]
+  expect starts(split_vectors(units, options)) == [0]
 }

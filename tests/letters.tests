@@ -1,14 +1,45 @@
 // Short inputs for other tests, written as letters.
 
-import sections { Options, Outline, TermUnit, VectorUnit, split_terms, split_vectors }
+import sections {
+  Cause, Level, Obstruction, Options, Outline, TermUnit, VectorUnit, split_terms, split_vectors,
+}
+
+pub const three_subjects = "a a a b b b b b c c c c"
 
 pub type Form = terms | vectors
 
-// Splits units of size 1. A letter has that one term, `a3` has it three times, and `_` is blank.
-pub fn Form.split(self, text: Str, options: Options = Options {}) -> Outline {
-  match self {
+// A letter has that one term, `a3` has it three times, and `_` is blank. Every size is 1. The test
+// is run with term counts, and again with vectors.
+pub fn split(
+  text: Str,
+  levels: List<Level> = [Level {}],
+  headings: List<Int> = [],
+  forbidden_breaks: List<Int> = [],
+) -> Outline {
+  options = Options { levels, headings, forbidden_breaks }
+  match each(Form.all) {
     :terms => split_terms(text.words().map(term_unit), options)
     :vectors => split_vectors(text.words().map(vector_unit), options)
+  }
+}
+
+// The obstruction that blames these units, if each has a size of 1.
+pub fn blamed(
+  cause: Cause,
+  level: Size,
+  start: Size,
+  end: Size,
+  below: Size? = none,
+  above: Size? = none,
+) -> Obstruction {
+  Obstruction {
+    cause,
+    level,
+    start,
+    end,
+    size: end - start,
+    nearest_below: below,
+    nearest_above: above,
   }
 }
 
@@ -24,8 +55,4 @@ fn vector_unit(word: Str) -> VectorUnit {
   var vector = List.filled(26, 0.0)
   if word != "_" { vector[word[0] - 'a'] = F64(times(word)) }
   VectorUnit { vector, size: 1 }
-}
-
-pub fn ranges(found: Outline, level: Size = 0) -> List<(Int, Int)> {
-  found.at_level(level).map(section => (section.start, section.end))
 }
