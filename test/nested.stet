@@ -4,6 +4,7 @@
 import random
 import sections { Level, Obstruction, Options, Outline, TermUnit }
 import tasks
+import /tests/helpers { check, exactly, refusal, starts }
 
 const blank = TermUnit { counts: Map(), size: 1 }
 
@@ -12,35 +13,21 @@ fn subjects(count: Size, length: Size, size: Size = 1) -> List<TermUnit> {
   List.filled_by(count, unit => TermUnit { counts: Map.of_pairs([("t{unit / length}", 1)]), size })
 }
 
-fn exactly(count: Int, min_size: Size = 0) -> Level {
-  Level { min_sections: count, max_sections: count, min_size }
-}
-
-// Fails if the call takes more than 10 seconds.
-fn split(name: Str, units: [TermUnit], levels: List<Level>) -> Outline {
+// Panics if the call takes more than 10 seconds.
+fn split_in_time(name: Str, units: [TermUnit], levels: List<Level>) -> Outline {
   Console.print(name)
   tasks.isolated(
     limits: tasks.Limits { cpu: :total(10s) },
     () => sections.split_terms(units, Options { levels }),
-  )
-}
-
-// Expects the coarsest level's counts to be blamed, and returns the numbers that are offered.
-fn offers(name: Str, units: [TermUnit], levels: List<Level>) -> (Size?, Size?) {
-  _ = split(name, units, levels) catch Obstruction(found) {
-    check(found.cause == :section_count and found.level == 0, "the wrong limit was blamed")
-    return (found.nearest_below, found.nearest_above)
+  ) catch tasks.StopReport(report) {
+    panic("{report}")
   }
-
-  panic("counts that can't be met weren't refused")
 }
 
-fn check(holds: Bool, fault: Str) {
-  if not holds { panic("{fault}") }
-}
-
-fn starts(found: Outline, level: Size = 0) -> List<Int> {
-  found.at_level(level).map(section => section.start)
+// Expects the coarsest level's counts to be blamed, with these numbers on offer.
+fn check_offers(found: Obstruction, below: Size?, above: Size?) {
+  check(found.cause == :section_count and found.level == 0, "the wrong limit was blamed")
+  check(found.nearest_below == below and found.nearest_above == above, "the offer is wrong")
 }
 
 // Expects ten coarsest sections, of which all but the first are evenly spaced.
@@ -50,22 +37,24 @@ fn check_ten_starts(found: Outline, second: Int, step: Int) {
 
 fn try_minimums() {
   (units, ten) = (subjects(30_000, 25), exactly(10))
-  found = split("three counts over a minimum", units, [ten, ten, exactly(10, 20)])
+  found = split_in_time("three counts over a minimum", units, [ten, ten, exactly(10, 20)])
   check_ten_starts(found, 12_000, 2000)
-  written = split("written out", units, [exactly(10, 2000), exactly(10, 200), exactly(10, 20)])
+  written =
+    split_in_time("written out", units, [exactly(10, 2000), exactly(10, 200), exactly(10, 20)])
   check(found == written, "the implied minimums changed the outline")
 
   (long, finer) = (subjects(100_000, 10_000), Level { min_size: 500 })
   check(
-    split("one count over a minimum", long, [exactly(100), finer])
-      == split("written out", long, [exactly(100, 500), finer]),
+    split_in_time("one count over a minimum", long, [exactly(100), finer])
+      == split_in_time("written out", long, [exactly(100, 500), finer]),
     "the implied minimum changed the outline",
   )
 
-  check_ten_starts(split("four counts", units, List.filled(4, ten)), 21_000, 1000)
-  check(
-    offers("four counts, refused", units[..3000], List.filled(4, ten)) == (3, none),
-    "the offer is wrong",
+  check_ten_starts(split_in_time("four counts", units, List.filled(4, ten)), 21_000, 1000)
+  check_offers(
+    refusal(() => split_in_time("four counts, refused", units[..3000], List.filled(4, ten))),
+    3,
+    none,
   )
 }
 
@@ -76,19 +65,23 @@ fn at_most(top: Int, max_size: Size) -> List<Level> {
 fn try_maximums() {
   units = subjects(30_000, 25, size: 300)
   check(
-    split("maximums", units, at_most(20, 512)) == split("written out", units, at_most(20, 300)),
+    split_in_time("maximums", units, at_most(20, 512))
+      == split_in_time("written out", units, at_most(20, 300)),
     "the implied maximum changed the outline",
   )
 
-  check(offers("maximums, refused", units, at_most(10, 512)) == (none, 12), "the offer is wrong")
+  check_offers(refusal(() => split_in_time("maximums, refused", units, at_most(10, 512))), none, 12)
 }
 
 fn try_blanks() {
   (units, levels) = (subjects(3000, 25), List.filled(3, exactly(10)))
-  found =
-    split("counts among blanks", units.flat_map(unit => [unit] + List.filled(19, blank)), levels)
+  found = split_in_time(
+    "counts among blanks",
+    units.flat_map(unit => [unit] + List.filled(19, blank)),
+    levels,
+  )
   check_ten_starts(found, 41_981, 2000)
-  plain = split("without the blanks", units, levels)
+  plain = split_in_time("without the blanks", units, levels)
   for level in 0..levels.size {
     check(
       starts(found, level).map(start => start.ceil_div(20)) == starts(plain, level),
@@ -131,7 +124,7 @@ fn try_drawn_limits() {
   for draw in 0..40 {
     units = draw_units(edit rng)
     levels = draw_levels(units.sum(unit => unit.size), edit rng)
-    _ = split("drawn limits {draw}", units, levels) catch Obstruction(_) {}
+    _ = split_in_time("drawn limits {draw}", units, levels) catch Obstruction(_) {}
   }
 }
 

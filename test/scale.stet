@@ -2,7 +2,8 @@
 // argument, if there is one, is the number of units.
 
 import random
-import sections { Level, Options, Outline, TermUnit, VectorUnit }
+import sections { InvalidInput, Level, Obstruction, Options, Outline, TermUnit, VectorUnit }
+import /tests/helpers { check, exactly, refusal, starts }
 
 const topic_length = 25
 
@@ -25,12 +26,14 @@ fn vector_units(count: Size, edit rng: random.Rng) -> List<VectorUnit> {
   })
 }
 
-fn timed(
-  name: Str,
-  split: fn() -> Outline fails sections.Obstruction | sections.InvalidInput,
-) -> Outline {
+// Prints how a call ended, and how long it took.
+fn timed(name: Str, call: fn() -> Outline fails InvalidInput | Obstruction) -> Outline {
   start = Clock.monotonic()
-  outline = split()
+  outline = call() catch Obstruction(found) {
+    Console.print("{name}: {found.cause.name} in {Clock.monotonic() - start}")
+    fail found
+  }
+
   Console.print("{name}: {outline.sections.size} sections in {Clock.monotonic() - start}")
   outline
 }
@@ -45,7 +48,7 @@ fn check_topics(outline: Outline, level: Size, count: Size) {
 }
 
 // Puts a filler before each unit and a long run of them at the end, and expects the same breaks.
-fn check_fillers(units: [TermUnit]) {
+fn try_fillers(units: [TermUnit]) {
   filler = TermUnit { counts: Map(), size: 1 }
   padded = units.flat_map(unit => [filler, unit]) + List.filled(units.size, filler)
   found = timed("terms, with twice as many fillers", () => sections.split_terms(padded)).sections
@@ -55,8 +58,6 @@ fn check_fillers(units: [TermUnit]) {
     panic("fillers changed the breaks")
   }
 }
-
-fn exactly(count: Int) -> Level { Level { min_sections: count, max_sections: count } }
 
 // Expects the counts to be met at the top, and inside each of those sections.
 fn check_counts(name: Str, units: [TermUnit], levels: List<Level>) {
@@ -74,30 +75,39 @@ fn check_count(count: Size, level: Level) {
 }
 
 // Expects this level's counts to be blamed.
-fn check_refusal(units: [TermUnit], levels: List<Level>, level: Size) {
-  start = Clock.monotonic()
-  _ = sections.split_terms(units, Options { levels }) catch sections.Obstruction(found) {
-    Console.print("{found}, in {Clock.monotonic() - start}")
-    if found.cause != :section_count or found.level != level { panic("the wrong limit was blamed") }
-    return
-  }
-
-  panic("counts that can't be met weren't refused")
+fn check_counts_fail(name: Str, units: [TermUnit], levels: List<Level>, level: Size) {
+  found = refusal(() => timed(name, () => sections.split_terms(units, Options { levels })))
+  check(found.cause == :section_count and found.level == level, "the wrong limit was blamed")
 }
 
 fn try_counts(units: [TermUnit]) {
   check_counts("exactly 20", units, [exactly(20)])
   check_counts("2 to a million", units, [Level { min_sections: 2, max_sections: 1_000_000 }])
-  check_refusal(units, [Level { ..exactly(20), max_size: 50 }], 0)
-  check_refusal(units, [Level { ..exactly(units.size / 2), min_size: 50 }], 0)
+  check_counts_fail("too few to hold it all", units, [Level { ..exactly(20), max_size: 50 }], 0)
+  check_counts_fail(
+    "too many to fill",
+    units,
+    [Level { ..exactly(units.size / 2), min_size: 50 }],
+    0,
+  )
 
   sentences = units.first_items(3000)
   chapters = Level { min_sections: 8, max_sections: 12 }
   parts = Level { min_size: 200, max_size: 1500, min_sections: 2, max_sections: 6 }
   check_counts("chapters and parts", sentences, [chapters, parts])
-  check_refusal(sentences, [chapters, Level { ..parts, max_size: 500 }], 0)
-  check_refusal(sentences, [exactly(200), parts], 0)
-  check_refusal(sentences, [chapters, Level { ..exactly(7), min_size: 1400, max_size: 1500 }], 1)
+  check_counts_fail(
+    "parts too small for the chapters",
+    sentences,
+    [chapters, Level { ..parts, max_size: 500 }],
+    0,
+  )
+  check_counts_fail("too many chapters", sentences, [exactly(200), parts], 0)
+  check_counts_fail(
+    "parts that leave a remainder",
+    sentences,
+    [chapters, Level { ..exactly(7), min_size: 1400, max_size: 1500 }],
+    1,
+  )
   check_counts("as few chapters as their parts allow", units, [Level { threshold: 2.0 }, parts])
   check_counts("chapters and parts of any size", units, [
     chapters,
@@ -110,8 +120,7 @@ fn check_headings(name: Str, units: [TermUnit], levels: List<Level>) {
   headings = List.filled_by(units.size / 100, at => 100 * at + at % 7)
   found = timed(name, () => sections.split_terms(units, Options { levels, headings }))
   for level in 0..levels.size {
-    starts = Set.of(found.at_level(level).map(section => Int(section.start)))
-    if not headings.all(unit => starts.has(unit)) { panic("a section runs across a heading") }
+    check(Set.of(starts(found, level)).has_all(Set.of(headings)), "a section runs across a heading")
   }
 }
 
@@ -125,6 +134,64 @@ fn try_headings(units: [TermUnit]) {
   ])
 }
 
+fn try_three_levels(units: [TermUnit]) {
+  options = Options {
+    levels: [
+      Level { min_size: 10_000, max_size: 50_000 },
+      Level { min_size: 1000, max_size: 5000 },
+      Level { min_size: 100, max_size: 800, threshold: 0.3 },
+    ],
+  }
+
+  found = timed("terms, three levels", () => sections.split_terms(units, options))
+  check_topics(found, 2, units.size)
+}
+
+// With one subject, every gap ties and every break is forced.
+fn try_one_subject(units: [TermUnit]) {
+  try_counts(units.map(unit => TermUnit { ..units[0], size: unit.size }))
+}
+
+fn try_large_minimums(units: [TermUnit]) {
+  wide = Options {
+    levels: [Level { min_size: units.size }, Level { min_size: 100, max_size: 800 }],
+  }
+
+  _ = timed("a large minimum", () => sections.split_terms(units, wide))
+
+  loose = Options { levels: [Level { min_size: 3 * units.size }] + wide.levels }
+  _ = timed("a large minimum in the middle", () => sections.split_terms(units, loose))
+}
+
+fn try_vectors(units: [VectorUnit]) {
+  check_topics(timed("vectors", () => sections.split_vectors(units)), 0, units.size)
+}
+
+// Every full window cancels out, so it has to be added up exactly.
+fn try_opposites(units: [VectorUnit]) {
+  opposites = List.filled_by(units.size / 10, unit => VectorUnit {
+    vector: units[0].vector.map(number => if unit % 2 == 0 { number } else { -number }),
+    size: 1,
+  })
+
+  found = timed(
+    "a tenth as many vectors that cancel out",
+    () => sections.split_vectors(opposites, Options { window: 2 }),
+  )
+  check(found.gaps.all(gap => gap.similarity == 0.0), "opposites didn't cancel out")
+}
+
+fn try_tight_limits(units: [VectorUnit]) {
+  tight = Options { levels: [Level { min_size: 1000 }, Level { min_size: 100, max_size: 101 }] }
+  _ = timed("tight limits", () => sections.split_vectors(units, tight))
+
+  conflict = Options {
+    levels: [Level { min_size: 1010, max_size: 1090 }, Level { min_size: 100, max_size: 100 }],
+  }
+
+  _ = refusal(() => timed("conflicting levels", () => sections.split_vectors(units, conflict)))
+}
+
 fn main() {
   count = if Env.args() is [argument] {
     argument.to_int() else panic("expected a number")
@@ -134,55 +201,15 @@ fn main() {
 
   var rng = random.new(1)
   terms = term_units(count, edit rng)
-  nested = Options {
-    levels: [
-      Level { min_size: 10_000, max_size: 50_000 },
-      Level { min_size: 1000, max_size: 5000 },
-      Level { min_size: 100, max_size: 800, threshold: 0.3 },
-    ],
-  }
-
-  check_topics(timed("terms, three levels", () => sections.split_terms(terms, nested)), 2, count)
-  check_fillers(terms)
+  try_three_levels(terms)
+  try_fillers(terms)
   try_counts(terms)
   try_headings(terms)
-
-  // With one subject, every gap ties and every break is forced.
-  try_counts(terms.map(unit => TermUnit { ..terms[0], size: unit.size }))
+  try_one_subject(terms)
+  try_large_minimums(terms)
 
   vectors = vector_units(count, edit rng)
-  check_topics(timed("vectors", () => sections.split_vectors(vectors)), 0, count)
-
-  // Every full window cancels out, so it has to be added up exactly.
-  opposites = List.filled_by(count / 10, unit => VectorUnit {
-    vector: vectors[0].vector.map(number => if unit % 2 == 0 { number } else { -number }),
-    size: 1,
-  })
-
-  canceled = timed(
-    "a tenth as many vectors that cancel out",
-    () => sections.split_vectors(opposites, Options { window: 2 }),
-  )
-  if canceled.gaps.any(gap => gap.similarity != 0.0) { panic("opposites didn't cancel out") }
-
-  tight = Options { levels: [Level { min_size: 1000 }, Level { min_size: 100, max_size: 101 }] }
-  _ = timed("tight limits", () => sections.split_vectors(vectors, tight))
-
-  wide = Options { levels: [Level { min_size: count }, Level { min_size: 100, max_size: 800 }] }
-  _ = timed("a large minimum", () => sections.split_terms(terms, wide))
-
-  loose = Options { levels: [Level { min_size: 3 * count }] + wide.levels }
-  _ = timed("a large minimum in the middle", () => sections.split_terms(terms, loose))
-
-  start = Clock.monotonic()
-  conflict = Options {
-    levels: [Level { min_size: 1010, max_size: 1090 }, Level { min_size: 100, max_size: 100 }],
-  }
-
-  _ = sections.split_vectors(vectors, conflict) catch sections.Obstruction(obstruction) {
-    Console.print("{obstruction}, in {Clock.monotonic() - start}")
-    return
-  }
-
-  panic("conflicting levels weren't refused")
+  try_vectors(vectors)
+  try_opposites(vectors)
+  try_tight_limits(vectors)
 }

@@ -26,3 +26,8 @@ pub fn refusal(call: fn() -> Outline fails InvalidInput | Obstruction) -> Obstru
   _ = call() catch Obstruction(found) { return found }
   panic("the call wasn't refused")
 }
+
+// A script's stand-in for `expect`.
+pub fn check(holds: Bool, fault: Str) {
+  if not holds { panic("{fault}") }
+}
