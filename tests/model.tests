@@ -1,90 +1,24 @@
-// Compares the package with a slow model, which lists every possible division of a short input.
+// A slow model of the package, which lists every possible division of a short input. It shares no
+// code with the package. drawing.tests draws its cases, and against_model.tests compares the two.
 
 import math
-import random
-import sections {
-  Cause, Gap, Level, Obstruction, Options, Outline, Section, TermUnit, VectorUnit, split_terms,
-  split_vectors,
-}
+import sections { Cause, Gap, Level, Obstruction, Options, VectorUnit }
 
 // The numbers are few and small, so that ties, blank units and tight limits are common.
-type Kind =
+pub type Kind =
   | spread  // Vectors that point in many directions.
   | line    // Multiples of one vector, which often cancel out, and don't divide evenly.
   | counts  // These are given to the package as term counts.
 
-data Case { kind: Kind, units: List<VectorUnit>, options: Options }
+pub data Case { kind: Kind, units: List<VectorUnit>, options: Options }
 
-const dimensions = 4
+pub const dimensions = 4
 
-fn draw_vector(kind: Kind, edit rng: random.Rng) -> List<F64> {
-  numbers: List<Int> = match kind {
-    :spread => [rng.between(-1, 2), rng.between(-1, 2), 0, 0]
-    :line => {
-      times = rng.between(-5, 5)
-      [0, times, 0, 7 * times]
-    }
-    :counts => List.filled_by(dimensions, _ => if rng.chance(0.6) { 0 } else { rng.between(1, 5) })
-  }
-
-  numbers.map(number => F64(number))
-}
-
-fn draw_case(kind: Kind, edit rng: random.Rng) -> Case {
-  units = List.filled_by(rng.between(1, 9), _ => VectorUnit {
-    vector: draw_vector(kind, edit rng),
-    size: rng.below(4),
-  })
-
-  depth = rng.between(1, 3)
-  levels = List.filled_by(depth, level => {
-    min_size = rng.below(2 * (depth - level) + 2)
-    Level {
-      min_size,
-      max_size: if rng.chance(0.25) { none } else { min_size + rng.below(5) },
-      threshold: 0.125 * F64(rng.below(3)),
-    }
-  })
-
-  forbidden_breaks = List.filled_by(rng.below(3), _ => rng.between(0, units.size))
-  Case {
-    kind,
-    units,
-    options: Options {
-      levels,
-      forbidden_breaks,
-      window: rng.between(1, 3),
-      smoothing: rng.below(3),
-    },
-  }
-}
-
-// Each unit lists its terms in another order, and every other one lists those that it lacks too.
-fn Case.term_units(self) -> List<TermUnit> {
-  List.filled_by(@units.size, unit => {
-    var counts = Map<Text, Int>()
-    for turn in unit..unit + dimensions {
-      axis = turn % dimensions
-      count = @units[unit].vector[axis].to_int() else panic("a count is small")
-      if count > 0 or unit % 2 == 1 { counts["term {axis}"] = count }
-    }
-
-    TermUnit { counts, size: @units[unit].size }
-  })
-}
-
-fn Case.split(self) -> Outline {
-  match @kind {
-    :spread | :line => split_vectors(@units, @options)
-    :counts => split_terms(@term_units(), @options)
-  }
-}
-
-fn Case.size(self, start: Int, end: Int) -> Int { @units[start..end].sum(unit => unit.size) }
+pub fn Case.size(self, start: Int, end: Int) -> Int { @units[start..end].sum(unit => unit.size) }
 
 // Lists every division of a range that suits these levels, as the starts of the first level's
 // sections.
-fn Case.divisions(self, levels: [Level], start: Int, end: Int) -> List<List<Int>> {
+pub fn Case.divisions(self, levels: [Level], start: Int, end: Int) -> List<List<Int>> {
   level = levels.first() else return [[]]
   @uncounted(levels, start, end)
     .filter(starts => level.min_sections <= starts.size <= (level.max_sections else starts.size))
@@ -121,7 +55,7 @@ fn Case.reach(self, levels: [Level]) -> Int {
     else panic("the start is always reached")
 }
 
-fn Case.is_over(self, level: Int, start: Int, end: Int) -> Bool {
+pub fn Case.is_over(self, level: Int, start: Int, end: Int) -> Bool {
   @options.levels[level].max_size is some(limit) and @size(start, end) > limit
 }
 
@@ -146,11 +80,11 @@ fn Case.relaxed(self, count: Int) -> List<Level> {
     + @options.levels[count..]
 }
 
-fn Case.is_possible(self, levels: [Level]) -> Bool {
+pub fn Case.is_possible(self, levels: [Level]) -> Bool {
   not @divisions(levels, 0, @units.size).is_empty()
 }
 
-fn Case.blame_counts(self) -> Obstruction? {
+pub fn Case.blame_counts(self) -> Obstruction? {
   (levels, count) = (@options.levels, @units.size)
   level = try List.filled_by(levels.size, at => at).last_where(at => not @is_possible(@relaxed(at)))
   if level > 0 {
@@ -216,6 +150,11 @@ fn Case.obstructions(self) -> List<Obstruction> {
   found
 }
 
+// Returns the one that the package should report.
+pub fn Case.first_obstruction(self) -> Obstruction? {
+  @obstructions().min_by(found => priority(found.cause))
+}
+
 table priority(cause: Cause) -> Int {
   :unbreakable                => 0
   :input_too_small            => 1
@@ -225,12 +164,12 @@ table priority(cause: Cause) -> Int {
   :section_count              => 5
 }
 
-fn billionths(number: F64) -> Int {
+pub fn billionths(number: F64) -> Int {
   (number * 1e9).round().to_int() else panic("a score is small")
 }
 
 // Orders divisions from the worst to the best.
-fn rank(starts: [Int], gaps: [Gap], level: Level) -> (Int, Int, Int, List<Int>) {
+pub fn rank(starts: [Int], gaps: [Gap], level: Level) -> (Int, Int, Int, List<Int>) {
   used = gaps.filter(gap => starts[1..].has(gap.unit))
   gain = used.sum(gap => billionths(gap.strength) - billionths(level.threshold))
   (gain, -used.size, -used.sum(gap => billionths(gap.similarity)), starts.reversed())
@@ -245,17 +184,13 @@ fn cosine(a: [F64], b: [F64]) -> F64 {
   if lengths == 0.0 { 0.0 } else { math.dot(a, b) / lengths }
 }
 
-fn has_features(unit: VectorUnit) -> Bool { unit.vector.any(number => number != 0.0) }
+pub fn has_features(unit: VectorUnit) -> Bool { unit.vector.any(number => number != 0.0) }
 
 // Scores the input with its blanks removed. Each gap goes by the nonblank units on either side of
-// it, or else by the nearest two.
-fn Case.check_similarities(self, gaps: [Gap]) {
-  expect gaps.map(gap => gap.unit) == List.filled_by(@units.size - 1, at => at + 1)
+// it, or else by the nearest two. Returns each gap's similarity after smoothing and before.
+pub fn Case.similarities(self) -> List<(F64, F64)> {
   kept = @units.filter(has_features)
-  if kept.size < 2 {
-    expect gaps.all(gap => gap.similarity == 0.0 and gap.unsmoothed_similarity == 0.0)
-    return
-  }
+  if kept.size < 2 { return List.filled(@units.size - 1, (0.0, 0.0)) }
 
   raw = List.filled_by(
     kept.size - 1,
@@ -265,8 +200,8 @@ fn Case.check_similarities(self, gaps: [Gap]) {
     ),
   )
 
-  for gap in gaps {
-    at = (@units[..gap.unit].count(has_features) - 1).clamp(0, raw.size - 1)
+  List.filled_by(@units.size - 1, gap => {
+    at = (@units[..gap + 1].count(has_features) - 1).clamp(0, raw.size - 1)
     var sum = 0.0, weights = 0.0
     for other, similarity in raw {
       weight = F64(max(@options.smoothing + 1 - (other - at).abs(), 0))
@@ -274,9 +209,8 @@ fn Case.check_similarities(self, gaps: [Gap]) {
       weights += weight
     }
 
-    expect gap.similarity.is_near(sum / weights, 1e-8)
-    expect gap.unsmoothed_similarity.is_near(raw[at], 1e-8)
-  }
+    (sum / weights, raw[at])
+  })
 }
 
 // Says whether the gap before a unit has no heading, and only blanks part it from a gap that has.
@@ -288,7 +222,7 @@ fn Case.gives_way(self, unit: Int) -> Bool {
 }
 
 // Returns how many nonblank units come before a gap, which is its number once blanks are removed.
-fn Case.number(self, gap: Gap) -> Int { @units[..gap.unit].count(has_features) }
+pub fn Case.number(self, gap: Gap) -> Int { @units[..gap.unit].count(has_features) }
 
 // Returns the gap that gets the strength of a dip at this one.
 fn Case.destination(self, gaps: [Gap], dip: Gap) -> Gap {
@@ -309,7 +243,7 @@ fn Case.destination(self, gaps: [Gap], dip: Gap) -> Gap {
 }
 
 // Walks outward from each gap, as far as a lower allowed one. Of equal gaps, the first is lower.
-fn Case.check_strengths(self, gaps: [Gap]) {
+pub fn Case.strengths_in_billionths(self, gaps: [Gap]) -> List<Int> {
   allowed =
     gaps.filter(gap => not @options.forbidden_breaks.has(gap.unit) and not @gives_way(gap.unit))
   var strengths = List.filled(gaps.size, 0)
@@ -323,7 +257,7 @@ fn Case.check_strengths(self, gaps: [Gap]) {
     strength = max(strength, billionths(climb))
   }
 
-  expect gaps.map(gap => billionths(gap.strength)) == strengths
+  strengths
 }
 
 fn highest(gaps: [Gap]) -> F64 {
@@ -331,240 +265,11 @@ fn highest(gaps: [Gap]) -> F64 {
 }
 
 // Returns the earliest of the units that are most like the range.
-fn Case.representative(self, start: Int, end: Int) -> Int {
+pub fn Case.representative(self, start: Int, end: Int) -> Int {
   sum = total(@units[start..end])
   List
       .filled_by(end - start, at => start + at)
       .filter(unit => has_features(@units[unit]))
       .max_by(unit => (billionths(cosine(@units[unit].vector, sum)), -unit))
     else start
-}
-
-fn Case.check_sections(self, found: [Section], gaps: [Gap], levels: [Level], start: Int, end: Int) {
-  if levels.is_empty() {
-    expect found.is_empty()
-    return
-  }
-
-  starts: List<Int> = found.map(section => section.start)
-  divisions = @divisions(levels, start, end)
-  expect divisions.has(starts)
-  expect divisions.all(other => rank(other, gaps, levels[0]) <= rank(starts, gaps, levels[0]))
-  for at, section in found {
-    expect section.end == (starts.get(at + 1) else end)
-    expect section.size == @size(section.start, section.end)
-    expect section.strength == gaps.first_where(gap => gap.unit == section.start)?.strength
-    expect section.representative == @representative(section.start, section.end)
-    @check_sections(section.children, gaps, levels[1..], section.start, section.end)
-  }
-}
-
-// Checks that there's no division, and that what the obstruction says is true.
-fn Case.check_obstruction(self, found: Obstruction) {
-  expect not @is_possible(@options.levels)
-  expect found == @obstructions().min_by(other => priority(other.cause))
-  expect found.start < found.end
-  if found.cause is :no_break_fits { expect @is_over(found.level, found.start, found.end) }
-}
-
-// Each level lists every unit once and in order, and there's nothing past the finest.
-fn Case.check_levels(self, found: Outline) {
-  for level in 0..@options.levels.size {
-    listed = found.at_level(level)
-      .flat_map(section => List.filled_by(section.end - section.start, at => section.start + at))
-    expect listed == List.filled_by(@units.size, unit => unit)
-  }
-
-  expect found.at_level(@options.levels.size).is_empty()
-}
-
-// Returns the name of the way that it ended.
-fn Case.check(self) -> Text {
-  found = @split() catch Obstruction(obstruction) {
-    @check_obstruction(obstruction)
-    return obstruction.cause.name
-  }
-
-  @check_similarities(found.gaps)
-  @check_strengths(found.gaps)
-  @check_sections(found.sections, found.gaps, @options.levels, 0, @units.size)
-  @check_levels(found)
-  "divided"
-}
-
-test "it gives the best division, or the first obstruction" (seed: u32) {
-  var rng = random.new(seed)
-  for kind in Kind.all {
-    for _ in 0..10 { _ = draw_case(kind, edit rng).check() }
-  }
-}
-
-test "the drawn cases end in every way" {
-  kind = each(Kind.all)
-  var rng = random.new(1), endings = Map<Text, Int>()
-  for _ in 0..3000 { endings.increment(draw_case(kind, edit rng).check()) }
-  expect endings.size == 6 and endings.all((_, count) => count >= 10)
-  expect endings["divided"] >= 500
-}
-
-// Some of the size limits are lifted, since they'd often leave the counts nothing to decide.
-fn draw_counted_case(kind: Kind, edit rng: random.Rng) -> Case {
-  var drawn = draw_case(kind, edit rng)
-  for at, edit level in drawn.options.levels {
-    if rng.chance(0.6) { level.min_size = 0 }
-    if rng.chance(0.4) { level.max_size = none }
-    if rng.chance(0.6) {
-      level.min_sections = rng.between(1, if at == 0 { 5 } else { 3 })
-    }
-
-    if rng.chance(0.7) { level.max_sections = level.min_sections + rng.below(3) }
-  }
-
-  drawn
-}
-
-test "with counts, it gives the best division, or the first obstruction" (seed: u32) {
-  var rng = random.new(seed)
-  for kind in Kind.all {
-    for _ in 0..10 { _ = draw_counted_case(kind, edit rng).check() }
-  }
-}
-
-test "the drawn counts are met, and fail at every level and with each offer" {
-  var rng = random.new(1), divided = 0, failures = Map<(Int, Bool, Bool), Int>()
-  for _ in 0..4000 {
-    drawn = draw_counted_case(:counts, edit rng)
-    ending = drawn.check()
-    if ending == "divided" { divided += 1 }
-    if ending == "section_count" and drawn.blame_counts() is some(found) {
-      failures.increment((found.level, found.nearest_below is none, found.nearest_above is none))
-    }
-  }
-
-  expect divided >= 500 and failures.count((_, count) => count >= 10) == 5
-}
-
-// Half of these have counts. A heading at a forbidden break is invalid, so that break is allowed.
-fn draw_headed_case(kind: Kind, edit rng: random.Rng) -> Case {
-  var drawn = if rng.chance(0.5) {
-    draw_case(kind, edit rng)
-  } else {
-    draw_counted_case(kind, edit rng)
-  }
-
-  headings = List.filled_by(rng.between(1, 3), _ => rng.between(0, drawn.units.size))
-  drawn.options.forbidden_breaks.retain(unit => not headings.has(unit))
-  drawn.options.headings = headings
-  drawn
-}
-
-test "with headings, it gives the best division, or the first obstruction" (seed: u32) {
-  var rng = random.new(seed)
-  for kind in Kind.all {
-    for _ in 0..10 { _ = draw_headed_case(kind, edit rng).check() }
-  }
-}
-
-test "the drawn headings end in every way" {
-  var rng = random.new(1), endings = Map<Text, Int>()
-  for _ in 0..6000 {
-    endings.increment(draw_headed_case(:counts, edit rng).check())
-  }
-
-  expect endings.size == 8 and endings.all((_, count) => count >= 10)
-  expect endings["divided"] >= 500
-}
-
-// Lists each dip's strength, with the number of nonblank units before it.
-fn Case.dips(self, gaps: [Gap]) -> List<(Int, F64)> {
-  gaps.filter(gap => gap.strength > 0.0).map(gap => (@number(gap), gap.strength))
-}
-
-test "headings change no similarity, and only move a dip across blanks" (seed: u32) {
-  var rng = random.new(seed)
-  for kind in Kind.all {
-    var drawn = draw_headed_case(kind, edit rng)
-    drawn.options.levels = [Level {}]
-    headed = drawn.split().gaps
-    drawn.options.headings = []
-    plain = drawn.split().gaps
-    expect headed.map(gap => gap.similarity) == plain.map(gap => gap.similarity)
-    expect headed.map(gap => gap.unsmoothed_similarity)
-      == plain.map(gap => gap.unsmoothed_similarity)
-    expect drawn.dips(headed) == drawn.dips(plain)
-  }
-}
-
-// Nine units leave little room for a dip to move, or for two to meet.
-test "dips move as they should among blanks, headings and forbidden breaks" (seed: u32) {
-  var rng = random.new(seed)
-  for kind in Kind.all {
-    var drawn = draw_case(kind, edit rng)
-    drawn.units = List.filled_by(40, _ => VectorUnit {
-      vector: if rng.chance(0.3) {
-        List.filled(dimensions, 0.0)
-      } else {
-        draw_vector(kind, edit rng)
-      },
-      size: 1,
-    })
-
-    headings = List.filled_by(rng.below(8), _ => rng.between(0, 40))
-    forbidden = List.filled_by(rng.below(16), _ => rng.between(0, 40))
-    drawn.options.forbidden_breaks = forbidden.filter(unit => not headings.has(unit))
-    drawn.options.headings = headings
-    drawn.options.levels = [Level {}]
-    drawn.check_strengths(drawn.split().gaps)
-  }
-}
-
-// Its numbers are fractions of very different magnitudes. Half of the units undo a recent one.
-fn draw_long_case(edit rng: random.Rng) -> Case {
-  var units = List<VectorUnit>()
-  for _ in 0..60 {
-    vector = if rng.choice(units.last_items(3)) is some(recent) and rng.chance(0.5) {
-      recent.vector.map(number => -number)
-    } else {
-      exponent = 12 * rng.between(-3, 3)
-      List.filled_by(dimensions, _ => (rng.float() - 0.5).ldexp(exponent))
-    }
-
-    units.push(VectorUnit { vector, size: 1 })
-  }
-
-  levels: List<Level> = [Level { min_size: 20 }, Level {}]
-  options = Options { levels, window: rng.between(1, 8), smoothing: rng.below(6) }
-  Case { kind: :spread, units, options }
-}
-
-fn Case.check_scores(self) {
-  found = @split()
-  @check_similarities(found.gaps)
-  @check_strengths(found.gaps)
-  for section in found.at_level(0) + found.at_level(1) {
-    expect section.representative == @representative(section.start, section.end)
-  }
-}
-
-test "rounding error doesn't show in the scores or representatives of a long input" (seed: u32) {
-  var rng = random.new(seed)
-  draw_long_case(edit rng).check_scores()
-}
-
-test "rare terms, large counts, wide windows and wide smoothing all count in full" (seed: u32) {
-  var rng = random.new(seed)
-  largest = 1 << rng.below(41)
-  chances = [0.9, 0.3, 0.1, 0.03]
-  units = List.filled_by(60, _ => VectorUnit {
-    vector: chances.map(chance => if rng.chance(chance) {
-      F64(rng.between(1, largest))
-    } else {
-      0.0
-    }),
-    size: 1,
-  })
-
-  levels: List<Level> = [Level { min_size: 20 }, Level {}]
-  options = Options { levels, window: rng.between(1, 64), smoothing: rng.below(64) }
-  Case { kind: each(Kind.counts, Kind.spread), units, options }.check_scores()
 }
