@@ -1,7 +1,7 @@
 // Asking for a number of sections.
 
 import sections { InvalidInput, Level, Obstruction }
-import ./helpers { exactly, ranges, refusal, strengths }
+import ./helpers { exactly, ranges, refusal, starts, strengths }
 import ./letters { blamed, split, three_subjects }
 
 test "a most keeps the strongest breaks that are allowed" {
@@ -105,4 +105,13 @@ test "an offer goes by the rule on blanks for exactly that many" {
   expect refusal(() => split("_ _ _ _", [exactly(3)])) == blamed(:section_count, 0, 0, 4, below: 1)
   expect refusal(() => split("a a _ _ b b", [Level { max_size: 2, max_sections: 2 }]))
     == blamed(:section_count, 0, 0, 6, above: 4)
+}
+
+test "a number can be offered on both sides, and both work" {
+  (text, finer) = ("a ".repeat(30), Level { min_size: 5, max_size: 6 })
+  found = refusal(() => split(text, [exactly(4, 6, 10), finer]))
+  expect found == blamed(:section_count, 0, 0, 30, below: 3, above: 5)
+  expect "{found}".ends_with("exactly 3 or exactly 5 would work")
+  expect starts(split(text, [exactly(3, 6, 10), finer])) == [0, 10, 20]
+  expect starts(split(text, [exactly(5, 6, 10), finer])) == [0, 6, 12, 18, 24]
 }

@@ -1,7 +1,7 @@
 // A dip's strength moves to a neighboring gap that's less alike before smoothing.
 
 import random
-import sections { Gap }
+import sections { Gap, Level }
 import ./helpers { ranges, strengths }
 import ./letters { split }
 
@@ -67,4 +67,32 @@ test "clean changes of subject are found exactly, however long the sentences are
   }
 
   expect ranges(split(text)).map(range => range.0) == starts
+}
+
+test "of two lower neighbors, the lower gets the strength" {
+  found = split("a a3 b a b b")
+  expect found.gaps[1..4].map(gap => gap.unsmoothed_similarity)
+    == [0.447213595, 0.650791373, 0.242535625]
+  expect ranges(found) == [(0, 4), (4, 6)] and strengths(found) == [(4, 0.17929701)]
+}
+
+test "a gap that gets two dips keeps the stronger" {
+  text = "a a3 b a b a b a b a3"
+  expect strengths(split(text, forbidden_breaks: [2])) == [(4, 0.010288288)]
+
+  // With nowhere to move to, both dips show.
+  expect strengths(split(text, forbidden_breaks: [2, 4, 6])) == [(3, 0.010288288), (5, 0.006744609)]
+}
+
+test "the first gap takes no strength, even if it's less alike" {
+  found = split("a3 b a b b", forbidden_breaks: [3])
+  expect found.gaps[..2].map(gap => gap.unsmoothed_similarity) == [0.447213595, 0.707106781]
+  expect strengths(found) == [(2, 0.007853961)]
+}
+
+test "a break has to beat the threshold" {
+  text = "a a a b b b"
+  expect strengths(split(text)) == [(3, 0.521749194)]
+  expect ranges(split(text, [Level { threshold: 0.521749194 }])) == [(0, 6)]
+  expect ranges(split(text, [Level { threshold: 0.521749193 }])) == [(0, 3), (3, 6)]
 }

@@ -172,6 +172,11 @@ test "vectors that cancel out are like nothing, and the earliest represents them
   expect split_vectors(whole).sections.map(section => section.representative) == [0]
 }
 
+test "the trace that's left when vectors nearly cancel out counts like any other sum" {
+  units = [0.3, -0.2, -0.1, 1.0].map(x => VectorUnit { vector: [x], size: 1 })
+  expect split_vectors(units).gaps[2].unsmoothed_similarity == -1.0
+}
+
 test "a long section whose vectors nearly cancel out has the right representative" {
   var units = List<VectorUnit>()
   for x in [0.7, 0.1, -0.7, -0.1] {

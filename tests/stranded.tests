@@ -1,6 +1,6 @@
 // Blanks that can't share a section with a nonblank unit are named when they defeat a count.
 
-import sections { Level }
+import sections { Level, Obstruction }
 import ./helpers { exactly, ranges, refusal }
 import ./letters { blamed, split }
 
@@ -54,4 +54,18 @@ test "sizes are blamed before stranded blanks" {
 test "a stranded blank is a section if its level's fewest is 1" {
   expect ranges(split("_ a a a b b b", [Level { max_sections: 2 }], headings: [1]))
     == [(0, 1), (1, 7)]
+}
+
+test "stranding goes by size" {
+  text = "a a _ _ b b"
+  sizes: List<Size> = [1, 3, 2, 2, 3, 1]
+  expect refusal(() => split(text, [Level { ..several, max_size: 4 }], sizes: sizes))
+    == Obstruction { cause: :only_blanks, level: 0, start: 2, end: 4, size: 4 }
+  expect ranges(split(text, [Level { ..several, max_size: 5 }], sizes: sizes))
+    == [(0, 1), (1, 3), (3, 5), (5, 6)]
+}
+
+test "blanks can defeat a count with none stranded" {
+  expect refusal(() => split("_ _ a _ _ b _ _", [Level { ..several, max_size: 3 }]))
+    == blamed(:section_count, 0, 0, 8)
 }
