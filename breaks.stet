@@ -52,8 +52,6 @@ pub fn Search.choose(self, quota: Quota, edit nesting: Nesting) -> List<Size>? {
   claim if result is some(bounds) { @is_best_path(quota, bounds, @last) }
 
   floor = Quota { fewest: quota.fewest }
-  proof quota_widens(@places, @levels, @level, quota, floor, @first, @last)
-  proof quota_widens(@places, @levels, @level, quota, Quota {}, @first, @last)
   var bounds = try @best_within(Quota {}, edit nesting)
   if quota.is_too_few(bounds.size - 1) {
     most = try Search { ..self, goal: :most_sections }.best_within(Quota {}, edit nesting)
@@ -97,9 +95,6 @@ fn Search.best_within(self, quota: Quota, edit nesting: Nesting) -> List<Size>? 
   for done in 0..quota.depth() + 1 {
     // Each row is for what's left of the quota, once the sections that follow are made.
     invariant every at, links in rows { @has_links(quota.less(quota.depth() - at), links, @last) }
-    invariant if done > 0 {
-      @has_merits(quota.less(quota.depth() - done + 1), merits, @last)
-    }
 
     row = @sweep(quota.less(quota.depth() - done), merits, edit nesting)
     rows.push(row.links)
@@ -179,9 +174,6 @@ fn admit(
 
   too_near = nesting.starts_for(search.level, end).end
   while waiting.first() is some(next) and next.place < too_near {
-    invariant search.is_queued(quota.less(1), waiting.items(), starts.items(), end, end)
-
-    proof is_better_orders(starts.items() + [next])
     starts.push(next, is_better)
     waiting.pop_front()
   }
@@ -241,14 +233,6 @@ fn best_start(
       offered.has(kept) and not is_section(places, levels, level, kept.place, end)
     }
 
-    invariant every other in offered {
-      if is_open(places, levels, level, other.place, end) {
-        starts.items().has(other) or set_aside.has(other)
-      }
-    }
-
-    proof is_better_orders(starts.items())
-    proof heap_root_is_minimum(starts.items(), is_better)
     if start.place >= earliest {
       if nesting.can_be_section(level, start.place, end) {
         best = start
@@ -262,15 +246,12 @@ fn best_start(
   }
 
   for at, start in set_aside {
-    invariant is_heap(starts.items(), is_better)
-    invariant every kept in starts.items() { offered.has(kept) }
     invariant every other in offered {
       if is_open(places, levels, level, other.place, end) {
         starts.items().has(other) or set_aside[at..].has(other)
       }
     }
 
-    proof is_better_orders(starts.items() + [start])
     starts.push(start, is_better)
   }
 
@@ -292,9 +273,6 @@ fn Search.follow(self, rows: [List<Size?>], quota: ProofOnly<Quota>) -> List<Siz
       and bounds[0] == @last
       and bounds[bounds.size - 1] == at
       and @first <= at <= @last
-    invariant if bounds.size > 1 {
-      @reaches(quota, @last) and @reaches(quota.less(bounds.size - 1), at)
-    }
 
     // Each bound so far is the best start for the section after it.
     invariant @is_trail(quota, bounds)

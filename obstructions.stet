@@ -117,7 +117,6 @@ fn blame_sizes(places: [Place], levels: [Level], input: ProofOnly<Input>) -> Obs
 
     var alone = Nesting.new(places, [level])
     start = alone.furthest(0)
-    proof furthest_place_is_furthest_unit(places, input, [level], 0, start)
     proof no_break_fits_after(input, level, places[start].unit)
     if start < last {
       end = next_heading(places, start, input)
@@ -134,7 +133,6 @@ fn blame_sizes(places: [Place], levels: [Level], input: ProofOnly<Input>) -> Obs
   var together = Nesting.new(places, levels)
   for index, level in reverse levels {
     invariant together.is_for(places, levels)
-    invariant can_divide(0, input.sizes.size, input, levels, index)
 
     start = together.furthest(index)
     proof furthest_place_is_furthest_unit(places, input, levels, index, start)

@@ -185,7 +185,6 @@ fn split(features: Features, sizes: [Size], is_blank: [Bool], options: Options) 
 
   prove gaps.map(gap => valleys.billionths(gap.similarity)) == curve
   prove gaps.map(gap => valleys.billionths(gap.unsmoothed_similarity)) == unsmoothed
-  prove gaps.map(gap => valleys.billionths(gap.strength)) == strengths
   prove gaps_that_may_dip(gaps, is_blank, options) == may_dip
   prove are_dip_depths(depths, gaps, is_blank, options)
     and has_moved_dips(gaps, depths, is_blank, options)

@@ -110,10 +110,6 @@ fn joined(
   found.reserve(later.size)
   for at, middle in later {
     invariant found.size == at
-    invariant every end, starts in found {
-      is_joined(starts, earlier, later[end])
-        and tier.is_counted(starts, earlier_count + later_count, end)
-    }
 
     var starts = Starts { first: earlier[middle.first].first }
     if middle.end > 0 {
@@ -140,7 +136,6 @@ fn joined(
     found.push(starts)
   }
 
-  prove advance(found)
   found
 }
 

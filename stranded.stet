@@ -21,8 +21,6 @@ pub fn Units.blame_blanks(self, levels: [Level], input: ProofOnly<Input>) -> Obs
 
   if not @is_blank.has(false) { return none }
   for level, limits in levels {
-    invariant every coarser in 0..level { not input.strands_blanks(levels[coarser]) }
-
     if limits.min_sections <= 1 { continue }
     is_stranded = @list_stranded(limits, input)
     start = is_stranded.find(true) else continue

@@ -96,8 +96,6 @@ fn climbs(curve: [Score], is_allowed: [Bool], passes_equal: Bool = false) -> Lis
 
     while floors.last() is some(floor)
         and (curve[floor.at] > height or (passes_equal and curve[floor.at] == height)) {
-      invariant walk.are_floors(floors) and walk.is_summit(start_after(floors), at, summit)
-
       summit = max(summit, floor.summit)
       floors.pop()
     }

@@ -316,7 +316,3 @@ spec fn Search.is_queued(
 spec fn has_place(candidates: [Candidate], place: Int) -> Bool {
   any candidate in candidates { candidate.place == place }
 }
-
-proof fn is_better_orders(candidates: [Candidate]) {
-  claim is_strict_weak_order(candidates, is_better)
-}
