@@ -46,7 +46,7 @@ data Row { links: List<Size?>, merits: List<Merit?> }
 // A limit costs a sweep for each section that it counts. So it's only applied if the best division
 // without it is outside it, and one more sweep doesn't show that it's out of reach.
 pub fn Search.choose(self, quota: Quota, edit nesting: Nesting) -> List<Size>? {
-  proved require @is_sound() and nesting.is_for(@places, @levels)
+  proved require @is_well_formed() and nesting.is_for(@places, @levels)
   claim nesting.is_for(@places, @levels)
   claim (result is not none) == @reaches(quota, @last)
   claim if result is some(bounds) { @is_best_path(quota, bounds, @last) }
@@ -86,7 +86,7 @@ pub fn Search.choose(self, quota: Quota, edit nesting: Nesting) -> List<Size>? {
 // Fills a row for each number of sections that may still follow, each built on the one before.
 fn Search.best_within(self, quota: Quota, edit nesting: Nesting) -> List<Size>? {
   proved require quota.depth() < Int.max_value()
-  proved require @is_sound() and nesting.is_for(@places, @levels)
+  proved require @is_well_formed() and nesting.is_for(@places, @levels)
   claim nesting.is_for(@places, @levels)
   claim (result is not none) == @reaches(quota, @last)
   claim if result is some(bounds) { @is_best_path(quota, bounds, @last) }
@@ -110,7 +110,7 @@ fn Search.best_within(self, quota: Quota, edit nesting: Nesting) -> List<Size>? 
 // `earlier` has their merits, for a quota of one section less. If the quota is free, that's the
 // same quota, so the row is built on itself.
 fn Search.sweep(self, quota: Quota, earlier: [Merit?], edit nesting: Nesting) -> Row {
-  proved require @is_sound() and nesting.is_for(@places, @levels)
+  proved require @is_well_formed() and nesting.is_for(@places, @levels)
   proved require quota.is_free() or quota.most == 0 or @has_merits(quota.less(1), earlier, @last)
   claim nesting.is_for(@places, @levels)
   claim @has_links(quota, result.links, @last) and @has_merits(quota, result.merits, @last)
@@ -164,7 +164,7 @@ fn admit(
   end: Size,
   quota: ProofOnly<Quota>,
 ) {
-  proved require search.is_sound() and search.first < end <= search.last
+  proved require search.is_well_formed() and search.first < end <= search.last
   proved require nesting.is_for(search.places, search.levels)
   proved require search.is_queued(quota.less(1), waiting.items(), starts.items(), end, end - 1)
   claim search.is_queued(quota.less(1), waiting.items(), starts.items(), end, end)
@@ -261,7 +261,7 @@ fn best_start(
 // Follows the links back from the last place, and returns the places that it passes, in order. Each
 // link leads to the row before, except in the first row, which was built on itself.
 fn Search.follow(self, rows: [List<Size?>], quota: ProofOnly<Quota>) -> List<Size>? {
-  proved require @is_sound() and rows.size == quota.depth() + 1
+  proved require @is_well_formed() and rows.size == quota.depth() + 1
   proved require every i, links in rows { @has_links(quota.less(quota.depth() - i), links, @last) }
   claim (result is not none) == @reaches(quota, @last)
   claim if result is some(bounds) { @is_best_path(quota, bounds, @last) }

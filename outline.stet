@@ -14,7 +14,7 @@ import ./places {
 import ./quota { Quota }
 import ./rules {
   Input, all_but_last_divide, allows, can_divide, can_reach, covers, divides, has_count,
-  has_strengths, is_as_good, is_sound, is_strongest, no_division_is_overlooked, rank,
+  has_strengths, is_as_good, keeps_rules, is_strongest, no_division_is_overlooked, rank,
 }
 import ./valleys { billionths }
 
@@ -28,7 +28,7 @@ pub data Section {
   size: Int,
   // The unit that's most like the section as a whole.
   representative: Size,
-  // The depth of the dip at `start`, which is 0 if there's no dip. It's none at the input's start.
+  // The strength of the gap at `start`, which may be 0. It's none at the input's start.
   strength: F64?,
   // The next level's sections. There's one if it makes no break here, and none at the finest level.
   children: List<Section>,
@@ -93,7 +93,7 @@ fn divide(
   for at in 1..bounds.size {
     invariant covers(sections, places[first].unit, places[bounds[at - 1]].unit)
     invariant every section in sections {
-      is_sound(section, input, levels[level])
+      keeps_rules(section, input, levels[level])
         and has_count(section.children, levels, level + 1)
         and divides(section.children, section.start, section.end, input, levels, level + 1)
         and is_strongest(

@@ -11,8 +11,8 @@ pub data Level {
   // A section's size is the total of its units' sizes. Both limits are inclusive.
   min_size: Size = 0,
   max_size: Size? = none,
-  // What a break costs, from 0 to 2. One that's no stronger is only made for the sake of the
-  // limits.
+  // What a break costs, from 0 to 2. One that's no stronger is only made at a heading, or for the
+  // sake of the sizes and counts.
   threshold: F64 = 0.1,
   // How many sections the whole input has, or at a finer level, how many children each section
   // above has. Both limits are inclusive. If the minimum is above 1, each needs a nonblank unit.
@@ -164,7 +164,8 @@ pub spec fn is_near_enough(places: [Place], level: Level, start: Int, end: Int) 
     and if level.max_size is some(limit) { places[end].offset - places[start].offset <= limit }
 }
 
-// Whether the units between two places can be one section, going by its size and the headings.
+// Whether the units between two places can be one section, going by its size, the headings and any
+// need for a nonblank unit.
 pub spec fn fits(places: [Place], level: Level, start: Int, end: Int) -> Bool {
   start < end
     and is_far_enough(places, level, start, end)

@@ -66,7 +66,7 @@ pub spec fn divides(
 
   if level < 0 or level >= levels.size { return found.size == 0 }
   covers(found, start, end) and every section in found {
-    is_sound(section, input, levels[level])
+    keeps_rules(section, input, levels[level])
       and has_count(section.children, levels, level + 1)
       and divides(section.children, section.start, section.end, input, levels, level + 1)
   }
@@ -80,7 +80,8 @@ pub spec fn covers(found: [Section], start: Int, end: Int) -> Bool {
     and every at in 1..found.size { found[at].start == found[at - 1].end }
 }
 
-pub spec fn is_sound(section: Section, input: Input, level: Level) -> Bool {
+// Whether one section keeps the rules for its level, whatever its children are.
+pub spec fn keeps_rules(section: Section, input: Input, level: Level) -> Bool {
   section.start <= section.representative < section.end <= input.sizes.size
     and (section.start == 0 or not input.forbidden.has(section.start))
     and not input.crosses_heading(section.start, section.end)

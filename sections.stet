@@ -91,7 +91,7 @@ pub fn split_terms(units: [TermUnit], options: Options = Options {}) -> Outline
   claim if succeeds { is_outline(result, sizes, is_blank, options) }
   claim if succeeds { has_strongest_breaks(result, sizes, is_blank, options) }
   claim if succeeds { has_gap_strengths(result, units.size, options) }
-  claim if succeeds { has_dip_depths(result.gaps, is_blank, options) }
+  claim if succeeds { has_dip_strengths(result.gaps, is_blank, options) }
   claim if fails Obstruction(found) { is_obstruction(found, sizes, is_blank, options) }
   claim (fails InvalidInput) == not (are_counts(units) and is_valid(sizes, options))
   claim if fails InvalidInput(fault) {
@@ -128,7 +128,7 @@ pub fn split_vectors(units: [VectorUnit], options: Options = Options {}) -> Outl
   claim if succeeds { is_outline(result, sizes, is_blank, options) }
   claim if succeeds { has_strongest_breaks(result, sizes, is_blank, options) }
   claim if succeeds { has_gap_strengths(result, units.size, options) }
-  claim if succeeds { has_dip_depths(result.gaps, is_blank, options) }
+  claim if succeeds { has_dip_strengths(result.gaps, is_blank, options) }
   claim if fails Obstruction(found) { is_obstruction(found, sizes, is_blank, options) }
   claim (fails InvalidInput) == not (are_vectors(units) and is_valid(sizes, options))
   claim if fails InvalidInput(fault) {
@@ -162,7 +162,7 @@ fn split(features: Features, sizes: [Size], is_blank: [Bool], options: Options) 
   claim if succeeds { is_outline(result, sizes, is_blank, options) }
   claim if succeeds { has_strongest_breaks(result, sizes, is_blank, options) }
   claim if succeeds { has_gap_strengths(result, sizes.size, options) }
-  claim if succeeds { has_dip_depths(result.gaps, is_blank, options) }
+  claim if succeeds { has_dip_strengths(result.gaps, is_blank, options) }
   claim if fails Obstruction(found) { is_obstruction(found, sizes, is_blank, options) }
   claim (fails InvalidInput) == not is_valid(sizes, options)
   claim if fails InvalidInput(fault) { is_fault(fault, sizes, options) }
@@ -387,12 +387,17 @@ pub spec fn has_gap_strengths(found: Outline, unit_count: Int, options: Options)
 
 // Whether each gap's strength is the depth of the strongest dip that ends up there, going by the
 // similarities in `gaps`.
-pub spec fn has_dip_depths(gaps: [Gap], is_blank: [Bool], options: Options) -> Bool {
+pub spec fn has_dip_strengths(gaps: [Gap], is_blank: [Bool], options: Options) -> Bool {
   any depths: List<valleys.Score> {
     are_dip_depths(depths, gaps, is_blank, options)
       and has_moved_dips(gaps, depths, is_blank, options)
       and stays_near_dips(gaps, depths, is_blank, options)
   }
+}
+
+// The earlier name of `has_dip_strengths`, which callers' own claims may use.
+pub spec fn has_dip_depths(gaps: [Gap], is_blank: [Bool], options: Options) -> Bool {
+  has_dip_strengths(gaps, is_blank, options)
 }
 
 spec fn are_dip_depths(depths: [Int], gaps: [Gap], is_blank: [Bool], options: Options) -> Bool {

@@ -23,7 +23,7 @@ pub fn section_starts(
   tier: ProofOnly<Tier>,
 ) -> List<Starts> {
   proved require is_ordered(places) and identical(places, tier.places)
-  proved require tier.is_sound() and identical(level, tier.levels[tier.level])
+  proved require tier.has_level() and identical(level, tier.levels[tier.level])
   proved require tier.are_filled(filled)
   claim tier.are_section_starts(result)
 
@@ -56,7 +56,7 @@ pub fn all_starts(place_count: Size) -> List<Starts> {
 
 // Returns the starts of as many sections as the quota allows, given those of one.
 pub fn division_starts(one: [Starts], quota: Quota, tier: ProofOnly<Tier>) -> List<Starts> {
-  proved require tier.is_sound() and tier.are_section_starts(one)
+  proved require tier.has_level() and tier.are_section_starts(one)
   claim tier.are_division_starts(result, quota)
 
   fewest = max(quota.fewest, 1)
@@ -79,7 +79,7 @@ pub fn division_starts(one: [Starts], quota: Quota, tier: ProofOnly<Tier>) -> Li
 // Returns the starts of exactly this many sections. Each pass doubles the number.
 fn repeated(one: [Starts], count: Count, tier: ProofOnly<Tier>) -> List<Starts> {
   require count >= 1
-  proved require tier.is_sound() and tier.are_counted(one, 1)
+  proved require tier.has_level() and tier.are_counted(one, 1)
   claim tier.are_counted(result, count)
   decreases count
 
@@ -101,7 +101,7 @@ fn joined(
   earlier_count: ProofOnly<Count>,
   later_count: ProofOnly<Count>,
 ) -> List<Starts> {
-  proved require tier.is_sound() and earlier_count + later_count <= Int.max_value()
+  proved require tier.has_level() and earlier_count + later_count <= Int.max_value()
   proved require tier.are_counted(earlier, earlier_count) and tier.are_counted(later, later_count)
   claim tier.are_counted(result, earlier_count + later_count)
 
@@ -161,7 +161,9 @@ fn or_more(
   tier: ProofOnly<Tier>,
   count: ProofOnly<Count>,
 ) -> List<Starts> {
-  proved require tier.is_sound() and tier.are_counted(exact, count) and tier.are_section_starts(one)
+  proved require tier.has_level()
+    and tier.are_counted(exact, count)
+    and tier.are_section_starts(one)
   spec quota = Quota { fewest: count }
   claim tier.are_division_starts(result, quota)
 
@@ -190,7 +192,7 @@ fn or_more(
 // One level of one input.
 pub spec data Tier { places: List<Place>, levels: List<Level>, level: Int }
 
-pub spec fn Tier.is_sound(self) -> Bool { 0 <= @level < @levels.size }
+pub spec fn Tier.has_level(self) -> Bool { 0 <= @level < @levels.size }
 
 pub spec fn Tier.reaches(self, quota: Quota, start: Int, end: Int) -> Bool {
   reaches(@places, @levels, @level, quota, start, end)
@@ -198,7 +200,7 @@ pub spec fn Tier.reaches(self, quota: Quota, start: Int, end: Int) -> Bool {
 
 // A start that these leave in doubt meets the level's own limits.
 pub spec fn Tier.are_section_starts(self, found: [Starts]) -> Bool {
-  @is_sound() and found.size == @places.size and advance(found) and every end, starts in found {
+  @has_level() and found.size == @places.size and advance(found) and every end, starts in found {
     every start in 0..end {
       starts.agree(start, is_section(@places, @levels, @level, start, end))
         and if starts.first <= start < starts.end { fits(@places, @levels[@level], start, end) }

@@ -27,8 +27,8 @@ pub fn to_float(score: Score) -> F64 {
   F64(score) / F64(one)
 }
 
-// Averages each point with those up to `radius` away. Nearer points weigh more, so that the bottom
-// of a narrow dip stays where it was.
+// Averages each point with those up to `radius` away. Nearer points weigh more, as 1, 2, 1 for a
+// radius of 1. Even so, the bottom of a lopsided dip can shift toward its gentler side.
 pub fn smooth(curve: [F64], radius: Size) -> List<Score> {
   claim result.size == curve.size
 
@@ -46,35 +46,35 @@ pub fn smooth(curve: [F64], radius: Size) -> List<Score> {
 }
 
 // Returns each point's depth: how far the curve climbs from it, on the side where it climbs less,
-// before reaching a lower allowed point or the end. So only the bottom of a dip has any depth, and
-// a ripple doesn't hide the valley that it's in.
+// before reaching the end or a lower point that may have a dip. So only the bottom of a dip has any
+// depth, and a ripple doesn't hide the valley that it's in.
 //
-// A point that isn't allowed has no depth, and leaves its dip to the lowest point that is. Of equal
-// points, the first counts as lower.
-pub fn depths(curve: [Score], is_allowed: [Bool]) -> List<Score> {
-  require is_allowed.size == curve.size
-  claim are_depths(result, curve, is_allowed)
+// A point that may not have a dip has no depth, and leaves it to the lowest point that may. Of
+// equal points, the first counts as lower.
+pub fn depths(curve: [Score], may_dip: [Bool]) -> List<Score> {
+  require may_dip.size == curve.size
+  claim are_depths(result, curve, may_dip)
 
-  left = climbs(curve, is_allowed, passes_equal: false)
-  right = climbs(curve.reversed(), is_allowed.reversed(), passes_equal: true).reversed()
+  left = climbs(curve, may_dip, passes_equal: false)
+  right = climbs(curve.reversed(), may_dip.reversed(), passes_equal: true).reversed()
 
   // The climb to the right is found on the reversed curve, so it takes a lemma to turn it around.
   prove every at in 0..curve.size {
-    if is_allowed[at] { is_depth(min(left[at], right[at]), at, curve, is_allowed) }
+    if may_dip[at] { is_depth(min(left[at], right[at]), at, curve, may_dip) }
   } by {
-    right_climb_is_rise(curve, is_allowed, at, right[at])
+    right_climb_is_rise(curve, may_dip, at, right[at])
   }
 
   List.filled_by(curve.size, at => min(left[at], right[at]))
 }
 
-// An allowed point that no later one has passed, and the highest point that it reached itself.
+// A point that may have a dip and that no later one has passed, and the highest that it reached.
 data Floor { at: Size, summit: Score }
 
-// Returns how far the curve climbs to the left of each allowed point, in linear time.
-fn climbs(curve: [Score], is_allowed: [Bool], passes_equal: Bool = false) -> List<Score> {
-  require is_allowed.size == curve.size
-  spec walk = Walk { curve, is_allowed, passes_equal }
+// Returns how far the curve climbs to the left of each point that may have a dip, in linear time.
+fn climbs(curve: [Score], may_dip: [Bool], passes_equal: Bool = false) -> List<Score> {
+  require may_dip.size == curve.size
+  spec walk = Walk { curve, may_dip, passes_equal }
   claim result.size == curve.size
   claim every at, climb in result { walk.climbs(at, climb) }
 
@@ -83,13 +83,13 @@ fn climbs(curve: [Score], is_allowed: [Bool], passes_equal: Bool = false) -> Lis
   for at, height in curve {
     invariant walk.are_floors(floors) and start_after(floors) <= at
     invariant every other in start_after(floors)..at {
-      not is_allowed[other] and curve[other] <= summit
+      not may_dip[other] and curve[other] <= summit
     }
 
     invariant summit == -2 * one or any other in start_after(floors)..at { curve[other] == summit }
 
     summit = max(summit, height)
-    if not is_allowed[at] {
+    if not may_dip[at] {
       climbs.push(0)
       continue
     }
@@ -109,26 +109,26 @@ fn climbs(curve: [Score], is_allowed: [Bool], passes_equal: Bool = false) -> Lis
 }
 
 // Whether each point has the depth that `depths` describes.
-pub spec fn are_depths(found: [Int], curve: [Int], is_allowed: [Bool]) -> Bool {
-  found.size == curve.size and is_allowed.size == curve.size and every at, depth in found {
-    if is_allowed[at] { is_depth(depth, at, curve, is_allowed) } else { depth == 0 }
+pub spec fn are_depths(found: [Int], curve: [Int], may_dip: [Bool]) -> Bool {
+  found.size == curve.size and may_dip.size == curve.size and every at, depth in found {
+    if may_dip[at] { is_depth(depth, at, curve, may_dip) } else { depth == 0 }
   }
 }
 
 // The curve climbs this far on both sides of the point, and on one of them no further.
-spec fn is_depth(depth: Int, at: Int, curve: [Int], is_allowed: [Bool]) -> Bool {
-  rises(curve, is_allowed, at, 0, at + 1, depth)
-    and rises(curve, is_allowed, at, at, curve.size, depth)
-    and not (rises(curve, is_allowed, at, 0, at + 1, depth + 1)
-      and rises(curve, is_allowed, at, at, curve.size, depth + 1))
+spec fn is_depth(depth: Int, at: Int, curve: [Int], may_dip: [Bool]) -> Bool {
+  rises(curve, may_dip, at, 0, at + 1, depth)
+    and rises(curve, may_dip, at, at, curve.size, depth)
+    and not (rises(curve, may_dip, at, 0, at + 1, depth + 1)
+      and rises(curve, may_dip, at, at, curve.size, depth + 1))
 }
 
 // Whether a point from `start` to `end` is at least this much higher than `at`, with no lower
 // allowed point between them.
-spec fn rises(curve: [Int], is_allowed: [Bool], at: Int, start: Int, end: Int, rise: Int) -> Bool {
-  0 <= start <= at < end <= curve.size and is_allowed.size == curve.size and any to in start..end {
+spec fn rises(curve: [Int], may_dip: [Bool], at: Int, start: Int, end: Int, rise: Int) -> Bool {
+  0 <= start <= at < end <= curve.size and may_dip.size == curve.size and any to in start..end {
     curve[to] >= curve[at] + rise and every other in min(at, to)..max(at, to) + 1 {
-      not (is_allowed[other]
+      not (may_dip[other]
         and (curve[other] < curve[at] or (curve[other] == curve[at] and other < at)))
     }
   }

@@ -49,20 +49,20 @@ type Height = Int where -3 <= it <= 3
 
 test "depths agree with walking outward from each point" (points: List<(Height, Bool)>) {
   curve: List<Score> = points.map(point => point.0)
-  is_allowed = points.map(point => point.1)
-  found = depths(curve, is_allowed)
+  may_dip = points.map(point => point.1)
+  found = depths(curve, may_dip)
   for at, height in curve {
     var left = height, right = height
     for other in reverse 0..at {
-      if is_allowed[other] and curve[other] <= height { break }
+      if may_dip[other] and curve[other] <= height { break }
       left = max(left, curve[other])
     }
 
     for other in at + 1..curve.size {
-      if is_allowed[other] and curve[other] < height { break }
+      if may_dip[other] and curve[other] < height { break }
       right = max(right, curve[other])
     }
 
-    expect found[at] == if is_allowed[at] { min(left, right) - height } else { 0 }
+    expect found[at] == if may_dip[at] { min(left, right) - height } else { 0 }
   }
 }

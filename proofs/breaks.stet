@@ -2,7 +2,7 @@
 
 part of breaks
 
-pub spec fn Search.is_sound(self) -> Bool {
+pub spec fn Search.is_well_formed(self) -> Bool {
   is_ordered(@places) and @level < @levels.size and @first < @last < @places.size
 }
 
@@ -119,7 +119,7 @@ pub proof fn rank_is_highest(search: Search, quota: Quota, start: Int, end: Int)
 
 // A wider quota has all the divisions of a narrow one, so its best is at least as good.
 proof fn rank_widens(search: Search, narrow: Quota, wide: Quota, end: Int) {
-  require search.is_sound() and narrow.is_within(wide) and search.reaches(narrow, end)
+  require search.is_well_formed() and narrow.is_within(wide) and search.reaches(narrow, end)
   claim search.reaches(wide, end)
     and not search.rank_at(narrow, end).beats(search.rank_at(wide, end))
   decreases max(end, 0)
@@ -141,7 +141,7 @@ proof fn rank_widens(search: Search, narrow: Quota, wide: Quota, end: Int) {
 
 // If the best division for a wide quota keeps a narrow one, it's the best for that one too.
 proof fn best_path_narrows(search: Search, narrow: Quota, wide: Quota, bounds: [Size], end: Int) {
-  require search.is_sound() and search.is_best_path(wide, bounds, end)
+  require search.is_well_formed() and search.is_best_path(wide, bounds, end)
   require narrow.is_within(wide) and narrow.allows(bounds.size - 1)
   claim search.is_best_path(narrow, bounds, end) and search.reaches(narrow, end)
   claim search.rank_at(narrow, end) == search.rank_at(wide, end)
@@ -179,7 +179,7 @@ pub proof fn path_has_sections(search: Search, quota: Quota, bounds: [Size], end
 }
 
 pub proof fn path_has_its_count(search: Search, quota: Quota, bounds: [Size], end: Int) {
-  require search.is_sound() and search.is_best_path(quota, bounds, end)
+  require search.is_well_formed() and search.is_best_path(quota, bounds, end)
 
   spec count = bounds.size - 1
   claim count <= end and quota.allows(count) and search.reaches(Quota.exactly(count), end)
@@ -198,7 +198,7 @@ pub proof fn path_has_its_count(search: Search, quota: Quota, bounds: [Size], en
 // If the goal is a number of sections, the best division does at least as well as the quota
 // demands.
 proof fn quota_bounds_gain(search: Search, quota: Quota, end: Int) {
-  require search.is_sound() and search.reaches(quota, end)
+  require search.is_well_formed() and search.reaches(quota, end)
 
   spec gain = search.rank_at(quota, end).gain
   spec is_bounded = (if search.goal is :most_sections { gain >= quota.fewest })
@@ -223,7 +223,9 @@ pub proof fn count_is_extreme(
   bounds: [Size],
   end: Int,
 ) {
-  require search.is_sound() and search.is_best_path(wide, bounds, end) and narrow.is_within(wide)
+  require search.is_well_formed()
+    and search.is_best_path(wide, bounds, end)
+    and narrow.is_within(wide)
   claim if search.reaches(narrow, end) {
     (if search.goal is :most_sections { narrow.fewest <= bounds.size - 1 })
       and if search.goal is :fewest_sections and narrow.most is some(most) {

@@ -82,7 +82,7 @@ proof fn fitting_starts_advance(found: [Starts], places: [Place], level: Level, 
 }
 
 proof fn counts_add_up(tier: Tier, before: Count, after: Count, start: Int, middle: Int, end: Int) {
-  require tier.is_sound() and before + after <= Int.max_value()
+  require tier.has_level() and before + after <= Int.max_value()
   require tier.reaches(Quota.exactly(before), start, middle)
     and tier.reaches(Quota.exactly(after), middle, end)
   claim tier.reaches(Quota.exactly(before + after), start, end)
@@ -113,7 +113,7 @@ proof fn division_splits(
   start: Int,
   end: Int,
 ) {
-  require tier.is_sound() and whole.depth() == before.depth() + after.depth()
+  require tier.has_level() and whole.depth() == before.depth() + after.depth()
   require every quota in [whole, before, after] {
     (quota.most is none) == (whole.most is none) and (quota.most is none or quota.fewest == 0)
   }
@@ -143,7 +143,7 @@ proof fn joined_starts_miss_none(
   starts: Starts,
   end: Int,
 ) {
-  require tier.is_sound() and before + after <= Int.max_value() and 0 <= end < earlier.size
+  require tier.has_level() and before + after <= Int.max_value() and 0 <= end < earlier.size
   require tier.are_counted(earlier, before) and tier.misses_none(middle, after, end)
   require middle.first <= end and middle.end <= end and is_joined(starts, earlier, middle)
   claim tier.misses_none(starts, before + after, end)
@@ -192,7 +192,7 @@ proof fn joined_starts_are_sure(
   first: Int,
   end: Int,
 ) {
-  require tier.is_sound() and before + after <= Int.max_value() and middle.sure <= first
+  require tier.has_level() and before + after <= Int.max_value() and middle.sure <= first
   require tier.are_counted(earlier, before) and tier.is_sure(middle, Quota.exactly(after), end)
   claim if is_unbroken(earlier, first, middle.end - 1) {
     every start in earlier[first].sure..earlier[middle.end - 1].end {
@@ -225,7 +225,7 @@ proof fn sure_starts_widen(tier: Tier, starts: Starts, narrow: Quota, wide: Quot
 }
 
 proof fn quota_is_out_of_reach(tier: Tier, quota: Quota) {
-  require tier.is_sound()
+  require tier.has_level()
   require max(quota.fewest, 1) >= tier.places.size or quota.is_too_many(max(quota.fewest, 1))
   claim every end in 0..tier.places.size {
     every start in 0..end { not tier.reaches(quota, start, end) }
@@ -240,7 +240,7 @@ proof fn quota_is_out_of_reach(tier: Tier, quota: Quota) {
 
 // A division with enough sections either keeps the quota, or has more than its most.
 proof fn most_is_met_or_passed(tier: Tier, quota: Quota, start: Int, end: Int) {
-  require tier.is_sound()
+  require tier.has_level()
   claim if tier.reaches(quota, start, end) { quota.fewest <= quota.depth() }
   claim if tier.reaches(Quota { fewest: quota.fewest }, start, end) {
     tier.reaches(quota, start, end) or tier.reaches(Quota { fewest: quota.depth() }, start, end)
@@ -266,7 +266,7 @@ proof fn most_caps_starts(
   enough: [Starts],
   longest: [Starts],
 ) {
-  require tier.is_sound() and quota.most == most and quota.fewest <= most
+  require tier.has_level() and quota.most == most and quota.fewest <= most
   require tier.are_division_starts(enough, Quota { fewest: quota.fewest })
     and tier.are_counted(longest, most)
   claim every end in 0..tier.places.size {
