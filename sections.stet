@@ -6,6 +6,7 @@ pub module
 
 part invalid_input, promises
 
+import ./blame
 import ./breaks
 import ./features { Curves, Features }
 import ./moves
@@ -202,7 +203,7 @@ fn split(features: Features, sizes: [Size], is_blank: [Bool], options: Options) 
     }
 
     units = Units { sizes, is_blank, is_heading }
-    fail obstructions.find_obstruction(candidates, units, options.levels, proof_only(input))
+    fail blame.find_obstruction(candidates, units, options.levels, proof_only(input))
   }
 
   Outline { sections, gaps }

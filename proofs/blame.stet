@@ -1,6 +1,6 @@
 // Why each kind of obstruction is true of the caller's own units.
 
-part of obstructions
+part of blame
 
 proof fn furthest_place_is_furthest_unit(
   places: [Place],
