@@ -37,60 +37,94 @@ pub fn find_obstruction(
     else blame_counts(places, levels, input)
 }
 
-// Returns none if there is a division.
+// Returns none if the sizes and headings leave a division.
 fn blame_sizes(places: [Place], levels: [Level], input: ProofOnly<Input>) -> Obstruction? {
-  proved require describes(places, input)
-  proved require every level in levels { level.min_sections == 1 and level.max_sections is none }
+  proved require describes(places, input) and has_default_counts(levels)
   claim if result is none { has_division(input, levels) }
   claim if result is some(found) { defeats_sizes(found, input, levels) }
 
-  prove every end in 0..places.size {
-    every start in 0..end {
-      places[end].offset - places[start].offset == input.size(places[start].unit, places[end].unit)
-    }
-  } by {
-    sizes_agree(places, input, start, end)
-  }
+  blame_unbreakable(places, levels, input)
+    else blame_small_input(places, levels, input)
+    else blame_level_alone(places, levels, input)
+    else blame_conflict(places, levels, input)
+}
 
-  last = places.size - 1
+// Blames the units between two neighboring places, if they're over a level's maximum.
+fn blame_unbreakable(places: [Place], levels: [Level], input: ProofOnly<Input>) -> Obstruction? {
+  proved require describes(places, input)
+  claim if result is some(found) { defeats_sizes(found, input, levels) }
+
   for index, level in levels {
-    for start in 0..last {
+    for start in 0..places.size - 1 {
       if level.is_too_large(size_between(places, start, start + 1)) {
+        proof sizes_agree(places, input, start, start + 1)
         return between(places, :unbreakable, index, start, start + 1)
       }
     }
   }
 
-  if levels.find_where(level => level.is_too_small(size_between(places, 0, last))) is some(index) {
-    return between(places, :input_too_small, index, 0, last)
+  none
+}
+
+fn blame_small_input(places: [Place], levels: [Level], input: ProofOnly<Input>) -> Obstruction? {
+  proved require describes(places, input)
+  claim if result is some(found) { defeats_sizes(found, input, levels) }
+
+  last = places.size - 1
+  index = try levels.find_where(level => level.is_too_small(size_between(places, 0, last)))
+  between(places, :input_too_small, index, 0, last)
+}
+
+// Blames the coarsest level that has no division even without the other levels.
+fn blame_level_alone(places: [Place], levels: [Level], input: ProofOnly<Input>) -> Obstruction? {
+  proved require describes(places, input) and has_default_counts(levels)
+  claim if result is none {
+    every level in levels { has_division(input, [level]) }
   }
+
+  claim if result is some(found) { defeats_sizes(found, input, levels) }
 
   for index, level in levels {
-    invariant every done in 0..index { can_divide(0, input.sizes.size, input, [levels[done]], 0) }
+    invariant every done in 0..index { has_division(input, [levels[done]]) }
 
-    var alone = Nesting.new(places, [level])
-    start = alone.furthest(0)
-    proof no_break_fits_after(input, level, places[start].unit)
-    if start < last {
-      end = next_heading(places, start, input)
-      if level.is_too_small(size_between(places, start, end)) {
-        return between(places, :leftover, index, start, end)
-      }
+    var nesting = Nesting.new(places, [level])
+    start = nesting.furthest(0)
+    proof furthest_place_is_furthest_unit(places, input, [level], 0, start)
+    if start == places.size - 1 { continue }
 
-      too_far = first_too_far(places, level, start, input)
-      return between(places, :no_break_fits, index, start, too_far)
+    end = next_heading(places, start, input)
+    proof sizes_agree(places, input, start, end)
+    if level.is_too_small(size_between(places, start, end)) {
+      return between(places, :leftover, index, start, end)
     }
+
+    too_far = first_too_far(places, level, start, input)
+    proof sizes_agree(places, input, start, too_far)
+    proof no_break_fits_after(input, level, places[start].unit)
+    return between(places, :no_break_fits, index, start, too_far)
   }
 
-  // A level that fails takes all the coarser ones with it, so the finest is the one to blame.
-  var together = Nesting.new(places, levels)
-  for index, level in reverse levels {
-    invariant together.is_for(places, levels)
+  none
+}
 
-    start = together.furthest(index)
+// Blames a level that has a division by itself, but not with the finer levels. It takes all the
+// coarser ones with it, so the finest is the one to blame.
+fn blame_conflict(places: [Place], levels: [Level], input: ProofOnly<Input>) -> Obstruction? {
+  proved require describes(places, input) and has_default_counts(levels)
+  proved require every level in levels { has_division(input, [level]) }
+  claim if result is none { has_division(input, levels) }
+  claim if result is some(found) { defeats_sizes(found, input, levels) }
+
+  var nesting = Nesting.new(places, levels)
+  for index, level in reverse levels {
+    invariant nesting.is_for(places, levels)
+    invariant can_divide(0, input.sizes.size, input, levels, index)
+
+    start = nesting.furthest(index)
     proof furthest_place_is_furthest_unit(places, input, levels, index, start)
-    if start < last {
+    if start < places.size - 1 {
       too_far = first_too_far(places, level, start, input)
+      proof sizes_agree(places, input, start, too_far)
       return between(places, :levels_conflict, index, start, too_far)
     }
   }
@@ -216,6 +250,10 @@ fn with_default_counts_before(levels: [Level], level: Size) -> List<Level> {
 
   levels[..level].map(coarser => Level { ..coarser, min_sections: 1, max_sections: none })
     + levels[level..]
+}
+
+spec fn has_default_counts(levels: [Level]) -> Bool {
+  every level in levels { level.min_sections == 1 and level.max_sections is none }
 }
 
 pub spec fn has_valid_counts(levels: [Level]) -> Bool {
