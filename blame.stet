@@ -3,12 +3,12 @@
 part proofs/blame
 
 import ./breaks { Goal, Search, count_is_extreme, path_has_its_count }
+import ./limits { Level, quota_of }
 import ./nesting { Nesting, is_furthest }
 import ./obstructions { Cause, Obstruction }
-import ./outline { describes, divisions_agree, sizes_agree }
 import ./places {
-  Level, Place, have_same_sections, is_ordered, quota_of, quota_widens, reaches,
-  same_sections_reach_alike, size_between,
+  Place, describes, divisions_agree, have_same_sections, quota_widens, reaches,
+  same_sections_reach_alike, size_between, sizes_agree,
 }
 import ./quota { Quota }
 import ./rules {

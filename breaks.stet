@@ -2,10 +2,9 @@
 
 part proofs/breaks
 
+import ./limits { Level }
 import ./nesting { Nesting }
-import ./places {
-  Level, Place, finer_divides, is_open, is_ordered, is_section, quota_widens, reaches,
-}
+import ./places { Place, finer_divides, is_open, is_ordered, is_section, reaches }
 import ./quota { Quota }
 import ./rules { Rank }
 import ./valleys { billionths, to_score }

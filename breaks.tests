@@ -1,5 +1,3 @@
-import ./nesting { Nesting }
-
 // Lists the places among units of size 1, whose gaps have these strengths.
 fn places_with_strengths(strengths: List<F64>) -> List<Place> {
   var places: List<Place> = [Place { unit: 0, offset: 0 }]

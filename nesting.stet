@@ -6,9 +6,10 @@
 
 part proofs/nesting
 
+import ./limits { Level, quota_of }
 import ./places {
-  Level, Place, ample_most_is_no_limit, finer_divides, is_divisible, is_open, is_ordered,
-  is_section, quota_of, quota_widens, reaches, some_count_reaches,
+  Place, ample_most_is_no_limit, finer_divides, is_divisible, is_open, is_ordered, is_section,
+  quota_widens, reaches, some_count_reaches,
 }
 import ./quota { Count, Quota }
 import ./starts { Starts, Tier, all_starts, division_starts, section_starts }

@@ -7,31 +7,17 @@ import ./breaks {
   rank_starts_at_zero,
 }
 import ./features { Features, Representer }
+import ./limits { Level, quota_at, quota_of }
 import ./nesting { Nesting }
 import ./places {
-  Level, Place, is_divisible, is_ordered, is_section, quota_at, quota_of, reaches, size_between,
+  Place, blanks_agree, describes, divisions_agree, edge_is_place, headings_agree, is_divisible,
+  is_scored_by, place_of, size_between,
 }
 import ./quota { Quota }
+import ./results { Gap, Section }
 import ./rules {
-  Input, all_but_last_divide, allows, can_divide, can_reach, covers, divides, has_count,
-  has_strengths, is_as_good, keeps_rules, is_strongest, no_division_is_overlooked, rank,
-}
-import ./valleys { billionths }
-
-// The scores of the gap before one unit. A forbidden break has no strength.
-pub data Gap { unit: Size, similarity: F64, unsmoothed_similarity: F64, strength: F64 }
-
-// The units from `start` up to but not including `end`.
-pub data Section {
-  start: Size,
-  end: Size,
-  size: Int,
-  // The unit that's most like the section as a whole.
-  representative: Size,
-  // The strength of the gap at `start`, which may be 0. It's none at the input's start.
-  strength: F64?,
-  // The next level's sections. There's one if it makes no break here, and none at the finest level.
-  children: List<Section>,
+  Input, all_but_last_divide, can_divide, covers, divides, has_count, has_strengths, is_as_good,
+  is_strongest, keeps_rules, no_division_is_overlooked, rank,
 }
 
 // Returns the coarsest level's sections, or none if no division meets the limits.
@@ -134,37 +120,4 @@ fn divide(
   }
 
   sections
-}
-
-// Whether the places are just the input's edges, in order and with the right offsets and headings.
-pub spec fn describes(places: [Place], input: Input) -> Bool {
-  places.size >= 2
-    and places[0].unit == 0
-    and places[places.size - 1].unit == input.sizes.size
-    and input.is_blank.size == input.sizes.size
-    and is_ordered(places)
-    and (every place in places {
-      input.is_edge(place.unit)
-        and place.offset == input.sizes[..place.unit].sum()
-        and place.nonblank == input.is_blank[..place.unit].count_of(false)
-        and (place.heading == 0
-          or (place.heading < place.unit
-            and input.headings.has(place.heading)
-            and input.is_edge(place.heading)))
-        and not input.crosses_heading(place.heading, place.unit)
-    })
-    and every unit in 0..input.sizes.size + 1 {
-      if input.is_edge(unit) {
-        any place in places { place.unit == unit }
-      }
-    }
-}
-
-// Whether each place that's a break has its gap's scores.
-pub spec fn is_scored_by(places: [Place], gaps: [Gap]) -> Bool {
-  every at in 1..places.size - 1 {
-    gaps.get(places[at].unit - 1) is some(gap)
-      and billionths(gap.strength) == places[at].strength
-      and billionths(gap.similarity) == places[at].similarity
-  }
 }

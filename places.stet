@@ -1,36 +1,13 @@
 // The places where a section may start or end, and the limits on the size between two of them.
 // A forbidden break isn't a place, so the searches never see one.
 
-part proofs/places
+part proofs/agreement, proofs/places
 
+import ./limits { Level, quota_at }
 import ./quota { Quota }
-import ./valleys { Score }
-
-// One level of nesting, such as chapters or paragraphs.
-pub data Level {
-  // A section's size is the total of its units' sizes. Both limits are inclusive.
-  min_size: Size = 0,
-  max_size: Size? = none,
-  // What a break costs, from 0 to 2. One that's no stronger is only made at a heading, or for the
-  // sake of the sizes and counts.
-  threshold: F64 = 0.1,
-  // How many sections the whole input has, or at a finer level, how many children each section
-  // above has. Both limits are inclusive. If the minimum is above 1, each needs a nonblank unit.
-  min_sections: Int = 1,
-  max_sections: Int? = none,
-}
-
-pub fn Level.is_too_small(self, size: Int) -> Bool { size < @min_size }
-
-pub fn Level.is_too_large(self, size: Int) -> Bool { @max_size is some(limit) and size > limit }
-
-// Any units make at least one section, so a fewest of 1 needs no counting.
-pub fn quota_of(level: Level) -> Quota {
-  Quota {
-    fewest: if level.min_sections > 1 { level.min_sections } else { 0 },
-    most: if level.max_sections is some(limit) { max(limit, 0) } else { none },
-  }
-}
+import ./results { Gap }
+import ./rules { Input, allows, can_divide, can_reach }
+import ./valleys { Score, billionths }
 
 pub type Offset = Int where it >= 0
 
@@ -121,6 +98,39 @@ pub fn is_too_long(level: Level, start: Place, end: Place) -> Bool {
   level.is_too_large(end.offset - start.offset) or start.unit < end.heading
 }
 
+// Whether the places are just the input's edges, in order and with the right offsets and headings.
+pub spec fn describes(places: [Place], input: Input) -> Bool {
+  places.size >= 2
+    and places[0].unit == 0
+    and places[places.size - 1].unit == input.sizes.size
+    and input.is_blank.size == input.sizes.size
+    and is_ordered(places)
+    and (every place in places {
+      input.is_edge(place.unit)
+        and place.offset == input.sizes[..place.unit].sum()
+        and place.nonblank == input.is_blank[..place.unit].count_of(false)
+        and (place.heading == 0
+          or (place.heading < place.unit
+            and input.headings.has(place.heading)
+            and input.is_edge(place.heading)))
+        and not input.crosses_heading(place.heading, place.unit)
+    })
+    and every unit in 0..input.sizes.size + 1 {
+      if input.is_edge(unit) {
+        any place in places { place.unit == unit }
+      }
+    }
+}
+
+// Whether each place that's a break has its gap's scores.
+pub spec fn is_scored_by(places: [Place], gaps: [Gap]) -> Bool {
+  every at in 1..places.size - 1 {
+    gaps.get(places[at].unit - 1) is some(gap)
+      and billionths(gap.strength) == places[at].strength
+      and billionths(gap.similarity) == places[at].similarity
+  }
+}
+
 pub spec fn is_ordered(places: [Place]) -> Bool {
   every j in 0..places.size {
     places[j].offset >= 0 and every i in 0..j {
@@ -192,10 +202,6 @@ pub spec fn reaches(
       and fits(places, levels[level], start, last)
       and reaches(places, levels, level + 1, quota_at(levels, level + 1), start, last)
   }
-}
-
-pub spec fn quota_at(levels: [Level], level: Int) -> Quota {
-  if 0 <= level < levels.size { quota_of(levels[level]) } else { Quota {} }
 }
 
 // The same as `reaches`, for the level's own counts.

@@ -3,10 +3,10 @@
 
 part proofs/rules
 
+import ./limits { Level, quota_at }
 import ./obstructions { Obstruction }
-import ./outline { Gap, Section }
-import ./places { Level, quota_at }
 import ./quota { Quota }
+import ./results { Gap, Section }
 import ./valleys { billionths }
 
 // The units' sizes, which of them are blank, the forbidden breaks and the headings.

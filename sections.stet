@@ -7,19 +7,20 @@ pub module
 part invalid_input, promises
 
 import ./blame
-import ./breaks
 import ./features { Curves, Features }
+import ./limits
 import ./moves
 import ./obstructions
 import ./outline
 import ./places
+import ./results
 import ./rules { Input }
 import ./stranded { Units }
 import ./valleys
 
-pub type Level = places.Level
-pub type Gap = outline.Gap
-pub type Section = outline.Section
+pub type Level = limits.Level
+pub type Gap = results.Gap
+pub type Section = results.Section
 pub type Obstruction = obstructions.Obstruction
 pub type Cause = obstructions.Cause
 
@@ -198,7 +199,7 @@ fn split(features: Features, sizes: [Size], is_blank: [Bool], options: Options) 
         input,
         options.levels,
         0,
-        places.quota_at(options.levels, 0),
+        limits.quota_at(options.levels, 0),
       )
     }
 

@@ -4,9 +4,10 @@
 
 part proofs/starts
 
+import ./limits { Level, quota_at }
 import ./places {
-  Level, Place, fits, is_far_enough, is_near_enough, is_ordered, is_section, is_too_long,
-  is_too_short, quota_at, quota_widens, reaches,
+  Place, fits, is_far_enough, is_near_enough, is_ordered, is_section, is_too_long, is_too_short,
+  quota_widens, reaches,
 }
 import ./quota { Count, Quota }
 

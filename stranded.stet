@@ -3,8 +3,8 @@
 
 part proofs/stranded
 
+import ./limits { Level }
 import ./obstructions { Obstruction }
-import ./places { Level }
 import ./rules { Input, names_stranded_blanks }
 
 // Item i of `is_heading` is for the gap after unit i.
