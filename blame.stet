@@ -15,25 +15,26 @@ import ./rules {
   Input, allows, can_divide, can_reach, defeats_counts, defeats_sizes, has_division, is_in_the_way,
   is_nearest_above, is_nearest_below, relaxed, stops_at, with_exactly,
 }
-import ./stranded { Units }
+import ./stranded { blame_blanks }
+import ./units { Unit, are_units_of }
 
 // Returns what's in the way of a division. If several things are, it prefers the cause that
 // involves the fewest limits, since that's the clearest to act on.
 pub fn find_obstruction(
   places: [Place],
-  units: Units,
+  units: [Unit],
   levels: [Level],
   input: ProofOnly<Input>,
 ) -> Obstruction {
   require places.size >= 2
   proved require describes(places, input)
-    and units.describes(input)
+    and are_units_of(units, input)
     and has_valid_counts(levels)
     and not has_division(input, levels)
   claim is_in_the_way(result, input, levels)
 
   blame_sizes(places, with_default_counts_before(levels, levels.size), input)
-    else units.blame_blanks(levels, input)
+    else blame_blanks(units, levels, input)
     else blame_counts(places, levels, input)
 }
 

@@ -96,6 +96,7 @@ fn divide(
     invariant has_strengths(sections, gaps) and starts_at(sections, places, bounds[..at - 1])
 
     (start, end) = (bounds[at - 1], bounds[at])
+    proof blanks_agree(places, input, start, end)
 
     // allow(deep-input): it goes one step down for each level, however long the input is.
     children =

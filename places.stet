@@ -7,7 +7,8 @@ import ./limits { Level, quota_at }
 import ./quota { Quota }
 import ./results { Gap }
 import ./rules { Input, allows, can_divide, can_reach }
-import ./valleys { Score, billionths }
+import ./units { Unit, are_units_of }
+import ./valleys { Score, billionths, to_score }
 
 pub type Offset = Int where it >= 0
 
@@ -21,62 +22,48 @@ pub data Place {
   strength: Score = 0,
 }
 
-// Lists the places in order. The last four lists have an item for the gap after each unit but the
-// last.
-pub fn list_places(
-  sizes: [Size],
-  is_blank: [Bool],
-  is_allowed: [Bool],
-  is_heading: [Bool],
-  curve: [Score],
-  strengths: [Score],
-) -> List<Place> {
-  require is_blank.size == sizes.size and is_allowed.size == sizes.size - 1
-  require is_heading.size == is_allowed.size
-  require curve.size == is_allowed.size and strengths.size == is_allowed.size
-  proved require sizes.sum() <= Int.max_value()
-  claim result.size >= 2 and result[0].unit == 0 and result[result.size - 1].unit == sizes.size
-  claim is_ordered(result)
-  claim every place in result { is_place(place, sizes, is_blank, is_allowed) }
-  claim every place in result { is_last_heading(place.heading, place.unit, is_heading) }
-  claim every at in 1..result.size - 1 { has_scores(result[at], curve, strengths) }
-  claim every gap in 0..is_allowed.size {
-    if is_allowed[gap] {
-      any place in result { place.unit == gap + 1 }
-    }
-  }
+// Lists the places in order.
+pub fn list_places(units: [Unit], gaps: [Gap], input: ProofOnly<Input>) -> List<Place> {
+  proved require are_units_of(units, input) and gaps.size == units.size - 1
+  claim describes(result, input) and is_scored_by(result, gaps)
 
-  var places: List<Place> = [Place { unit: 0, offset: 0 }], offset = 0, nonblank = 0, heading = 0
-  for gap in 0..is_allowed.size {
-    invariant offset == sizes[..gap].sum() and nonblank == is_blank[..gap].count_of(false)
-    invariant is_last_heading(heading, gap + 1, is_heading)
+  var places = List<Place>(), offset = 0, nonblank = 0, heading = 0
+  for at, unit in units {
+    invariant offset == input.sizes[..at].sum() and nonblank == input.is_blank[..at].count_of(false)
+    invariant is_last_heading(heading, at, input)
+    invariant if at > 0 { places.size > 0 and places[0].unit == 0 }
+    invariant is_ordered(places)
     invariant every place in places {
-      place.unit <= gap
+      place.unit < at
         and place.offset <= offset
         and place.nonblank <= nonblank
         and place.heading <= heading
-        and is_last_heading(place.heading, place.unit, is_heading)
-        and is_place(place, sizes, is_blank, is_allowed)
+        and is_place(place, input)
+        and if place.unit > 0 { has_scores(place, gaps) }
     }
 
-    offset += sizes[gap]
-    if not is_blank[gap] { nonblank += 1 }
-    if is_allowed[gap] {
-      places.push(Place {
-        unit: gap + 1,
-        offset,
-        nonblank,
-        heading,
-        similarity: curve[gap],
-        strength: strengths[gap],
-      })
+    invariant every edge in 0..at {
+      if input.is_edge(edge) {
+        any place in places { place.unit == edge }
+      }
     }
 
-    if is_heading[gap] { heading = gap + 1 }
+    if unit.break_before is not :forbidden {
+      var place = Place { unit: at, offset, nonblank, heading }
+      if gaps.get(at - 1) is some(gap) {
+        place.similarity = to_score(gap.similarity)
+        place.strength = to_score(gap.strength)
+      }
+
+      places.push(place)
+    }
+
+    offset += unit.size
+    if not unit.is_blank { nonblank += 1 }
+    if unit.break_before is :heading { heading = at }
   }
 
-  if not is_blank[sizes.size - 1] { nonblank += 1 }
-  places.push(Place { unit: sizes.size, offset: offset + sizes[sizes.size - 1], nonblank, heading })
+  places.push(Place { unit: units.size, offset, nonblank, heading })
   places
 }
 
@@ -105,16 +92,7 @@ pub spec fn describes(places: [Place], input: Input) -> Bool {
     and places[places.size - 1].unit == input.sizes.size
     and input.is_blank.size == input.sizes.size
     and is_ordered(places)
-    and (every place in places {
-      input.is_edge(place.unit)
-        and place.offset == input.sizes[..place.unit].sum()
-        and place.nonblank == input.is_blank[..place.unit].count_of(false)
-        and (place.heading == 0
-          or (place.heading < place.unit
-            and input.headings.has(place.heading)
-            and input.is_edge(place.heading)))
-        and not input.crosses_heading(place.heading, place.unit)
-    })
+    and (every place in places { is_place(place, input) })
     and every unit in 0..input.sizes.size + 1 {
       if input.is_edge(unit) {
         any place in places { place.unit == unit }
@@ -122,13 +100,29 @@ pub spec fn describes(places: [Place], input: Input) -> Bool {
     }
 }
 
+spec fn is_place(place: Place, input: Input) -> Bool {
+  input.is_edge(place.unit)
+    and input.is_blank.size == input.sizes.size
+    and place.offset == input.sizes[..place.unit].sum()
+    and place.nonblank == input.is_blank[..place.unit].count_of(false)
+    and is_last_heading(place.heading, place.unit, input)
+}
+
+// Whether this is the last heading before a unit, or 0 if there's none.
+spec fn is_last_heading(heading: Int, unit: Int, input: Input) -> Bool {
+  (heading == 0 or (heading < unit and input.headings.has(heading) and input.is_edge(heading)))
+    and not input.crosses_heading(heading, unit)
+}
+
 // Whether each place that's a break has its gap's scores.
 pub spec fn is_scored_by(places: [Place], gaps: [Gap]) -> Bool {
-  every at in 1..places.size - 1 {
-    gaps.get(places[at].unit - 1) is some(gap)
-      and billionths(gap.strength) == places[at].strength
-      and billionths(gap.similarity) == places[at].similarity
-  }
+  every at in 1..places.size - 1 { has_scores(places[at], gaps) }
+}
+
+spec fn has_scores(place: Place, gaps: [Gap]) -> Bool {
+  gaps.get(place.unit - 1) is some(gap)
+    and billionths(gap.strength) == place.strength
+    and billionths(gap.similarity) == place.similarity
 }
 
 pub spec fn is_ordered(places: [Place]) -> Bool {
@@ -140,26 +134,6 @@ pub spec fn is_ordered(places: [Place]) -> Bool {
         and places[i].heading <= places[j].heading
     }
   }
-}
-
-pub spec fn is_place(place: Place, sizes: [Size], is_blank: [Bool], is_allowed: [Bool]) -> Bool {
-  place.unit <= sizes.size
-    and is_blank.size == sizes.size
-    and place.nonblank == is_blank[..place.unit].count_of(false)
-    and place.offset == sizes[..place.unit].sum()
-    and (is_allowed.get(place.unit - 1) else true)
-}
-
-// Whether this is the last heading before a unit, or 0 if there's none.
-pub spec fn is_last_heading(heading: Int, unit: Int, is_heading: [Bool]) -> Bool {
-  (heading == 0 or (heading < unit and is_heading.get(heading - 1) == true))
-    and every gap, has_one in is_heading {
-      if has_one { not (heading < gap + 1 < unit) }
-    }
-}
-
-pub spec fn has_scores(place: Place, curve: [Score], strengths: [Score]) -> Bool {
-  curve.get(place.unit - 1) == place.similarity and strengths.get(place.unit - 1) == place.strength
 }
 
 pub spec fn is_far_enough(places: [Place], level: Level, start: Int, end: Int) -> Bool {

@@ -12,10 +12,10 @@ import ./limits
 import ./moves
 import ./obstructions
 import ./outline
-import ./places
+import ./places { list_places }
 import ./results
 import ./rules { Input }
-import ./stranded { Units }
+import ./units { Unit, are_units_of, list_units }
 import ./valleys
 
 pub type Level = limits.Level
@@ -165,10 +165,10 @@ fn split(features: Features, sizes: [Size], is_blank: [Bool], options: Options) 
   check(sizes, options)
   if sizes.is_empty() { return Outline { sections: [], gaps: [] } }
 
-  is_allowed = allowed_gaps(sizes.size, options.forbidden_breaks)
-  is_heading = heading_gaps(sizes.size, options.headings)
+  spec input = input_of(sizes, is_blank, options)
+  units = list_units(sizes, is_blank, options.forbidden_breaks, options.headings)
   Curves { smoothed: curve, unsmoothed } = features.curves(options.window, options.smoothing)
-  may_dip = dip_gaps(is_allowed, is_heading, is_blank)
+  may_dip = dip_gaps(units, proof_only(input))
   depths = valleys.depths(curve, may_dip)
   strengths = moves.move_dips(depths, unsmoothed, may_dip, is_blank)
   gaps = List.filled_by(curve.size, gap => Gap {
@@ -184,12 +184,7 @@ fn split(features: Features, sizes: [Size], is_blank: [Bool], options: Options) 
   prove are_dip_depths(depths, gaps, is_blank, options)
     and has_moved_dips(gaps, depths, is_blank, options)
 
-  candidates = places.list_places(sizes, is_blank, is_allowed, is_heading, curve, strengths)
-  spec input = input_of(sizes, is_blank, options)
-  prove every unit in options.headings {
-    if 0 < unit < sizes.size { is_heading[unit - 1] }
-  }
-
+  candidates = list_places(units, gaps, proof_only(input))
   sections = outline.build(candidates, gaps, options.levels, features, proof_only(input)) else {
     prove every other: Outline { not is_outline(other, sizes, is_blank, options) } by {
       rules.no_division_is_overlooked(
@@ -203,61 +198,37 @@ fn split(features: Features, sizes: [Size], is_blank: [Bool], options: Options) 
       )
     }
 
-    units = Units { sizes, is_blank, is_heading }
     fail blame.find_obstruction(candidates, units, options.levels, proof_only(input))
   }
 
   Outline { sections, gaps }
 }
 
-// In both of these, item i is for the gap after unit i.
-fn allowed_gaps(unit_count: Size, forbidden_breaks: [Int]) -> List<Bool> {
-  require unit_count > 0
-  claim result.size == unit_count - 1
-  claim every gap, is_allowed in result { is_allowed == not forbidden_breaks.has(gap + 1) }
-
-  forbidden = Set.of(forbidden_breaks)
-  List.filled_by(unit_count - 1, gap => not forbidden.has(gap + 1))
-}
-
-fn heading_gaps(unit_count: Size, headings: [Int]) -> List<Bool> {
-  require unit_count > 0
-  claim result.size == unit_count - 1
-  claim every gap, is_heading in result { is_heading == headings.has(gap + 1) }
-
-  var is_heading = List.filled(unit_count - 1, false)
-  for unit in headings {
-    if 0 < unit < unit_count { is_heading[unit - 1] = true }
-  }
-
-  is_heading
-}
-
 // Says which gaps may have a dip's strength. A gap leaves it to a heading if only blanks lie
 // between them. Otherwise a filler before a heading would turn its one break into two.
-fn dip_gaps(is_allowed: [Bool], is_heading: [Bool], is_blank: [Bool]) -> List<Bool> {
-  require is_heading.size == is_allowed.size and is_blank.size == is_allowed.size + 1
-  claim result.size == is_allowed.size
+fn dip_gaps(units: [Unit], input: ProofOnly<Input>) -> List<Bool> {
+  proved require units.size > 0 and are_units_of(units, input)
+  claim result.size == units.size - 1
   claim every gap, may in result {
     may
-      == (is_allowed[gap]
-        and (is_heading[gap] or not leads_to_heading(gap + 1, is_heading, is_blank)))
+      == (not input.forbidden.has(gap + 1)
+        and not yields_to_heading(gap + 1, input.is_blank, input.headings))
   }
 
-  var may_dip = copy is_allowed, is_before_heading = false
-  for gap in reverse 0..is_allowed.size {
-    invariant is_before_heading == leads_to_heading(gap, is_heading, is_blank)
+  var may_dip = List.filled(units.size - 1, false), leads_to_heading = false
+  for at in reverse 1..units.size {
+    invariant leads_to_heading
+      == (at < units.size
+        and (input.headings.has(at) or yields_to_heading(at, input.is_blank, input.headings)))
 
-    if is_before_heading and not is_heading[gap] { may_dip[gap] = false }
-    is_before_heading = is_blank[gap] and (is_heading[gap] or is_before_heading)
+    unit = units[at]
+    leads_to_heading = unit.break_before is :heading or (unit.is_blank and leads_to_heading)
+    may_dip[at - 1] = match unit.break_before {
+      :allowed => not leads_to_heading
+      :forbidden => false
+      :heading => true
+    }
   }
 
   may_dip
-}
-
-// Whether the units from this one up to some later heading are all blank.
-spec fn leads_to_heading(unit: Int, is_heading: [Bool], is_blank: [Bool]) -> Bool {
-  0 <= unit and is_blank.size == is_heading.size + 1 and any heading in unit + 1..is_blank.size {
-    is_heading[heading - 1] and every at in unit..heading { is_blank[at] }
-  }
 }

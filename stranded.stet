@@ -6,76 +6,97 @@ part proofs/stranded
 import ./limits { Level }
 import ./obstructions { Obstruction }
 import ./rules { Input, names_stranded_blanks }
-
-// Item i of `is_heading` is for the gap after unit i.
-pub data Units { sizes: [Size], is_blank: [Bool], is_heading: [Bool] }
+import ./units { Unit, are_units_of }
 
 // Blames the earliest run of stranded blanks, at the coarsest level that they defeat. If all the
 // units are blank, none is more to blame than another.
-pub fn Units.blame_blanks(self, levels: [Level], input: ProofOnly<Input>) -> Obstruction? {
-  proved require @describes(input)
+pub fn blame_blanks(units: [Unit], levels: [Level], input: ProofOnly<Input>) -> Obstruction? {
+  proved require are_units_of(units, input)
   claim if result is some(found) { names_stranded_blanks(found, input, levels) }
   claim if result is none {
     every level in levels { not input.strands_blanks(level) }
   }
 
-  if not @is_blank.has(false) { return none }
+  if units.all(unit => unit.is_blank) { return none }
   for level, limits in levels {
     if limits.min_sections <= 1 { continue }
-    is_stranded = @list_stranded(limits, input)
+    is_stranded = list_stranded(units, limits, input)
     start = is_stranded.find(true) else continue
     end = start + (is_stranded[start..].find(false) else is_stranded.size - start)
-    return Obstruction { cause: :only_blanks, level, start, end, size: size_of(@sizes, start, end) }
+    return Obstruction {
+      cause: :only_blanks,
+      level,
+      start,
+      end,
+      size: size_of(units, start, end, input),
+    }
   }
 
   none
 }
 
 // Where it's called, proving that this sum can't overflow would take a minute.
-fn size_of(sizes: [Size], start: Size, end: Size) -> Int {
-  proved require start <= end <= sizes.size and sizes.sum() <= Int.max_value()
-  claim result == sizes[start..end].sum()
+fn size_of(units: [Unit], start: Size, end: Size, input: ProofOnly<Input>) -> Int {
+  proved require start <= end <= units.size and are_units_of(units, input)
+  claim result == input.size(start, end)
   claim never panics
 
-  sizes[start..end].sum()
+  var total = 0
+  for at in start..end {
+    invariant total == input.size(start, at)
+
+    total += units[at].size
+  }
+
+  total
 }
 
 // Looks back from each unit, and then ahead. `span` is the size of the units from the nearest
 // nonblank one to this one, or none if a heading or the input's edge comes first.
-fn Units.list_stranded(self, level: Level, input: ProofOnly<Input>) -> List<Bool> {
-  proved require @describes(input)
-  claim result.size == @sizes.size
+fn list_stranded(units: [Unit], level: Level, input: ProofOnly<Input>) -> List<Bool> {
+  proved require are_units_of(units, input)
+  claim result.size == units.size
   claim every unit, found in result { found == input.is_stranded(level, unit) }
 
-  var is_stranded = copy @is_blank
+  var is_stranded = units.map(unit => unit.is_blank)
   var span: Int? = none
-  for unit, size in @sizes {
+  for unit in 0..units.size {
     // No smaller range that ends here holds a nonblank unit.
     invariant is_span_before(span, unit, input)
     invariant every at, found in is_stranded {
-      found == (@is_blank[at] and not (at < unit and joins_earlier(at, level, input)))
+      found == (units[at].is_blank and not (at < unit and joins_earlier(at, level, input)))
     }
 
     proof span_before_grows(span, unit, level, input)
-    if @is_heading.get(unit - 1) == true { span = none }
-    span = if @is_blank[unit] { span.map(total => total + size) } else { size }
+    if units[unit].break_before is :heading { span = none }
+    span = if units[unit].is_blank {
+      span.map(total => total + units[unit].size)
+    } else {
+      units[unit].size
+    }
+
     if span is some(total) and not level.is_too_large(total) { is_stranded[unit] = false }
   }
 
   span = none
-  for unit, size in reverse @sizes {
+  for unit in reverse 0..units.size {
     // No smaller range that starts here holds a nonblank unit.
     invariant is_span_after(span, unit, input)
     invariant every at, found in is_stranded {
       found
-        == (@is_blank[at]
+        == (units[at].is_blank
           and not joins_earlier(at, level, input)
           and not (at >= unit and joins_later(at, level, input)))
     }
 
     proof span_after_grows(span, unit, level, input)
-    if @is_heading.get(unit) == true { span = none }
-    span = if @is_blank[unit] { span.map(total => total + size) } else { size }
+    if units.get(unit + 1)?.break_before == :heading { span = none }
+    span = if units[unit].is_blank {
+      span.map(total => total + units[unit].size)
+    } else {
+      units[unit].size
+    }
+
     if span is some(total) and not level.is_too_large(total) { is_stranded[unit] = false }
   }
 
@@ -84,16 +105,4 @@ fn Units.list_stranded(self, level: Level, input: ProofOnly<Input>) -> List<Bool
   }
 
   is_stranded
-}
-
-pub spec fn Units.describes(self, input: Input) -> Bool {
-  @sizes == input.sizes
-    and @is_blank == input.is_blank
-    and is_sized(input)
-    and @is_heading.size == @sizes.size - 1
-    and every gap, is_heading in @is_heading { is_heading == input.headings.has(gap + 1) }
-}
-
-spec fn is_sized(input: Input) -> Bool {
-  input.is_blank.size == input.sizes.size and input.sizes.sum() <= Int.max_value()
 }

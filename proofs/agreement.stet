@@ -12,6 +12,9 @@ pub proof fn blanks_agree(places: [Place], input: Input, first: Int, last: Int) 
   require describes(places, input) and 0 <= first <= last < places.size
   claim (places[first].nonblank < places[last].nonblank)
     == input.is_blank[places[first].unit..places[last].unit].has(false)
+
+  (from, to) = (places[first].unit, places[last].unit)
+  prove places[last].nonblank - places[first].nonblank == input.is_blank[from..to].count_of(false)
 }
 
 pub proof fn headings_agree(places: [Place], input: Input, first: Int, last: Int) {

@@ -67,3 +67,7 @@ proof fn one_side_is_enough(unit: Int, level: Level, input: Input) {
       and not joins_earlier(unit, level, input)
       and not joins_later(unit, level, input))
 }
+
+spec fn is_sized(input: Input) -> Bool {
+  input.is_blank.size == input.sizes.size and input.sizes.sum() <= Int.max_value()
+}
