@@ -54,62 +54,13 @@ pub spec fn has_gap_strengths(found: Outline, unit_count: Int, options: Options)
 // Whether each gap's strength is the depth of the strongest dip that ends up there, going by the
 // similarities in `gaps`.
 pub spec fn has_dip_strengths(gaps: [Gap], is_blank: [Bool], options: Options) -> Bool {
-  any depths: List<valleys.Score> {
-    are_dip_depths(depths, gaps, is_blank, options)
-      and has_moved_dips(gaps, depths, is_blank, options)
-      and stays_near_dips(gaps, depths, is_blank, options)
-  }
+  // Sizes play no part in a gap's strength.
+  follow_dips(gaps, input_of([], is_blank, options))
 }
 
 // The earlier name of `has_dip_strengths`, which callers' own claims may use.
 pub spec fn has_dip_depths(gaps: [Gap], is_blank: [Bool], options: Options) -> Bool {
   has_dip_strengths(gaps, is_blank, options)
-}
-
-spec fn are_dip_depths(depths: [Int], gaps: [Gap], is_blank: [Bool], options: Options) -> Bool {
-  valleys.are_depths(
-    depths,
-    gaps.map(gap => valleys.billionths(gap.similarity)),
-    gaps_that_may_dip(gaps, is_blank, options),
-  )
-}
-
-spec fn has_moved_dips(gaps: [Gap], depths: [Int], is_blank: [Bool], options: Options) -> Bool {
-  moves.Gaps {
-    unsmoothed: gaps.map(gap => valleys.billionths(gap.unsmoothed_similarity)),
-    may_dip: gaps_that_may_dip(gaps, is_blank, options),
-    is_blank,
-  }.are_moved(gaps.map(gap => valleys.billionths(gap.strength)), depths)
-}
-
-// Whether a strength is only ever at an allowed gap, which is its dip's own, or else a neighbor
-// that's less alike before smoothing.
-spec fn stays_near_dips(gaps: [Gap], depths: [Int], is_blank: [Bool], options: Options) -> Bool {
-  depths.size == gaps.size and every to, gap in gaps {
-    if valleys.billionths(gap.strength) != 0 {
-      not options.forbidden_breaks.has(gap.unit) and any from, dip in gaps {
-        depths[from] == valleys.billionths(gap.strength)
-          and (from == to
-            or (moves.are_neighbors(from, to, is_blank)
-              and valleys.billionths(gap.unsmoothed_similarity)
-                < valleys.billionths(dip.unsmoothed_similarity)))
-      }
-    }
-  }
-}
-
-spec fn gaps_that_may_dip(gaps: [Gap], is_blank: [Bool], options: Options) -> [Bool] {
-  gaps.map(
-    gap => not options.forbidden_breaks.has(gap.unit)
-      and not yields_to_heading(gap.unit, is_blank, options.headings)
-  )
-}
-
-// Whether a unit isn't a heading, and is one of some blanks that come right before one.
-spec fn yields_to_heading(unit: Int, is_blank: [Bool], headings: [Int]) -> Bool {
-  0 <= unit and not headings.has(unit) and any heading in unit + 1..is_blank.size {
-    headings.has(heading) and every at in unit..heading { is_blank[at] }
-  }
 }
 
 // Whether no outline at all would pass `is_outline`, and what the obstruction says is true.

@@ -7,15 +7,15 @@ pub module
 part invalid_input, promises
 
 import ./blame
-import ./features { Curves, Features }
+import ./features { Features }
+import ./gaps { follow_dips, score_gaps }
 import ./limits
-import ./moves
 import ./obstructions
 import ./outline
 import ./places { list_places }
 import ./results
 import ./rules { Input }
-import ./units { Unit, are_units_of, list_units }
+import ./units { list_units }
 import ./valleys
 
 pub type Level = limits.Level
@@ -167,23 +167,7 @@ fn split(features: Features, sizes: [Size], is_blank: [Bool], options: Options) 
 
   spec input = input_of(sizes, is_blank, options)
   units = list_units(sizes, is_blank, options.forbidden_breaks, options.headings)
-  Curves { smoothed: curve, unsmoothed } = features.curves(options.window, options.smoothing)
-  may_dip = dip_gaps(units, proof_only(input))
-  depths = valleys.depths(curve, may_dip)
-  strengths = moves.move_dips(depths, unsmoothed, may_dip, is_blank)
-  gaps = List.filled_by(curve.size, gap => Gap {
-    unit: gap + 1,
-    similarity: valleys.to_float(curve[gap]),
-    unsmoothed_similarity: valleys.to_float(unsmoothed[gap]),
-    strength: valleys.to_float(strengths[gap]),
-  })
-
-  prove gaps.map(gap => valleys.billionths(gap.similarity)) == curve
-  prove gaps.map(gap => valleys.billionths(gap.unsmoothed_similarity)) == unsmoothed
-  prove gaps_that_may_dip(gaps, is_blank, options) == may_dip
-  prove are_dip_depths(depths, gaps, is_blank, options)
-    and has_moved_dips(gaps, depths, is_blank, options)
-
+  gaps = score_gaps(features.curves(options.window, options.smoothing), units, proof_only(input))
   candidates = list_places(units, gaps, proof_only(input))
   sections = outline.build(candidates, gaps, options.levels, features, proof_only(input)) else {
     prove every other: Outline { not is_outline(other, sizes, is_blank, options) } by {
@@ -202,33 +186,4 @@ fn split(features: Features, sizes: [Size], is_blank: [Bool], options: Options) 
   }
 
   Outline { sections, gaps }
-}
-
-// Says which gaps may have a dip's strength. A gap leaves it to a heading if only blanks lie
-// between them. Otherwise a filler before a heading would turn its one break into two.
-fn dip_gaps(units: [Unit], input: ProofOnly<Input>) -> List<Bool> {
-  proved require units.size > 0 and are_units_of(units, input)
-  claim result.size == units.size - 1
-  claim every gap, may in result {
-    may
-      == (not input.forbidden.has(gap + 1)
-        and not yields_to_heading(gap + 1, input.is_blank, input.headings))
-  }
-
-  var may_dip = List.filled(units.size - 1, false), leads_to_heading = false
-  for at in reverse 1..units.size {
-    invariant leads_to_heading
-      == (at < units.size
-        and (input.headings.has(at) or yields_to_heading(at, input.is_blank, input.headings)))
-
-    unit = units[at]
-    leads_to_heading = unit.break_before is :heading or (unit.is_blank and leads_to_heading)
-    may_dip[at - 1] = match unit.break_before {
-      :allowed => not leads_to_heading
-      :forbidden => false
-      :heading => true
-    }
-  }
-
-  may_dip
 }

@@ -1,4 +1,5 @@
-// Smooths a curve of similarities, and measures how deep its dips are.
+// Smooths a curve of similarities, and measures how deep its dips are. gaps.stet turns those depths
+// into strengths.
 
 part proofs/valleys
 
