@@ -1,6 +1,9 @@
 // Measures how alike groups of units are, whether they came as term counts or as vectors.
+//
+// It goes by `Unit.is_blank` for which units to leave out, and doesn't decide that itself.
 
 import math
+import ./units { Unit, list_nonblank }
 import ./valleys { Score, smooth, to_score }
 
 data Term { dimension: Size, count: F64 }
@@ -11,7 +14,8 @@ type Rows = sparse(List<List<Term>>) | dense(List<[F64]>)
 pub type Features {
   rows: Rows,
   dimensions: Size,
-  // The largest magnitude in each row. It's 0 for a blank unit, which has no features.
+  // The largest magnitude in each row. Weights are divided by it, so a unit whose peak is 0 has to
+  // be blank.
   peaks: List<F64>,
 }
   claim @rows.has_shape(@peaks.size, @dimensions)
@@ -81,15 +85,16 @@ pub data Curves { smoothed: List<Score>, unsmoothed: List<Score> }
 
 // The input is scored as if its blank units weren't there, so that fillers such as "mm-hm" can't
 // make or weaken a break.
-pub fn Features.curves(self, window: Size, smoothing: Size) -> Curves {
+pub fn Features.curves(self, units: [Unit], window: Size, smoothing: Size) -> Curves {
+  proved require units.size == @unit_count()
   claim result.smoothed.size == max(@unit_count() - 1, 0)
   claim result.unsmoothed.size == result.smoothed.size
 
-  units = @nonblank_units(0, @peaks.size)
-  similarities = @similarities(units, window)
+  nonblank = list_nonblank(units, 0, units.size)
+  similarities = @similarities(nonblank, window)
   Curves {
-    smoothed: @spread(smooth(similarities, smoothing), units),
-    unsmoothed: @spread(similarities.map(to_score), units),
+    smoothed: @spread(smooth(similarities, smoothing), nonblank),
+    unsmoothed: @spread(similarities.map(to_score), nonblank),
   }
 }
 
@@ -127,19 +132,6 @@ fn Features.similarities(self, units: [Size], window: Size) -> List<F64> {
   }
 
   similarities
-}
-
-fn Features.nonblank_units(self, start: Size, end: Size) -> List<Size> {
-  require start <= end <= @peaks.size
-  claim result.size == @peaks[start..end].count(peak => peak > 0.0)
-  claim every unit in result { start <= unit < end }
-
-  var units = List<Size>()
-  for unit in start..end {
-    if @peaks[unit] > 0.0 { units.push(unit) }
-  }
-
-  units
 }
 
 // Returns the cosine between two groups' sums. `left` and `right` are scratch space, and are all
@@ -247,11 +239,13 @@ fn cosine(product: F64, first_square: F64, second_square: F64) -> F64 {
 
 // Finds the unit that's most like the sum of a range of units. It keeps its scratch space from one
 // range to the next.
-pub type Representer { pub readonly features: read Features, sum: List<F64> }
-  claim @sum.size == @features.dimensions
+pub type Representer { pub readonly features: read Features, units: [Unit], sum: List<F64> }
+  claim @sum.size == @features.dimensions and @units.size == @features.unit_count()
 
-pub fn Representer.new(features: Features) -> Representer {
-  Representer { features, sum: List.filled(features.dimensions, 0.0) }
+pub fn Representer.new(features: Features, units: [Unit]) -> Representer {
+  proved require units.size == features.unit_count()
+
+  Representer { features, units, sum: List.filled(features.dimensions, 0.0) }
 }
 
 // Ties go to the earliest unit. A blank unit is only chosen if they're all blank.
@@ -260,12 +254,12 @@ pub fn Representer.choose(edit self, start: Size, end: Size) -> Size {
   proved require end <= @features.unit_count()
   claim start <= result < end
 
-  units = @features.nonblank_units(start, end)
-  @features.add_up(units, edit @sum)
-  products = units.map(unit => @features.product_and_square(unit, @sum))
+  nonblank = list_nonblank(@units, start, end)
+  @features.add_up(nonblank, edit @sum)
+  products = nonblank.map(unit => @features.product_and_square(unit, @sum))
 
   var sum_square = 0.0
-  for unit in @features.units_to_visit(units) {
+  for unit in @features.units_to_visit(nonblank) {
     @features.rows.each(unit, (dimension, _) => {
       weight = replace(edit @sum[dimension], 0.0)
       sum_square += weight * weight
@@ -273,7 +267,7 @@ pub fn Representer.choose(edit self, start: Size, end: Size) -> Size {
   }
 
   best = products.find_min_by(((product, square)) => -to_score(cosine(product, square, sum_square)))
-  if best is some(index) { units[index] } else { start }
+  if best is some(index) { nonblank[index] } else { start }
 }
 
 // Returns a nonblank unit's dot product with a sum, and its own squared length. The unit is scaled

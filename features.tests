@@ -1,7 +1,11 @@
 import random
 
+fn Features.units(self) -> List<Unit> {
+  @peaks.map(peak => Unit { size: 1, is_blank: peak == 0.0 })
+}
+
 fn Features.unsmoothed(self, window: Size) -> List<F64> {
-  @similarities(@nonblank_units(0, @peaks.size), window)
+  @similarities(list_nonblank(@units(), 0, @peaks.size), window)
 }
 
 fn of_vectors(vectors: [List<F64>], window: Size) -> List<F64> {
@@ -23,7 +27,8 @@ test "a window adds up the units on each side, and is cut short at the ends" {
 }
 
 fn curve_of(vectors: [List<F64>]) -> List<F64> {
-  Features.of_vectors(vectors.map(vector => vector[..])).curves(1, 0).smoothed.map(valleys.to_float)
+  features = Features.of_vectors(vectors.map(vector => vector[..]))
+  features.curves(features.units(), 1, 0).smoothed.map(valleys.to_float)
 }
 
 test "blank units don't look like a change of subject" {
@@ -95,7 +100,8 @@ test "term counts give the same similarities as vectors of them" (
 
 fn representative(vectors: List<List<F64>>) -> Size {
   features = Features.of_vectors(vectors.map(vector => vector[..]))
-  var representer = Representer.new(features)
+  units = features.units()
+  var representer = Representer.new(features, units)
   _ = representer.choose(0, 1)  // An earlier range mustn't affect the answer.
   representer.choose(0, vectors.size)
 }
@@ -144,6 +150,7 @@ test "a sum keeps its direction, however many vectors it has and however little 
 
   features = Features.of_vectors(vectors.map(vector => vector[..]))
   var left = [0.0, 0.0], right = [0.0, 0.0]
-  found = features.compare([0], features.nonblank_units(1, vectors.size), edit left, edit right)
+  found =
+    features.compare([0], list_nonblank(features.units(), 1, vectors.size), edit left, edit right)
   expect found.is_near(x / x.hypot(y), 1e-11)
 }

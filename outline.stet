@@ -19,6 +19,7 @@ import ./rules {
   Input, all_but_last_divide, can_divide, covers, divides, has_count, has_strengths, is_as_good,
   is_strongest, keeps_rules, no_division_is_overlooked, rank,
 }
+import ./units { Unit, are_units_of }
 
 // Returns the coarsest level's sections, or none if no division meets the limits.
 pub fn build(
@@ -26,10 +27,11 @@ pub fn build(
   gaps: [Gap],
   levels: [Level],
   features: Features,
+  units: [Unit],
   input: ProofOnly<Input>,
 ) -> List<Section>? {
   proved require describes(places, input) and is_scored_by(places, gaps)
-  proved require features.unit_count() == input.sizes.size
+  proved require features.unit_count() == units.size and are_units_of(units, input)
   claim (result is not none) == can_divide(0, input.sizes.size, input, levels, 0)
   claim if result is some(found) {
     divides(found, 0, input.sizes.size, input, levels, 0)
@@ -39,7 +41,7 @@ pub fn build(
   }
 
   proof divisions_agree(places, input, levels, 0, quota_at(levels, 0), 0, places.size - 1)
-  var nesting = Nesting.new(places, levels), representer = Representer.new(features)
+  var nesting = Nesting.new(places, levels), representer = Representer.new(features, units)
   divide(places, gaps, levels, 0, 0, places.size - 1, edit nesting, edit representer, input)
 }
 

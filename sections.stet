@@ -28,7 +28,8 @@ pub type Cause = obstructions.Cause
 pub data TermUnit { counts: Map<Text, Int>, size: Size }
 pub data VectorUnit { vector: List<F64>, size: Size }
 
-// A blank unit, such as a filler, says nothing about the subject.
+// A blank unit, such as a filler, says nothing about the subject. These two alone decide which
+// units are blank.
 pub fn TermUnit.is_blank(self) -> Bool { not @counts.any((_, count) => count > 0) }
 pub fn VectorUnit.is_blank(self) -> Bool { @vector.all(number => number == 0.0) }
 
@@ -167,9 +168,17 @@ fn split(features: Features, sizes: [Size], is_blank: [Bool], options: Options) 
 
   spec input = input_of(sizes, is_blank, options)
   units = list_units(sizes, is_blank, options.forbidden_breaks, options.headings)
-  gaps = score_gaps(features.curves(options.window, options.smoothing), units, proof_only(input))
+  gaps =
+    score_gaps(features.curves(units, options.window, options.smoothing), units, proof_only(input))
   candidates = list_places(units, gaps, proof_only(input))
-  sections = outline.build(candidates, gaps, options.levels, features, proof_only(input)) else {
+  sections = outline.build(
+    candidates,
+    gaps,
+    options.levels,
+    features,
+    units,
+    proof_only(input),
+  ) else {
     prove every other: Outline { not is_outline(other, sizes, is_blank, options) } by {
       rules.no_division_is_overlooked(
         other.sections,

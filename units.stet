@@ -34,6 +34,20 @@ fn mark_breaks(edit units: [Unit], numbers: [Int], kind: Break) {
   }
 }
 
+// Returns the numbers of the nonblank units in a range.
+pub fn list_nonblank(units: [Unit], start: Size, end: Size) -> List<Size> {
+  require start <= end <= units.size
+  claim result.size == units[start..end].count(unit => not unit.is_blank)
+  claim every at in result { start <= at < end }
+
+  var nonblank = List<Size>()
+  for at in start..end {
+    if not units[at].is_blank { nonblank.push(at) }
+  }
+
+  nonblank
+}
+
 // Whether the units agree with the caller's input, and their total size fits in an Int.
 pub spec fn are_units_of(units: [Unit], input: Input) -> Bool {
   input.sizes.size == units.size

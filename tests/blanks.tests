@@ -65,6 +65,13 @@ test "no other gap stands in for one that a size limit rules out" {
   expect strengths(found) == [(4, 0.741202266)]
 }
 
+test "a vector is blank if it's all zeros of either sign, and not if it's only tiny" {
+  zero = each(0.0, -0.0)
+  tiny = each(5e-324, -5e-324)
+  found = split_vectors([zero, tiny, zero, tiny].map(x => VectorUnit { vector: [x], size: 1 }))
+  expect similarities(found) == [1.0, 1.0, 1.0] and found.sections[0].representative == 1
+}
+
 // Splits units that are given as a weight for each term. Counts leave out the weights' signs, and
 // every other unit lists the terms that it lacks too, so a blank isn't always an empty map.
 fn Form.split_rows(self, rows: [List<Int>], options: Options) -> Outline {
