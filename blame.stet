@@ -284,7 +284,7 @@ fn next_heading(places: [Place], start: Size, input: ProofOnly<Input>) -> Size {
   claim start < result < places.size
   claim input.is_next_heading(places[start].unit, places[result].unit)
 
-  (places.find_where(place => place.heading > places[start].unit) else places.size) - 1
+  (places.find_where(place => place.last_heading > places[start].unit) else places.size) - 1
 }
 
 fn between(places: [Place], cause: Cause, level: Size, start: Size, end: Size) -> Obstruction {

@@ -4,7 +4,7 @@ part proofs/breaks
 
 import ./limits { Level }
 import ./nesting { Nesting }
-import ./places { Place, finer_divides, is_open, is_ordered, is_section, reaches }
+import ./places { Place, finer_divides, is_heading, is_open, is_ordered, is_section, reaches }
 import ./quota { Quota }
 import ./rules { Rank }
 import ./valleys { billionths, to_score }
@@ -127,7 +127,7 @@ fn Search.sweep(self, quota: Quota, earlier: [Merit?], edit nesting: Nesting) ->
     invariant @is_queued(quota.less(1), waiting.items(), starts.items(), end - 1, end - 1)
 
     // Past a heading, no earlier start is of any use. Dropping them one by one would take longer.
-    if @places[end].heading == @places[end - 1].unit {
+    if is_heading(@places, end - 1) {
       waiting.clear()
       starts.clear()
     }

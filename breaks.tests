@@ -61,7 +61,7 @@ test "a strong break is given up if the finer level couldn't divide its sections
 
 test "a heading is always a break, and rules out a stronger one that's too close" {
   var places = places_with_strengths([0.0, 0.0, 0.9, 0.0, 0.5, 0.0])
-  for edit place in places[3..] { place.heading = 2 }
+  for edit place in places[3..] { place.last_heading = 2 }
   expect choose_coarsest(places, [Level {}]) == [0, 2, 3, 5, 7]
   expect choose_coarsest(places, [Level { min_size: 2 }]) == [0, 2, 5, 7]
   expect choose_coarsest(places, [Level { min_size: 3 }]) is none

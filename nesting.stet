@@ -8,8 +8,8 @@ part proofs/nesting
 
 import ./limits { Level, quota_of }
 import ./places {
-  Place, ample_most_is_no_limit, finer_divides, is_divisible, is_open, is_ordered, is_section,
-  quota_widens, reaches, some_count_reaches,
+  Place, ample_most_is_no_limit, finer_divides, is_divisible, is_heading, is_open, is_ordered,
+  is_section, quota_widens, reaches, some_count_reaches,
 }
 import ./quota { Count, Quota }
 import ./starts { Starts, Tier, all_starts, division_starts, section_starts }
@@ -33,12 +33,10 @@ data Layer {
 
 pub type Nesting {
   layers: List<Layer>,
-  // For each place but the last, whether it's a heading.
-  is_heading: List<Bool>,
-  pub readonly places: ProofOnly<List<Place>>,
+  pub readonly places: [Place],
   pub readonly levels: ProofOnly<List<Level>>,
 }
-  claim @layers.size == @levels.size and @is_heading.size == max(@places.size - 1, 0)
+  claim @layers.size == @levels.size
   // Nothing that's been kept is wrong.
   claim every level, layer in @layers { is_layer(layer, @places, @levels, level) }
 
@@ -63,15 +61,7 @@ pub fn Nesting.new(places: [Place], levels: [Level]) -> Nesting {
   }
 
   layers.reverse()
-  Nesting {
-    places: proof_only(places),
-    levels: proof_only(levels),
-    layers,
-    is_heading: List.filled_by(
-      max(places.size - 1, 0),
-      at => places[at + 1].heading > places[at].heading,
-    ),
-  }
+  Nesting { layers, places, levels: proof_only(levels) }
 }
 
 fn Layer.new(places: [Place], levels: [Level], level: Size, filled: [Starts]) -> Layer {
@@ -205,7 +195,7 @@ fn Nesting.has_section_from_heading(edit self, level: Size, reach: Reach, end: S
 
   starts = @layers[level].starts[end]
   starts.first < starts.end
-    and @is_heading[starts.first]
+    and is_heading(@places, starts.first)
     and reach.has(starts.first)
     and @can_be_section(level, starts.first, end)
 }

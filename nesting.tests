@@ -25,7 +25,7 @@ test "each level may be possible alone, and not inside the other" {
 
 test "a stretch is only divided in ways that break at its heading" {
   var places = places_with_sizes(List.filled(12, 1))
-  for edit place in places[5..] { place.heading = 4 }
+  for edit place in places[5..] { place.last_heading = 4 }
   var nesting = Nesting.new(places, [Level {}, Level { min_size: 3, max_size: 3 }])
   expect nesting.can_divide(0, 1, 10) and nesting.can_divide(0, 4, 7)
   expect not nesting.can_divide(0, 0, 12) and not nesting.can_divide(1, 3, 6)
@@ -92,7 +92,7 @@ test "a large minimum doesn't have the finer level swept again from every place"
 
 test "past a heading, the finer level is only swept again from the heading" {
   var places = places_with_sizes(List.filled(1000, 1))
-  for edit place in places[401..] { place.heading = 400 }
+  for edit place in places[401..] { place.last_heading = 400 }
   var nesting = Nesting.new(places, [Level { min_size: 300 }, Level { min_size: 5, max_size: 50 }])
   expect nesting.can_divide(0, 0, 1000)
   expect nesting.work() <= 3000
@@ -114,13 +114,16 @@ test "if only the finest level has a maximum, each level sweeps a stretch just o
 // forbidden.
 fn draw_places(edit rng: random.Rng) -> List<Place> {
   (blank_chance, forbidden_chance) = (0.8 * rng.float(), 0.3 * rng.float())
-  var places: List<Place> = [Place { unit: 0, offset: 0 }], offset = 0, nonblank = 0, heading = 0
+  var places: List<Place> = [Place { unit: 0, offset: 0 }]
+  var offset = 0
+  var nonblank = 0
+  var last_heading = 0
   for unit in 1..=300 {
     offset += rng.between(1, 3)
     if not rng.chance(blank_chance) { nonblank += 1 }
     if unit % 2 == 0 or not rng.chance(forbidden_chance) {
-      places.push(Place { unit, offset, nonblank, heading })
-      if rng.chance(0.005) { heading = unit }
+      places.push(Place { unit, offset, nonblank, last_heading })
+      if rng.chance(0.005) { last_heading = unit }
     }
   }
 

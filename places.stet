@@ -14,10 +14,10 @@ pub type Offset = Int where it >= 0
 
 // The start of the input, an allowed break or the end of the input.
 pub data Place {
-  unit: Size,          // How many units come before it.
-  offset: Offset,      // Their total size.
-  nonblank: Size = 0,  // How many of them aren't blank.
-  heading: Size = 0,   // The last of them that's a heading, or 0 if none is.
+  unit: Size,              // How many units come before it.
+  offset: Offset,          // Their total size.
+  nonblank: Size = 0,      // How many of them aren't blank.
+  last_heading: Size = 0,  // The last of them that's a heading, or 0 if none is.
   similarity: Score = 0,
   strength: Score = 0,
 }
@@ -27,17 +27,17 @@ pub fn list_places(units: [Unit], gaps: [Gap], input: ProofOnly<Input>) -> List<
   proved require are_units_of(units, input) and gaps.size == units.size - 1
   claim describes(result, input) and is_scored_by(result, gaps)
 
-  var places = List<Place>(), offset = 0, nonblank = 0, heading = 0
+  var places = List<Place>(), offset = 0, nonblank = 0, last_heading = 0
   for at, unit in units {
     invariant offset == input.sizes[..at].sum() and nonblank == input.is_blank[..at].count_of(false)
-    invariant is_last_heading(heading, at, input)
+    invariant is_last_heading(last_heading, at, input)
     invariant if at > 0 { places.size > 0 and places[0].unit == 0 }
     invariant is_ordered(places)
     invariant every place in places {
       place.unit < at
         and place.offset <= offset
         and place.nonblank <= nonblank
-        and place.heading <= heading
+        and place.last_heading <= last_heading
         and is_place(place, input)
         and if place.unit > 0 { has_scores(place, gaps) }
     }
@@ -49,7 +49,7 @@ pub fn list_places(units: [Unit], gaps: [Gap], input: ProofOnly<Input>) -> List<
     }
 
     if unit.break_before is not :forbidden {
-      var place = Place { unit: at, offset, nonblank, heading }
+      var place = Place { unit: at, offset, nonblank, last_heading }
       if gaps.get(at - 1) is some(gap) {
         place.similarity = to_score(gap.similarity)
         place.strength = to_score(gap.strength)
@@ -60,16 +60,21 @@ pub fn list_places(units: [Unit], gaps: [Gap], input: ProofOnly<Input>) -> List<
 
     offset += unit.size
     if not unit.is_blank { nonblank += 1 }
-    if unit.break_before is :heading { heading = at }
+    if unit.break_before is :heading { last_heading = at }
   }
 
-  places.push(Place { unit: units.size, offset, nonblank, heading })
+  places.push(Place { unit: units.size, offset, nonblank, last_heading })
   places
 }
 
 // Takes two indexes into `places`.
 pub fn size_between(places: [Place], start: Size, end: Size) -> Int {
   places[end].offset - places[start].offset
+}
+
+// Says whether a place, which mustn't be the last, is a heading.
+pub fn is_heading(places: [Place], at: Size) -> Bool {
+  at > 0 and places[at + 1].last_heading == places[at].unit
 }
 
 // Says whether a section needs more units than lie between two places. Blank units alone mustn't
@@ -82,7 +87,7 @@ pub fn is_too_short(level: Level, start: Place, end: Place) -> Bool {
 // Says whether the units between two places are too many for one section, because they're over the
 // maximum or run across a heading.
 pub fn is_too_long(level: Level, start: Place, end: Place) -> Bool {
-  level.is_too_large(end.offset - start.offset) or start.unit < end.heading
+  level.is_too_large(end.offset - start.offset) or start.unit < end.last_heading
 }
 
 // Whether the places are just the input's edges, in order and with the right offsets and headings.
@@ -105,7 +110,7 @@ spec fn is_place(place: Place, input: Input) -> Bool {
     and input.is_blank.size == input.sizes.size
     and place.offset == input.sizes[..place.unit].sum()
     and place.nonblank == input.is_blank[..place.unit].count_of(false)
-    and is_last_heading(place.heading, place.unit, input)
+    and is_last_heading(place.last_heading, place.unit, input)
 }
 
 // Whether this is the last heading before a unit, or 0 if there's none.
@@ -131,7 +136,7 @@ pub spec fn is_ordered(places: [Place]) -> Bool {
       places[i].unit < places[j].unit
         and places[i].offset <= places[j].offset
         and places[i].nonblank <= places[j].nonblank
-        and places[i].heading <= places[j].heading
+        and places[i].last_heading <= places[j].last_heading
     }
   }
 }
@@ -144,7 +149,7 @@ pub spec fn is_far_enough(places: [Place], level: Level, start: Int, end: Int) -
 
 pub spec fn is_near_enough(places: [Place], level: Level, start: Int, end: Int) -> Bool {
   0 <= start <= end < places.size
-    and places[end].heading <= places[start].unit
+    and places[end].last_heading <= places[start].unit
     and if level.max_size is some(limit) { places[end].offset - places[start].offset <= limit }
 }
 

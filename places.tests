@@ -29,5 +29,5 @@ test "the places are the two ends and the allowed gaps" {
 
 test "a place knows the last heading before it" {
   found = places_among(List.filled(5, 1), List.filled(5, false), headings: [1, 3])
-  expect found.map(place => place.heading) == [0, 0, 1, 1, 3, 3]
+  expect found.map(place => place.last_heading) == [0, 0, 1, 1, 3, 3]
 }

@@ -19,7 +19,7 @@ pub proof fn blanks_agree(places: [Place], input: Input, first: Int, last: Int) 
 
 pub proof fn headings_agree(places: [Place], input: Input, first: Int, last: Int) {
   require describes(places, input) and 0 <= first <= last < places.size
-  claim (places[first].unit < places[last].heading)
+  claim (places[first].unit < places[last].last_heading)
     == input.crosses_heading(places[first].unit, places[last].unit)
 }
 

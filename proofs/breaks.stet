@@ -309,7 +309,7 @@ spec fn Search.is_queued(
     and every place in @first..end {
       if @reaches(quota, place)
           and is_open(@places, @levels, @level, place, seen)
-          and @places[end].heading <= @places[place].unit {
+          and @places[end].last_heading <= @places[place].unit {
         has_place(waiting, place) or has_place(starts, place)
       }
     }
