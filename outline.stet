@@ -2,6 +2,7 @@
 
 part proofs/outline
 
+import ./blame { find_obstruction, has_valid_counts }
 import ./breaks {
   Search, path_has_its_count, path_has_sections, rank_follows_best_start, rank_is_highest,
   rank_starts_at_zero,
@@ -9,39 +10,57 @@ import ./breaks {
 import ./features { Features, Representer }
 import ./limits { Level, quota_at, quota_of }
 import ./nesting { Nesting }
+import ./obstructions { Obstruction }
 import ./places {
   Place, blanks_agree, describes, divisions_agree, edge_is_place, headings_agree, is_divisible,
-  is_scored_by, place_of, size_between,
+  is_scored_by, list_places, place_of, size_between,
 }
 import ./quota { Quota }
 import ./results { Gap, Section }
 import ./rules {
-  Input, all_but_last_divide, can_divide, covers, divides, has_count, has_strengths, is_as_good,
-  is_strongest, keeps_rules, no_division_is_overlooked, rank,
+  Input, all_but_last_divide, covers, divides, has_count, has_division, has_strengths, is_as_good,
+  is_in_the_way, is_strongest, keeps_rules, no_division_is_overlooked, rank,
 }
 import ./units { Unit, are_units_of }
 
-// Returns the coarsest level's sections, or none if no division meets the limits.
+// Returns the coarsest level's sections, or fails with what's in the way.
 pub fn build(
-  places: [Place],
+  units: [Unit],
   gaps: [Gap],
   levels: [Level],
   features: Features,
-  units: [Unit],
+  input: ProofOnly<Input>,
+) -> List<Section> fails Obstruction {
+  proved require are_units_of(units, input) and has_valid_counts(levels)
+  proved require features.unit_count() == units.size and gaps.size == units.size - 1
+  claim succeeds == has_division(input, levels)
+  claim if succeeds {
+    divides(result, 0, input.sizes.size, input, levels, 0)
+      and has_count(result, levels, 0)
+      and is_strongest(result, 0, input.sizes.size, input, gaps, levels, 0)
+      and has_strengths(result, gaps)
+  }
+
+  claim if fails Obstruction(found) { is_in_the_way(found, input, levels) }
+
+  places = list_places(units, gaps, input)
+  proof divisions_agree(places, input, levels, 0, quota_at(levels, 0), 0, places.size - 1)
+  coarsest_sections(places, gaps, levels, Representer.new(features, units), input)
+    else fail find_obstruction(places, units, levels, input)
+}
+
+// It's a function of its own so that the search's memory is freed before a failure is explained.
+fn coarsest_sections(
+  places: [Place],
+  gaps: [Gap],
+  levels: [Level],
+  take representer: Representer,
   input: ProofOnly<Input>,
 ) -> List<Section>? {
   proved require describes(places, input) and is_scored_by(places, gaps)
-  proved require features.unit_count() == units.size and are_units_of(units, input)
-  claim (result is not none) == can_divide(0, input.sizes.size, input, levels, 0)
-  claim if result is some(found) {
-    divides(found, 0, input.sizes.size, input, levels, 0)
-      and has_count(found, levels, 0)
-      and is_strongest(found, 0, input.sizes.size, input, gaps, levels, 0)
-      and has_strengths(found, gaps)
-  }
+  proved require representer.features.unit_count() == input.sizes.size
 
-  proof divisions_agree(places, input, levels, 0, quota_at(levels, 0), 0, places.size - 1)
-  var nesting = Nesting.new(places, levels), representer = Representer.new(features, units)
+  var nesting = Nesting.new(places, levels)
   divide(places, gaps, levels, 0, 0, places.size - 1, edit nesting, edit representer, input)
 }
 

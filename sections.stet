@@ -4,15 +4,13 @@
 
 pub module
 
-part invalid_input, promises
+part invalid_input, promises, proofs/sections
 
-import ./blame
 import ./features { Features }
 import ./gaps { follow_dips, score_gaps }
 import ./limits
 import ./obstructions
 import ./outline
-import ./places { list_places }
 import ./results
 import ./rules { Input }
 import ./units { list_units }
@@ -168,31 +166,9 @@ fn split(features: Features, sizes: [Size], is_blank: [Bool], options: Options) 
 
   spec input = input_of(sizes, is_blank, options)
   units = list_units(sizes, is_blank, options.forbidden_breaks, options.headings)
-  gaps =
-    score_gaps(features.curves(units, options.window, options.smoothing), units, proof_only(input))
-  candidates = list_places(units, gaps, proof_only(input))
-  sections = outline.build(
-    candidates,
-    gaps,
-    options.levels,
-    features,
-    units,
-    proof_only(input),
-  ) else {
-    prove every other: Outline { not is_outline(other, sizes, is_blank, options) } by {
-      rules.no_division_is_overlooked(
-        other.sections,
-        0,
-        sizes.size,
-        input,
-        options.levels,
-        0,
-        limits.quota_at(options.levels, 0),
-      )
-    }
-
-    fail blame.find_obstruction(candidates, units, options.levels, proof_only(input))
-  }
-
+  curves = features.curves(units, options.window, options.smoothing)
+  gaps = score_gaps(curves, units, proof_only(input))
+  proof no_outline_is_overlooked(sizes, is_blank, options)
+  sections = outline.build(units, gaps, options.levels, features, proof_only(input))
   Outline { sections, gaps }
 }
