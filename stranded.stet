@@ -6,7 +6,7 @@ part proofs/stranded
 import ./limits { Level }
 import ./obstructions { Obstruction }
 import ./rules { Input, names_stranded_blanks }
-import ./units { Unit, are_units_of }
+import ./units { Break, Unit, are_units_of }
 
 // Blames the earliest run of stranded blanks, at the coarsest level that they defeat. If all the
 // units are blank, none is more to blame than another.
@@ -51,8 +51,7 @@ fn size_of(units: [Unit], start: Size, end: Size, input: ProofOnly<Input>) -> In
   total
 }
 
-// Looks back from each unit, and then ahead. `span` is the size of the units from the nearest
-// nonblank one to this one, or none if a heading or the input's edge comes first.
+// Looks back from each unit for a nonblank one that it can join, and then looks ahead.
 fn list_stranded(units: [Unit], level: Level, input: ProofOnly<Input>) -> List<Bool> {
   proved require are_units_of(units, input)
   claim result.size == units.size
@@ -68,14 +67,8 @@ fn list_stranded(units: [Unit], level: Level, input: ProofOnly<Input>) -> List<B
     }
 
     proof span_before_grows(span, unit, level, input)
-    if units[unit].break_before is :heading { span = none }
-    span = if units[unit].is_blank {
-      span.map(total => total + units[unit].size)
-    } else {
-      units[unit].size
-    }
-
-    if span is some(total) and not level.is_too_large(total) { is_stranded[unit] = false }
+    span = extend_span(span, units[unit].break_before, units[unit])
+    if can_join(span, level) { is_stranded[unit] = false }
   }
 
   span = none
@@ -90,14 +83,8 @@ fn list_stranded(units: [Unit], level: Level, input: ProofOnly<Input>) -> List<B
     }
 
     proof span_after_grows(span, unit, level, input)
-    if units.get(unit + 1)?.break_before == :heading { span = none }
-    span = if units[unit].is_blank {
-      span.map(total => total + units[unit].size)
-    } else {
-      units[unit].size
-    }
-
-    if span is some(total) and not level.is_too_large(total) { is_stranded[unit] = false }
+    span = extend_span(span, units.get(unit + 1)?.break_before, units[unit])
+    if can_join(span, level) { is_stranded[unit] = false }
   }
 
   prove every unit, found in is_stranded { found == input.is_stranded(level, unit) } by {
@@ -105,4 +92,17 @@ fn list_stranded(units: [Unit], level: Level, input: ProofOnly<Input>) -> List<B
   }
 
   is_stranded
+}
+
+// Takes one step in either direction, across a break and onto a unit. A span is the size of the
+// units from the nearest nonblank one to this one, or none if a heading or the input's edge comes
+// first.
+fn extend_span(span: Int?, crossed: Break?, unit: Unit) -> Int? {
+  if not unit.is_blank { return unit.size }
+  if crossed == :heading { return none }
+  span.map(total => total + unit.size)
+}
+
+fn can_join(span: Int?, level: Level) -> Bool {
+  span is some(total) and not level.is_too_large(total)
 }
