@@ -103,8 +103,8 @@ fn Search.best_within(self, quota: Quota, edit nesting: Nesting) -> List<Size>? 
   @follow(rows, proof_only(quota))
 }
 
-// The best division up to a place is the best one up to an earlier place, and one more section. A
-// heap holds the earlier places that are far enough back, with the best on top.
+// The best division up to a place is the best one up to an earlier place, and one more section.
+// Those places are `waiting` until they're far enough back, and then `ready`, with the best on top.
 //
 // `earlier` has their merits, for a quota of one section less. If the quota is free, that's the
 // same quota, so the row is built on itself.
@@ -116,7 +116,7 @@ fn Search.sweep(self, quota: Quota, earlier: [Merit?], edit nesting: Nesting) ->
 
   proof rank_starts_at_zero(self, quota)
   threshold = to_score(@levels[@level].threshold)
-  var waiting = Deque<Candidate>(), starts = Heap<Candidate>()
+  var waiting = Deque<Candidate>(), ready = Heap<Candidate>()
   var links: List<Size?> = List.filled(@last - @first + 1, none)
   var merits: List<Merit?> = List.filled(links.size, none)
   if quota.fewest == 0 { merits[0] = Merit {} }
@@ -124,12 +124,12 @@ fn Search.sweep(self, quota: Quota, earlier: [Merit?], edit nesting: Nesting) ->
 
   for end in @first + 1..@last + 1 {
     invariant @has_links(quota, links, end - 1) and @has_merits(quota, merits, end - 1)
-    invariant @is_queued(quota.less(1), waiting.items(), starts.items(), end - 1, end - 1)
+    invariant @is_queued(quota.less(1), waiting.items(), ready.items(), end - 1, end - 1)
 
     // Past a heading, no earlier start is of any use. Dropping them one by one would take longer.
     if is_heading(@places, end - 1) {
       waiting.clear()
-      starts.clear()
+      ready.clear()
     }
 
     at = end - @first
@@ -137,13 +137,13 @@ fn Search.sweep(self, quota: Quota, earlier: [Merit?], edit nesting: Nesting) ->
       waiting.push_back(Candidate { place: end - 1, merit })
     }
 
-    admit(edit waiting, edit starts, self, nesting, end, proof_only(quota))
+    admit(edit waiting, edit ready, self, nesting, end, proof_only(quota))
 
     proof finer_divides(@places, @levels, @level, quota, @first, end)
 
     // If the finer levels can't get here at all, there's no need to try each start.
-    if starts.is_empty() or not nesting.can_reach(@level + 1, @first, end) { continue }
-    if best_start(edit starts, @places, @levels, @level, end, edit nesting) is some(start) {
+    if ready.is_empty() or not nesting.can_reach(@level + 1, @first, end) { continue }
+    if best_start(edit ready, @places, @levels, @level, end, edit nesting) is some(start) {
       prove @is_right(quota.less(1), start, end) and @is_best_start(quota, start.place, end)
       proof rank_follows_best_start(self, quota, start.place, end)
       links[at] = start.place
@@ -157,7 +157,7 @@ fn Search.sweep(self, quota: Quota, earlier: [Merit?], edit nesting: Nesting) ->
 // Moves the places that are now far enough back into the heap.
 fn admit(
   edit waiting: Deque<Candidate>,
-  edit starts: Heap<Candidate>,
+  edit ready: Heap<Candidate>,
   search: Search,
   nesting: Nesting,
   end: Size,
@@ -165,15 +165,15 @@ fn admit(
 ) {
   proved require search.is_well_formed() and search.first < end <= search.last
   proved require nesting.is_for(search.places, search.levels)
-  proved require search.is_queued(quota.less(1), waiting.items(), starts.items(), end, end - 1)
-  claim search.is_queued(quota.less(1), waiting.items(), starts.items(), end, end)
+  proved require search.is_queued(quota.less(1), waiting.items(), ready.items(), end, end - 1)
+  claim search.is_queued(quota.less(1), waiting.items(), ready.items(), end, end)
   claim every start in search.first..end {
-    if search.can_end_with(quota, start, end) { has_place(starts.items(), start) }
+    if search.can_end_with(quota, start, end) { has_place(ready.items(), start) }
   }
 
-  too_near = nesting.starts_for(search.level, end).end
-  while waiting.first() is some(next) and next.place < too_near {
-    starts.push(next, is_better)
+  too_late = nesting.starts_for(search.level, end).too_late
+  while waiting.first() is some(next) and next.place < too_late {
+    ready.push(next, is_better)
     waiting.pop_front()
   }
 }
@@ -195,7 +195,7 @@ fn Merit.with_break(self, place: Place, goal: Goal, threshold: Int) -> Merit {
 // Returns the best start for a section that ends at `end`. A start that's too far back is dropped,
 // since it's too far for every later end too. One that the finer levels rule out is put back.
 fn best_start(
-  edit starts: Heap<Candidate>,
+  edit ready: Heap<Candidate>,
   places: [Place],
   levels: [Level],
   level: Size,
@@ -203,14 +203,14 @@ fn best_start(
   edit nesting: Nesting,
 ) -> Candidate? {
   proved require level < levels.size and end < places.size and nesting.is_for(places, levels)
-  proved require is_heap(starts.items(), is_better)
-  proved require every start in starts.items() { start.place < end }
+  proved require is_heap(ready.items(), is_better)
+  proved require every start in ready.items() { start.place < end }
   claim nesting.is_for(places, levels)
-  spec offered = (old starts).items()
-  claim is_heap(starts.items(), is_better)
-  claim every start in starts.items() { offered.has(start) }
+  spec offered = (old ready).items()
+  claim is_heap(ready.items(), is_better)
+  claim every start in ready.items() { offered.has(start) }
   claim every start in offered {
-    if is_open(places, levels, level, start.place, end) { starts.items().has(start) }
+    if is_open(places, levels, level, start.place, end) { ready.items().has(start) }
   }
 
   claim if result is some(start) {
@@ -225,9 +225,9 @@ fn best_start(
 
   earliest = nesting.starts_for(level, end).first
   var best: Candidate? = none, set_aside = List<Candidate>()
-  while starts.peek() is some(start) {
-    invariant nesting.is_for(places, levels) and is_heap(starts.items(), is_better)
-    invariant every kept in starts.items() { offered.has(kept) }
+  while ready.peek() is some(start) {
+    invariant nesting.is_for(places, levels) and is_heap(ready.items(), is_better)
+    invariant every kept in ready.items() { offered.has(kept) }
     invariant every kept in set_aside {
       offered.has(kept) and not is_section(places, levels, level, kept.place, end)
     }
@@ -241,17 +241,17 @@ fn best_start(
       set_aside.push(start)
     }
 
-    starts.pop(is_better)
+    ready.pop(is_better)
   }
 
   for at, start in set_aside {
     invariant every other in offered {
       if is_open(places, levels, level, other.place, end) {
-        starts.items().has(other) or set_aside[at..].has(other)
+        ready.items().has(other) or set_aside[at..].has(other)
       }
     }
 
-    starts.push(start, is_better)
+    ready.push(start, is_better)
   }
 
   best

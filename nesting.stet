@@ -102,7 +102,7 @@ fn Layer.divisible_starts(self, tier: ProofOnly<Tier>) -> List<Starts> {
 pub fn Nesting.starts_for(self, level: Size, end: Size) -> Starts {
   proved require level < @levels.size and end < @places.size
   claim every start in 0..result.first { not is_open(@places, @levels, level, start, end) }
-  claim every start in result.end..end { not is_section(@places, @levels, level, start, end) }
+  claim every start in result.too_late..end { not is_section(@places, @levels, level, start, end) }
 
   @layers[level].starts[end]
 }
@@ -114,7 +114,7 @@ pub fn Nesting.can_be_section(edit self, level: Size, start: Size, end: Size) ->
   claim @is_for(old @places, old @levels)
 
   starts = @layers[level].starts[end]
-  starts.first <= start < starts.end
+  starts.first <= start < starts.too_late
     and (starts.sure <= start or @can_divide(level + 1, start, end))
 }
 
@@ -194,7 +194,7 @@ fn Nesting.has_section_from_heading(edit self, level: Size, reach: Reach, end: S
   }
 
   starts = @layers[level].starts[end]
-  starts.first < starts.end
+  starts.first < starts.too_late
     and is_heading(@places, starts.first)
     and reach.has(starts.first)
     and @can_be_section(level, starts.first, end)
@@ -307,7 +307,7 @@ fn Nesting.has_section_to(edit self, level: Size, reach: Reach, end: Size) -> Bo
     }
 
     if run.end <= starts.first { break }
-    for start in reverse max(run.start, starts.first)..min(run.end, starts.end) {
+    for start in reverse max(run.start, starts.first)..min(run.end, starts.too_late) {
       invariant every later in start..run.end {
         not is_section(@places, @levels, level, later, end)
       }

@@ -1,14 +1,6 @@
 import random
 import ./breaks { Search }
-
-// A unit of size 0 is blank.
-fn places_with_sizes(sizes: [Size]) -> List<Place> {
-  List.filled_by(sizes.size + 1, unit => Place {
-    unit,
-    offset: sizes[..unit].sum(),
-    nonblank: sizes[..unit].count(size => size > 0),
-  })
-}
+import ./places { places_with_sizes }
 
 test "each level may be possible alone, and not inside the other" {
   places = places_with_sizes(List.filled(12, 1))

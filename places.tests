@@ -1,6 +1,15 @@
 import ./units { list_units }
 import ./valleys { to_float }
 
+// A unit of size 0 is blank.
+pub fn places_with_sizes(sizes: [Size]) -> List<Place> {
+  List.filled_by(sizes.size + 1, unit => Place {
+    unit,
+    offset: sizes[..unit].sum(),
+    nonblank: sizes[..unit].count(size => size > 0),
+  })
+}
+
 // The gap before unit n has a similarity of 10n billionths, and a strength of n.
 fn places_among(
   sizes: List<Size>,

@@ -1,6 +1,9 @@
 // Bounds where some sections can start, for each place that they end at. The bounds for one section
 // are chained to give those for many, so they go by the real units, with their uneven sizes,
 // blanks, headings and forbidden breaks.
+//
+// A list of Starts has an item for each place, as an end. Unless they say otherwise, the examples
+// have units of size 1 and sections of size 3 or 4. starts.tests runs them.
 
 part proofs/starts
 
@@ -11,9 +14,15 @@ import ./places {
 }
 import ./quota { Count, Quota }
 
-// No place before `first`, or from `end` on, is a start. Every place from `sure` up to `end` is
-// one. Only tight limits leave any between `first` and `sure`, which have to be tried.
-pub data Starts { first: Size = 0, sure: Size = 0, end: Size = 0 }
+// For one end, this sorts the earlier places into four ranges:
+//
+//   before `first`            none is a start
+//   from `first` to `sure`    each has to be tried, and only tight limits leave any here
+//   from `sure` to `too_late` each is a start
+//   from `too_late` on        none is a start
+//
+// One section that ends at 10 starts at 6 or 7, so `first` and `sure` are 6, and `too_late` is 8.
+pub data Starts { first: Size = 0, sure: Size = 0, too_late: Size = 0 }
 
 // Returns the starts of one section. `filled` has those of a stretch that the finer levels can
 // divide.
@@ -34,25 +43,26 @@ pub fn section_starts(
 }
 
 // Keeps the starts that meet a level's own limits.
-fn fitting_starts(places: [Place], level: Level, at: Size, filled: Starts) -> Starts {
-  proved require is_ordered(places) and at < places.size
-  proved require filled.first <= at and filled.end <= at
-  claim is_fitting(result, places, level, at, filled)
+fn fitting_starts(places: [Place], level: Level, end: Size, filled: Starts) -> Starts {
+  proved require is_ordered(places) and end < places.size
+  proved require filled.first <= end and filled.too_late <= end
+  claim is_fitting(result, places, level, end, filled)
 
-  is_limited = is_too_long(level, places[0], places[at])
+  is_limited = is_too_long(level, places[0], places[end])
   near = if is_limited {
-    places[..at].partition_point(place => is_too_long(level, place, places[at]))
+    places[..end].partition_point(place => is_too_long(level, place, places[end]))
   } else {
     0
   }
 
-  end = places[..filled.end].partition_point(place => not is_too_short(level, place, places[at]))
-  Starts { first: max(near, filled.first), sure: min(max(near, filled.sure), end), end }
+  too_late =
+    places[..filled.too_late].partition_point(place => not is_too_short(level, place, places[end]))
+  Starts { first: max(near, filled.first), sure: min(max(near, filled.sure), too_late), too_late }
 }
 
 // Returns the starts of any stretch at all.
 pub fn all_starts(place_count: Size) -> List<Starts> {
-  List.filled_by(place_count, end => Starts { end })
+  List.filled_by(place_count, end => Starts { too_late: end })
 }
 
 // Returns the starts of as many sections as the quota allows, given those of one.
@@ -73,7 +83,7 @@ pub fn division_starts(one: [Starts], quota: Quota, tier: ProofOnly<Tier>) -> Li
   List.filled_by(one.size, end => Starts {
     first: longest[end].first,
     sure: max(longest[end].sure, found[end].sure),
-    end: found[end].end,
+    too_late: found[end].too_late,
   })
 }
 
@@ -94,7 +104,13 @@ fn repeated(one: [Starts], count: Count, tier: ProofOnly<Tier>) -> List<Starts> 
   }
 }
 
-// Returns the starts of some earlier sections that are followed by some later ones.
+// Returns the starts of some earlier sections that are followed by some later ones. The later
+// ones start at a place in the middle, where the earlier ones have to end. Bounds never go back, so
+// it's enough to look up the middle places at either extreme.
+//
+// Of two sections that end at 10, the later starts at 6 or 7. One that ends at 6 starts at 2 or 3,
+// and one that ends at 7 starts at 3 or 4. That skips no place, so all of 2 to 4 are sure. If it
+// did skip one, only the starts after that would be.
 fn joined(
   earlier: [Starts],
   later: [Starts],
@@ -109,17 +125,17 @@ fn joined(
   unbroken = list_unbroken(earlier)
   var found = List<Starts>()
   found.reserve(later.size)
-  for at, middle in later {
-    invariant found.size == at
+  for end, middle in later {
+    invariant found.size == end
 
     var starts = Starts { first: earlier[middle.first].first }
-    if middle.end > 0 {
-      last = middle.end - 1
-      starts.end = earlier[last].end
-      starts.sure = if middle.sure <= last {
-        earlier[max(middle.sure, unbroken[last])].sure
+    if middle.too_late > 0 {
+      last_middle = middle.too_late - 1
+      starts.too_late = earlier[last_middle].too_late
+      starts.sure = if middle.sure <= last_middle {
+        earlier[max(middle.sure, unbroken[last_middle])].sure
       } else {
-        starts.end
+        starts.too_late
       }
 
       proof joined_starts_are_sure(
@@ -128,34 +144,42 @@ fn joined(
         earlier_count,
         later_count,
         middle,
-        max(middle.sure, unbroken[last]),
-        at,
+        max(middle.sure, unbroken[last_middle]),
+        end,
       )
     }
 
-    proof joined_starts_miss_none(tier, earlier, earlier_count, later_count, middle, starts, at)
+    proof joined_starts_miss_none(tier, earlier, earlier_count, later_count, middle, starts, end)
     found.push(starts)
   }
 
   found
 }
 
-// For each place, returns how far back each place's sure starts meet those of the place before.
+// For each end, returns the earliest from which the ends' sure starts follow on, with no place
+// skipped. `joined` can then treat them as one range.
+//
+// With sizes of 1, 1, 1, 1 and 3, a section that ends at 4 starts at 0 or 1, and one that ends at 5
+// starts at 3 or 4. That skips 2, so the answer for 5 is 5 itself. For the earlier ends, it's 0.
 fn list_unbroken(found: [Starts]) -> List<Size> {
   claim result.size == found.size
   claim every last, first in result { is_unbroken(found, first, last) }
 
   var unbroken = List<Size>(), first = 0
-  for at, starts in found {
-    if at > 0 and starts.sure > found[at - 1].end { first = at }
+  for end, starts in found {
+    if end > 0 and starts.sure > found[end - 1].too_late { first = end }
     unbroken.push(first)
   }
 
   unbroken
 }
 
-// Turns the starts of exactly some number of sections into those of at least as many. A start is
-// sure if it's sure for the place where the shortest last section starts.
+// Turns the starts of exactly some number of sections into those of at least as many. Each end
+// inherits the sure starts of the place where its shortest section starts, if they meet its own.
+//
+// Exactly two sections that end at 10 start at 2 to 4. The shortest last section is 7..10, and two
+// or more that end at 7 start at 0 or 1, so all of 0 to 4 are sure. For one or more, 10 has 6 and
+// 7, and 7 has 3 and 4. That skips 5, so everything before 6 has to be tried.
 fn or_more(
   exact: [Starts],
   one: [Starts],
@@ -170,18 +194,21 @@ fn or_more(
 
   var found = List<Starts>()
   found.reserve(exact.size)
-  for at, last in one {
-    invariant found.size == at
-    invariant every end, starts in found {
-      starts.first == 0 and starts.end == exact[end].end and tier.is_sure(starts, quota, end)
+  for end, last in one {
+    invariant found.size == end
+    invariant every done, starts in found {
+      starts.first == 0
+        and starts.too_late == exact[done].too_late
+        and tier.is_sure(starts, quota, done)
     }
 
-    var starts = Starts { ..exact[at], first: 0 }
-    proof sure_starts_widen(tier, starts, Quota.exactly(count), quota, at)
-    if last.sure < last.end and found[last.end - 1].end >= starts.sure {
-      proof sure_starts_widen(tier, found[last.end - 1], quota, quota.less(1), last.end - 1)
-      prove is_section(tier.places, tier.levels, tier.level, last.end - 1, at)
-      starts.sure = min(starts.sure, found[last.end - 1].sure)
+    var starts = Starts { ..exact[end], first: 0 }
+    proof sure_starts_widen(tier, starts, Quota.exactly(count), quota, end)
+    cut = last.too_late - 1  // Where the shortest last section starts.
+    if last.sure <= cut and found[cut].too_late >= starts.sure {
+      proof sure_starts_widen(tier, found[cut], quota, quota.less(1), cut)
+      prove is_section(tier.places, tier.levels, tier.level, cut, end)
+      starts.sure = min(starts.sure, found[cut].sure)
     }
 
     found.push(starts)
@@ -204,7 +231,9 @@ pub spec fn Tier.are_section_starts(self, found: [Starts]) -> Bool {
   @has_level() and found.size == @places.size and advance(found) and every end, starts in found {
     every start in 0..end {
       starts.agree(start, is_section(@places, @levels, @level, start, end))
-        and if starts.first <= start < starts.end { fits(@places, @levels[@level], start, end) }
+        and if starts.first <= start < starts.too_late {
+          fits(@places, @levels[@level], start, end)
+        }
     }
   }
 }
@@ -221,14 +250,14 @@ pub spec fn Tier.are_filled(self, found: [Starts]) -> Bool {
 
 // Whether the bounds are right about a place that is or isn't a start.
 pub spec fn Starts.agree(self, place: Int, is_start: Bool) -> Bool {
-  if is_start { @first <= place < @end } else { not (@sure <= place < @end) }
+  if is_start { @first <= place < @too_late } else { not (@sure <= place < @too_late) }
 }
 
 // Whether the bounds never go back from one place to a later one, or past their own place.
 pub spec fn advance(found: [Starts]) -> Bool {
   every j in 0..found.size {
-    found[j].first <= j and found[j].end <= j and every i in 0..j {
-      found[i].first <= found[j].first and found[i].end <= found[j].end
+    found[j].first <= j and found[j].too_late <= j and every i in 0..j {
+      found[i].first <= found[j].first and found[i].too_late <= found[j].too_late
     }
   }
 }

@@ -294,23 +294,23 @@ spec fn Search.is_queued(
   self,
   quota: Quota,
   waiting: [Candidate],
-  starts: [Candidate],
+  ready: [Candidate],
   end: Int,
   seen: Int,
 ) -> Bool {
   end - 1 <= seen < @places.size
     and 0 <= end < @places.size
-    and is_heap(starts, is_better)
+    and is_heap(ready, is_better)
     and (every next in waiting { @is_right(quota, next, end) })
     and (every j in 0..waiting.size {
       every i in 0..j { waiting[i].place < waiting[j].place }
     })
-    and (every start in starts { @is_right(quota, start, end) })
+    and (every start in ready { @is_right(quota, start, end) })
     and every place in @first..end {
       if @reaches(quota, place)
           and is_open(@places, @levels, @level, place, seen)
           and @places[end].last_heading <= @places[place].unit {
-        has_place(waiting, place) or has_place(starts, place)
+        has_place(waiting, place) or has_place(ready, place)
       }
     }
 }

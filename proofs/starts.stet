@@ -2,8 +2,8 @@
 
 part of starts
 
-// Whether these bound the starts of `count` sections. `first` holds for fewer too, and `end` for
-// more.
+// Whether these bound the starts of `count` sections. `first` holds for fewer too, and `too_late`
+// for more.
 spec fn Tier.is_counted(self, starts: Starts, count: Count, end: Int) -> Bool {
   @misses_none(starts, count, end) and @is_sure(starts, Quota.exactly(count), end)
 }
@@ -17,12 +17,12 @@ spec fn Tier.are_counted(self, found: [Starts], count: Count) -> Bool {
 spec fn Tier.misses_none(self, starts: Starts, count: Count, end: Int) -> Bool {
   every start in 0..end + 1 {
     (if @reaches(Quota { most: count }, start, end) { starts.first <= start })
-      and if @reaches(Quota { fewest: count }, start, end) { start < starts.end }
+      and if @reaches(Quota { fewest: count }, start, end) { start < starts.too_late }
   }
 }
 
 spec fn Tier.is_sure(self, starts: Starts, quota: Quota, end: Int) -> Bool {
-  every start in starts.sure..starts.end { @reaches(quota, start, end) }
+  every start in starts.sure..starts.too_late { @reaches(quota, start, end) }
 }
 
 // Whether these are just the starts in `filled` that meet the level's own limits.
@@ -34,13 +34,13 @@ spec fn is_fitting(
   filled: Starts,
 ) -> Bool {
   filled.first <= starts.first <= end
-    and starts.end <= filled.end <= end
+    and starts.too_late <= filled.too_late <= end
     and every start in 0..end {
       (starts.first <= start)
           == (filled.first <= start and is_near_enough(places, level, start, end))
-        and (start < starts.end)
-          == (start < filled.end and is_far_enough(places, level, start, end))
-        and if starts.sure <= start < starts.end {
+        and (start < starts.too_late)
+          == (start < filled.too_late and is_far_enough(places, level, start, end))
+        and if starts.sure <= start < starts.too_late {
           filled.sure <= start and fits(places, level, start, end)
         }
     }
@@ -48,12 +48,12 @@ spec fn is_fitting(
 
 spec fn is_joined(starts: Starts, earlier: [Starts], middle: Starts) -> Bool {
   starts.first == earlier.get(middle.first)?.first
-    and starts.end == (earlier.get(middle.end - 1)?.end else 0)
+    and starts.too_late == (earlier.get(middle.too_late - 1)?.too_late else 0)
 }
 
 spec fn is_unbroken(found: [Starts], first: Int, last: Int) -> Bool {
   0 <= first <= last < found.size
-    and every at in first + 1..last + 1 { found[at].sure <= found[at - 1].end }
+    and every at in first + 1..last + 1 { found[at].sure <= found[at - 1].too_late }
 }
 
 proof fn fitting_starts_advance(found: [Starts], places: [Place], level: Level, filled: [Starts]) {
@@ -66,7 +66,7 @@ proof fn fitting_starts_advance(found: [Starts], places: [Place], level: Level, 
 
   prove every j in 0..found.size {
     every i in 0..j {
-      found[i].first <= found[j].first and found[i].end <= found[j].end
+      found[i].first <= found[j].first and found[i].too_late <= found[j].too_late
     }
   } by {
     prove if found[j].first < i {
@@ -74,9 +74,9 @@ proof fn fitting_starts_advance(found: [Starts], places: [Place], level: Level, 
         and is_near_enough(places, level, found[j].first, i)
     }
 
-    prove if found[i].end > 0 {
-      is_far_enough(places, level, found[i].end - 1, i)
-        and is_far_enough(places, level, found[i].end - 1, j)
+    prove if found[i].too_late > 0 {
+      is_far_enough(places, level, found[i].too_late - 1, i)
+        and is_far_enough(places, level, found[i].too_late - 1, j)
     }
   }
 }
@@ -145,7 +145,7 @@ proof fn joined_starts_miss_none(
 ) {
   require tier.has_level() and before + after <= Int.max_value() and 0 <= end < earlier.size
   require tier.are_counted(earlier, before) and tier.misses_none(middle, after, end)
-  require middle.first <= end and middle.end <= end and is_joined(starts, earlier, middle)
+  require middle.first <= end and middle.too_late <= end and is_joined(starts, earlier, middle)
   claim tier.misses_none(starts, before + after, end)
 
   prove every start in 0..end + 1 {
@@ -162,7 +162,7 @@ proof fn joined_starts_miss_none(
   }
 
   prove every start in 0..end + 1 {
-    if tier.reaches(Quota { fewest: before + after }, start, end) { start < starts.end }
+    if tier.reaches(Quota { fewest: before + after }, start, end) { start < starts.too_late }
   } by {
     division_splits(
       tier,
@@ -176,8 +176,8 @@ proof fn joined_starts_miss_none(
 }
 
 proof fn unbroken_starts_cover(found: [Starts], first: Int, last: Int, start: Int) {
-  require is_unbroken(found, first, last) and found[first].sure <= start < found[last].end
-  claim any at in first..last + 1 { found[at].sure <= start < found[at].end }
+  require is_unbroken(found, first, last) and found[first].sure <= start < found[last].too_late
+  claim any at in first..last + 1 { found[at].sure <= start < found[at].too_late }
   decreases last
 
   if start < found[last].sure { unbroken_starts_cover(found, first, last - 1, start) }
@@ -194,19 +194,19 @@ proof fn joined_starts_are_sure(
 ) {
   require tier.has_level() and before + after <= Int.max_value() and middle.sure <= first
   require tier.are_counted(earlier, before) and tier.is_sure(middle, Quota.exactly(after), end)
-  claim if is_unbroken(earlier, first, middle.end - 1) {
-    every start in earlier[first].sure..earlier[middle.end - 1].end {
+  claim if is_unbroken(earlier, first, middle.too_late - 1) {
+    every start in earlier[first].sure..earlier[middle.too_late - 1].too_late {
       tier.reaches(Quota.exactly(before + after), start, end)
     }
   }
 
-  if not is_unbroken(earlier, first, middle.end - 1) { return }
-  prove every start in earlier[first].sure..earlier[middle.end - 1].end {
+  if not is_unbroken(earlier, first, middle.too_late - 1) { return }
+  prove every start in earlier[first].sure..earlier[middle.too_late - 1].too_late {
     tier.reaches(Quota.exactly(before + after), start, end)
   } by {
-    unbroken_starts_cover(earlier, first, middle.end - 1, start)
-    prove every at in first..middle.end {
-      if earlier[at].sure <= start < earlier[at].end {
+    unbroken_starts_cover(earlier, first, middle.too_late - 1, start)
+    prove every at in first..middle.too_late {
+      if earlier[at].sure <= start < earlier[at].too_late {
         tier.reaches(Quota.exactly(before + after), start, end)
       }
     } by {
@@ -219,7 +219,7 @@ proof fn sure_starts_widen(tier: Tier, starts: Starts, narrow: Quota, wide: Quot
   require narrow.is_within(wide) and tier.is_sure(starts, narrow, end)
   claim tier.is_sure(starts, wide, end)
 
-  prove every start in starts.sure..starts.end { tier.reaches(wide, start, end) } by {
+  prove every start in starts.sure..starts.too_late { tier.reaches(wide, start, end) } by {
     quota_widens(tier.places, tier.levels, tier.level, narrow, wide, start, end)
   }
 }
@@ -272,9 +272,9 @@ proof fn most_caps_starts(
   claim every end in 0..tier.places.size {
     every start in 0..end {
       if tier.reaches(quota, start, end) {
-        longest[end].first <= start < enough[end].end
+        longest[end].first <= start < enough[end].too_late
       } else {
-        not (max(longest[end].sure, enough[end].sure) <= start < enough[end].end)
+        not (max(longest[end].sure, enough[end].sure) <= start < enough[end].too_late)
       }
     }
   } by {
