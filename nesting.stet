@@ -3,6 +3,15 @@
 //
 // Bounds on where each section can start usually settle that at once. The stretches that they leave
 // in doubt are tried on demand, by sweeping forward from their start, and the answers are kept.
+//
+// Three questions call each other, going down a level each time around:
+// - `can_be_section` looks at the bounds, and if in doubt asks the next level's `can_divide`.
+// - `can_divide` asks `can_reach`, and then counts the sections if the level has a quota.
+// - `can_reach` sweeps from an origin, asking `can_be_section` about each new end.
+//
+// For example, take units of size 1, and a coarse level over one of size 3 or 4. The bounds leave
+// in doubt whether 0..10 can be a coarse section. So the finer level is swept from 0, and reaches
+// 3, 4 and 6 to 10. The answer is yes, and the same sweep says no to 0..5 with no more work.
 
 part proofs/nesting
 
@@ -21,13 +30,14 @@ data Run { start: Size, end: Size }
 // Nearly all are usually reached, so runs take far less memory than a flag for each.
 data Reach { explored: Size = 0, runs: List<Run> = [] }
 
+// What's known of one level.
 data Layer {
   quota: Quota,
   // For each place, where a section that ends there may start.
   starts: List<Starts>,
   // For each place as an origin, where any number of sections can reach.
   reaches: List<Reach>,
-  // The same for each number of sections, from 0 up. It's empty if the quota is free.
+  // The same, with a row for each number of sections from 0 up. It's empty if the quota is free.
   counted: List<List<Reach>>,
 }
 
@@ -154,6 +164,19 @@ pub fn Nesting.can_reach(edit self, level: Size, origin: Size, end: Size) -> Boo
   @layers[level].reaches[origin].has(end)
 }
 
+// Returns the furthest place that any number of this level's sections can reach from the start.
+pub fn Nesting.furthest(edit self, level: Size) -> Size {
+  proved require level < @levels.size and @places.size > 0
+  claim @is_for(old @places, old @levels)
+  claim is_furthest(@places, @levels, level, result)
+
+  for end in reverse 1..@layers[level].starts.size {
+    if @can_reach(level, 0, end) { return end }
+  }
+
+  0
+}
+
 // Extends the reach of any number of sections as far as the place `last`.
 fn Nesting.explore(edit self, level: Size, edit reach: Reach, origin: Size, last: Size) {
   proved require level < @levels.size and origin < last < @places.size
@@ -181,9 +204,10 @@ fn Nesting.explore(edit self, level: Size, edit reach: Reach, origin: Size, last
   reach.explored = last - origin
 }
 
-// Says whether one more section leads to `end` from a heading that's been reached. It's tried
-// before other starts because the finer levels' sweep from a heading serves every end up to the
-// next one.
+// Says whether one more section leads to `end` from a heading that's been reached. It's only for
+// speed. `has_section_to` would find a section too, but it tries the shortest first, which has the
+// finer levels swept from a new origin for each end. One sweep from a heading serves every end up
+// to the next heading.
 fn Nesting.has_section_from_heading(edit self, level: Size, reach: Reach, end: Size) -> Bool {
   proved require level < @levels.size and end < @places.size and is_ascending(reach.runs)
   claim @is_for(old @places, old @levels)
@@ -198,6 +222,36 @@ fn Nesting.has_section_from_heading(edit self, level: Size, reach: Reach, end: S
     and is_heading(@places, starts.first)
     and reach.has(starts.first)
     and @can_be_section(level, starts.first, end)
+}
+
+// Says whether one more section leads to `end` from a place that's been reached. The shortest is
+// tried first, since it takes the finer levels the least work.
+fn Nesting.has_section_to(edit self, level: Size, reach: Reach, end: Size) -> Bool {
+  proved require level < @levels.size and end < @places.size and is_ascending(reach.runs)
+  claim @is_for(old @places, old @levels)
+  claim result == any start in 0..end {
+    has_place(reach.runs, start) and is_section(@places, @levels, level, start, end)
+  }
+
+  starts = @layers[level].starts[end]
+  for at, run in reverse reach.runs {
+    invariant every tried in at..reach.runs.size {
+      every start in reach.runs[tried].start..reach.runs[tried].end {
+        not is_section(@places, @levels, level, start, end)
+      }
+    }
+
+    if run.end <= starts.first { break }
+    for start in reverse max(run.start, starts.first)..min(run.end, starts.too_late) {
+      invariant every later in start..run.end {
+        not is_section(@places, @levels, level, later, end)
+      }
+
+      if @can_be_section(level, start, end) { return true }
+    }
+  }
+
+  false
 }
 
 // Tries one section, then two, and so on, until the quota is met or no more sections fit.
@@ -256,12 +310,6 @@ fn Nesting.meets_quota(edit self, level: Size, origin: Size, end: Size) -> Bool 
   is_met
 }
 
-// Extends the reach of no sections as far as the place `last`.
-fn Reach.stay_at(edit self, origin: Size, last: Size) {
-  if @explored == 0 { @runs = [Run { start: origin, end: origin + 1 }] }
-  @explored = max(@explored, last - origin)
-}
-
 // Extends the reach of one section more than `earlier` has, as far as the place `last`.
 fn Nesting.explore_after(
   edit self,
@@ -289,34 +337,10 @@ fn Nesting.explore_after(
   reach.explored = last - origin
 }
 
-// Says whether one more section leads to `end` from a place that's been reached. The shortest is
-// tried first, since it takes the finer levels the least work.
-fn Nesting.has_section_to(edit self, level: Size, reach: Reach, end: Size) -> Bool {
-  proved require level < @levels.size and end < @places.size and is_ascending(reach.runs)
-  claim @is_for(old @places, old @levels)
-  claim result == any start in 0..end {
-    has_place(reach.runs, start) and is_section(@places, @levels, level, start, end)
-  }
-
-  starts = @layers[level].starts[end]
-  for at, run in reverse reach.runs {
-    invariant every tried in at..reach.runs.size {
-      every start in reach.runs[tried].start..reach.runs[tried].end {
-        not is_section(@places, @levels, level, start, end)
-      }
-    }
-
-    if run.end <= starts.first { break }
-    for start in reverse max(run.start, starts.first)..min(run.end, starts.too_late) {
-      invariant every later in start..run.end {
-        not is_section(@places, @levels, level, later, end)
-      }
-
-      if @can_be_section(level, start, end) { return true }
-    }
-  }
-
-  false
+// Extends the reach of no sections as far as the place `last`.
+fn Reach.stay_at(edit self, origin: Size, last: Size) {
+  if @explored == 0 { @runs = [Run { start: origin, end: origin + 1 }] }
+  @explored = max(@explored, last - origin)
 }
 
 // The place must come after all those that were added before.
@@ -342,19 +366,6 @@ fn Reach.has(self, place: Size) -> Bool {
   @runs.get(@runs.partition_point(run => run.end <= place)) is some(run) and run.start <= place
 }
 
-// Returns the furthest place that any number of this level's sections can reach from the start.
-pub fn Nesting.furthest(edit self, level: Size) -> Size {
-  proved require level < @levels.size and @places.size > 0
-  claim @is_for(old @places, old @levels)
-  claim is_furthest(@places, @levels, level, result)
-
-  for end in reverse 1..@layers[level].starts.size {
-    if @can_reach(level, 0, end) { return end }
-  }
-
-  0
-}
-
 pub spec fn Nesting.is_for(self, places: [Place], levels: [Level]) -> Bool {
   identical(@places, places) and identical(@levels, levels)
 }
@@ -365,82 +376,4 @@ pub spec fn is_furthest(places: [Place], levels: [Level], level: Int, end: Int) 
     and every later in end + 1..places.size {
       not reaches(places, levels, level, Quota {}, 0, later)
     }
-}
-
-spec fn is_layer(layer: Layer, places: [Place], levels: [Level], level: Int) -> Bool {
-  0 <= level < levels.size
-    and layer.quota == kept_quota(places, levels[level])
-    and (layer.quota.is_free() or layer.counted.size == places.size)
-    and (every origin, rows in layer.counted {
-      are_rows(rows, places, levels, level, layer.quota, origin)
-    })
-    and layer.reaches.size == places.size
-    and Tier { places, levels, level }.are_section_starts(layer.starts)
-    and every origin, reach in layer.reaches {
-      is_reach(reach, places, levels, level, Quota {}, origin)
-    }
-}
-
-spec fn kept_quota(places: [Place], level: Level) -> Quota {
-  quota = quota_of(level)
-  if quota.most is some(limit) and limit < places.size - 1 {
-    quota
-  } else {
-    Quota { fewest: quota.fewest }
-  }
-}
-
-spec fn are_rows(
-  rows: [Reach],
-  places: [Place],
-  levels: [Level],
-  level: Int,
-  quota: Quota,
-  origin: Int,
-) -> Bool {
-  rows.size <= Int.max_value() and every count, row in rows {
-    is_reach(row, places, levels, level, row_quota(quota, count), origin)
-  }
-}
-
-// A row is for exactly its number of sections, or if there's no most, for at least that many.
-spec fn row_quota(quota: Quota, count: Count) -> Quota {
-  if quota.most is none { Quota { fewest: count } } else { Quota.exactly(count) }
-}
-
-spec fn is_reach(
-  reach: Reach,
-  places: [Place],
-  levels: [Level],
-  level: Int,
-  quota: Quota,
-  origin: Int,
-) -> Bool {
-  if reach.explored == 0 { return reach.runs.size == 0 }
-  lists_reach(reach.runs, places, levels, level, quota, origin, origin + reach.explored + 1)
-}
-
-// Whether the runs hold just the places before `end` that can be reached from the origin.
-spec fn lists_reach(
-  runs: [Run],
-  places: [Place],
-  levels: [Level],
-  level: Int,
-  quota: Quota,
-  origin: Int,
-  end: Int,
-) -> Bool {
-  is_ascending(runs) and (every run in runs { run.end <= end }) and every place in 0..end {
-    has_place(runs, place) == reaches(places, levels, level, quota, origin, place)
-  }
-}
-
-spec fn has_place(runs: [Run], place: Int) -> Bool {
-  any run in runs { run.start <= place < run.end }
-}
-
-spec fn is_ascending(runs: [Run]) -> Bool {
-  every j in 0..runs.size {
-    runs[j].start < runs[j].end and every i in 0..j { runs[i].end <= runs[j].start }
-  }
 }

@@ -82,12 +82,26 @@ test "a large minimum doesn't have the finer level swept again from every place"
   expect nesting.work() <= 2000
 }
 
-test "past a heading, the finer level is only swept again from the heading" {
+test "a heading doesn't have a loose finer level swept again from every place" {
   var places = places_with_sizes(List.filled(1000, 1))
   for edit place in places[401..] { place.last_heading = 400 }
   var nesting = Nesting.new(places, [Level { min_size: 300 }, Level { min_size: 5, max_size: 50 }])
   expect nesting.can_divide(0, 0, 1000)
   expect nesting.work() <= 3000
+}
+
+// These limits are tight enough to need sweeps. Without `has_section_from_heading`, there are 2,003
+// origins, and the work is 1.2 million.
+test "past a heading, the finer level is only swept again from the heading" {
+  var places = places_with_sizes(List.filled(3000, 1))
+  for edit place in places[401..] { place.last_heading = 400 }
+  levels: List<Level> = [Level {}, Level { min_size: 300 }, Level { min_size: 20, max_size: 30 }]
+  var nesting = Nesting.new(places, levels)
+  expect nesting.can_divide(0, 0, 3000)
+  expect nesting.work() <= 15_000
+
+  origins = places.filter(place => nesting.layers[2].reaches[place.unit].explored > 0)
+  expect origins.map(place => place.unit) == [0, 400]
 }
 
 test "if only the finest level has a maximum, each level sweeps a stretch just once" (seed: u32) {

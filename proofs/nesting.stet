@@ -1,6 +1,85 @@
-// Why the rows for each number of sections say whether a level's counts can be met.
+// What it means for the answers that are kept to be right, and why the rows for each number of
+// sections say whether a level's counts can be met.
 
 part of nesting
+
+spec fn is_layer(layer: Layer, places: [Place], levels: [Level], level: Int) -> Bool {
+  0 <= level < levels.size
+    and layer.quota == kept_quota(places, levels[level])
+    and (layer.quota.is_free() or layer.counted.size == places.size)
+    and (every origin, rows in layer.counted {
+      are_rows(rows, places, levels, level, layer.quota, origin)
+    })
+    and layer.reaches.size == places.size
+    and Tier { places, levels, level }.are_section_starts(layer.starts)
+    and every origin, reach in layer.reaches {
+      is_reach(reach, places, levels, level, Quota {}, origin)
+    }
+}
+
+spec fn kept_quota(places: [Place], level: Level) -> Quota {
+  quota = quota_of(level)
+  if quota.most is some(limit) and limit < places.size - 1 {
+    quota
+  } else {
+    Quota { fewest: quota.fewest }
+  }
+}
+
+spec fn are_rows(
+  rows: [Reach],
+  places: [Place],
+  levels: [Level],
+  level: Int,
+  quota: Quota,
+  origin: Int,
+) -> Bool {
+  rows.size <= Int.max_value() and every count, row in rows {
+    is_reach(row, places, levels, level, row_quota(quota, count), origin)
+  }
+}
+
+// A row is for exactly its number of sections, or if there's no most, for at least that many.
+spec fn row_quota(quota: Quota, count: Count) -> Quota {
+  if quota.most is none { Quota { fewest: count } } else { Quota.exactly(count) }
+}
+
+spec fn is_reach(
+  reach: Reach,
+  places: [Place],
+  levels: [Level],
+  level: Int,
+  quota: Quota,
+  origin: Int,
+) -> Bool {
+  if reach.explored == 0 { return reach.runs.size == 0 }
+  lists_reach(reach.runs, places, levels, level, quota, origin, origin + reach.explored + 1)
+}
+
+// Whether the runs hold just the places before `end` that can be reached from the origin.
+spec fn lists_reach(
+  runs: [Run],
+  places: [Place],
+  levels: [Level],
+  level: Int,
+  quota: Quota,
+  origin: Int,
+  end: Int,
+) -> Bool {
+  is_ascending(runs) and (every run in runs { run.end <= end }) and every place in 0..end {
+    has_place(runs, place) == reaches(places, levels, level, quota, origin, place)
+  }
+}
+
+spec fn has_place(runs: [Run], place: Int) -> Bool {
+  any run in runs { run.start <= place < run.end }
+}
+
+spec fn is_ascending(runs: [Run]) -> Bool {
+  every j in 0..runs.size {
+    runs[j].start < runs[j].end and every i in 0..j { runs[i].end <= runs[j].start }
+  }
+}
 
 proof fn kept_quota_is_as_good(
   places: [Place],
