@@ -87,7 +87,7 @@ fn move_dips(depths: [Score], destinations: [Size], moves: ProofOnly<Moves>) -> 
     // The strengths are right for the dips so far.
     invariant moves.are_moved(strengths, depths[..gap])
 
-    strengths[to] = max(strengths[to], depths[gap])
+    if depths[gap] > 0 { strengths[to] = max(strengths[to], depths[gap]) }
   }
 
   strengths
@@ -106,6 +106,7 @@ fn list_destinations(
 
   landings = list_landings(units, may_dip)
   var destinations = List<Size>(), number = 0
+  destinations.reserve(unsmoothed.size)
   for gap in 0..unsmoothed.size {
     invariant destinations.size == gap and number == moves.is_blank[..gap].count_of(false)
     invariant every from, to in destinations { to < unsmoothed.size and moves.ends_at(from, to) }

@@ -217,8 +217,9 @@ fn Nesting.has_section_from_heading(edit self, level: Size, reach: Reach, end: S
     }
   }
 
+  // If no start is in doubt, there's no sweep to save.
   starts = @layers[level].starts[end]
-  starts.first < starts.too_late
+  starts.first < min(starts.sure, starts.too_late)
     and is_heading(@places, starts.first)
     and reach.has(starts.first)
     and @can_be_section(level, starts.first, end)

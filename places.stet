@@ -28,6 +28,7 @@ pub fn list_places(units: [Unit], gaps: [Gap], input: ProofOnly<Input>) -> List<
   claim describes(result, input) and is_scored_by(result, gaps)
 
   var places = List<Place>(), offset = 0, nonblank = 0, last_heading = 0
+  places.reserve(units.size + 1)
   for at, unit in units {
     invariant offset == input.sizes[..at].sum() and nonblank == input.is_blank[..at].count_of(false)
     invariant is_last_heading(last_heading, at, input)

@@ -166,8 +166,8 @@ fn split(features: Features, sizes: [Size], is_blank: [Bool], options: Options) 
 
   spec input = input_of(sizes, is_blank, options)
   units = list_units(sizes, is_blank, options.forbidden_breaks, options.headings)
-  curves = features.curves(units, options.window, options.smoothing)
-  gaps = score_gaps(curves, units, proof_only(input))
+  gaps =
+    score_gaps(features.curves(units, options.window, options.smoothing), units, proof_only(input))
   proof no_outline_is_overlooked(sizes, is_blank, options)
   sections = outline.build(units, gaps, options.levels, features, proof_only(input))
   Outline { sections, gaps }
