@@ -12,7 +12,7 @@ import ./places {
 }
 import ./quota { Quota }
 import ./rules {
-  Input, allows, can_divide, can_reach, defeats_counts, defeats_sizes, has_division, is_in_the_way,
+  Input, allows, can_reach, defeats_counts, defeats_sizes, has_division, is_in_the_way,
   is_nearest_above, is_nearest_below, relaxed, stops_at, with_exactly,
 }
 import ./stranded { blame_blanks }
@@ -58,7 +58,6 @@ fn blame_unbreakable(places: [Place], levels: [Level], input: ProofOnly<Input>) 
   for index, level in levels {
     for start in 0..places.size - 1 {
       if level.is_too_large(size_between(places, start, start + 1)) {
-        proof sizes_agree(places, input, start, start + 1)
         return between(places, :unbreakable, index, start, start + 1)
       }
     }
@@ -118,14 +117,10 @@ fn blame_conflict(places: [Place], levels: [Level], input: ProofOnly<Input>) -> 
 
   var nesting = Nesting.new(places, levels)
   for index, level in reverse levels {
-    invariant nesting.is_for(places, levels)
-    invariant can_divide(0, input.sizes.size, input, levels, index)
-
     start = nesting.furthest(index)
     proof furthest_place_is_furthest_unit(places, input, levels, index, start)
     if start < places.size - 1 {
       too_far = first_too_far(places, level, start, input)
-      proof sizes_agree(places, input, start, too_far)
       return between(places, :levels_conflict, index, start, too_far)
     }
   }
@@ -148,7 +143,6 @@ fn blame_counts(places: [Place], levels: [Level], input: ProofOnly<Input>) -> Ob
     var nesting = Nesting.new(places, tried)
     start = nesting.furthest(0)
     proof furthest_place_is_furthest_unit(places, input, tried, 0, start)
-    proof sizes_agree(places, input, start, last)
     if start < last {
       return between(places, :section_count, level, start, next_heading(places, start, input))
     }

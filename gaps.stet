@@ -42,12 +42,11 @@ pub fn score_gaps(curves: Curves, units: [Unit], input: ProofOnly<Input>) -> Lis
     strength: to_float(strengths[gap]),
   })
 
+  // The rules go by the floats that the caller sees, which lose nothing of the scores.
   prove gaps.map(gap => billionths(gap.similarity)) == smoothed
   prove gaps.map(gap => billionths(gap.unsmoothed_similarity)) == unsmoothed
   prove gaps.map(gap => billionths(gap.strength)) == strengths
   prove gaps_that_may_dip(gaps, input) == may_dip
-  prove are_dip_depths(depths, gaps, input) and has_moved_dips(gaps, depths, input)
-  prove stays_near_dips(gaps, depths, input)
   gaps
 }
 

@@ -114,6 +114,7 @@ fn divide(
         )
     }
 
+    // The sections so far start at the bounds that the search chose.
     invariant has_strengths(sections, gaps) and starts_at(sections, places, bounds[..at - 1])
 
     (start, end) = (bounds[at - 1], bounds[at])

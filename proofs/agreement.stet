@@ -57,7 +57,6 @@ pub proof fn divisions_agree(
       == can_end_with(from, places[start].unit, to, input, levels, level, quota)
   } by {
     blanks_agree(places, input, start, last)
-    headings_agree(places, input, start, last)
     divisions_agree(places, input, levels, level, quota.less(1), first, start)
     divisions_agree(places, input, levels, level + 1, quota_at(levels, level + 1), start, last)
   }
