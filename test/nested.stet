@@ -118,7 +118,7 @@ fn draw_levels(total_size: Int, edit rng: random.Rng) -> List<Level> {
   levels
 }
 
-// These only have to end in time. tests/model.tests checks such answers on short inputs.
+// These only have to end in time. tests/against_model.tests checks such answers on short inputs.
 fn try_drawn_limits() {
   var rng = random.new(1)
   for draw in 0..40 {
